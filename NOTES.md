@@ -1,0 +1,48 @@
+# Notes
+
+## Open questions
+The brief leaves these open. Each says what the app does until the owner decides otherwise.
+
+- **Does the rent count toward the house's minimum?** It does. The house gets the rent plus its percentage, or the minimum if that's more. The other reading would add the rent on top of the minimum.
+- **Is a deal for one night, or for the whole run?** For each night, since the chart goes from an empty room to a full one. So a good night doesn't make up for a bad night's minimum.
+- **Whom does the newest offer have to be better for, to "beat" the previous one?** What one side gains the other loses, so the chart marks both, and says which side is better off.
+- **May two runs share dates?** They may, as a late show can follow an early one. Nothing stops the house from booking both.
+- **Can a company have several accounts?** No. An account is a company, so its people share one.
+
+## Rules that must always hold
+The **house** is everyone with the role of staff or admin. Any other account is a **company**. A visitor who hasn't signed in sees no run and no offer.
+
+Money
+1. At every audience size, the house's amount and the company's add up to the ticket income, to the cent, even when the company's is negative.
+2. The house never gets less than its rent, or less than its minimum.
+3. Selling another ticket never leaves either side worse off.
+4. An audience size is marked as better for a side exactly when the newest offer pays that side more than the previous one did.
+
+Offers
+
+5. Only the side that received the latest offer can accept or decline it, and only the side that made it can withdraw it.
+6. Nobody accepts an offer that they haven't seen, or one that has been replaced, declined or withdrawn.
+7. Nobody makes an offer in the other side's name, or in another company's, and nobody acts for both sides.
+8. An offer is never rewritten or erased.
+9. A run is booked at most once, only by an accepted offer, and a booking is never undone.
+10. Nothing is offered or answered once a run is booked, is taken down, or is past its opening day.
+
+Runs
+
+11. Only the house posts, edits or takes down a run.
+12. Once a run has an offer, its seats, price, dates and wording never change.
+
+Privacy
+
+13. A company never sees another company's terms or notes, even after the run is booked. It sees every run, and its own offers and the house's replies. The house sees them all.
+
+## Other rules that a user would notice
+- Amounts are in US dollars. The house's percentage is rounded down to a whole cent, so a fraction of a cent stays with the company.
+- A run has 1 to 500 seats, 1 to 365 performances, and tickets from $0.01 to $1,000. A rent or a minimum is at most $100,000.
+- A run can't be posted with an opening day that has passed. It takes offers until that day ends, in the server's time zone.
+- Taking a run down is final. The house can post a copy.
+- A company makes the first offer. After that either side may send a new one at any time, which replaces the latest, even its own.
+- Declining or withdrawing an offer doesn't end the talks. Either side can send another while the run is open.
+- An offer can't repeat the terms that are on the table, and one negotiation holds at most 100 offers.
+- A company is told that a run is booked, but not by whom, or who else has made an offer.
+- An account that has made an offer can't be made staff or admin, since it would then see its rivals' terms.
