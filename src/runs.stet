@@ -1,0 +1,42 @@
+// The board of runs, which the house posts and everyone reads.
+import calls
+import server/backend { Now, ServerZone, Staff, Tx, User }
+import ../share/listing { Listing, RunStatus }
+import ./state { State }
+
+pub data Run { key id: Text, listing: Listing, status: RunStatus }
+
+fn shown(id: Str, saved: state.Run, now: Moment) -> Run {
+  Run { id, listing: saved.listing, status: saved.status(now) }
+}
+
+// Gives every run, in the order that they open.
+export query board(_user: User, db: State, now: Now) -> List<Run> {
+  db.runs.all().map(row => shown(row.key(), row.value(), now)).sorted_by(run => run.listing.opens)
+}
+
+export mutation post(
+  _staff: Staff,
+  edit db: State,
+  edit tx: Tx,
+  zone: ServerZone,
+  listing: Listing,
+) -> Text {
+  id = tx.new_id()
+  db.runs.insert(id, scheduled(listing, zone, tx.now))
+  id
+}
+
+// Checks a listing's dates, and works out when its offers end.
+fn scheduled(listing: Listing, zone: ServerZone, now: Moment) -> state.Run {
+  if listing.closes < listing.opens {
+    fail calls.invalid("A run can't close before it opens.", field: "closes")
+  }
+
+  next_day =
+    listing.opens.plus_days(1) else fail calls.invalid("That's too far ahead.", field: "opens")
+  deadline = zone.start_of_day(next_day)
+  if deadline <= now { fail calls.invalid("That day has passed.", field: "opens") }
+
+  state.Run { listing, deadline }
+}
