@@ -26,6 +26,13 @@ h2 { font-size: 1.35rem }
 .run-card.closed > div { background: var(--muted) }
 .run-card h3 { font-family: var(--font-heading); font-size: 1.4rem; line-height: 1.2; overflow-wrap: anywhere }
 .run-card .facts { justify-content: space-between; gap: .5rem 1rem; padding: .8rem 1.25rem; border-top: 2px dashed var(--border) }
+.run-card h3 a { color: inherit; text-decoration: none }
+.run-card h3 a::after { content: ""; position: absolute; inset: 0 }
+.run-card:hover { border-color: var(--primary-text) }
+.run-heading { display: flex; flex-wrap: wrap; align-items: end; justify-content: space-between; gap: 1rem 2rem }
+.run-heading > div { display: grid; gap: .3rem }
+.prose { max-width: 46rem; white-space: pre-line; overflow-wrap: anywhere }
+.field-row { display: grid; grid-template-columns: repeat(auto-fit, minmax(9rem, 1fr)); align-items: start; gap: 1rem }
 .dates { color: var(--primary-text); font-size: .8rem; font-weight: 600; letter-spacing: .06em; text-transform: uppercase }
 .closed .dates { color: var(--muted-foreground) }
 .facts { display: flex; flex-wrap: wrap; gap: .5rem 2rem; margin: 0 }

@@ -7,3 +7,14 @@ import ./state { Run, State }
 pub fn run(db: State, id: Str) -> Run {
   db.runs.get(id) else fail calls.not_found("There's no such run.")
 }
+
+// Returns a run that can still be changed or bid for, and otherwise says why it can't.
+pub fn open_run(db: State, id: Str, now: Moment) -> Run {
+  saved = run(db, id)
+  match saved.status(now) {
+    :open => saved
+    :booked => fail calls.invalid("This run has been booked.")
+    :taken_down => fail calls.invalid("The house has taken this run down.")
+    :expired => fail calls.invalid("This run's opening day has passed.")
+  }
+}

@@ -1,7 +1,8 @@
 // The board of runs, which the house posts and everyone reads.
-import calls
+import calls { Edit, Seen }
 import server/backend { Now, ServerZone, Staff, Tx, User }
 import ../share/listing { Listing, RunStatus }
+import ./access
 import ./state { State }
 
 pub data Run { key id: Text, listing: Listing, status: RunStatus }
@@ -15,6 +16,10 @@ export query board(_user: User, db: State, now: Now) -> List<Run> {
   db.runs.all().map(row => shown(row.key(), row.value(), now)).sorted_by(run => run.listing.opens)
 }
 
+export query one(_user: User, db: State, now: Now, id: Text) -> Run {
+  shown(id, access.run(db, id), now)
+}
+
 export mutation post(
   _staff: Staff,
   edit db: State,
@@ -25,6 +30,27 @@ export mutation post(
   id = tx.new_id()
   db.runs.insert(id, scheduled(listing, zone, tx.now))
   id
+}
+
+export mutation update(
+  _staff: Staff,
+  edit db: State,
+  edit tx: Tx,
+  zone: ServerZone,
+  id: Text,
+  change: Edit<Listing>,
+) -> Listing {
+  saved = access.open_run(db, id, tx.now)
+  listing = change.over(saved.listing)
+  db.runs.put(id, scheduled(listing, zone, tx.now))
+  listing
+}
+
+export mutation take_down(_staff: Staff, edit db: State, edit tx: Tx, seen: Seen<Run>) {
+  id = seen.value.id
+  saved = access.open_run(db, id, tx.now)
+  seen.check_unchanged(shown(id, saved, tx.now))
+  db.runs.put(id, state.Run { ..saved, is_taken_down: true })
 }
 
 // Checks a listing's dates, and works out when its offers end.

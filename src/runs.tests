@@ -1,3 +1,4 @@
+import calls { Edit, Seen }
 import test_tabs { css }
 import server/scenarios { anonymous, wait }
 import ./account { joined, signed_in }
@@ -49,5 +50,92 @@ test "the board lists runs in the order that they open, with their figures" with
     expect tab.texts(css(".run-card .dates"))
       == ["Apr 8 – Apr 18, 2027", "Dec 30, 2027 – Jan 9, 2028"]
     expect tab.texts(css(".run-card:first-child dd")) == ["8", "60", "$20", "$1,200"]
+  })
+}
+
+test "only the house edits a run or takes it down, and taking it down is final" {
+  play(() => {
+    (house, ann) = (signed_in("admin"), joined("ann"))
+    id = house.send(Server.runs.post(spring()))
+    renaming = Server.runs.update(id, Edit.of(spring(), Listing { ..spring(), title: "April" }))
+    taking_down = Server.runs.take_down(Seen.of(house.send(Server.runs.one(id))))
+    expect ann.send(renaming) fails e and e.kind is :forbidden
+    expect ann.send(taking_down) fails e and e.kind is :forbidden
+
+    house.send(taking_down)
+    expect ann.send(Server.runs.one(id)).status is :taken_down
+    expect house.send(renaming) fails e and e.message == "The house has taken this run down."
+  })
+}
+
+test "moving a run's opening day moves its deadline, and a stale screen can't undo that" {
+  play(() => {
+    (house, tonight) = (signed_in("admin"), slot("Tonight", "2027-03-01", "2027-03-01"))
+    id = house.send(Server.runs.post(tonight))
+    as_it_was = house.send(Server.runs.one(id))
+    _ = house.send(Server.runs.update(id, Edit.of(tonight, spring())))
+    wait(24h)
+    expect house.send(Server.runs.one(id)).status is :open
+
+    stale_edit = Edit.of(tonight, slot("May", "2027-05-01", "2027-05-02"))
+    expect house.send(Server.runs.update(id, stale_edit)) fails e and e.code == "changed_elsewhere"
+    expect house.send(Server.runs.take_down(Seen.of(as_it_was))) fails e
+      and e.code == "changed_elsewhere"
+  })
+}
+
+test "the house posts a run, is told of its mistakes, and edits it" with test_tabs {
+  play(() => {
+    tab = signed_in("admin").open_tab("/")
+    tab.click("Post a run")
+    tab.type("Title", "May nights")
+    tab.type("Opens", "2027-05-06")
+    tab.type("Closes", "2027-05-01")
+    tab.type("Performances", "6")
+    tab.type("Seats", "0")
+    tab.type("Ticket price", "17.50")
+    tab.click("Post to the board")
+    expect tab.is_visible("Enter from 1 to 500 seats.")
+    tab.type("Seats", "45")
+    tab.click("Post to the board")
+    expect tab.is_visible("A run can't close before it opens.")
+    tab.type("Closes", "2027-05-16")
+    tab.click("Post to the board")
+    expect tab.texts(css(".facts dd")) == ["6", "45", "$17.50", "$787.50"]
+
+    tab.click("Edit")
+    tab.type("Seats", "50")
+    tab.click("Save")
+    expect tab.texts(css(".facts dd")) == ["6", "50", "$17.50", "$875"]
+  })
+}
+
+test "the house takes a run down, and posts a copy" with test_tabs {
+  play(() => {
+    house = signed_in("admin")
+    tab = house.open_tab("/runs/{house.send(Server.runs.post(spring()))}")
+    tab.click("Take down")
+    tab.click("Take it down")
+    expect tab.is_visible("Taken down") and not tab.is_visible("Edit")
+
+    tab.click("Post a copy")
+    tab.type("Title", "Second try")
+    tab.click("Post to the board")
+    expect tab.texts(css(".facts dd")) == ["8", "60", "$20", "$1,200"]
+    tab.click("Board")
+    expect tab.texts(css("[aria-label='Open runs'] h3")) == ["Second try"]
+    expect tab.texts(css("[aria-label='No longer open'] h3")) == ["Spring slot"]
+  })
+}
+
+test "a company isn't offered the house's tools" with test_tabs {
+  play(() => {
+    _ = signed_in("admin").send(Server.runs.post(spring()))
+    tab = joined("ann").open_tab("/")
+    expect not tab.is_visible("Post a run")
+    tab.click("Spring slot")
+    expect tab.is_visible("Thursday to Sunday.") and not tab.is_visible("Take down")
+    tab.visit("/new-run")
+    expect tab.is_visible("Only the house can post or edit a run.")
   })
 }

@@ -1,4 +1,6 @@
 // The first screen, which has every run.
+import icons { Icon }
+import ../../src/account
 import ../../src/runs { Run }
 import ./layout { Shell }
 import ./run_parts { RunBadge, RunFacts }
@@ -6,6 +8,7 @@ import ./words
 
 view BoardScreen() at "/" in Shell {
   live runs = await Server.runs.board()
+  live is_house = await Server.account.is_staff()
   live open = @runs.filter(run => run.status is :open)
   live closed = @runs.filter(run => run.status is not :open).reversed()
 
@@ -14,6 +17,9 @@ view BoardScreen() at "/" in Shell {
       <h1>"The board"</h1>
       <p>"A flat rent, a split of the door, or some of each."</p>
     </hgroup>
+    if @is_house {
+      <a class="button primary" href="/new-run"><Icon name={icons.plus}/>"Post a run"</a>
+    }
   </header>
   <section aria-label="Open runs">
     <h2>"Open runs"</h2>
@@ -34,7 +40,7 @@ view RunCards(runs: List<Run>) {
       <li class="run-card" class.closed={run.status is not :open}>
         <div>
           <p class="dates">{words.dates(run.listing)}</p>
-          <h3>{run.listing.title}</h3>
+          <h3><a href="/runs/{run.id}">{run.listing.title}</a></h3>
           <p class="row"><RunBadge status={run.status}/></p>
         </div>
         <RunFacts listing={run.listing}/>

@@ -1,5 +1,6 @@
 // The pieces that describe a run, on the board and on its own screens.
 import ../../share/listing { Listing, RunStatus }
+import ../../src/runs { Run }
 import ./words { dollars }
 
 pub view RunFacts(listing: Listing) {
@@ -15,4 +16,31 @@ pub view RunFacts(listing: Listing) {
 
 pub view RunBadge(status: RunStatus) {
   <span class="badge" class.success={status is :booked}>{status.label}</span>
+}
+
+pub view RunHeading(run: Run) {
+  <div class="run-heading">
+    <div>
+      <p class="dates">{words.dates(run.listing)}</p>
+      <div class="row"><h1>{run.listing.title}</h1><RunBadge status={run.status}/></div>
+    </div>
+    <RunFacts listing={run.listing}/>
+  </div>
+  if not run.listing.description.is_blank() {
+    <p class="prose muted">{run.listing.description}</p>
+  }
+}
+
+// A field with its unit, which comes before the number if it's a currency.
+pub view AmountField(label: Str, unit: Str, ...input) {
+  <div>
+    <label>
+      {label}
+      <span class="input">
+        if unit == "$" { <span aria-hidden="true">{unit}</span> }
+        <input inputmode="decimal" autocomplete="off" required .../>
+        if unit != "$" { <span aria-hidden="true">{unit}</span> }
+      </span>
+    </label>
+  </div>
 }

@@ -1,0 +1,46 @@
+// One run.
+import calls
+import icons { Icon }
+import widgets/dialog
+import ../../src/account
+import ../../src/runs { Run }
+import ./layout { Shell }
+import ./run_parts { RunHeading }
+
+view RunScreen(id: Text) at "/runs/{id}" in Shell {
+  live run = await Server.runs.one(id)
+  live is_house = await Server.account.is_staff()
+
+  <title>{@run.listing.title}</title>
+  <RunHeading run={@run}/>
+  if @is_house { <HouseTools run={@run}/> }
+}
+
+view HouseTools(run: Run) {
+  live decision = calls.deciding_on(run)
+
+  action take_down() {
+    skip if running
+
+    is_sure = await dialog.confirm(
+      "Take down “{run.listing.title}”?",
+      detail: "Its offers can no longer be accepted. This can't be undone, but you can post a copy.",
+      accept: "Take it down",
+      is_destructive: true,
+    )
+
+    if is_sure { await Server.runs.take_down(@decision.seen) }
+  }
+
+  <div class="row">
+    if run.status is :open {
+      <a class="button small" href="/runs/{run.id}/edit"><Icon name={icons.pencil}/>"Edit"</a>
+    }
+    <a class="button small" href="/runs/{run.id}/copy">
+      <Icon name={icons.copy_plus}/>"Post a copy"
+    </a>
+    if run.status is :open {
+      <button class="small" on.click={take_down()}><Icon name={icons.archive}/>"Take down"</button>
+    }
+  </div>
+}
