@@ -11,7 +11,7 @@ pub fn run(db: State, id: Str) -> Run {
 // Returns a run that can still be changed or bid for, and otherwise says why it can't.
 pub fn open_run(db: State, id: Str, now: Moment) -> Run {
   saved = run(db, id)
-  match saved.status(now) {
+  match db.status(id, saved, now) {
     :open => saved
     :booked => fail calls.invalid("This run has been booked.")
     :taken_down => fail calls.invalid("The house has taken this run down.")

@@ -1,5 +1,6 @@
 // The values that the tests share. A scene starts on 2027-03-01.
 import time
+import ../share/deal { Deal }
 import ../share/listing { Listing, Room }
 
 pub fn day(text: Str) -> time.Date { time.Date.parse(text) else panic("that isn't a date") }
@@ -19,3 +20,10 @@ pub fn spring() -> Listing {
 pub fn slot(title: listing.Title, opens: Str, closes: Str) -> Listing {
   Listing { ..spring(), title, opens: day(opens), closes: day(closes) }
 }
+
+// These two pay the same at 30 tickets.
+pub const flat_rent = Deal { rent: 300, percent: 0, minimum: 0 }
+pub const door_split = Deal { rent: 0, percent: 50, minimum: 0 }
+
+// The house gets $250 for up to 30 tickets, and $400 for a full room.
+pub const mixed = Deal { rent: 100, percent: 25, minimum: 250 }

@@ -7,17 +7,17 @@ import ./state { State }
 
 pub data Run { key id: Text, listing: Listing, status: RunStatus }
 
-fn shown(id: Str, saved: state.Run, now: Moment) -> Run {
-  Run { id, listing: saved.listing, status: saved.status(now) }
+fn shown(db: State, id: Str, saved: state.Run, now: Moment) -> Run {
+  Run { id, listing: saved.listing, status: db.status(id, saved, now) }
 }
 
 // Gives every run, in the order that they open.
 export query board(_user: User, db: State, now: Now) -> List<Run> {
-  db.runs.all().map(row => shown(row.key(), row.value(), now)).sorted_by(run => run.listing.opens)
+  db.runs.all().map(row => shown(db, row.key(), row.value(), now)).sorted_by(run => run.listing.opens)
 }
 
 export query one(_user: User, db: State, now: Now, id: Text) -> Run {
-  shown(id, access.run(db, id), now)
+  shown(db, id, access.run(db, id), now)
 }
 
 export mutation post(
@@ -41,6 +41,10 @@ export mutation update(
   change: Edit<Listing>,
 ) -> Listing {
   saved = access.open_run(db, id, tx.now)
+  if db.has_offers(id) {
+    fail calls.invalid("This run has an offer, so it can't be changed. Take it down and post a copy.")
+  }
+
   listing = change.over(saved.listing)
   db.runs.put(id, scheduled(listing, zone, tx.now))
   listing
@@ -49,7 +53,7 @@ export mutation update(
 export mutation take_down(_staff: Staff, edit db: State, edit tx: Tx, seen: Seen<Run>) {
   id = seen.value.id
   saved = access.open_run(db, id, tx.now)
-  seen.check_unchanged(shown(id, saved, tx.now))
+  seen.check_unchanged(shown(db, id, saved, tx.now))
   db.runs.put(id, state.Run { ..saved, is_taken_down: true })
 }
 

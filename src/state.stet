@@ -1,10 +1,12 @@
 // What the server saves, and the rules that it follows. Rows are held in memory, and each change is
 // synced to a log on disk before the reply is sent.
 import server/members
+import server/private_rows { Private }
 import server/saved_state
 import server/store
 import ../share/listing { Listing, RunStatus }
 import ./roles { Role }
+import ./talks { Talks }
 
 // A form shows the message that follows each `where`.
 pub type UserName = Text
@@ -17,6 +19,12 @@ pub type State {
   // By user id. Show these to others, and not email addresses.
   pub names: store.Table<Text, UserName> = store.Table(),
   pub runs: store.Table<Text, Run> = store.Table(),  // by id
+
+  // By run and company. The company owns the row.
+  pub talks: store.Table<(Text, Text), Private<Talks>> = store.Table(),
+
+  // The company that has booked each run.
+  pub bookings: store.Table<Text, Text> = store.Table(),
 }
 
 pub State is store.Tables
@@ -42,7 +50,7 @@ pub State is saved_state.Stored {
   // This runs after every change, whichever mutation, job or sign-up made it. If a rule is broken,
   // nothing is saved. `stet prove` shows that no change breaks one that's `proved`.
   fn rules(before: State, after: State, edit tx: saved_state.Tx) {
-    State { names, runs } = after
+    State { names, runs, talks: all_talks, bookings } = after
     is_house = roles.is_house(tx.role)
 
     only_own_name = names.all_changes(before.names, (member_id, _, _) => member_id == tx.user_id)
@@ -51,9 +59,70 @@ pub State is saved_state.Stored {
     house_keeps_runs = runs.all_changes(before.runs, (_, _, _) => is_house)
     kept_runs = tx.keeps_rule("only the house posts, edits or takes down a run", house_keeps_runs)
     proved require kept_runs
+
+    runs_stay_put = runs.all_changes(before.runs, (id, old_run, new_run) => {
+      was = old_run else return true
+      run = new_run else return false
+      is_same = run.listing == was.listing and run.deadline == was.deadline
+      before.status(id, was, tx.now) is :open and (is_same or not after.has_offers(id))
+    })
+
+    kept_listings = tx.keeps_rule(
+      "only an open run changes, and its listing only until it has an offer",
+      runs_stay_put,
+    )
+    proved require kept_listings
+
+    only_while_open = all_talks.all_changes(before.talks, (key, _, _) => {
+      before.runs.get(key.0) is some(run) and before.status(key.0, run, tx.now) is :open
+    })
+
+    kept_closed = tx.keeps_rule("only an open run takes offers and answers", only_while_open)
+    proved require kept_closed
+
+    moves_are_fair = all_talks.all_changes(before.talks, (key, old_row, new_row) => {
+      side = talks.side_of(tx.user_id, tx.role, key.1) else return false
+      reader = private_rows.read_as(key.1)
+      stored = new_row else return false
+      now = stored.read(reader) else return false
+      stored_before = old_row else return talks.is_fair_move(none, now, side)
+      stored_before.read(reader) is some(was) and talks.is_fair_move(was, now, side)
+    })
+
+    kept_moves = tx.keeps_rule("each side makes only its own moves", moves_are_fair)
+    proved require kept_moves
+
+    agreeing_books = all_talks.all_changes(before.talks, (key, _, new_row) => {
+      stored = new_row else return true
+      now = stored.read(private_rows.read_as(key.1)) else return true
+      not now.is_agreed() or bookings.get(key.0) == some(key.1)
+    })
+
+    kept_agreements = tx.keeps_rule("accepting an offer books the run", agreeing_books)
+    proved require kept_agreements
+
+    bookings_are_agreed = bookings.all_changes(before.bookings, (run_id, old_booking, booking) => {
+      company_id = booking else return false
+      stored = all_talks.get((run_id, company_id)) else return false
+      now = stored.read(private_rows.read_as(company_id)) else return false
+      old_booking is none and now.is_agreed()
+    })
+
+    kept_bookings =
+      tx.keeps_rule("a run is booked once and for good, by an accepted offer", bookings_are_agreed)
+    proved require kept_bookings
   }
 }
 
-pub fn Run.status(self, now: Moment) -> RunStatus {
-  if @is_taken_down { :taken_down } else if now >= @deadline { :expired } else { :open }
+pub fn State.has_offers(self, run_id: Str) -> Bool { @talks.count_under(run_id) > 0 }
+
+pub fn State.status(self, run_id: Str, run: Run, now: Moment) -> RunStatus {
+  // The rules and the exports both call this, so only these claims would notice a mistake in it.
+  claim (result is :booked) == (@bookings.row(run_id) is not none)
+  claim (result is :open)
+    == (@bookings.row(run_id) is none and not run.is_taken_down and now < run.deadline)
+
+  if @bookings.has(run_id) { return :booked }
+  if run.is_taken_down { return :taken_down }
+  if now < run.deadline { :open } else { :expired }
 }

@@ -1,0 +1,72 @@
+// The offers that the house and one company have traded for one run, and the moves that each side
+// may make. `State.rules` holds every change to these.
+import ../share/deal { Deal, Side }
+import ./roles
+
+pub type Note = Text where it.char_count() <= 1_000, "Keep the note to 1,000 characters."
+
+pub type Answer = accepted | declined | withdrawn
+
+pub data Offer {
+  side: Side,  // the side that made it
+  author_id: Text,
+  deal: Deal,
+  note: Note,
+  sent_at: Moment,
+  answer: Answer? = none,
+  answered_at: Moment? = none,
+}
+
+// `earlier` has the oldest first. Only `latest` can be answered.
+pub data Talks { earlier: List<Offer> = [], latest: Offer }
+
+pub fn Talks.offer_count(self) -> Int { @earlier.size + 1 }
+pub fn Talks.is_agreed(self) -> Bool { @latest.answer == some(:accepted) }
+
+// The side that someone takes in a company's talks, or none if they have no part in them.
+pub fn side_of(user_id: Str, rank: Int, company_id: Str) -> Side? {
+  claim (result == some(:house)) == (rank >= 1 and user_id != company_id)
+  claim (result == some(:company)) == (rank < 1 and user_id == company_id)
+
+  if roles.is_house(rank) == (user_id == company_id) { return none }
+  if roles.is_house(rank) { :house } else { :company }
+}
+
+// Whether `side` may give this answer to an offer.
+pub fn Offer.allows(self, side: Side, given: Answer) -> Bool {
+  claim result == (@answer is none and (side == @side) == (given is :withdrawn))
+
+  if @answer is not none { return false }
+  match given {
+    :accepted | :declined => side == @side.other()
+    :withdrawn => side == @side
+  }
+}
+
+// Whether `side` can turn `before` into `after` by one move. A company starts the talks.
+pub fn is_fair_move(before: Talks?, after: Talks, side: Side) -> Bool {
+  // Nobody accepts their own offer, or one that was off the table, or changes it as they accept.
+  claim if result and after.is_agreed() {
+    before is some(was)
+      and was.latest.side != side
+      and was.latest.answer is none
+      and after.latest.deal == was.latest.deal
+  }
+
+  // No offer is rewritten or erased.
+  claim if result and before is some(was) {
+    after.earlier.size >= was.earlier.size
+      and after.earlier[..was.earlier.size] == was.earlier
+      and (after.earlier.get(was.earlier.size) else after.latest).deal == was.latest.deal
+  }
+
+  is_own_new_offer = after.latest.side == side and after.latest.answer is none
+  previous = before else return is_own_new_offer and side is :company and after.earlier.is_empty()
+  if is_own_new_offer { return after.earlier == previous.earlier + [previous.latest] }
+
+  answer = after.latest.answer else return false
+  answered = Offer { ..previous.latest, answer, answered_at: after.latest.answered_at }
+  previous.latest.allows(side, answer)
+    and after.latest == answered
+    and after.earlier == previous.earlier
+}
