@@ -1,7 +1,12 @@
 // Who may see and do what. Queries and mutations get their rows from these functions, and don't
 // test the user themselves. The exports that only the house may call take `Staff`.
 import calls
+import server/backend { User }
+import server/private_rows { Private }
+import ../share/deal { Side }
+import ./roles
 import ./state { Run, State }
+import ./talks { Answer, Offer, Talks }
 
 // Everyone who is signed in may see every run.
 pub fn run(db: State, id: Str) -> Run {
@@ -16,5 +21,71 @@ pub fn open_run(db: State, id: Str, now: Moment) -> Run {
     :booked => fail calls.invalid("This run has been booked.")
     :taken_down => fail calls.invalid("The house has taken this run down.")
     :expired => fail calls.invalid("This run's opening day has passed.")
+  }
+}
+
+// ## Talks
+
+// One company's talks for one run, and the side that the user takes in them.
+pub data OpenedTalks { run_id: Text, company_id: Text, side: Side, talks: Talks }
+
+// This is the only way that an export can look inside saved talks.
+pub fn open(user: User, run_id: Str, stored: Private<Talks>) -> OpenedTalks? {
+  claim if result is not none { stored.owner == user.id or user.role >= 1 }
+
+  side = try talks.side_of(user.id, user.role, stored.owner)
+  opened = try stored.read(private_rows.read_as(stored.owner))
+  OpenedTalks { run_id, company_id: stored.owner, side, talks: opened }
+}
+
+pub fn find_talks(db: State, user: User, run_id: Str, company_id: Str) -> OpenedTalks? {
+  open(user, run_id, try db.talks.get((run_id, company_id)))
+}
+
+// A rival gets the same answer whether or not they exist.
+pub fn talks_with(db: State, user: User, run_id: Str, company_id: Str) -> OpenedTalks {
+  find_talks(db, user, run_id, company_id) else fail calls.not_found("There's no such negotiation.")
+}
+
+// The house has a part in every company's talks, and a company only in its own.
+pub fn all_talks(db: State, user: User) -> List<OpenedTalks> {
+  keys = if roles.is_house(user.role) {
+    db.talks.all().keys()
+  } else {
+    db.talks.all_with_key(it => it.company, user.id).keys()
+  }
+
+  keys.filter_map(key => find_talks(db, user, key.0, key.1))
+}
+
+pub fn check_is_company(user: User) {
+  if roles.is_house(user.role) {
+    fail calls.forbidden("Only a company can make the first offer.")
+  }
+}
+
+pub fn check_may_answer(side: Side, offer: Offer, answer: Answer) {
+  // The rules would all hold if every answer were refused, so this claims exactly when one isn't.
+  claim succeeds == (offer.answer is none and (side == offer.side) == (answer is :withdrawn))
+
+  if offer.allows(side, answer) { return }
+  if offer.answer is some(given) {
+    fail calls.invalid("That offer has already been {given.name}.")
+  }
+
+  fail calls.forbidden(match answer {
+    :accepted => "Only the side that received an offer can accept it."
+    :declined => "Only the side that received an offer can decline it."
+    :withdrawn => "Only the side that made an offer can withdraw it."
+  })
+}
+
+// The house sees every company's terms, so a company that has made an offer can't become part of
+// it.
+pub fn check_may_hold_role(db: State, user_id: Str, role: roles.Role) {
+  if roles.is_house(role.rank()) and db.talks.count_by(it => it.company, user_id) > 0 {
+    fail calls.invalid(
+      "This company has made offers, so it can't join the house. Invite another address."
+    )
   }
 }

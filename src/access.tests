@@ -2,9 +2,11 @@ import server/access_test { Customer }
 import server/scenarios { anonymous }
 import server/two_worlds
 import ./account { joined, signed_in }
-import ./examples { spring }
+import ./examples { flat_rent, mixed, spring }
 import ./main { play }
+import ./offers { Table, proposing }
 import ./people { invited }
+import ./roles { Role }
 import ./runs
 
 // This fails if a user can see or change what's another's, or use what's only for staff. It finds
@@ -17,6 +19,7 @@ test "each route keeps users apart" with scenarios {
     :shared("/_calls/reset/*"),
     :shared("/_calls/runs/board"),
     :shared("/_calls/runs/one"),
+    :shared_input("POST /_calls/offers/propose", "id"),  // Any company may bid for any run.
   ])
 }
 
@@ -49,7 +52,20 @@ fn set_up_users(name: Str) -> Customer {
   expect signed_out.post("/_calls/sign_out", "").status() == 204
   ((clerk, _), (leaver, leaver_id)) =
     (invited("clerk-{name}", :staff), invited("left-{name}", :staff))
-  _ = admin.send(Server.runs.post(spring()))
+  talks = Table {
+    house: copy admin,
+    company: copy user,
+    run_id: admin.send(Server.runs.post(spring())),
+  }
+
+  user.send(proposing(user, talks.run_id, flat_rent, note: "A note from {name}"))
+  user.send(talks.answering(:withdrawn))
+  admin.send(talks.countering(mixed, note: "A note for {name}"))
+  for role in [Role.staff, Role.admin] {
+    admin.send(Server.people.set_role(invited("{role.name}-{name}").1, role))
+  }
+
+  _ = admin.send(Server.runs.post(spring()))  // This one has no offer, so it can be edited.
   Customer {
     people: [user],
     staff: [copy admin, copy clerk],  // They may see every user's data.

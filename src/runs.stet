@@ -7,13 +7,15 @@ import ./state { State }
 
 pub data Run { key id: Text, listing: Listing, status: RunStatus }
 
-fn shown(db: State, id: Str, saved: state.Run, now: Moment) -> Run {
+pub fn shown(db: State, id: Str, saved: state.Run, now: Moment) -> Run {
   Run { id, listing: saved.listing, status: db.status(id, saved, now) }
 }
 
 // Gives every run, in the order that they open.
 export query board(_user: User, db: State, now: Now) -> List<Run> {
-  db.runs.all().map(row => shown(db, row.key(), row.value(), now)).sorted_by(run => run.listing.opens)
+  db.runs.all()
+    .map(row => shown(db, row.key(), row.value(), now))
+    .sorted_by(run => run.listing.opens)
 }
 
 export query one(_user: User, db: State, now: Now, id: Text) -> Run {
@@ -42,7 +44,9 @@ export mutation update(
 ) -> Listing {
   saved = access.open_run(db, id, tx.now)
   if db.has_offers(id) {
-    fail calls.invalid("This run has an offer, so it can't be changed. Take it down and post a copy.")
+    fail calls.invalid(
+      "This run has an offer, so it can't be changed. Take it down and post a copy."
+    )
   }
 
   listing = change.over(saved.listing)

@@ -15,13 +15,20 @@ pub type UserName = Text
 // `deadline` is the end of the opening day, in the theater's time zone.
 pub data Run { listing: Listing, deadline: Moment, is_taken_down: Bool = false }
 
+pub data TalksIndexes { company: store.Index<Text> }
+
+pub TalksIndexes is store.Indexes<(Text, Text), Private<Talks>> {
+  fn add_keys(edit self, key: (Text, Text), _talks: Private<Talks>) { @company.add(key.1) }
+}
+
 pub type State {
   // By user id. Show these to others, and not email addresses.
   pub names: store.Table<Text, UserName> = store.Table(),
   pub runs: store.Table<Text, Run> = store.Table(),  // by id
 
   // By run and company. The company owns the row.
-  pub talks: store.Table<(Text, Text), Private<Talks>> = store.Table(),
+  pub talks: store.Table<(Text, Text), Private<Talks>, store.InMemory, TalksIndexes> =
+    store.Table(),
 
   // The company that has booked each run.
   pub bookings: store.Table<Text, Text> = store.Table(),

@@ -1,0 +1,13 @@
+// Where a negotiation stands, for the side that's looking at it.
+pub table Stage    | label: Str {
+  your_turn        | "Your turn"
+  their_turn       | "Awaiting their reply"
+  agreed           | "Agreed"
+  declined         | "Offer declined"
+  withdrawn        | "Offer withdrawn"
+  booked_elsewhere | "Went to another company"
+  run_closed       | "Run closed"
+}
+
+// Whether there's an offer that can still be accepted.
+pub fn Stage.is_on_the_table(self) -> Bool { self is :your_turn | :their_turn }

@@ -1,0 +1,102 @@
+// What each side is shown of its talks. offers.stet has the moves.
+import server/backend { Now, User }
+import ../share/deal { Deal, Side }
+import ../share/listing { RunStatus }
+import ../share/stage { Stage }
+import ./access { OpenedTalks }
+import ./account
+import ./runs { Run }
+import ./state { State }
+import ./talks { Answer }
+
+// The latest offer as someone saw it. A move passes this back, and is refused if it's out of date.
+pub data Position { run_id: Text, company_id: Text, number: Int, deal: Deal, answer: Answer? }
+
+pub data Summary {
+  key id: Text,
+  run: Run,
+  company: Text,
+  position: Position,
+  my_side: Side,
+  stage: Stage,
+  updated_at: Moment,
+}
+
+pub data Offer {
+  key number: Int,
+  side: Side,
+  author: Text,
+  deal: Deal,
+  note: Text,
+  sent_at: Moment,
+  answer: Answer?,
+}
+
+// `offers` has the oldest first, and is never empty.
+pub data Negotiation { summary: Summary, offers: List<Offer>, may_answer: List<Answer> }
+
+// Gives all that the user has a part in, with the latest news first.
+export query list(user: User, db: State, now: Now) -> List<Summary> {
+  summaries = access.all_talks(db, user).map(opened => summary_of(db, opened, now))
+  summaries.sorted_by(summary => summary.updated_at).reversed()
+}
+
+export query one(user: User, db: State, now: Now, run_id: Text, company_id: Text) -> Negotiation {
+  shown(db, access.talks_with(db, user, run_id, company_id), now)
+}
+
+// Gives none if the user has made no offer for this run.
+export query mine(user: User, db: State, now: Now, run_id: Text) -> Negotiation? {
+  shown(db, try access.find_talks(db, user, run_id, user.id), now)
+}
+
+pub fn position_of(opened: OpenedTalks) -> Position {
+  Position {
+    run_id: opened.run_id,
+    company_id: opened.company_id,
+    number: opened.talks.offer_count(),
+    deal: opened.talks.latest.deal,
+    answer: opened.talks.latest.answer,
+  }
+}
+
+fn shown(db: State, opened: OpenedTalks, now: Moment) -> Negotiation {
+  var offers = List<Offer>()
+  for i, saved in opened.talks.earlier + [opened.talks.latest] {
+    talks.Offer { side, author_id, deal, note, sent_at, answer, .. } = saved
+    author = account.name_of(db, author_id)
+    offers.push(Offer { number: i + 1, side, author, deal, note, sent_at, answer })
+  }
+
+  summary = summary_of(db, opened, now)
+  may_answer = Answer.all.filter(answer => {
+    summary.run.status is :open and opened.talks.latest.allows(opened.side, answer)
+  })
+
+  Negotiation { summary, offers, may_answer }
+}
+
+fn summary_of(db: State, opened: OpenedTalks, now: Moment) -> Summary {
+  run = runs.shown(db, opened.run_id, access.run(db, opened.run_id), now)
+  latest = opened.talks.latest
+  Summary {
+    id: "{opened.run_id}/{opened.company_id}",
+    run,
+    company: account.name_of(db, opened.company_id),
+    position: position_of(opened),
+    my_side: opened.side,
+    stage: stage_of(latest.answer, run.status, is_mine: latest.side == opened.side),
+    updated_at: latest.answered_at else latest.sent_at,
+  }
+}
+
+// The first row that matches wins.
+table stage_of(answer: Answer?, status: RunStatus, is_mine: Bool) -> Stage {
+  some(:accepted)  | _                       | _     => :agreed
+  _                | :booked                 | _     => :booked_elsewhere
+  _                | :taken_down or :expired | _     => :run_closed
+  some(:declined)  | :open                   | _     => :declined
+  some(:withdrawn) | :open                   | _     => :withdrawn
+  none             | :open                   | true  => :their_turn
+  none             | :open                   | false => :your_turn
+}
