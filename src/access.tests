@@ -2,12 +2,14 @@ import server/access_test { Customer }
 import server/scenarios { anonymous }
 import server/two_worlds
 import ./account { joined, signed_in }
-import ./examples { flat_rent, mixed, spring }
+import ./examples { door_split, flat_rent, mixed, spring }
 import ./main { play }
-import ./offers { Table, proposing }
+import ./offers { Table, bid, first_offer, proposing }
 import ./people { invited }
 import ./roles { Role }
 import ./runs
+import ./talks { Answer }
+import ./negotiations
 
 // This fails if a user can see or change what's another's, or use what's only for staff. It finds
 // each export by itself, so keep it when you replace the example. If the app is meant to share
@@ -36,6 +38,68 @@ test "only staff can tell what a member's email address is" with scenarios {
       () => admin.post_call(Server.people.invite("Ann", "ann@example.com", :member)),
       () => admin.post_call(Server.people.invite("Ann", "amy@example.com", :member)),
     )
+  })
+}
+
+test "a company can't tell what a rival offered, or what the house replied" with scenarios {
+  set_time_limit(5m)
+  is_reply = each(true, false)
+  two_worlds.run(play, worlds => {
+    ann = first_offer()
+    bo = bid(ann.house, ann.run_id, "bo", flat_rent)
+    sender = if is_reply { copy ann.house } else { copy ann.company }
+    _ = worlds.secretly_either(
+      owner: ann.company,
+      outsiders: [bo.company, joined("cy"), anonymous()],
+      () => sender.post_call(ann.countering(door_split, note: "Half each")),
+      () => sender.post_call(ann.countering(mixed, note: "Some of both")),
+    )
+  })
+}
+
+test "a company can't tell on what terms a rival booked the run" with scenarios {
+  set_time_limit(5m)
+  two_worlds.run(play, worlds => {
+    ann = first_offer()
+    bo = bid(ann.house, ann.run_id, "bo", flat_rent)
+    _ = worlds.secretly_either(
+      owner: ann.company,
+      outsiders: [bo.company],
+      () => ann.company.post_call(ann.countering(door_split)),
+      () => ann.company.post_call(ann.countering(mixed)),
+    )
+
+    ann.house.send(ann.answering(:accepted))
+  })
+}
+
+test "a company can't tell whether a rival has made an offer" with scenarios {
+  set_time_limit(5m)
+  two_worlds.run(play, worlds => {
+    (run_id, ann, bo) =
+      (signed_in("admin").send(Server.runs.post(spring())), joined("ann"), joined("bo"))
+    _ = worlds.secretly(
+      owner: ann,
+      outsiders: [bo],
+      () => ann.post_call(proposing(ann, run_id, mixed)),
+    )
+    bo.send(proposing(bo, run_id, mixed))
+  })
+}
+
+test "a rival who knows every id can't read, counter or answer a company's offer" with scenarios {
+  play(() => {
+    ann = first_offer()
+    bo = bid(ann.house, ann.run_id, "bo", mixed).company
+    reading = Server.negotiations.one(ann.run_id, ann.now().summary.position.company_id)
+    expect bo.send(reading) fails e and e.kind is :not_found
+    expect bo.send(ann.countering(door_split)) fails e and e.kind is :not_found
+    for given in Answer.all {
+      expect bo.send(ann.answering(given)) fails e and e.kind is :not_found
+    }
+
+    expect bo.send(Server.negotiations.list()).map(it => it.company) == ["bo"]
+    expect anonymous().send(reading) fails e and e.kind is :signed_out
   })
 }
 

@@ -1,9 +1,10 @@
 // These scenes call the server directly, as anyone could.
 import calls { Edit, ExportCall }
-import server/scenarios { TestClient }
+import tasks
+import server/scenarios { TestClient, kill, start, wait }
 import ../share/stage { Stage }
 import ./account { joined, signed_in }
-import ./examples { door_split, flat_rent, mixed, spring }
+import ./examples { door_split, flat_rent, mixed, slot, spring }
 import ./main { play }
 import ./negotiations { Negotiation }
 import ./people
@@ -148,5 +149,106 @@ test "a company that has made an offer can't be made part of the house" {
     expect ann.house.send(promoting) fails e and e.message.contains("can't join the house")
     expect ann.house.send(Server.people.invite("Ann", "ann@example.com", :staff)) fails _
     expect not ann.company.send(Server.account.is_staff())
+  })
+}
+
+// ## Old screens, races and failures
+
+test "an offer can't be accepted or countered from a screen that shows the one before it" {
+  play(() => {
+    ann = first_offer()
+    stale = if each(true, false) { ann.answering(:accepted) } else { ann.countering(door_split) }
+    ann.company.send(ann.countering(mixed))
+    expect ann.house.send(stale) fails e and e.message.contains("changed since you saw it")
+
+    // The same terms are back, but it's another offer, which may have another note.
+    ann.company.send(ann.countering(flat_rent))
+    expect ann.house.send(stale) fails e and e.message.contains("changed since you saw it")
+  })
+}
+
+test "a first offer is refused if the run has changed since the company saw it" {
+  play(() => {
+    (house, ann) = (signed_in("admin"), joined("ann"))
+    run_id = house.send(Server.runs.post(spring()))
+    stale = proposing(ann, run_id, flat_rent)
+    var smaller = spring()
+    smaller.room.seats = 10
+    _ = house.send(Server.runs.update(run_id, Edit.of(spring(), smaller)))
+    expect ann.send(stale) fails e and e.message.contains("The house has just changed this run")
+  })
+}
+
+test "nothing is offered or accepted once the opening day has passed, or the run is taken down" {
+  play(() => {
+    (house, bo) = (signed_in("admin"), joined("bo"))
+    run_id = house.send(Server.runs.post(slot("Tonight", "2027-03-01", "2027-03-07")))
+    ann = bid(house, run_id, "ann", flat_rent)
+    reason = if each(true, false) {
+      wait(15h)
+      "This run's opening day has passed."
+    } else {
+      house.send(Server.runs.take_down(Seen.of(house.send(Server.runs.one(run_id)))))
+      "The house has taken this run down."
+    }
+
+    expect ann.stages() == (:run_closed, :run_closed) and ann.for_house().may_answer.is_empty()
+    expect house.send(ann.answering(:accepted)) fails e and e.message == reason
+    expect ann.company.send(ann.countering(mixed)) fails e and e.message == reason
+    expect bo.send(proposing(bo, run_id, mixed)) fails e and e.message == reason
+  })
+}
+
+test "three companies accept the house's counteroffers at once, and exactly one gets the run" {
+  play(() => {
+    house = signed_in("admin")
+    run_id = house.send(Server.runs.post(spring()))
+    tables = ["ann", "bo", "cy"].map(name => bid(house, run_id, name, flat_rent))
+    for talks in tables { house.send(talks.countering(mixed)) }
+    accepting = tables.map(talks => talks.answering(:accepted))
+    replies = simulate(only: [], () => {
+      tasks.map_index(tables.size, i => tables[i].company.post_call(accepting[i]))
+    })
+
+    expect replies.count(reply => reply.status() == 200) == 1
+    for i, talks in tables {
+      expected: Stage = if replies[i].status() == 200 { :agreed } else { :booked_elsewhere }
+      expect talks.stages() == (expected, expected)
+    }
+  })
+}
+
+test "if the house accepts as the company withdraws, exactly one of them goes through" {
+  play(() => {
+    ann = first_offer()
+    moves = [
+      (copy ann.house, ann.answering(:accepted)),
+      (copy ann.company, ann.answering(:withdrawn)),
+    ]
+    replies = simulate(only: [], () => tasks.map_index(2, i => moves[i].0.post_call(moves[i].1)))
+    expect replies.count(reply => reply.status() == 200) == 1
+    expect ann.now().summary.stage == if replies[0].status() == 200 { :agreed } else { :withdrawn }
+  })
+}
+
+test "a counteroffer is saved once, even if the server crashes or its disk fails" {
+  play(() => {
+    ann = first_offer()
+    (same_call, countering) =
+      (ann.house.with_header("idempotency-key", "k1"), ann.countering(mixed))
+    _ = simulate(() => same_call.post_call(countering))
+    same_call.send(countering)
+    expect ann.now().offers.map(it => it.deal) == [flat_rent, mixed]
+  })
+}
+
+test "an agreement and its booking outlast a restart" {
+  play(() => {
+    ann = first_offer()
+    ann.house.send(ann.answering(:accepted))
+    agreed = ann.now()
+    kill()
+    start([])
+    expect ann.now() == agreed and agreed.summary.run.status is :booked
   })
 }
