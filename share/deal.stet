@@ -63,6 +63,14 @@ pub fn Deal.split(self, room: Room, audience: Audience) -> Split {
   Split { income, house, company: income - house }
 }
 
+// What one side gets at each audience size, from an empty room to a full one.
+pub fn Deal.shares(self, room: Room, side: Side) -> List<Usd> {
+  claim result.size == room.seats + 1
+  claim every audience in 0..=room.seats { result[audience] == @split(room, audience).share(side) }
+
+  List.filled_by(room.seats + 1, audience => @split(room, audience).share(side))
+}
+
 // Nobody has a reason to turn a customer away, even for a cent of rounding.
 pub proof fn another_ticket_hurts_nobody(deal: Deal, room: Room, fewer: Audience, more: Audience) {
   require fewer <= more

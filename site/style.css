@@ -11,7 +11,7 @@
 
 /* The frame */
 h1 { font-size: 2.1rem; line-height: 1.15; overflow-wrap: anywhere }
-h2 { font-size: 1.35rem }
+h2 { font-family: var(--font-heading); font-size: 1.4rem }
 .shell > header { border-top: 5px solid var(--primary) }
 .brand { font-family: var(--font-heading); font-size: 1.15rem }
 .brand svg { color: var(--primary-text) }
@@ -40,7 +40,42 @@ h2 { font-size: 1.35rem }
 .facts dt { color: var(--muted-foreground); font-size: .8rem; font-weight: 400 }
 .facts dd { margin: 0; font-size: 1.05rem; font-weight: 600; font-variant-numeric: tabular-nums }
 
+/* Tone 1 is the house, 2 is the company, and 0 is neither. The rest tell companies apart. */
+.tone-0 { --tone: var(--muted-foreground) }
+.tone-1 { --tone: light-dark(#a85400, #f2ad55) }
+.tone-2 { --tone: light-dark(#087580, #54c8d1) }
+
+/* What's under a chart */
+.readout { container-type: inline-size }
+.readout h3 { margin-bottom: .5rem; font-family: inherit; font-size: .95rem }
+.readout dl { display: grid; grid-template-columns: repeat(3, minmax(0, 1fr)); gap: 1.5rem; margin: 0 }
+.readout dl > div { position: relative; display: block; padding: .65rem .85rem; border-radius: var(--radius); background: color-mix(in srgb, var(--tone) 8%, transparent) }
+.readout dl > div + div::before { content: "+" / ""; position: absolute; top: 50%; left: -.75rem; translate: -50% -50%; color: var(--muted-foreground); font-size: 1.15rem }
+.readout dl > div:last-child::before { content: "=" / "" }
+.readout dt { color: var(--tone); font-size: .85rem; font-weight: 600 }
+.readout dd { margin: 0; font-size: .8rem; font-variant-numeric: tabular-nums }
+.readout .amount { font-size: 1.6rem; font-weight: 650; line-height: 1.25 }
+.readout .total { color: var(--muted-foreground) }
+@container (width < 32rem) {
+  .readout dl { grid-template-columns: minmax(0, 1fr); gap: 1.1rem }
+  .readout dl > div { display: grid; grid-template-columns: 1fr auto; align-items: baseline; gap: 0 .5rem }
+  .readout dl > div + div::before { top: -.6rem; left: 50% }
+  .readout .amount { font-size: 1.3rem; text-align: end }
+  .readout .total { grid-column: 2; text-align: end }
+}
+.findings { display: grid; gap: .35rem; margin: 0; padding: 0; list-style: none; font-size: .9rem }
+.findings li { padding-left: .7rem; border-left: 3px solid var(--tone, var(--border)); overflow-wrap: anywhere }
+.findings b { font-weight: 600 }
+
 /* Signing in */
+.curtain { padding: clamp(2rem, 6vw, 4rem) 1rem; background: radial-gradient(ellipse at 25% 0, #ffd98a30, transparent 60%), repeating-linear-gradient(90deg, #0000 0, #0003 2rem, #ffffff08 3.2rem, #0000 4.5rem), var(--curtain); border-bottom: 4px solid var(--footlight) }
+.curtain > div { display: grid; grid-template-columns: repeat(auto-fit, minmax(min(20rem, 100%), 1fr)); align-items: center; gap: 2rem 3rem; max-width: 60rem; margin-inline: auto }
+.pitch { display: grid; gap: 1rem; color: #fbeff4; font-size: 1.1rem }
+.pitch > * { margin: 0 }
+.pitch h1 { color: inherit; font-size: clamp(2.5rem, 6vw, 4rem); line-height: 1.02 }
+.pitch em, .pitch svg { color: var(--footlight) }
+.pitch svg { width: 2.75rem; height: 2.75rem }
+.example { max-width: 52rem; margin: 2.5rem auto; padding-inline: 1rem }
 .sign-in { width: 100%; max-width: 24rem; margin-inline: auto }
 .signed-out { visibility: hidden }
 .sign-in-again { width: 26rem; border: 0; background: none; box-shadow: none }

@@ -1,0 +1,92 @@
+// A chart of amounts from an empty room to a full one, with a marker for one audience size. The SVG
+// stretches to fill its box, so the labels are HTML, which stays the same size on any screen.
+import ../../share/listing { Seats, Usd }
+import ./scale { Scale }
+import ./words { dollars }
+
+// `amounts` has one for each audience size. `tone` picks a color in chart.css.
+pub data Line { key label: Text, tone: Int, is_faint: Bool = false, amounts: List<Usd> }
+
+// Audience sizes to shade, and what's true of them. Tone 0 isn't shaded.
+pub data Band { key first: Int, last: Int, tone: Int, label: Text }
+
+pub view Chart(label: Str, seats: Seats, lines: List<Line>, bands: List<Band>, edit audience: Int) {
+  live axis = Scale(lines.flat_map(line => line.amounts))
+  var is_dragging = false
+
+  fn move_marker(event: PointerEvent) {
+    @audience = (event.x / event.width * F64(seats)).round().to_int_clamped(0, seats)
+  }
+
+  <div class="chart">
+    <ul class="legend">
+      for line in lines {
+        <li class="tone-{line.tone}" class.faint={line.is_faint}>{line.label}</li>
+      }
+    </ul>
+    <div
+      class="plot"
+      on.pointerdown={
+        @is_dragging = true
+        move_marker(event)
+      }
+      on.pointermove={if @is_dragging { move_marker(event) }}
+      on.pointerup={@is_dragging = false}
+      on.pointercancel={@is_dragging = false}
+    >
+      for band in bands { <Shading band={band} seats={seats}/> }
+      for tick in @axis.ticks() key tick.units {
+        <div class="gridline" class.zero={tick == 0} style.top="{@axis.y(tick)}%">
+          <span>{dollars(tick)}</span>
+        </div>
+      }
+      <svg viewBox="0 0 100 100" preserveAspectRatio="none" role="img" aria-label={label}>
+        for i, line in reverse lines {
+          <polyline
+            class="tone-{line.tone}"
+            class.faint={line.is_faint}
+            class.covered={lines[..i].any(other => other.amounts == line.amounts)}
+            data-line={line.label}
+            points={@axis.points(line.amounts, seats)}
+          />
+        }
+      </svg>
+      <Marker lines={lines} axis={@axis} seats={seats} audience={@audience}/>
+    </div>
+    <AudienceAxis seats={seats} audience={edit @audience}/>
+  </div>
+}
+
+view Shading(band: Band, seats: Seats) {
+  (left, right) = (scale.left_edge(band.first, seats), scale.left_edge(band.last + 1, seats))
+
+  <div
+    class="band tone-{band.tone}"
+    style.left="{left.round_to(2)}%"
+    style.width="{(right - left).round_to(2)}%"
+    title="{words.sizes(band.first, band.last)}: {band.label}"
+  >
+    <span><b>{words.sizes(band.first, band.last)}</b><span>{band.label}</span></span>
+  </div>
+}
+
+view Marker(lines: List<Line>, axis: Scale, seats: Seats, audience: Int) {
+  <div class="marker" style.left="{scale.x(audience, seats).round_to(2)}%">
+    for line in lines if not line.is_faint {
+      amount = line.amounts.get(audience) else continue
+      <i class="tone-{line.tone}" style.top="{axis.y(amount).round_to(2)}%"></i>
+    }
+  </div>
+}
+
+view AudienceAxis(seats: Seats, edit audience: Int) {
+  <div class="audience-axis">
+    <div class="ticks" aria-hidden="true">
+      for tick in scale.audience_ticks(seats) {
+        <span style.left="{scale.x(tick, seats)}%">"{tick}"</span>
+      }
+    </div>
+    <input type="range" aria-label="Tickets sold" min="0" max={seats} value={edit @audience}/>
+    <p><span>"Empty room"</span><span>"Tickets sold"</span><span>"Full room"</span></p>
+  </div>
+}

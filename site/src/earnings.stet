@@ -1,0 +1,115 @@
+// What each side would earn from a deal, and how that compares with the deal before it.
+import ../../share/comparison { Stretch }
+import ../../share/deal { Audience, Deal, Side, Split }
+import ../../share/listing { Performances, Room }
+import ./chart { Band, Chart, Line }
+import ./words { dollars }
+
+// A deal and what to call it in a sentence, such as "offer 2" or "your draft".
+pub data Named { name: Text, deal: Deal }
+
+pub view Earnings(room: Room, performances: Performances, newest: Named, previous: Named?) {
+  var picked = room.seats * 2 / 3
+  live audience: Audience = @picked.clamp(0, room.seats)
+  live gains = if previous is some(before) { comparison.gains(newest.deal, before.deal, room) } else { [] }
+  live lines = lines_for(newest, room, is_faint: false)
+    + (previous.map(before => lines_for(before, room, is_faint: true)) else [])
+
+  <Chart
+    label="What the house and the company would each earn from one performance"
+    seats={room.seats}
+    lines={@lines}
+    bands={@gains.map(band_for)}
+    audience={edit @picked}
+  />
+  <Readout
+    audience={@audience}
+    room={room}
+    performances={performances}
+    split={newest.deal.split(room, @audience)}
+    previous={previous}
+  />
+  <ul class="findings">
+    for stretch in @gains key stretch.first {
+      <li class="tone-{tone(stretch.answer)}">
+        <b>"{words.tickets(stretch.first, stretch.last)}: "</b>
+        {verdict(stretch.answer, newest.name, previous?.name else "")}
+      </li>
+    }
+    <li class="break-even">{break_even_sentence(newest.deal, room)}</li>
+  </ul>
+}
+
+// The two sides' amounts at one audience size, laid out as the sum that they are.
+view Readout(
+  audience: Audience,
+  room: Room,
+  performances: Performances,
+  split: Split,
+  previous: Named?,
+) {
+  total = split.times(performances)
+
+  <div class="readout">
+    <h3>"With {audience} of {room.seats} seats sold"</h3>
+    <dl>
+      for side in Side.all {
+        <div class="tone-{tone(side)}">
+          <dt>{words.side_title(side)}</dt>
+          <dd class="amount" class.danger={split.share(side) < 0}>{dollars(split.share(side))}</dd>
+          if previous is some(before) {
+            change = split.share(side) - before.deal.split(room, audience).share(side)
+            <dd class="change">{words.change_from(change, before.name)}</dd>
+          }
+          if performances > 1 {
+            <dd class="total">"{dollars(total.share(side))} over {performances} shows"</dd>
+          }
+        </div>
+      }
+      <div class="tone-0">
+        <dt>"Ticket income"</dt>
+        <dd class="amount">{dollars(split.income)}</dd>
+        if previous is not none {
+          <dd class="change">"{audience} × {dollars(room.ticket_price)}"</dd>
+        }
+        if performances > 1 {
+          <dd class="total">"{dollars(total.income)} over {performances} shows"</dd>
+        }
+      </div>
+    </dl>
+  </div>
+}
+
+pub table tone(side: Side?) -> Int {
+  none           => 0
+  some(:house)   => 1
+  some(:company) => 2
+}
+
+fn lines_for(named: Named, room: Room, is_faint: Bool = false) -> List<Line> {
+  Side.all.map(side => Line {
+    label: "{words.side_title(side)}, {named.name}",
+    tone: tone(side),
+    is_faint,
+    amounts: named.deal.shares(room, side),
+  })
+}
+
+fn band_for(stretch: Stretch<Side?>) -> Band {
+  label = if stretch.answer is some(side) { "{side.name} gains" } else { "no change" }
+  Band { first: stretch.first, last: stretch.last, tone: tone(stretch.answer), label }
+}
+
+fn verdict(gainer: Side?, newest: Str, previous: Str) -> Text {
+  side = gainer else return "{newest} pays the same as {previous}."
+  "{newest} beats {previous} for the {side.name}."
+}
+
+fn break_even_sentence(deal: Deal, room: Room) -> Text {
+  match deal.break_even(room) {
+    none => "The company loses money even in a full room."
+    some(0) => "The company never owes more than the tickets bring in."
+    some(needed) =>
+      "The company needs {needed.with_noun("ticket", "tickets")} to cover what it owes the house."
+  }
+}

@@ -1,0 +1,68 @@
+// These read the chart back, on the example that a visitor sees: 40% of the door against a rent of
+// $240, in 60 seats at $20.
+import test_tabs { BrowserTab, css, open_tab }
+import server/scenarios
+import ./main { play }
+
+with scenarios, test_tabs
+
+// Where a line is drawn at each of these audience sizes.
+pub fn points(tab: BrowserTab, line: Str, sizes: [Int]) -> List<Text> {
+  drawn = tab.attribute(css("polyline[data-line='{line}']"), "points") else panic("no such line")
+  all = drawn.words().list()
+  sizes.map(size => Text(all[size]))
+}
+
+test "each line is drawn at the height of its amounts" {
+  play(() => {
+    tab = open_tab("/")
+    expect tab.texts(css(".gridline"))
+      == ["-$400", "-$200", "$0", "$200", "$400", "$600", "$800", "$1,000"]
+
+    // From the top, $1,000 is at 0, $0 at 71.43, and -$400 at 100.
+    expect points(tab, "House, the door split", [0, 30, 60])
+      == ["0.00,71.43", "50.00,54.29", "100.00,37.14"]
+    expect points(tab, "Company, the door split", [0, 60]) == ["0.00,71.43", "100.00,20.00"]
+    expect points(tab, "House, the flat fee", [0, 60]) == ["0.00,54.29", "100.00,54.29"]
+    expect points(tab, "Company, the flat fee", [0, 12, 60])
+      == ["0.00,88.57", "20.00,71.43", "100.00,2.86"]
+    expect tab.attribute(css(".gridline.zero"), "style")?.contains("top: 71.4") == true
+  })
+}
+
+test "the sizes at which the newer deal wins are shaded and listed" {
+  play(() => {
+    tab = open_tab("/")
+    expect tab.attribute(css(".band.tone-2"), "style") == some("left: 0%; width: 49.17%;")
+    expect tab.attribute(css(".band.tone-1"), "style") == some("left: 50.83%; width: 49.17%;")
+    expect tab.texts(css(".findings li")) == [
+      "0–29 tickets: the door split beats the flat fee for the company.",
+      "30 tickets: the door split pays the same as the flat fee.",
+      "31–60 tickets: the door split beats the flat fee for the house.",
+      "The company never owes more than the tickets bring in.",
+    ]
+  })
+}
+
+test "the slider picks the audience whose amounts are shown" {
+  play(() => {
+    tab = open_tab("/")
+    tab.type("Tickets sold", "10")
+    expect tab.is_visible("With 10 of 60 seats sold")
+    expect tab.texts(css(".readout .amount")) == ["$80", "$120", "$200"]
+    expect tab.texts(css(".readout .change"))
+      == ["$160 less than the flat fee", "$160 more than the flat fee", "10 × $20"]
+    expect tab.texts(css(".readout .total"))
+      == ["$640 over 8 shows", "$960 over 8 shows", "$1,600 over 8 shows"]
+  })
+}
+
+test "pressing on the chart moves the marker there" {
+  play(() => {
+    tab = open_tab("/")
+    tab.point_at(css(".plot"), tab.bounding_box(css(".plot")).width / 4.0, 50.0)
+    tab.pointer_down()
+    tab.pointer_up()
+    expect tab.value("Tickets sold") == "15" and tab.is_visible("With 15 of 60 seats sold")
+  })
+}
