@@ -45,6 +45,25 @@ h2 { font-family: var(--font-heading); font-size: 1.4rem }
 .tone-1 { --tone: light-dark(#a85400, #f2ad55) }
 .tone-2 { --tone: light-dark(#087580, #54c8d1) }
 
+/* A negotiation has its chart on the left, or below the offer on a narrow screen. */
+.bargain { display: grid; grid-template-columns: minmax(0, 1fr); align-items: start; gap: 1.25rem }
+@media (width >= 60rem) {
+  .bargain { grid-template-columns: minmax(0, 1fr) 23rem; grid-template-rows: auto 1fr }
+  .earnings-panel { grid-area: 1 / 1 / span 2 }
+}
+.offer-panel { border-top: 4px solid var(--primary); outline: none }
+.offer-panel.agreed { border-top-color: var(--success-mark) }
+.offer-panel h3 { padding-top: 1rem; border-top: 1px solid var(--border) }
+.situation { overflow-wrap: anywhere }
+.terms { justify-content: space-between; gap: .5rem 1rem }
+.terms dd { font-size: 1.45rem }
+blockquote.prose { margin: 0; padding-left: .75rem; border-left: 3px solid var(--border); color: var(--muted-foreground); font-style: italic }
+.shapes { display: flex; flex-wrap: wrap; gap: .4rem }
+.term-fields { display: grid; grid-template-columns: repeat(3, minmax(0, 1fr)); align-items: start; gap: .5rem }
+.term-fields input { min-width: 0 }
+.hint { font-size: .82rem }
+.back { display: flex; align-items: center; gap: .35rem; text-decoration: none }
+
 /* What's under a chart */
 .readout { container-type: inline-size }
 .readout h3 { margin-bottom: .5rem; font-family: inherit; font-size: .95rem }

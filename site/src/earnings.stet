@@ -11,7 +11,12 @@ pub data Named { name: Text, deal: Deal }
 pub view Earnings(room: Room, performances: Performances, newest: Named, previous: Named?) {
   var picked = room.seats * 2 / 3
   live audience: Audience = @picked.clamp(0, room.seats)
-  live gains = if previous is some(before) { comparison.gains(newest.deal, before.deal, room) } else { [] }
+  live gains = if previous is some(before) {
+    comparison.gains(newest.deal, before.deal, room)
+  } else {
+    []
+  }
+
   live lines = lines_for(newest, room, is_faint: false)
     + (previous.map(before => lines_for(before, room, is_faint: true)) else [])
 

@@ -1,19 +1,31 @@
-// One run.
+// One run. A company makes its offers here.
 import calls
 import icons { Icon }
 import widgets/dialog
 import ../../src/account
+import ../../src/negotiations
 import ../../src/runs { Run }
+import ./first_offer { FirstOffer }
 import ./layout { Shell }
+import ./negotiation_screen { Bargaining }
 import ./run_parts { RunHeading }
 
 view RunScreen(id: Text) at "/runs/{id}" in Shell {
   live run = await Server.runs.one(id)
   live is_house = await Server.account.is_staff()
+  live mine = await Server.negotiations.mine(id)
 
   <title>{@run.listing.title}</title>
   <RunHeading run={@run}/>
-  if @is_house { <HouseTools run={@run}/> }
+  if @is_house {
+    <HouseTools run={@run}/>
+  } else if @mine is some(negotiation) {
+    <Bargaining negotiation={negotiation}/>
+  } else if @run.status is :open {
+    <FirstOffer run={@run}/>
+  } else {
+    <p class="empty">"This run is no longer taking offers."</p>
+  }
 }
 
 view HouseTools(run: Run) {

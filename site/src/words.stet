@@ -1,6 +1,6 @@
 // How amounts and dates are written on every screen.
 import locale
-import ../../share/deal { Side }
+import ../../share/deal { Deal, Percent, Side }
 import ../../share/listing { Listing, Usd }
 
 // Leaves the cents off a whole number of dollars.
@@ -31,4 +31,19 @@ pub fn tickets(first: Int, last: Int) -> Text {
 pub table side_title(side: Side) -> Str {
   :house   => "House"
   :company => "Company"
+}
+
+pub fn percent(share: Percent) -> Text { "{locale.number(F64(share), max_decimals: 2)}%" }
+
+// What the house gets, leaving out the terms that are zero.
+pub fn terms(deal: Deal) -> Text {
+  var parts = List<Text>()
+  if deal.rent > 0 { parts.push("{dollars(deal.rent)} rent") }
+  if deal.percent > 0 { parts.push("{percent(deal.percent)} of the door") }
+  if parts.is_empty() {
+    return if deal.minimum > 0 { "a {dollars(deal.minimum)} minimum" } else { "nothing" }
+  }
+
+  sum = parts.join(" + ")
+  if deal.minimum > 0 { "{sum}, at least {dollars(deal.minimum)}" } else { sum }
 }

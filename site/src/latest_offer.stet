@@ -1,0 +1,114 @@
+// The latest offer in a negotiation, and the moves that this side can make about it.
+import calls
+import widgets/dialog
+import ../../share/deal { Deal }
+import ../../share/stage { Stage }
+import ../../src/negotiations { Negotiation, Offer, Summary }
+import ../../src/offers
+import ../../src/talks { Answer }
+import ./offer_form { OfferForm }
+import ./words { dollars }
+
+// `drafted` has the terms that are being typed, and is none unless the form is open.
+pub view LatestOffer(negotiation: Negotiation, latest: Offer, edit drafted: Deal?) {
+  live summary = negotiation.summary
+  live decision = calls.deciding_on(@summary.position)
+  live is_open = @summary.run.status is :open
+
+  fn answer(given: Answer) {
+    if await confirm(given, @summary) { await Server.offers.answer(@decision.seen, given) }
+  }
+
+  <div class="card stack offer-panel" class.agreed={@summary.stage is :agreed} tabindex="-1">
+    <div class="row">
+      <h2>
+        if @summary.stage is :agreed { "The deal" } else { "Offer {latest.number}" }
+      </h2>
+      <span class="end"><StageBadge stage={@summary.stage}/></span>
+    </div>
+    <p class="situation" role="status">{situation(@summary, latest)}</p>
+    <Terms deal={latest.deal}/>
+    if not latest.note.is_blank() { <blockquote class="prose">{latest.note}</blockquote> }
+    if @is_open and @drafted is not none {
+      <h3>"Your new offer"</h3>
+      <OfferForm
+        start={latest.deal}
+        room={@summary.run.listing.room}
+        on.preview={@drafted = value}
+        on.send={
+          await Server.offers.counter(@decision.seen, value)
+          @drafted = none
+        }
+      >
+        <button class="primary">"Send offer"</button>
+        <button type="button" on.click={@drafted = none}>"Cancel"</button>
+      </OfferForm>
+    } else if @is_open {
+      <div class="row">
+        if negotiation.may_answer.has(:accepted) {
+          <button class="primary" on.click={await answer(:accepted)}>"Accept"</button>
+        }
+        <button on.click={@drafted = latest.deal}>{counter_label(@summary.stage)}</button>
+        for given in negotiation.may_answer if given is not :accepted {
+          <button class="ghost end" on.click={await answer(given)}>
+            if given is :declined { "Decline" } else { "Withdraw" }
+          </button>
+        }
+      </div>
+    }
+  </div>
+}
+
+view Terms(deal: Deal) {
+  <dl class="facts terms">
+    <div><dt>"Rent per show"</dt><dd>{dollars(deal.rent)}</dd></div>
+    <div><dt>"Of the door"</dt><dd>{words.percent(deal.percent)}</dd></div>
+    <div><dt>"House minimum"</dt><dd>{dollars(deal.minimum)}</dd></div>
+  </dl>
+}
+
+pub view StageBadge(stage: Stage) {
+  <span class="badge" class.primary={stage is :your_turn} class.success={stage is :agreed}>
+    {stage.label}
+  </span>
+}
+
+table counter_label(stage: Stage) -> Str {
+  :your_turn  => "Counter"
+  :their_turn => "Revise"
+  else        => "Make a new offer"
+}
+
+fn situation(summary: Summary, latest: Offer) -> Text {
+  them = if summary.my_side is :house { summary.company } else { "The house" }
+  maker = if latest.side == summary.my_side { "You" } else { them }
+  receiver = if latest.side == summary.my_side { them } else { "You" }
+  match summary.stage {
+    :your_turn => "{them} sent you these terms."
+    :their_turn => "You sent these terms. {them} can accept them at any time."
+    :agreed => "{receiver} accepted offer {latest.number}. The run is booked for {summary.company}."
+    :declined => "{receiver} declined these terms. Either side can send new ones."
+    :withdrawn => "{maker} withdrew these terms. Either side can send new ones."
+    :booked_elsewhere => "Another company has booked this run."
+    :run_closed => "This run is no longer taking offers."
+  }
+}
+
+fn confirm(given: Answer, summary: Summary) -> Bool {
+  number = summary.position.number
+  if given is :accepted {
+    terms = words.terms(summary.position.deal)
+    return await dialog.confirm(
+      "Accept offer {number}?",
+      detail: "This books “{summary.run.listing.title}” for {summary.company}, and can't be undone. For each show, the house gets {terms}.",
+      accept: "Accept and book",
+    )
+  }
+
+  verb = if given is :declined { "Decline" } else { "Withdraw" }
+  await dialog.confirm(
+    "{verb} offer {number}?",
+    detail: "It can't be accepted after that, but either side can send a new one.",
+    accept: "{verb} it",
+  )
+}

@@ -1,0 +1,67 @@
+// The form for an offer, which tells its parent the terms as they're typed so that it can chart
+// them.
+import editing { Draft }
+import ../../share/deal { Deal, Fee }
+import ../../share/listing { Room, Usd }
+import ../../src/offers { Proposal }
+import ./run_parts { AmountField }
+
+// `children` are the form's buttons.
+pub view OfferForm(start: Deal, room: Room, on.preview: Deal, on.send: Proposal, children: view()) {
+  var draft = Draft<Proposal>.blank().preset((edit new) => new.deal.set(start))
+  live typed = @draft.deal.value()
+
+  task preview {
+    restart on @typed
+
+    if @typed is some(deal) { on.preview(deal) }
+  }
+
+  <form edits={edit @draft} key={1} on.submit={await on.send(form)}>
+    <div class="shapes" role="group" aria-label="Start from a common deal">
+      for shape in Shape.all {
+        <button type="button" class="small" on.click={@draft.deal.set(shape.deal(room))}>
+          {shape.label}
+        </button>
+      }
+    </div>
+    <div class="term-fields">
+      <AmountField label="Flat rent" unit="$" value={edit @draft.deal.rent}/>
+      <AmountField label="Door share" unit="%" value={edit @draft.deal.percent}/>
+      <AmountField label="Minimum" unit="$" value={edit @draft.deal.minimum}/>
+    </div>
+    <p class="muted hint">
+      "For each show, the house gets the rent plus its share of ticket income, or the minimum if that's more."
+    </p>
+    <div>
+      <label>
+        "Note" <textarea rows="2" placeholder="Optional" value={edit @draft.note}></textarea>
+      </label>
+    </div>
+    <footer>children()</footer>
+  </form>
+}
+
+table Shape | label: Str {
+  flat      | "Flat fee"
+  split     | "Door split"
+  both      | "Some of each"
+}
+
+// A starting point that's in proportion to the room.
+fn Shape.deal(self, room: Room) -> Deal {
+  match self {
+    :flat => Deal { rent: part_of_full_room(room, 20), percent: 0, minimum: 0 }
+    :split => Deal { rent: 0, percent: 35, minimum: 0 }
+    :both => Deal {
+      rent: part_of_full_room(room, 5),
+      percent: 25,
+      minimum: part_of_full_room(room, 15),
+    }
+  }
+}
+
+// This is rounded down to whole dollars. A fifth of the largest room's income is the largest fee.
+fn part_of_full_room(room: Room, percent: Int) -> Fee {
+  Usd.units(room.ticket_price.units * room.seats * percent / 10_000 * 100)
+}

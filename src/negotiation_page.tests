@@ -1,0 +1,142 @@
+// Both sides of a negotiation, through the page.
+import test_tabs { BrowserTab, css }
+import server/scenarios { becomes_true, wait }
+import ./account { joined, signed_in }
+import ./examples { door_split, flat_rent, mixed, spring }
+import ./main { play }
+import ./offers { Table, bid, first_offer }
+import ./runs
+
+with scenarios, test_tabs
+
+fn company_tab(talks: Table) -> BrowserTab { talks.company.open_tab("/runs/{talks.run_id}") }
+
+fn house_tab(talks: Table) -> BrowserTab {
+  talks.house.open_tab("/runs/{talks.run_id}/with/{talks.now().summary.position.company_id}")
+}
+
+fn type_terms(tab: BrowserTab, rent: Str, percent: Str, minimum: Str) {
+  tab.type("Flat rent", rent)
+  tab.type("Door share", percent)
+  tab.type("Minimum", minimum)
+}
+
+fn amounts_at(tab: BrowserTab, audience: Int) -> List<Text> {
+  tab.type("Tickets sold", "{audience}")
+  tab.texts(css(".readout .amount"))
+}
+
+test "a company sees its draft charted as it types, is told of a mistake, and sends it" {
+  play(() => {
+    tab = joined("ann").open_tab("/runs/{signed_in("admin").send(Server.runs.post(spring()))}")
+    tab.click("Some of each")
+    expect amounts_at(tab, 60) == ["$360", "$840", "$1,200"]
+
+    type_terms(tab, "100", "125", "250")
+    tab.click("Send offer")
+    expect tab.is_visible("Enter a percentage from 0 to 100.")
+    tab.type("Door share", "12.5")
+    expect amounts_at(tab, 0) == ["$250", "-$250", "$0"]
+    expect tab.is_visible("The company needs 13 tickets to cover what it owes the house.")
+
+    tab.type("Note", "It's a two-hander.")
+    tab.click("Send offer")
+    expect tab.texts(css(".terms dd")) == ["$100", "12.5%", "$250"]
+    expect tab.is_visible("Awaiting their reply") and tab.is_visible("It's a two-hander.")
+    expect not tab.is_visible("Accept")
+  })
+}
+
+test "the house counters, and the company sees where that beats its own offer and accepts" {
+  play(() => {
+    ann = first_offer()
+    (house, company) = (house_tab(ann), company_tab(ann))
+    house.click("Counter")
+    expect house.value("Flat rent") == "300.00"
+    type_terms(house, "100", "25", "250")
+    expect house.is_visible("41–60 tickets: your draft beats offer 1 for the house.")
+    house.click("Send offer")
+    expect house.is_visible("Revise") and not house.is_visible("Accept")
+
+    expect becomes_true(5s, () => company.is_visible("Your turn"))
+    expect company.texts(css(".findings li")) == [
+      "0–39 tickets: offer 2 beats offer 1 for the company.",
+      "40 tickets: offer 2 pays the same as offer 1.",
+      "41–60 tickets: offer 2 beats offer 1 for the house.",
+      "The company needs 13 tickets to cover what it owes the house.",
+    ]
+    expect amounts_at(company, 50) == ["$350", "$650", "$1,000"]
+
+    wait(1s)
+    company.click("Accept")
+    expect company.has_text(css("dialog"), "gets $100 rent + 25% of the door, at least $250.")
+    company.click("Accept and book")
+    expect company.is_visible("You accepted offer 2. The run is booked for ann.")
+    expect becomes_true(
+      5s,
+      () => house.is_visible("ann accepted offer 2. The run is booked for ann."),
+    )
+    expect house.count(css(".offer-panel button")) == 0
+  })
+}
+
+test "an offer that changes while the house is confirming isn't accepted" {
+  play(() => {
+    ann = first_offer()
+    house = house_tab(ann)
+    house.click("Accept")
+    ann.company.send(ann.countering(door_split))
+    wait(5s)
+    house.click("Accept and book")
+    expect house.has_text(css("body"), "changed") and ann.now().summary.stage is :their_turn
+  })
+}
+
+test "an offer is declined or withdrawn, and then a new one is made" {
+  play(() => {
+    ann = first_offer()
+    tab = house_tab(ann)
+    tab.click("Decline")
+    tab.click("Decline it")
+    expect tab.is_visible("You declined these terms. Either side can send new ones.")
+
+    tab.click("Make a new offer")
+    tab.click("Door split")
+    tab.click("Send offer")
+    tab.click("Withdraw")
+    tab.click("Withdraw it")
+    expect company_tab(ann)
+      .is_visible("The house withdrew these terms. Either side can send new ones.")
+  })
+}
+
+test "a counteroffer is sent once, whatever the network does" {
+  play(() => {
+    ann = first_offer()
+    tab = company_tab(ann)
+    tab.click("Revise")
+    type_terms(tab, "0", "50", "0")
+    tab.set_network(each(:lost_request(1), :lost_reply(1), :repeat(5s)))
+    tab.click("Send offer")
+    wait(45s)
+    expect ann.now().offers.map(it => it.deal) == [flat_rent, door_split]
+    expect tab.is_visible("Offer 2") and not tab.is_visible("Send offer")
+  })
+}
+
+test "a company that loses the run while drafting is told so, and not who won or how" {
+  play(() => {
+    ann = first_offer()
+    winner = bid(ann.house, ann.run_id, "winner", mixed, note: "A secret note")
+    tab = company_tab(ann)
+    tab.click("Revise")
+    ann.house.send(winner.answering(:accepted))
+    expect becomes_true(5s, () => tab.is_visible("Another company has booked this run."))
+    expect tab.count(css(".offer-panel button")) == 0 and not tab.screen().contains("your draft")
+    expect not tab.received_text().contains("winner")
+      and not tab.received_text().contains("secret note")
+
+    tab.visit("/runs/{ann.run_id}/with/{winner.now().summary.position.company_id}")
+    expect tab.is_visible("There's no such negotiation.")
+  })
+}
