@@ -140,3 +140,47 @@ test "a company that loses the run while drafting is told so, and not who won or
     expect tab.is_visible("There's no such negotiation.")
   })
 }
+
+test "the history has every offer, and charts any of them against the one before" {
+  play(() => {
+    ann = first_offer()
+    ann.house.send(ann.countering(door_split, note: "Share the risk?"))
+    ann.company.send(ann.answering(:declined))
+    ann.company.send(ann.countering(mixed))
+    tab = company_tab(ann)
+    expect tab.texts(css(".history button"))
+      == ["Offer 3, from the company", "Offer 2, from the house", "Offer 1, from the company"]
+    expect tab.texts(css(".history .offered")) == [
+      "House gets $100 rent + 25% of the door, at least $250",
+      "House gets 50% of the door",
+      "House gets $300 rent",
+    ]
+    expect tab.texts(css(".history li:nth-child(2) .badge")) == ["declined"]
+    expect tab.is_visible("0–24 tickets: offer 3 beats offer 2 for the house.")
+
+    tab.click("Chart offer 2")
+    expect tab.is_visible("0–29 tickets: offer 2 beats offer 1 for the company.")
+    expect tab.has_text(css(".alert"), "This is offer 2, which has been replaced.")
+    tab.click("Chart offer 1")
+    expect tab.count(css(".band")) == 0 and amounts_at(tab, 5) == ["$300", "-$200", "$100"]
+
+    // Someone who is about to decide on a new offer mustn't be looking at an old one's chart.
+    ann.house.send(ann.countering(flat_rent))
+    expect becomes_true(5s, () => {
+      tab.is_visible("0–39 tickets: offer 4 beats offer 3 for the house.")
+    })
+  })
+}
+
+test "the table has the figures for each audience size" {
+  play(() => {
+    ann = first_offer()
+    ann.house.send(ann.countering(mixed))
+    tab = company_tab(ann)
+    tab.click("Show the figures for every audience size")
+    expect tab.texts(css("tbody tr:nth-child(4) td")) == ["3", "$250", "-$190", "$60", "Company"]
+    tab.click("Tickets")
+    expect tab.texts(css("tbody tr:nth-child(1) td")) == ["60", "$400", "$800", "$1,200", "House"]
+    expect tab.texts(css("tbody tr:nth-child(21) td")) == ["40", "$300", "$500", "$800", "Neither"]
+  })
+}

@@ -3,6 +3,7 @@ import ../../share/comparison { Stretch }
 import ../../share/deal { Audience, Deal, Side, Split }
 import ../../share/listing { Performances, Room }
 import ./chart { Band, Chart, Line }
+import ./seat_table { SeatTable }
 import ./words { dollars }
 
 // A deal and what to call it in a sentence, such as "offer 2" or "your draft".
@@ -10,6 +11,7 @@ pub data Named { name: Text, deal: Deal }
 
 pub view Earnings(room: Room, performances: Performances, newest: Named, previous: Named?) {
   var picked = room.seats * 2 / 3
+  var shows_table = false
   live audience: Audience = @picked.clamp(0, room.seats)
   live gains = if previous is some(before) {
     comparison.gains(newest.deal, before.deal, room)
@@ -43,6 +45,14 @@ pub view Earnings(room: Room, performances: Performances, newest: Named, previou
     }
     <li class="break-even">{break_even_sentence(newest.deal, room)}</li>
   </ul>
+  <div>
+    <button class="link" aria-expanded={@shows_table} on.click={@shows_table = not @shows_table}>
+      if @shows_table { "Hide the figures" } else { "Show the figures for every audience size" }
+    </button>
+  </div>
+  if @shows_table {
+    <SeatTable room={room} newest={newest.deal} previous={previous?.deal}/>
+  }
 }
 
 // The two sides' amounts at one audience size, laid out as the sum that they are.

@@ -4,7 +4,7 @@ import widgets/dialog
 import ../../share/deal { Deal }
 import ../../share/stage { Stage }
 import ../../src/negotiations { Negotiation, Offer, Summary }
-import ../../src/offers
+import ../../src/offers { Proposal }
 import ../../src/talks { Answer }
 import ./offer_form { OfferForm }
 import ./words { dollars }
@@ -30,19 +30,12 @@ pub view LatestOffer(negotiation: Negotiation, latest: Offer, edit drafted: Deal
     <Terms deal={latest.deal}/>
     if not latest.note.is_blank() { <blockquote class="prose">{latest.note}</blockquote> }
     if @is_open and @drafted is not none {
-      <h3>"Your new offer"</h3>
-      <OfferForm
-        start={latest.deal}
-        room={@summary.run.listing.room}
+      <CounterForm
+        summary={@summary}
         on.preview={@drafted = value}
-        on.send={
-          await Server.offers.counter(@decision.seen, value)
-          @drafted = none
-        }
-      >
-        <button class="primary">"Send offer"</button>
-        <button type="button" on.click={@drafted = none}>"Cancel"</button>
-      </OfferForm>
+        on.send={await Server.offers.counter(@decision.seen, value)}
+        on.close={@drafted = none}
+      />
     } else if @is_open {
       <div class="row">
         if negotiation.may_answer.has(:accepted) {
@@ -57,6 +50,23 @@ pub view LatestOffer(negotiation: Negotiation, latest: Offer, edit drafted: Deal
       </div>
     }
   </div>
+}
+
+// This is a view of its own, so that a slow save can't close a form that has been opened since.
+view CounterForm(summary: Summary, on.preview: Deal, on.send: Proposal, on.close) {
+  <h3>"Your new offer"</h3>
+  <OfferForm
+    start={summary.position.deal}
+    room={summary.run.listing.room}
+    on.preview={on.preview(value)}
+    on.send={
+      await on.send(value)
+      on.close()
+    }
+  >
+    <button class="primary">"Send offer"</button>
+    <button type="button" on.click={on.close()}>"Cancel"</button>
+  </OfferForm>
 }
 
 view Terms(deal: Deal) {

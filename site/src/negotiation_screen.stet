@@ -3,6 +3,7 @@ import icons { Icon }
 import ../../share/deal { Deal }
 import ../../src/negotiations { Negotiation, Offer }
 import ./earnings { Earnings, Named }
+import ./history { History }
 import ./latest_offer { LatestOffer }
 import ./layout { Shell }
 import ./run_parts { RunFacts }
@@ -31,16 +32,30 @@ view NegotiationScreen(
 
 pub view Bargaining(negotiation: Negotiation) {
   var drafted: Deal? = none
+  var picked: Int? = none
   live run = negotiation.summary.run
   live draft = if @run.status is :open { @drafted } else { none }
 
+  // A new offer or a new draft brings the chart back to the present.
+  task follow_latest {
+    restart on negotiation.offers.size, @draft
+
+    @picked = none
+  }
+
   latest = negotiation.offers.last() else return
-  (newest, previous) = charted(negotiation.offers, latest, @draft)
+  (newest, previous) = charted(negotiation.offers, @picked, @draft)
 
   <div class="bargain">
     <LatestOffer negotiation={negotiation} latest={latest} drafted={edit @drafted}/>
     <div class="card stack earnings-panel">
       <h2>"What each side earns per show"</h2>
+      if @picked is some(number) and number != latest.number {
+        <p class="alert warning">
+          <span>"This is offer {number}, which has been replaced. "</span>
+          <button class="link" on.click={@picked = none}>"Back to the latest"</button>
+        </p>
+      }
       <Earnings
         room={@run.listing.room}
         performances={@run.listing.performances}
@@ -48,16 +63,19 @@ pub view Bargaining(negotiation: Negotiation) {
         previous={previous}
       />
     </div>
+    <History
+      offers={negotiation.offers}
+      charted={if @draft is none { @picked else latest.number } else { @picked }}
+      on.pick={@picked = value}
+    />
   </div>
 }
 
-// A draft is compared with the offer that it would replace, and an offer with the one before it.
-fn charted(offers: [Offer], shown: Offer, draft: Deal?) -> (Named, Named?) {
-  if draft is some(deal) { return (Named { name: "your draft", deal }, named(shown)) }
-  (
-    named(shown),
-    offers.first_where(offer => offer.number == shown.number - 1).map(offer => named(offer)),
-  )
+// An offer is compared with the one before it, and a draft with the one that it would replace.
+fn charted(offers: [Offer], picked: Int?, draft: Deal?) -> (Named, Named?) {
+  var deals = offers.map(offer => Named { name: "offer {offer.number}", deal: offer.deal })
+  if draft is some(deal) { deals.push(Named { name: "your draft", deal }) }
+  if picked is some(number) { deals.truncate(number) }
+  newest = deals.pop() else panic("a negotiation has an offer")
+  (newest, deals.pop())
 }
-
-fn named(offer: Offer) -> Named { Named { name: "offer {offer.number}", deal: offer.deal } }
