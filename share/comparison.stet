@@ -65,3 +65,29 @@ pub fn gains(newest: Deal, previous: Deal, room: Room) -> List<Stretch<Side?>> {
 
   stretches_of(List.filled_by(room.seats + 1, size => who_gains(newest, previous, room, size)))
 }
+
+// The positions of the deals that pay the house the most. There's more than one if they tie.
+pub fn best_for_house(deals: [Deal], room: Room, audience: Audience) -> List<Int> {
+  claim every i in result { 0 <= i < deals.size }
+  claim every i in 0..deals.size {
+    result.has(i) == every other in deals {
+      other.split(room, audience).house <= deals[i].split(room, audience).house
+    }
+  }
+
+  amounts = deals.map(deal => deal.split(room, audience).house)
+  most = amounts.max() else return []
+  List.filled_by(deals.size, i => i).filter(i => amounts[i] == most)
+}
+
+// Which deals pay the house the most, from an empty room to a full one.
+pub fn leaders(deals: [Deal], room: Room) -> List<Stretch<List<Int>>> {
+  claim tiles(result, room.seats + 1)
+  claim every stretch in result {
+    every size in stretch.first..=stretch.last {
+      stretch.answer == best_for_house(deals, room, size)
+    }
+  }
+
+  stretches_of(List.filled_by(room.seats + 1, size => best_for_house(deals, room, size)))
+}

@@ -24,3 +24,14 @@ test "different terms can pay the same at every size" {
 test "a gain of one cent in a full room is marked" {
   expect marks(Deal { rent: 0.01, percent: 25, minimum: 300 }, flat) == ["0-59 tie", "60-60 house"]
 }
+
+test "the best deal for the house changes as the room fills, and a tie names both" {
+  deals = [
+    Deal { rent: 0, percent: 50, minimum: 0 },
+    Deal { rent: 1, percent: 1, minimum: 0 },
+    flat,
+  ]
+  expect leaders(deals, room).map(it => (it.first, it.last, it.answer))
+    == [(0, 29, [2]), (30, 30, [0, 2]), (31, 60, [0])]
+  expect leaders([], room).map(it => it.answer.size) == [0]
+}

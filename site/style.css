@@ -44,6 +44,12 @@ h2 { font-family: var(--font-heading); font-size: 1.4rem }
 .tone-0 { --tone: var(--muted-foreground) }
 .tone-1 { --tone: light-dark(#a85400, #f2ad55) }
 .tone-2 { --tone: light-dark(#087580, #54c8d1) }
+.tone-3 { --tone: light-dark(#7443c0, #b79af0) }
+.tone-4 { --tone: light-dark(#bb2d68, #f28ab3) }
+.tone-5 { --tone: light-dark(#47761a, #9ccc65) }
+.tone-6 { --tone: light-dark(#2160c4, #82b1ff) }
+.tone-7 { --tone: light-dark(#7a6200, #dcc65a) }
+.swatch::before { content: ""; display: inline-block; width: .65rem; height: .65rem; margin-right: .5rem; border-radius: 50%; background: var(--tone) }
 
 /* A negotiation has its chart on the left, or below the offer on a narrow screen. */
 .bargain { display: grid; grid-template-columns: minmax(0, 1fr); align-items: start; gap: 1.25rem }

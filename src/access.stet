@@ -58,6 +58,16 @@ pub fn all_talks(db: State, user: User) -> List<OpenedTalks> {
   keys.filter_map(key => find_talks(db, user, key.0, key.1))
 }
 
+pub fn talks_for_run(db: State, user: User, run_id: Str) -> List<OpenedTalks> {
+  keys: List<(Text, Text)> = if roles.is_house(user.role) {
+    db.talks.all().under(run_id).keys()
+  } else {
+    [(run_id, user.id)]
+  }
+
+  keys.filter_map(key => find_talks(db, user, key.0, key.1))
+}
+
 pub fn check_is_company(user: User) {
   if roles.is_house(user.role) {
     fail calls.forbidden("Only a company can make the first offer.")

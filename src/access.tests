@@ -99,6 +99,7 @@ test "a rival who knows every id can't read, counter or answer a company's offer
     }
 
     expect bo.send(Server.negotiations.list()).map(it => it.company) == ["bo"]
+    expect bo.send(Server.negotiations.for_run(ann.run_id)).map(it => it.company) == ["bo"]
     expect anonymous().send(reading) fails e and e.kind is :signed_out
   })
 }

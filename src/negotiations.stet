@@ -41,6 +41,10 @@ export query list(user: User, db: State, now: Now) -> List<Summary> {
   summaries.sorted_by(summary => summary.updated_at).reversed()
 }
 
+export query for_run(user: User, db: State, now: Now, run_id: Text) -> List<Summary> {
+  access.talks_for_run(db, user, run_id).map(opened => summary_of(db, opened, now))
+}
+
 export query one(user: User, db: State, now: Now, run_id: Text, company_id: Text) -> Negotiation {
   shown(db, access.talks_with(db, user, run_id, company_id), now)
 }

@@ -5,7 +5,7 @@ import ./scale { Scale }
 import ./words { dollars }
 
 // `amounts` has one for each audience size. `tone` picks a color in chart.css.
-pub data Line { key label: Text, tone: Int, is_faint: Bool = false, amounts: List<Usd> }
+pub data Line { key id: Text, label: Text, tone: Int, is_faint: Bool = false, amounts: List<Usd> }
 
 // Audience sizes to shade, and what's true of them. Tone 0 isn't shaded.
 pub data Band { key first: Int, last: Int, tone: Int, label: Text }

@@ -103,6 +103,7 @@ pub table tone(side: Side?) -> Int {
 
 fn lines_for(named: Named, room: Room, is_faint: Bool = false) -> List<Line> {
   Side.all.map(side => Line {
+    id: "{side.name} {is_faint}",
     label: "{words.side_title(side)}, {named.name}",
     tone: tone(side),
     is_faint,

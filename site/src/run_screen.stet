@@ -1,4 +1,4 @@
-// One run. A company makes its offers here.
+// One run. A company makes its offers here, and the house compares them.
 import calls
 import icons { Icon }
 import widgets/dialog
@@ -8,17 +8,24 @@ import ../../src/runs { Run }
 import ./first_offer { FirstOffer }
 import ./layout { Shell }
 import ./negotiation_screen { Bargaining }
+import ./rival_offers { RivalOffers }
 import ./run_parts { RunHeading }
 
 view RunScreen(id: Text) at "/runs/{id}" in Shell {
   live run = await Server.runs.one(id)
   live is_house = await Server.account.is_staff()
   live mine = await Server.negotiations.mine(id)
+  live summaries = await Server.negotiations.for_run(id)
 
   <title>{@run.listing.title}</title>
   <RunHeading run={@run}/>
   if @is_house {
-    <HouseTools run={@run}/>
+    <HouseTools run={@run} has_offers={not @summaries.is_empty()}/>
+    if @summaries.is_empty() {
+      <p class="empty">"No company has made an offer for this run."</p>
+    } else {
+      <RivalOffers room={@run.listing.room} summaries={@summaries}/>
+    }
   } else if @mine is some(negotiation) {
     <Bargaining negotiation={negotiation}/>
   } else if @run.status is :open {
@@ -28,7 +35,7 @@ view RunScreen(id: Text) at "/runs/{id}" in Shell {
   }
 }
 
-view HouseTools(run: Run) {
+view HouseTools(run: Run, has_offers: Bool) {
   live decision = calls.deciding_on(run)
 
   action take_down() {
@@ -45,7 +52,7 @@ view HouseTools(run: Run) {
   }
 
   <div class="row">
-    if run.status is :open {
+    if run.status is :open and not has_offers {
       <a class="button small" href="/runs/{run.id}/edit"><Icon name={icons.pencil}/>"Edit"</a>
     }
     <a class="button small" href="/runs/{run.id}/copy">

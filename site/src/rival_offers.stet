@@ -1,0 +1,144 @@
+// What the house sees of a run: every company's latest offer, side by side.
+import fields
+import locale
+import extra/data_table
+import ../../share/comparison { Stretch }
+import ../../share/deal { Audience }
+import ../../share/listing { Room, Usd }
+import ../../share/stage { Stage }
+import ../../src/negotiations { Summary }
+import ./chart { Band, Chart, Line }
+import ./latest_offer { StageBadge }
+import ./words { dollars }
+
+pub view RivalOffers(room: Room, summaries: List<Summary>) {
+  var picked = room.seats * 2 / 3
+  live audience: Audience = @picked.clamp(0, room.seats)
+
+  live in_order = summaries.sorted_by(summary => summary.id)
+  live charted =
+    @in_order.filter(summary => summary.stage.is_on_the_table() or summary.stage is :agreed)
+
+  <section class="stack">
+    <h2>"Offers"</h2>
+    <OfferTable summaries={@in_order} room={room} audience={@audience}/>
+  </section>
+  if not @charted.is_empty() {
+    <div class="card stack">
+      <h2>"What the house earns per show"</h2>
+      <Contest charted={@charted} everyone={@in_order} room={room} audience={edit @picked}/>
+    </div>
+  }
+}
+
+view Contest(charted: List<Summary>, everyone: List<Summary>, room: Room, edit audience: Int) {
+  live lines = charted.map(summary => Line {
+    id: summary.id,
+    label: if summary.stage is :their_turn {
+      "{summary.company} (your counter)"
+    } else {
+      summary.company
+    },
+    tone: tone_of(summary, everyone),
+    amounts: summary.position.deal.shares(room, :house),
+  })
+
+  live bands = if charted.size < 2 {
+    []
+  } else {
+    comparison.leaders(charted.map(summary => summary.position.deal), room)
+      .map(stretch => band_for(stretch, @lines))
+  }
+
+  <Chart
+    label="What the house would earn from each offer"
+    seats={room.seats}
+    lines={@lines}
+    bands={@bands}
+    audience={edit @audience}
+  />
+  <ul class="findings">
+    for band in @bands {
+      <li class="tone-{band.tone}">
+        <b>"{words.tickets(band.first, band.last)}: "</b>
+        "{band.label} {if band.tone == 0 { "tie for the most" } else { "pays the most" }}."
+      </li>
+    }
+  </ul>
+}
+
+fn band_for(stretch: Stretch<List<Int>>, lines: [Line]) -> Band {
+  best = stretch.answer.map(i => lines[i])
+  Band {
+    first: stretch.first,
+    last: stretch.last,
+    tone: if best is [only] { only.tone } else { 0 },
+    label: locale.list(best.map(line => line.label)),
+  }
+}
+
+// Tones 2 to 7 are for companies. This goes by id, so that a color doesn't move with the news.
+fn tone_of(summary: Summary, everyone: [Summary]) -> Int {
+  2 + everyone.count(other => other.id < summary.id) % 6
+}
+
+data OfferRow {
+  run_id: Text,
+  company_id: Text,
+  company: Text,
+  tone: Int,
+  stage: Stage,
+  terms: Text,
+  empty: Usd,
+  chosen: Usd,
+  full: Usd,
+}
+
+OfferRow is fields.Fields
+
+view OfferTable(summaries: List<Summary>, room: Room, audience: Audience) {
+  live rows = summaries.map(summary => row_for(summary, summaries, room, audience))
+  live columns = [
+    data_table.column("company", "Company", cell_class: "wrap"),
+    data_table.column("stage", "Status"),
+    data_table.column("terms", "House gets", sortable: false, cell_class: "wrap"),
+    data_table.column("empty", "Empty room"),
+    data_table.column("chosen", "At {words.tickets(audience, audience)}"),
+    data_table.column("full", "Full room"),
+  ]
+  live table = data_table.table(@rows, row => row.company_id, @columns, default_sort: "stage")
+
+  <data_table.Table table={@table} label="Each company's latest offer">
+    view cell(row, field) {
+      match field {
+        "company" => <a
+          class="row-link swatch tone-{row.tone}"
+          href="/runs/{row.run_id}/with/{row.company_id}"
+        >
+          {row.company}
+        </a>
+        "stage" => <StageBadge stage={row.stage}/>
+        "terms" => "{row.terms}"
+        "empty" => "{dollars(row.empty)}"
+        "chosen" => "{dollars(row.chosen)}"
+        else => "{dollars(row.full)}"
+      }
+    }
+  </data_table.Table>
+  if @table.page_count > 1 { <data_table.Footer table={@table}/> }
+}
+
+fn row_for(summary: Summary, everyone: [Summary], room: Room, audience: Audience) -> OfferRow {
+  deal = summary.position.deal
+  OfferRow {
+    run_id: summary.position.run_id,
+    company_id: summary.position.company_id,
+    company: summary.company,
+    tone: tone_of(summary, everyone),
+    stage: summary.stage,
+    terms: words.terms(deal),
+    empty: deal.split(room, 0).house,
+    chosen: deal.split(room, audience).house,
+    full: deal.split(room, room.seats).house,
+  }
+}

@@ -1,0 +1,54 @@
+// The house's comparison of every company's offer for one run.
+import test_tabs { css }
+import server/scenarios
+import ../share/deal { Deal }
+import ./chart_page { points }
+import ./examples { door_split, mixed, spring }
+import ./main { play }
+import ./offers { bid, first_offer }
+import ./runs
+
+with scenarios, test_tabs
+
+test "the house sees each company's offer for this run, and which pays most at each size" {
+  play(() => {
+    ann = first_offer()
+    bo = bid(ann.house, ann.run_id, "bo", mixed)
+    ann.house.send(bo.countering(door_split))
+    cy = bid(ann.house, ann.run_id, "cy", Deal { rent: 900, percent: 0, minimum: 0 })
+    cy.company.send(cy.answering(:withdrawn))
+    _ = bid(ann.house, ann.house.send(Server.runs.post(spring())), "elsewhere", mixed)
+
+    tab = ann.house.open_tab("/runs/{ann.run_id}")
+    tab.type("Tickets sold", "12")
+    expect tab.texts(css("tbody td")) == [
+      "ann", "Your turn", "$300 rent", "$300", "$300", "$300",
+      "bo", "Awaiting their reply", "50% of the door", "$0", "$120", "$600",
+      "cy", "Offer withdrawn", "$900 rent", "$900", "$900", "$900",
+    ]
+
+    // Cy's would pay the most, but it's off the table.
+    expect tab.texts(css(".findings li")) == [
+      "0–29 tickets: ann pays the most.",
+      "30 tickets: ann and bo (your counter) tie for the most.",
+      "31–60 tickets: bo (your counter) pays the most.",
+    ]
+    expect points(tab, "ann", [0, 60]) == ["0.00,50.00", "100.00,50.00"]
+    expect points(tab, "bo (your counter)", [0, 60]) == ["0.00,100.00", "100.00,0.00"]
+    expect not tab.is_visible("Edit")
+
+    tab.click("ann")
+    expect tab.is_visible("ann sent you these terms.")
+  })
+}
+
+test "once a run is booked, only the agreed deal is charted" {
+  play(() => {
+    ann = first_offer()
+    ann.house.send(bid(ann.house, ann.run_id, "bo", mixed).answering(:accepted))
+    tab = ann.house.open_tab("/runs/{ann.run_id}")
+    expect tab.texts(css(".legend li")) == ["bo"]
+    expect tab.texts(css("tbody .badge")) == ["Agreed", "Went to another company"]
+    expect points(tab, "bo", [0, 60]) == ["0.00,37.50", "100.00,0.00"]
+  })
+}
