@@ -19,6 +19,11 @@ h2 { font-family: var(--font-heading); font-size: 1.4rem }
 .me .wide-only { max-width: 14rem; overflow: hidden; text-overflow: ellipsis; white-space: nowrap }
 .form-column { max-width: 36rem }
 
+.waiting li { position: relative; flex-wrap: nowrap }
+.waiting a { color: inherit; font-weight: 600; text-decoration: none; overflow-wrap: anywhere }
+.waiting a::after { content: ""; position: absolute; inset: 0 }
+.waiting li:hover a { color: var(--primary-text) }
+
 /* A run is drawn as a ticket, with its figures on the stub. */
 .run-cards { display: grid; grid-template-columns: repeat(auto-fill, minmax(min(19rem, 100%), 1fr)); gap: 1rem; margin: 0; padding: 0; list-style: none }
 .run-card { position: relative; display: grid; grid-template-rows: 1fr auto; border: 1px solid var(--border); border-radius: var(--radius); background: var(--card); overflow: hidden }

@@ -6,6 +6,7 @@ import ./layout { Layout }
 import ./account_screen
 import ./board_screen
 import ./negotiation_screen
+import ./negotiations_screen
 import ./people_screen
 import ./reset_screens
 import ./run_form_screens

@@ -5,6 +5,7 @@ import router
 import widgets/dialog
 import widgets/toasts
 import ../../src/account
+import ../../src/negotiations
 import ./sign_in { SignInAgain }
 
 // Goes around every screen.
@@ -26,6 +27,8 @@ pub view Lobby(children: view()) in Layout { <main class="flow narrow">children(
 pub view Shell(children: view()) in Layout {
   live name = await Server.account.my_name()
   live is_house = await Server.account.is_staff()
+  live summaries = await Server.negotiations.list()
+  live waiting = @summaries.count(summary => summary.stage is :your_turn)
   live section = router.segments().first() else ""
 
   task live { await Server.follow_changes() }
@@ -36,6 +39,12 @@ pub view Shell(children: view()) in Layout {
       <nav>
         <a href="/" aria-current={if @section == "" or @section == "runs" { "page" }}>
           <Icon name={icons.ticket}/>"Board"
+        </a>
+        <a href="/negotiations" aria-current={if @section == "negotiations" { "page" }}>
+          <Icon name={icons.handshake}/>"Negotiations"
+          if @waiting > 0 {
+            <span class="badge primary" title="Waiting for your answer">"{@waiting}"</span>
+          }
         </a>
         if @is_house {
           <a href="/people" aria-current={if @section == "people" { "page" }}>
