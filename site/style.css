@@ -14,12 +14,13 @@ h1 { font-size: 2.1rem; line-height: 1.15; overflow-wrap: anywhere }
 h2 { font-family: var(--font-heading); font-size: 1.4rem }
 .shell > header { border-top: 5px solid var(--primary) }
 .brand { font-family: var(--font-heading); font-size: 1.15rem }
-.brand svg { color: var(--primary-text) }
+.brand svg { background: var(--curtain); color: var(--footlight) }
+.badge.primary { background: var(--primary); color: var(--primary-foreground) }
 .me { display: flex; align-items: center; gap: .5rem; color: inherit; text-decoration: none }
 .me .wide-only { max-width: 14rem; overflow: hidden; text-overflow: ellipsis; white-space: nowrap }
 .form-column { max-width: 36rem }
 
-.waiting li { position: relative; flex-wrap: nowrap }
+.waiting li { position: relative; align-items: center; flex-wrap: nowrap }
 .waiting a { color: inherit; font-weight: 600; text-decoration: none; overflow-wrap: anywhere }
 .waiting a::after { content: ""; position: absolute; inset: 0 }
 .waiting li:hover a { color: var(--primary-text) }
@@ -27,8 +28,14 @@ h2 { font-family: var(--font-heading); font-size: 1.4rem }
 /* A run is drawn as a ticket, with its figures on the stub. */
 .run-cards { display: grid; grid-template-columns: repeat(auto-fill, minmax(min(19rem, 100%), 1fr)); gap: 1rem; margin: 0; padding: 0; list-style: none }
 .run-card { position: relative; display: grid; grid-template-rows: 1fr auto; border: 1px solid var(--border); border-radius: var(--radius); background: var(--card); overflow: hidden }
-.run-card > div { display: grid; align-content: start; gap: .4rem; padding: 1.1rem 1.25rem; background: var(--selected) }
-.run-card.closed > div { background: var(--muted) }
+.run-card > div { display: grid; align-content: start; gap: .4rem; padding: 1.1rem 1.25rem; background: var(--muted) }
+.run-card > div > *, .run-heading > div > * { margin: 0 }
+.run-card:not(.closed) > div { background: radial-gradient(ellipse at 15% 0, #ffd98a2b, transparent 70%), var(--curtain); color: #fbeff4 }
+.run-card:not(.closed) :is(h3, small) { color: inherit }
+.run-card:not(.closed) .dates { color: var(--footlight) }
+.run-card:not(.closed) .badge { background: #ffffff24; color: inherit }
+.run-card:not(.closed) .badge.primary { background: var(--footlight); color: var(--curtain) }
+.run-card > div > .standing { margin-top: .35rem; overflow-wrap: anywhere }
 .run-card h3 { font-family: var(--font-heading); font-size: 1.4rem; line-height: 1.2; overflow-wrap: anywhere }
 .run-card .facts { justify-content: space-between; gap: .5rem 1rem; padding: .8rem 1.25rem; border-top: 2px dashed var(--border) }
 .run-card h3 a { color: inherit; text-decoration: none }
@@ -45,6 +52,10 @@ h2 { font-family: var(--font-heading); font-size: 1.4rem }
 .facts dt { color: var(--muted-foreground); font-size: .8rem; font-weight: 400 }
 .facts dd { margin: 0; font-size: 1.05rem; font-weight: 600; font-variant-numeric: tabular-nums }
 
+@media print {
+  .bargain button:not(.plain), .back svg { display: none }
+}
+
 /* Tone 1 is the house, 2 is the company, and 0 is neither. The rest tell companies apart. */
 .tone-0 { --tone: var(--muted-foreground) }
 .tone-1 { --tone: light-dark(#a85400, #f2ad55) }
@@ -57,7 +68,7 @@ h2 { font-family: var(--font-heading); font-size: 1.4rem }
 .swatch::before { content: ""; display: inline-block; width: .65rem; height: .65rem; margin-right: .5rem; border-radius: 50%; background: var(--tone) }
 
 /* A negotiation has its chart on the left, or below the offer on a narrow screen. */
-.bargain { display: grid; grid-template-columns: minmax(0, 1fr); align-items: start; gap: 1.25rem }
+.bargain { display: grid; grid-template-columns: minmax(0, 1fr); align-items: start; gap: 1.25rem; margin-top: 1.5rem }
 @media (width >= 60rem) {
   .bargain { grid-template-columns: minmax(0, 1fr) 23rem; grid-template-rows: auto 1fr }
   .earnings-panel { grid-area: 1 / 1 / span 2 }
@@ -72,7 +83,7 @@ blockquote.prose { margin: 0; padding-left: .75rem; border-left: 3px solid var(-
 .shapes { display: flex; flex-wrap: wrap; gap: .4rem }
 .term-fields { display: grid; grid-template-columns: repeat(3, minmax(0, 1fr)); align-items: start; gap: .5rem }
 .term-fields input { min-width: 0 }
-.hint { font-size: .82rem }
+.hint { margin: 0; font-size: .82rem }
 .back { display: flex; align-items: center; gap: .35rem; text-decoration: none }
 
 /* What's under a chart */

@@ -17,7 +17,7 @@ fn house_tab(talks: Table) -> BrowserTab {
 
 fn type_terms(tab: BrowserTab, rent: Str, percent: Str, minimum: Str) {
   tab.type("Flat rent", rent)
-  tab.type("Door share", percent)
+  tab.type("House share", percent)
   tab.type("Minimum", minimum)
 }
 
@@ -35,7 +35,7 @@ test "a company sees its draft charted as it types, is told of a mistake, and se
     type_terms(tab, "100", "125", "250")
     tab.click("Send offer")
     expect tab.is_visible("Enter a percentage from 0 to 100.")
-    tab.type("Door share", "12.5")
+    tab.type("House share", "12.5")
     expect amounts_at(tab, 0) == ["$250", "-$250", "$0"]
     expect tab.is_visible("The company needs 13 tickets to cover what it owes the house.")
 

@@ -7,7 +7,7 @@
 .legend .faint::before { border-top: 2px dashed var(--tone) }
 
 .plot { position: relative; height: clamp(14rem, 38vh, 21rem); margin: .5rem .6rem 0 var(--gutter); cursor: ew-resize; touch-action: pan-y; user-select: none }
-.plot:has(.band) { margin-top: 1.9rem }
+.plot:has(.band) { margin-top: 2.7rem }
 svg { position: absolute; inset: 0; width: 100%; height: 100%; overflow: visible; pointer-events: none }
 polyline { fill: none; stroke: var(--tone); stroke-width: 3; stroke-linejoin: round; stroke-linecap: round; vector-effect: non-scaling-stroke }
 /* A line that lies under another, as in an even split, is wide enough to show on both sides. */
@@ -20,11 +20,11 @@ polyline.faint { stroke-width: 1.5; stroke-dasharray: 5 5 }
 .gridline span, .audience-axis { color: var(--muted-foreground); font-size: .75rem; font-variant-numeric: tabular-nums }
 
 /* A band drops its words, and then its numbers, as it gets narrow. The list below the chart has them all. */
-.band { position: absolute; top: -1.9rem; bottom: 0; container-type: inline-size; border-top: 3px solid var(--tone); background: color-mix(in srgb, var(--tone) 10%, transparent) }
-.band > span { display: flex; justify-content: center; gap: .4rem; padding: .25rem .3rem; color: var(--tone); font-size: .78rem; white-space: nowrap }
+.band { position: absolute; top: -2.7rem; bottom: 0; container-type: inline-size; border-top: 3px solid var(--tone); background: color-mix(in srgb, var(--tone) 10%, transparent) }
+.band > span { display: grid; padding: .25rem .2rem; line-height: 1.25; text-align: center; color: var(--tone); font-size: .78rem; white-space: nowrap }
 .band > span > span { overflow: hidden; text-overflow: ellipsis }
 .band.tone-0 { background: none }
-@container (width < 9rem) { .band > span > span { display: none } }
+@container (width < 4.6rem) { .band > span > span { display: none } }
 @container (width < 2.8rem) { .band > span { display: none } }
 
 .marker { position: absolute; inset-block: 0; border-left: 1px solid var(--foreground); pointer-events: none }
@@ -34,5 +34,5 @@ polyline.faint { stroke-width: 1.5; stroke-dasharray: 5 5 }
 .ticks { position: relative; height: 1.2rem }
 .ticks span { position: absolute; translate: -50% }
 .audience-axis input { display: block; width: calc(100% + 1rem); max-width: none; margin: 0 -.5rem }
-.audience-axis p { display: flex; justify-content: space-between }
+.audience-axis p { display: flex; max-width: none; justify-content: space-between }
 .chart { print-color-adjust: exact }

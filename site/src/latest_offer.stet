@@ -72,8 +72,8 @@ view CounterForm(summary: Summary, on.preview: Deal, on.send: Proposal, on.close
 view Terms(deal: Deal) {
   <dl class="facts terms">
     <div><dt>"Rent per show"</dt><dd>{dollars(deal.rent)}</dd></div>
-    <div><dt>"Of the door"</dt><dd>{words.percent(deal.percent)}</dd></div>
-    <div><dt>"House minimum"</dt><dd>{dollars(deal.minimum)}</dd></div>
+    <div><dt>"House share"</dt><dd>{words.percent(deal.percent)}</dd></div>
+    <div><dt>"Minimum"</dt><dd>{dollars(deal.minimum)}</dd></div>
   </dl>
 }
 

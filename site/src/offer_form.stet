@@ -27,7 +27,7 @@ pub view OfferForm(start: Deal, room: Room, on.preview: Deal, on.send: Proposal,
     </div>
     <div class="term-fields">
       <AmountField label="Flat rent" unit="$" value={edit @draft.deal.rent}/>
-      <AmountField label="Door share" unit="%" value={edit @draft.deal.percent}/>
+      <AmountField label="House share" unit="%" value={edit @draft.deal.percent}/>
       <AmountField label="Minimum" unit="$" value={edit @draft.deal.minimum}/>
     </div>
     <p class="muted hint">

@@ -87,6 +87,7 @@ view ListingFields(edit listing: Draft<Listing>) {
         placeholder="Show times, the stage, and what comes with the room"
         value={edit @listing.description}
       ></textarea>
+      <small>"A run can be edited until its first offer comes in."</small>
     </label>
   </div>
 }
