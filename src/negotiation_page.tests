@@ -184,3 +184,14 @@ test "the table has the figures for each audience size" {
     expect tab.texts(css("tbody tr:nth-child(21) td")) == ["40", "$300", "$500", "$800", "Neither"]
   })
 }
+
+test "a company can change its name, and the house sees its address too" {
+  play(() => {
+    ann = first_offer()
+    tab = ann.company.open_tab("/account")
+    tab.type("Name on your offers", "Ann's Players")
+    tab.click("Change name")
+    house = house_tab(ann)
+    expect house.texts(css("h1")) == ["Ann's Players"] and house.is_visible("ann@example.com")
+  })
+}

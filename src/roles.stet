@@ -2,17 +2,17 @@
 // in place of `User` refuses anyone whose rank is below the staff's.
 import calls
 
-pub type Role = member | staff | admin
+pub type Role = company | staff | admin
 
 // The gap is for roles that you add later, since a saved rank can't change its meaning.
 pub table Role.rank(self) -> Int {
-  :member => 0
-  :staff  => 1
-  :admin  => 5
+  :company => 0
+  :staff   => 1
+  :admin   => 5
 }
 
 pub fn with_rank(rank: Int) -> Role {
-  Role.all.filter(role => role.rank() <= rank).max_by(role => role.rank()) else :member
+  Role.all.filter(role => role.rank() <= rank).max_by(role => role.rank()) else :company
 }
 
 // The theater's own people. Every other account is a visiting company.

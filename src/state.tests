@@ -36,7 +36,7 @@ fn is_allowed(
   after_hours: Int = 0,
   make_edit: fn(edit State),
 ) -> Bool {
-  role = if user_id == "hal" { Role.staff } else { Role.member }
+  role = if user_id == "hal" { Role.staff } else { Role.company }
   var after = copy before
   var tx = saved_state.fake_tx(user_id, Moment.epoch() + 1h * after_hours, role.rank())
   make_edit(edit after)

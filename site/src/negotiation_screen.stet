@@ -2,6 +2,7 @@
 import icons { Icon }
 import ../../share/deal { Deal }
 import ../../src/negotiations { Negotiation, Offer }
+import ../../src/people
 import ./earnings { Earnings, Named }
 import ./history { History }
 import ./latest_offer { LatestOffer }
@@ -24,10 +25,17 @@ view NegotiationScreen(
         <Icon name={icons.arrow_left}/>"{@listing.title}, {words.dates(@listing)}"
       </a>
       <h1>{@summary.company}</h1>
+      if @summary.my_side is :house { <Contact company_id={company_id}/> }
     </div>
     <RunFacts listing={@listing}/>
   </div>
   <Bargaining negotiation={@negotiation}/>
+}
+
+view Contact(company_id: Text) {
+  live email = Server.people.email_of(company_id)
+
+  <p class="muted">{@email else "…"}</p>
 }
 
 pub view Bargaining(negotiation: Negotiation) {

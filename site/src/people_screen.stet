@@ -1,4 +1,5 @@
 // The staff's list of accounts. For anyone else the query is refused, and they get the error page.
+import widgets/dialog
 import ../../src/account
 import ../../src/people { Person }
 import ../../src/roles { Role }
@@ -9,7 +10,10 @@ view PeopleScreen() at "/people" in Shell {
   live is_admin = await Server.account.is_admin()
 
   <title>"People"</title>
-  <h1>"People"</h1>
+  <hgroup>
+    <h1>"People"</h1>
+    <p>"Staff and admins speak for the house, and see every company's offers."</p>
+  </hgroup>
   <ul class="list">
     for person in @everyone { <PersonRow person={person} is_admin={@is_admin}/> }
   </ul>
@@ -26,7 +30,7 @@ view PeopleScreen() at "/people" in Shell {
     <label>
       "Their role"
       <select name="role">
-        for role in Role.all.filter(it => @is_admin or it is :member) key role {
+        for role in Role.all.filter(it => @is_admin or it is :company) key role {
           <option value={role}>{role.name}</option>
         }
       </select>
@@ -51,7 +55,7 @@ view PersonRow(person: Person, is_admin: Bool) {
       for role in Role.all.filter(it => is_admin and it != person.role) key role {
         <button
           aria-label="Make {person.email} {role.name}"
-          on.click={await Server.people.set_role(person.id, role)}
+          on.click={await give_role(person, role)}
         >
           "Make {role.name}"
         </button>
@@ -73,4 +77,19 @@ view PersonRow(person: Person, is_admin: Bool) {
       }
     }
   </li>
+}
+
+// A slip here would show a company all of its rivals' terms, so this asks first.
+fn give_role(person: Person, role: Role) {
+  if person.role is :company {
+    is_sure = await dialog.confirm(
+      "Make {person.name} part of the house?",
+      detail: "They will see every company's terms, and can accept offers.",
+      accept: "Make {role.name}",
+    )
+
+    if not is_sure { return }
+  }
+
+  await Server.people.set_role(person.id, role)
 }
