@@ -45,4 +45,7 @@ Privacy
 - Declining or withdrawing an offer doesn't end the talks. Either side can send another while the run is open.
 - An offer can't repeat the terms that are on the table, and one negotiation holds at most 100 offers.
 - A company is told that a run is booked, but not by whom, or who else has made an offer.
+- A side is mailed when it becomes their turn, and when their offer is accepted or declined. A revision or a withdrawal sends nothing. Each company that made an offer is mailed if the run goes to another or is taken down. No mail has terms or notes in it.
+- The house sees a company's email address, since two may choose the same name. Anyone can change their own name, which also changes it on their past offers.
+- Disabling a company leaves its offers on the table, for the house to decline.
 - An account that has made an offer can't be made staff or admin, since it would then see its rivals' terms.

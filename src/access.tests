@@ -115,8 +115,11 @@ const only_for_admins = """
 fn set_up_users(name: Str) -> Customer {
   (user, signed_out, admin) = (joined(name), joined("old-{name}"), signed_in("admin"))
   expect signed_out.post("/_calls/sign_out", "").status() == 204
+
+  // The house is mailed about every company, so its people aren't named after one.
+  number = access_test.names.find(name) else panic("that's one of the names")
   ((clerk, _), (leaver, leaver_id)) =
-    (invited("clerk-{name}", :staff), invited("left-{name}", :staff))
+    (invited("clerk-{number}", :staff), invited("left-{number}", :staff))
   talks = Table {
     house: copy admin,
     company: copy user,
@@ -127,7 +130,7 @@ fn set_up_users(name: Str) -> Customer {
   user.send(talks.answering(:withdrawn))
   admin.send(talks.countering(mixed, note: "A note for {name}"))
   for role in [Role.staff, Role.admin] {
-    admin.send(Server.people.set_role(invited("{role.name}-{name}").1, role))
+    admin.send(Server.people.set_role(invited("{role.name}-{number}").1, role))
   }
 
   _ = admin.send(Server.runs.post(spring()))  // This one has no offer, so it can be edited.

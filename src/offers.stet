@@ -6,6 +6,7 @@ import server/private_rows { Private }
 import ../share/deal { Deal }
 import ./access { OpenedTalks }
 import ./negotiations { Position }
+import ./notices { News }
 import ./runs { Run }
 import ./state { State }
 import ./talks { Answer, Note, Offer, Talks }
@@ -37,6 +38,7 @@ export mutation propose(
   Proposal { deal, note } = proposal
   latest = Offer { side: :company, author_id: user.id, deal, note, sent_at: tx.now }
   db.talks.insert((run_id, user.id), Private(user.id, Talks { latest }))
+  notices.tell(edit tx, :house, :new_offer, run_id, user.id)
 }
 
 // Any later offer, from either side. It replaces the latest one.
@@ -60,6 +62,10 @@ export mutation counter(
 
   offer = Offer { side: opened.side, author_id: user.id, deal, note, sent_at: tx.now }
   save(edit db, opened, Talks { earlier: earlier + [latest], latest: offer })
+
+  // The other side has already been told that it's their turn if this only revises an offer.
+  is_revision = latest.side == opened.side and latest.answer is none
+  if not is_revision { tell_other_side(edit tx, opened, :new_offer) }
 }
 
 // Accepts, declines or withdraws the latest offer. Accepting it books the run.
@@ -74,7 +80,12 @@ export mutation answer(
   access.check_may_answer(opened.side, opened.talks.latest, given)
   latest = Offer { ..opened.talks.latest, answer: given, answered_at: tx.now }
   save(edit db, opened, Talks { ..opened.talks, latest })
-  if given is :accepted { db.bookings.insert(opened.run_id, opened.company_id) }
+  if given is :declined { tell_other_side(edit tx, opened, :declined) }
+  if given is :accepted {
+    db.bookings.insert(opened.run_id, opened.company_id)
+    tell_other_side(edit tx, opened, :accepted)
+    notices.tell_bidders(db, edit tx, :booked_elsewhere, opened.run_id)
+  }
 }
 
 // Returns the talks that a move is for, if their run is open and they're as the person saw them.
@@ -91,4 +102,8 @@ fn current_talks(db: State, user: User, seen: Seen<Position>, now: Moment) -> Op
 
 fn save(edit db: State, opened: OpenedTalks, take changed: Talks) {
   db.talks.put((opened.run_id, opened.company_id), Private(opened.company_id, changed))
+}
+
+fn tell_other_side(edit tx: Tx, opened: OpenedTalks, news: News) {
+  notices.tell(edit tx, opened.side.other(), news, opened.run_id, opened.company_id)
 }

@@ -3,6 +3,7 @@ import calls { Edit, Seen }
 import server/backend { Now, ServerZone, Staff, Tx, User }
 import ../share/listing { Listing, RunStatus }
 import ./access
+import ./notices
 import ./state { State }
 
 pub data Run { key id: Text, listing: Listing, status: RunStatus }
@@ -59,6 +60,7 @@ export mutation take_down(_staff: Staff, edit db: State, edit tx: Tx, seen: Seen
   saved = access.open_run(db, id, tx.now)
   seen.check_unchanged(shown(db, id, saved, tx.now))
   db.runs.put(id, state.Run { ..saved, is_taken_down: true })
+  notices.tell_bidders(db, edit tx, :taken_down, id)
 }
 
 // Checks a listing's dates, and works out when its offers end.

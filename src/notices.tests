@@ -1,0 +1,69 @@
+import calls { Seen }
+import server/scenarios { Checkpoint, checkpoint, last_as_reply, wait }
+import ./examples { door_split, mixed }
+import ./main { play }
+import ./offers { bid, first_offer }
+import ./people { invited }
+import ./runs
+
+with scenarios
+
+// Starts watching the mail, once whatever was waiting has been sent.
+fn from_now() -> Checkpoint {
+  wait(10s)
+  checkpoint()
+}
+
+// The first line of each mail that someone has been sent.
+fn inbox(name: Str, since: Checkpoint) -> List<Text> {
+  wait(10s)
+  since.outgoing_calls("MAIL {name}@example.com")
+    .map(call => Text(last_as_reply([call]).body.lines()[0]))
+}
+
+test "a side is mailed when it becomes their turn, and not again for a revision" {
+  play(() => {
+    (ann, since) = (first_offer(), from_now())
+    ann.house.send(ann.countering(door_split))
+    ann.house.send(ann.countering(mixed))
+    ann.company.send(ann.answering(:declined))
+    expect inbox("ann", since) == ["The house has sent you an offer for “Spring slot”."]
+    expect inbox("admin", since)
+      == ["ann has declined your offer for “Spring slot”. You can send another."]
+    expect last_as_reply(since.outgoing_calls("MAIL ann@example.com")).body.lines()[2]
+      == "https://app.example/runs/{ann.run_id}"
+  })
+}
+
+test "all of the house hears of a first offer, but no rival does, and nobody who is disabled" {
+  play(() => {
+    ann = first_offer()
+    (_, (_, leaver_id)) = (invited("sam", :staff), invited("leaver", :staff))
+    ann.house.send(Server.people.set_disabled(leaver_id, true))
+    since = from_now()
+    _ = bid(ann.house, ann.run_id, "bo", mixed)
+    for name in ["admin", "sam"] {
+      expect inbox(name, since) == ["bo has sent you an offer for “Spring slot”."]
+    }
+
+    expect inbox("ann", since).is_empty() and inbox("leaver", since).is_empty()
+  })
+}
+
+test "a booking is announced to the winner, and to the others without a name" {
+  play(() => {
+    ann = first_offer()
+    (bo, since) = (bid(ann.house, ann.run_id, "bo", mixed), from_now())
+    bo.house.send(bo.answering(:accepted))
+    expect inbox("bo", since) == ["The house has accepted your offer, and “Spring slot” is booked."]
+    expect inbox("ann", since) == ["Another company has booked “Spring slot”."]
+  })
+}
+
+test "a company that made an offer is told if the run is taken down" {
+  play(() => {
+    (ann, since) = (first_offer(), from_now())
+    ann.house.send(Server.runs.take_down(Seen.of(ann.now().summary.run)))
+    expect inbox("ann", since) == ["The house has taken down “Spring slot”."]
+  })
+}
