@@ -1,6 +1,7 @@
 // Both sides of a negotiation, through the page.
 import test_tabs { BrowserTab, css }
 import server/scenarios { becomes_true, wait }
+import ../share/listing { Listing, Room }
 import ./account { joined, signed_in }
 import ./examples { door_split, flat_rent, mixed, spring }
 import ./main { play }
@@ -193,5 +194,31 @@ test "a company can change its name, and the house sees its address too" {
     tab.click("Change name")
     house = house_tab(ann)
     expect house.texts(css("h1")) == ["Ann's Players"] and house.is_visible("ann@example.com")
+  })
+}
+
+test "the largest room and the largest fees are charted exactly, and so is a single seat" {
+  play(() => {
+    (house, is_large) = (signed_in("admin"), each(true, false))
+    room = if is_large {
+      Room { seats: 500, ticket_price: 1_000 }
+    } else {
+      Room { seats: 1, ticket_price: 0.01 }
+    }
+
+    run_id = house.send(Server.runs.post(Listing { ..spring(), room }))
+    tab = joined("ann").open_tab("/runs/{run_id}")
+    tab.click("Flat fee")
+    expect amounts_at(tab, room.seats)
+      == if is_large { ["$100,000", "$400,000", "$500,000"] } else { ["$0", "$0.01", "$0.01"] }
+  })
+}
+
+test "pressing things at random breaks neither side's screen" {
+  set_time_limit(2m)
+  play(() => {
+    ann = first_offer()
+    ann.house.send(ann.countering(mixed))
+    (if each(true, false) { company_tab(ann) } else { house_tab(ann) }).run_random_steps(60)
   })
 }

@@ -22,7 +22,7 @@ pub TalksIndexes is store.Indexes<(Text, Text), Private<Talks>> {
 }
 
 pub type State {
-  // By user id. Show these to others, and not email addresses.
+  // By user id.
   pub names: store.Table<Text, UserName> = store.Table(),
   pub runs: store.Table<Text, Run> = store.Table(),  // by id
 
@@ -44,7 +44,7 @@ pub const store_options: saved_state.Options = saved_state.Options {
     token_transport: :cookie,
     names: :confirmed_emails,
     // So that an admin who leaves can be removed by another. Any admin can then demote or disable
-    // the rest, so say that in your README.
+    // the rest.
     top_role: Role.admin.rank(),
   },
 }
@@ -67,33 +67,27 @@ pub State is saved_state.Stored {
     kept_runs = tx.keeps_rule("only the house posts, edits or takes down a run", house_keeps_runs)
     proved require kept_runs
 
-    runs_stay_put = runs.all_changes(before.runs, (id, old_run, new_run) => {
-      was = old_run else return true
-      run = new_run else return false
-      is_same = run.listing == was.listing and run.deadline == was.deadline
-      before.status(id, was, tx.now) is :open and (is_same or not after.has_offers(id))
-    })
-
     kept_listings = tx.keeps_rule(
       "only an open run changes, and its listing only until it has an offer",
-      runs_stay_put,
+      listings_stay_put(before, after, tx.now),
     )
     proved require kept_listings
 
-    only_while_open = all_talks.all_changes(before.talks, (key, _, _) => {
-      before.runs.get(key.0) is some(run) and before.status(key.0, run, tx.now) is :open
-    })
-
-    kept_closed = tx.keeps_rule("only an open run takes offers and answers", only_while_open)
+    kept_closed = tx.keeps_rule(
+      "only an open run takes offers and answers",
+      moves_are_in_time(before, after, tx.now),
+    )
     proved require kept_closed
 
+    // The rest look inside private rows. They're written here, since a helper that could do that
+    // would be open to any export too.
     moves_are_fair = all_talks.all_changes(before.talks, (key, old_row, new_row) => {
       side = talks.side_of(tx.user_id, tx.role, key.1) else return false
       reader = private_rows.read_as(key.1)
       stored = new_row else return false
-      now = stored.read(reader) else return false
-      stored_before = old_row else return talks.is_fair_move(none, now, side)
-      stored_before.read(reader) is some(was) and talks.is_fair_move(was, now, side)
+      saved = stored.read(reader) else return false
+      stored_before = old_row else return talks.is_fair_move(none, saved, side)
+      stored_before.read(reader) is some(was) and talks.is_fair_move(was, saved, side)
     })
 
     kept_moves = tx.keeps_rule("each side makes only its own moves", moves_are_fair)
@@ -101,8 +95,8 @@ pub State is saved_state.Stored {
 
     agreeing_books = all_talks.all_changes(before.talks, (key, _, new_row) => {
       stored = new_row else return true
-      now = stored.read(private_rows.read_as(key.1)) else return true
-      not now.is_agreed() or bookings.get(key.0) == some(key.1)
+      saved = stored.read(private_rows.read_as(key.1)) else return true
+      not saved.is_agreed() or bookings.get(key.0) == some(key.1)
     })
 
     kept_agreements = tx.keeps_rule("accepting an offer books the run", agreeing_books)
@@ -111,14 +105,29 @@ pub State is saved_state.Stored {
     bookings_are_agreed = bookings.all_changes(before.bookings, (run_id, old_booking, booking) => {
       company_id = booking else return false
       stored = all_talks.get((run_id, company_id)) else return false
-      now = stored.read(private_rows.read_as(company_id)) else return false
-      old_booking is none and now.is_agreed()
+      saved = stored.read(private_rows.read_as(company_id)) else return false
+      old_booking is none and saved.is_agreed()
     })
 
     kept_bookings =
       tx.keeps_rule("a run is booked once and for good, by an accepted offer", bookings_are_agreed)
     proved require kept_bookings
   }
+}
+
+fn listings_stay_put(before: State, after: State, now: Moment) -> Bool {
+  after.runs.all_changes(before.runs, (id, old_run, new_run) => {
+    was = old_run else return true
+    run = new_run else return false
+    is_same = run.listing == was.listing and run.deadline == was.deadline
+    before.status(id, was, now) is :open and (is_same or not after.has_offers(id))
+  })
+}
+
+fn moves_are_in_time(before: State, after: State, now: Moment) -> Bool {
+  after.talks.all_changes(before.talks, (key, _, _) => {
+    before.runs.get(key.0) is some(run) and before.status(key.0, run, now) is :open
+  })
 }
 
 pub fn State.has_offers(self, run_id: Str) -> Bool { @talks.count_under(run_id) > 0 }

@@ -1,4 +1,4 @@
-// A user's own account.
+// A user's own name and password.
 import editing { Draft }
 import widgets/toasts
 import ../../src/account { UserName }
