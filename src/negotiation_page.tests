@@ -222,3 +222,15 @@ test "pressing things at random breaks neither side's screen" {
     (if each(true, false) { company_tab(ann) } else { house_tab(ann) }).run_random_steps(60)
   })
 }
+
+test "a company is warned if its draft can't be charted, or would always lose it money" {
+  play(() => {
+    tab = company_tab(first_offer())
+    tab.click("Revise")
+    type_terms(tab, "1300", "0", "")
+    expect tab.has_text(css("form"), "The chart will catch up when all three amounts are valid.")
+    tab.type("Minimum", "0")
+    expect not tab.has_text(css("form"), "The chart will catch up")
+    expect tab.is_visible("The company loses money even in a full room.")
+  })
+}

@@ -30,6 +30,11 @@ pub view OfferForm(start: Deal, room: Room, on.preview: Deal, on.send: Proposal,
       <AmountField label="House share" unit="%" value={edit @draft.deal.percent}/>
       <AmountField label="Minimum" unit="$" value={edit @draft.deal.minimum}/>
     </div>
+    if @typed is none {
+      <p class="warning hint" role="status">
+        "The chart will catch up when all three amounts are valid. Enter 0 to leave one out."
+      </p>
+    }
     <p class="muted hint">
       "For each show, the house gets the rent plus its share of ticket income, or the minimum if that's more."
     </p>
