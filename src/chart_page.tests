@@ -35,6 +35,8 @@ test "the sizes at which the newer deal wins are shaded and listed" {
     tab = open_tab("/")
     expect tab.attribute(css(".band.tone-2"), "style") == some("left: 0%; width: 49.17%;")
     expect tab.attribute(css(".band.tone-1"), "style") == some("left: 50.83%; width: 49.17%;")
+    expect tab.texts(css(".band.tone-2 > span > *")) == ["0–29", "company gains"]
+    expect tab.texts(css(".band.tone-1 > span > *")) == ["31–60", "house gains"]
     expect tab.texts(css(".findings li")) == [
       "0–29 tickets: the door split beats the flat fee for the company.",
       "30 tickets: the door split pays the same as the flat fee.",
@@ -54,6 +56,17 @@ test "the slider picks the audience whose amounts are shown" {
       == ["$160 less than the flat fee", "$160 more than the flat fee", "10 × $20"]
     expect tab.texts(css(".readout .total"))
       == ["$640 over 8 shows", "$960 over 8 shows", "$1,600 over 8 shows"]
+  })
+}
+
+test "the marker and its dots stand at the chosen audience, above that size's label" {
+  play(() => {
+    tab = open_tab("/")
+    tab.type("Tickets sold", "30")
+    expect tab.attribute(css(".ticks span", text: "30"), "style") == some("left: 50%;")
+    expect tab.attribute(css(".marker"), "style") == some("left: 50%;")
+    expect tab.attribute(css(".marker .tone-1"), "style") == some("top: 54.29%;")  // $240
+    expect tab.attribute(css(".marker .tone-2"), "style") == some("top: 45.71%;")  // $360
   })
 }
 

@@ -156,6 +156,7 @@ test "the history has every offer, and charts any of them against the one before
       "House gets 50% of the door",
       "House gets $300 rent",
     ]
+    expect tab.texts(css(".history small")) == ["ann, now", "Admin, now", "ann, now"]
     expect tab.texts(css(".history li:nth-child(2) .badge")) == ["declined"]
     expect tab.is_visible("0–24 tickets: offer 3 beats offer 2 for the house.")
 
