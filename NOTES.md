@@ -4,7 +4,7 @@
 The brief leaves these open. Each says what the app does until the owner decides otherwise.
 
 - **Does the rent count toward the house's minimum?** It does. The house gets the rent plus its percentage, or the minimum if that's more. The other reading would add the rent on top of the minimum.
-- **Is a deal for one night, or for the whole run?** For each night, since the chart goes from an empty room to a full one. So a good night doesn't make up for a bad night's minimum.
+- **Is a deal for one performance, or for the whole run?** For each performance, since the chart goes from an empty room to a full one. So a good night doesn't make up for a bad night's minimum.
 - **Whom does the newest offer have to be better for, to "beat" the previous one?** What one side gains the other loses, so the chart marks both, and says which side is better off.
 - **May two runs share dates?** They may, as a late show can follow an early one. Nothing stops the house from booking both.
 - **Can a company have several accounts?** No. An account is a company, so its people share one.
