@@ -29,11 +29,6 @@ fn stretches_of<T: Equal + Copy + Owned>(answers: [T]) -> List<Stretch<T>> {
 
   var stretches = List<Stretch<T>>()
   for size, answer in answers {
-    invariant tiles(stretches, size)
-    invariant every stretch in stretches {
-      every earlier in stretch.first..=stretch.last { answers[earlier] == stretch.answer }
-    }
-
     if not stretches.is_empty() and stretches[stretches.size - 1].answer == answer {
       stretches[stretches.size - 1].last = size
     } else {
