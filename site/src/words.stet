@@ -1,10 +1,18 @@
-// How amounts and dates are written on every screen.
+// How amounts and dates are written on every screen. The browser writes the digits, in the reader's
+// own style, so the claims here are about which number it's given, and where its answer goes.
 import locale
-import ../../share/deal { Deal, Percent, Side }
+import ../../share/deal { Deal, Hundredths, Percent, Side }
 import ../../share/listing { Listing, Usd }
 
 // Leaves the cents off a whole number of dollars.
 pub fn dollars(amount: Usd) -> Text {
+  // Nothing is rounded away, or the amounts on a screen wouldn't add up.
+  claim any locale.money<Usd>(written, currency, decimals, compact) returned text {
+    result == text
+      and (written, currency, compact) == (amount, "USD", false)
+      and (decimals == 2 or (decimals == 0 and amount.units % 100 == 0))
+  }
+
   locale.money(amount, "USD", decimals: if amount.units % 100 == 0 { 0 } else { 2 })
 }
 
@@ -16,6 +24,15 @@ pub fn dates(listing: Listing) -> Text {
 }
 
 pub fn change_from(change: Usd, other: Str) -> Text {
+  claim if change == 0 {
+    result == "Same as {other}"
+  } else {
+    any dollars(amount) returned text {
+      (change > 0 and amount == change and result == "{text} more than {other}")
+        or (change < 0 and amount == -change and result == "{text} less than {other}")
+    }
+  }
+
   if change == 0 { return "Same as {other}" }
   "{dollars(change.abs())} {if change > 0 { "more" } else { "less" }} than {other}"
 }
@@ -33,10 +50,36 @@ pub table side_title(side: Side) -> Str {
   :company => "Company"
 }
 
-pub fn percent(share: Percent) -> Text { "{locale.number(F64(share), max_decimals: 2)}%" }
+pub fn percent(share: Percent) -> Text {
+  claim any locale.number<Hundredths>(written, decimals, max_decimals) returned text {
+    result == "{text}%" and written == share and decimals is none and max_decimals >= 2
+  }
+
+  "{locale.number<Hundredths>(share, max_decimals: 2)}%"
+}
 
 // What the house gets, leaving out the terms that are zero.
 pub fn terms(deal: Deal) -> Text {
+  // People book a run on these words, so each term is given with its own amount.
+  claim if deal.rent > 0 {
+    any dollars(amount) returned text { amount == deal.rent and result.starts_with("{text} rent") }
+  }
+
+  claim if deal.percent > 0 {
+    any percent(share) returned text {
+      share == deal.percent and result.contains("{text} of the door")
+    }
+  }
+
+  claim if deal.minimum > 0 {
+    any dollars(amount) returned text {
+      amount == deal.minimum
+        and (result.ends_with(", at least {text}") or result == "a {text} minimum")
+    }
+  }
+
+  claim if (deal.rent, deal.percent, deal.minimum) == (0, 0, 0) { result == "nothing" }
+
   var parts = List<Text>()
   if deal.rent > 0 { parts.push("{dollars(deal.rent)} rent") }
   if deal.percent > 0 { parts.push("{percent(deal.percent)} of the door") }
