@@ -10,9 +10,9 @@ import ./runs
 
 with scenarios, test_tabs
 
-fn company_tab(talks: Table) -> BrowserTab { talks.company.open_tab("/runs/{talks.run_id}") }
+pub fn company_tab(talks: Table) -> BrowserTab { talks.company.open_tab("/runs/{talks.run_id}") }
 
-fn house_tab(talks: Table) -> BrowserTab {
+pub fn house_tab(talks: Table) -> BrowserTab {
   talks.house.open_tab("/runs/{talks.run_id}/with/{talks.now().summary.position.company_id}")
 }
 
