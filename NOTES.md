@@ -23,7 +23,7 @@ Offers
 5. Only the side that received the latest offer can accept or decline it, and only the side that made it can withdraw it.
 6. Nobody accepts an offer that they haven't seen, or one that has been replaced, declined or withdrawn.
 7. Nobody makes an offer in the other side's name, or in another company's, and nobody acts for both sides.
-8. An offer is never rewritten or erased.
+8. An offer is never rewritten or erased. It records who really sent it, when it was sent, and when it was answered.
 9. A run is booked at most once, only by an accepted offer, and a booking is never undone.
 10. Nothing is offered or answered once a run is booked, is taken down, or is past its opening day.
 

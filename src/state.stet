@@ -112,6 +112,16 @@ pub State is saved_state.Stored {
     kept_bookings =
       tx.keeps_rule("a run is booked once and for good, by an accepted offer", bookings_are_agreed)
     proved require kept_bookings
+
+    moves_are_recorded = all_talks.all_changes(before.talks, (key, _, new_row) => {
+      stored = new_row else return true
+      saved = stored.read(private_rows.read_as(key.1)) else return true
+      saved.latest.records_move(tx.user_id, tx.now)
+    })
+
+    kept_records =
+      tx.keeps_rule("a move is saved with its true author and time", moves_are_recorded)
+    proved require kept_records
   }
 }
 

@@ -1,13 +1,35 @@
 // These tests break each rule in `State.rules` on purpose. The mutations never do, so nothing else
-// would notice if a rule were weakened or removed.
+// would notice if a rule were weakened or removed. Each names the rule that has to stop it, so that
+// it can't pass because another one did.
 import ../share/deal { Side }
 import ./examples { door_split, flat_rent, spring }
 import ./talks { Answer, Offer }
 
-fn spring_run() -> Run { Run { listing: spring(), deadline: Moment.epoch() + 24h } }
+const allowed = "allowed"
+const own_name = "only staff can set someone else's name"
+const house_only = "only the house posts, edits or takes down a run"
+const fixed_listing = "only an open run changes, and its listing only until it has an offer"
+const closed_run = "only an open run takes offers and answers"
+const unfair_move = "each side makes only its own moves"
+const not_booked = "accepting an offer books the run"
+const bad_booking = "a run is booked once and for good, by an accepted offer"
+const false_record = "a move is saved with its true author and time"
 
+fn hour(number: Int) -> Moment { Moment.epoch() + 1h * number }
+
+fn spring_run() -> Run { Run { listing: spring(), deadline: hour(24) } }
+
+// An offer from Hal or Ann, which is sent, and perhaps answered, at hour 0.
 fn offer(side: Side, answer: Answer? = none) -> Offer {
-  Offer { side, author_id: "", deal: flat_rent, note: "", sent_at: Moment.epoch(), answer }
+  Offer {
+    side,
+    author_id: if side is :house { "hal" } else { "ann" },
+    deal: flat_rent,
+    note: "",
+    sent_at: hour(0),
+    answer,
+    answered_at: answer.map(_ => hour(0)),
+  }
 }
 
 fn save(edit db: State, company: Str, latest: Offer, earlier: List<Offer> = []) {
@@ -28,45 +50,67 @@ fn with_one_offer() -> State {
   db
 }
 
-// Returns whether the rules let `user_id` make this edit. Hal is the house, and the rest are
-// companies.
-fn is_allowed(
+// Returns the first rule that stops `user_id` from making this edit, or `allowed`. Hal is the
+// house, and the rest are companies.
+fn verdict(
   user_id: Str,
   before: State = with_one_offer(),
-  after_hours: Int = 0,
+  at_hour: Int = 0,
   make_edit: fn(edit State),
-) -> Bool {
+) -> Text {
   role = if user_id == "hal" { Role.staff } else { Role.company }
   var after = copy before
-  var tx = saved_state.fake_tx(user_id, Moment.epoch() + 1h * after_hours, role.rank())
+  var tx = saved_state.fake_tx(user_id, hour(at_hour), role.rank())
   make_edit(edit after)
   saved_state.run_rules(before, after, edit tx)
-  tx.broken_rule is none
+  if tx.broken_rule is some(broken) { "{broken.text()}" } else { allowed }
 }
 
 test "only staff can set someone else's name" {
-  expect is_allowed(each("ann", "hal"), db => db.names.put("ann", "Ann"))
-  expect not is_allowed("bo", db => db.names.put("ann", "Ann"))
+  expect verdict(each("ann", "hal"), db => db.names.put("ann", "Ann")) == allowed
+  expect verdict("bo", db => db.names.put("ann", "Ann")) == own_name
 }
 
 test "only the house posts, edits or takes down a run" {
   (id, taken_down) = (each("spring", "fall"), Run { ..spring_run(), is_taken_down: true })
-  expect is_allowed("hal", db => db.runs.put(id, taken_down))
-  expect not is_allowed("ann", db => db.runs.put(id, taken_down))
+  expect verdict("hal", db => db.runs.put(id, taken_down)) == allowed
+  expect verdict("ann", db => db.runs.put(id, taken_down)) == house_only
 }
 
 test "only an open run changes, and its listing only until it has an offer" {
   var changed = spring_run()
-  if each(true, false) { changed.listing.room.seats = 10 } else { changed.deadline += 1h }
-  expect is_allowed("hal", db => db.runs.put("summer", changed))
-  expect not is_allowed("hal", db => db.runs.put("spring", changed))
-  expect not is_allowed("hal", after_hours: 24, db => db.runs.put("summer", changed))
-  expect not is_allowed("hal", db => db.runs.remove("spring"))
+  match each("seats", "price", "shows", "closes", "wording", "deadline") {
+    "seats" => changed.listing.room.seats = 10
+    "price" => changed.listing.room.ticket_price = 5
+    "shows" => changed.listing.performances = 1
+    "closes" => changed.listing.closes = changed.listing.opens
+    "wording" => changed.listing.description = "Bring your own lights."
+    else => changed.deadline += 1h
+  }
+
+  expect verdict("hal", db => db.runs.put("summer", changed)) == allowed
+  expect verdict("hal", db => db.runs.put("spring", changed)) == fixed_listing
+  expect verdict("hal", at_hour: 24, db => db.runs.put("summer", changed)) == fixed_listing
+  expect verdict("hal", db => db.runs.remove("spring")) == fixed_listing
+}
+
+test "a run that's taken down isn't put back, and one that's booked isn't taken down" {
+  taken_down = Run { ..spring_run(), is_taken_down: true }
+  var before = with_one_offer()
+  before.runs.put("summer", taken_down)
+  agree(edit before)
+  expect verdict("hal", before: before, db => db.runs.put("summer", spring_run())) == fixed_listing
+  expect verdict("hal", before: before, db => db.runs.put("spring", taken_down)) == fixed_listing
 }
 
 test "only an open run takes offers and answers" {
-  expect is_allowed("bo", after_hours: 23, db => save(edit db, "bo", offer(:company)))
-  expect not is_allowed("bo", after_hours: 24, db => save(edit db, "bo", offer(:company)))
+  bos = Offer { ..offer(:company), author_id: "bo" }
+  for (at_hour, expected) in [(23, allowed), (24, closed_run)] {
+    sent = Offer { ..bos, sent_at: hour(at_hour) }
+    accepted = Offer { ..offer(:company, :accepted), answered_at: hour(at_hour) }
+    expect verdict("bo", at_hour: at_hour, db => save(edit db, "bo", sent)) == expected
+    expect verdict("hal", at_hour: at_hour, db => agree(edit db, latest: accepted)) == expected
+  }
 
   var closed = with_one_offer()
   if each(true, false) {
@@ -75,57 +119,82 @@ test "only an open run takes offers and answers" {
     closed.runs.put("spring", Run { ..spring_run(), is_taken_down: true })
   }
 
-  expect not is_allowed("bo", before: closed, db => save(edit db, "bo", offer(:company)))
+  expect verdict("bo", before: closed, db => save(edit db, "bo", bos)) == closed_run
+  expect verdict("bo", before: State {}, db => save(edit db, "bo", bos)) == closed_run
 }
 
 test "a side makes offers only in its own name" {
   first = [offer(:company)]
-  expect is_allowed("hal", db => save(edit db, "ann", offer(:house), earlier: first))
-  expect is_allowed("ann", db => save(edit db, "ann", offer(:company), earlier: first))
-  expect not is_allowed("ann", db => save(edit db, "ann", offer(:house), earlier: first))
-  expect not is_allowed(each("hal", "bo"), db => {
-    save(edit db, "ann", offer(:company), earlier: first)
-  })
+  expect verdict("hal", db => save(edit db, "ann", offer(:house), earlier: first)) == allowed
+  expect verdict("ann", db => save(edit db, "ann", offer(:company), earlier: first)) == allowed
+  expect verdict("ann", db => save(edit db, "ann", offer(:house), earlier: first)) == unfair_move
+  expect verdict(each("hal", "bo"), db => save(edit db, "ann", offer(:company), earlier: first))
+    == unfair_move
+  expect verdict("hal", db => save(edit db, each("bo", "hal"), offer(each(:house, :company))))
+    == unfair_move
+}
 
-  expect not is_allowed(
-    "hal",
-    db => save(edit db, each("bo", "hal"), offer(each(:house, :company))),
-  )
+test "a company's talks can't be saved where a rival could open them" {
+  talks = Talks { earlier: [offer(:company)], latest: offer(:house) }
+  expect verdict("hal", db => db.talks.put(("spring", "ann"), Private("bo", talks))) == unfair_move
 }
 
 test "only the side that received an offer accepts or declines it, and only its maker withdraws it" {
   user_id = each("hal", "ann", "bo")
-  expect is_allowed(user_id, db => agree(edit db)) == (user_id == "hal")
-  expect is_allowed(user_id, db => save(edit db, "ann", offer(:company, :declined)))
-    == (user_id == "hal")
-  expect is_allowed(user_id, db => save(edit db, "ann", offer(:company, :withdrawn)))
-    == (user_id == "ann")
+  only_hal = if user_id == "hal" { allowed } else { unfair_move }
+  only_ann = if user_id == "ann" { allowed } else { unfair_move }
+  expect verdict(user_id, db => agree(edit db)) == only_hal
+  expect verdict(user_id, db => save(edit db, "ann", offer(:company, :declined))) == only_hal
+  expect verdict(user_id, db => save(edit db, "ann", offer(:company, :withdrawn))) == only_ann
 }
 
 test "an offer that's off the table can't be accepted" {
   var answered = with_one_offer()
   save(edit answered, "ann", offer(:company, each(:declined, :withdrawn)))
-  expect not is_allowed("hal", before: answered, db => agree(edit db))
+  expect verdict("hal", before: answered, db => agree(edit db)) == unfair_move
 }
 
 test "an offer is never rewritten or erased" {
-  rewritten = Offer { ..offer(:company), deal: door_split }
-  expect not is_allowed("ann", db => save(edit db, "ann", rewritten))
-  expect not is_allowed("hal", db => save(edit db, "ann", offer(:house), earlier: [rewritten]))
-  expect not is_allowed("hal", db => agree(edit db, latest: Offer {
-    ..rewritten,
-    answer: :accepted,
-  }))
-
-  expect not is_allowed(each("hal", "ann"), db => db.talks.remove(("spring", "ann")))
+  rewritten = each(
+    Offer { ..offer(:company), deal: door_split },
+    Offer { ..offer(:company), note: "We'll paint the stage." },
+    Offer { ..offer(:company), author_id: "hal" },
+    Offer { ..offer(:company), sent_at: hour(1) },
+  )
+  accepted = Offer { ..rewritten, answer: :accepted, answered_at: hour(0) }
+  expect verdict("ann", db => save(edit db, "ann", rewritten)) == unfair_move
+  expect verdict("hal", db => save(edit db, "ann", offer(:house), earlier: [rewritten]))
+    == unfair_move
+  expect verdict("hal", db => agree(edit db, latest: accepted)) == unfair_move
+  expect verdict(each("hal", "ann"), db => db.talks.remove(("spring", "ann"))) == unfair_move
 }
 
 test "an acceptance and a booking go together, and a booking is never undone" {
-  expect not is_allowed("hal", db => save(edit db, "ann", offer(:company, :accepted)))
-  expect not is_allowed("hal", db => db.bookings.put("spring", each("ann", "bo")))
+  expect verdict("hal", db => save(edit db, "ann", offer(:company, :accepted))) == not_booked
+  expect verdict("hal", db => db.bookings.put("spring", each("ann", "bo"))) == bad_booking
 
   var booked = with_one_offer()
   agree(edit booked)
-  expect not is_allowed("hal", before: booked, db => db.bookings.remove("spring"))
-  expect not is_allowed("hal", before: booked, db => db.bookings.put("spring", "bo"))
+  expect verdict("hal", before: booked, db => db.bookings.remove("spring")) == bad_booking
+  expect verdict("hal", before: booked, db => db.bookings.put("spring", "bo")) == bad_booking
+}
+
+test "an offer is saved with its sender's id and the time that it was sent" {
+  (first, honest) = ([offer(:company)], Offer { ..offer(:house), sent_at: hour(2) })
+  false_one = each(
+    Offer { ..honest, author_id: "ann" },
+    Offer { ..honest, sent_at: hour(0) },
+    Offer { ..honest, answered_at: hour(2) },
+  )
+  expect verdict("hal", at_hour: 2, db => save(edit db, "ann", honest, earlier: first)) == allowed
+  expect verdict("hal", at_hour: 2, db => save(edit db, "ann", false_one, earlier: first))
+    == false_record
+}
+
+test "an answer is saved with the time that it was given" {
+  (honest, declined) = (some(hour(2)), offer(:company, :declined))
+  for answered_at in [honest, some(declined.sent_at), some(hour(3)), none] {
+    expect verdict("hal", at_hour: 2, db => save(edit db, "ann", Offer { ..declined, answered_at }))
+      == if answered_at == honest { allowed } else { false_record }
+  }
 }

@@ -43,6 +43,13 @@ pub fn Offer.allows(self, side: Side, given: Answer) -> Bool {
   }
 }
 
+// Whether the offer says that its last move, which sent it or answered it, was made now. One that's
+// being sent also has to name the person who is sending it.
+pub fn Offer.records_move(self, user_id: Str, now: Moment) -> Bool {
+  if @answer is not none { return @answered_at == some(now) }
+  @author_id == user_id and @sent_at == now and @answered_at is none
+}
+
 // Whether `side` can turn `before` into `after` by one move. A company starts the talks.
 pub fn is_fair_move(before: Talks?, after: Talks, side: Side) -> Bool {
   // Nobody accepts their own offer, or one that was off the table, or changes it as they accept.
@@ -53,11 +60,28 @@ pub fn is_fair_move(before: Talks?, after: Talks, side: Side) -> Bool {
       and after.latest.deal == was.latest.deal
   }
 
-  // No offer is rewritten or erased.
+  // Only the side that received an offer declines it, and only its maker withdraws it.
+  claim if result and after.latest.answer is some(given) {
+    before is some(was)
+      and was.latest.answer is none
+      and (was.latest.side == side) == (given is :withdrawn)
+  }
+
+  // Nobody makes an offer in the other side's name, or slips in one that was never sent.
+  claim if result and after.latest.answer is none { after.latest.side == side }
+  claim if result {
+    after.earlier.size
+      == (before?.offer_count() else 0) - (if after.latest.answer is none { 0 } else { 1 })
+  }
+
+  // No offer is rewritten or erased. All that one can gain is an answer, if it has none yet.
   claim if result and before is some(was) {
+    kept = after.earlier.get(was.earlier.size) else after.latest
     after.earlier.size >= was.earlier.size
       and after.earlier[..was.earlier.size] == was.earlier
-      and (after.earlier.get(was.earlier.size) else after.latest).deal == was.latest.deal
+      and (kept == was.latest
+        or (was.latest.answer is none
+          and kept == Offer { ..was.latest, answer: kept.answer, answered_at: kept.answered_at }))
   }
 
   is_own_new_offer = after.latest.side == side and after.latest.answer is none
