@@ -3,8 +3,9 @@
 import calls { Seen }
 import server/backend { Tx, User }
 import server/private_rows { Private }
-import ../share/deal { Deal }
+import ../share/deal { Deal, Side }
 import ./access { OpenedTalks }
+import ./facts { is_open, saved_talks }
 import ./negotiations { Position }
 import ./notices { News }
 import ./runs { Run }
@@ -24,6 +25,23 @@ export mutation propose(
   seen: Seen<Run>,
   proposal: Proposal,
 ) {
+  // The offer is saved as it was typed, for the listing that the company saw.
+  spec key = (seen.value.id, user.id)
+  claim if succeeds {
+    saved_talks(db, key) is some(saved)
+      and (saved.latest.deal, saved.latest.note) == (proposal.deal, proposal.note)
+      and db.runs.row(key.0)?.listing == seen.value.listing
+      and db.talks.differs_only_at(old db.talks, key)
+  }
+
+  // The rules would all hold if every move were refused, so each says exactly when it isn't.
+  claim succeeds
+    == (user.role < 1
+      and is_open(old db, key.0, old tx.now)
+      and seen.value.status is :open
+      and (old db).runs.row(key.0)?.listing == seen.value.listing
+      and (old db).talks.row(key) is none)
+
   access.check_is_company(user)
   run_id = seen.value.id
   run = runs.shown(db, run_id, access.open_run(db, run_id, tx.now), tx.now)
@@ -49,6 +67,21 @@ export mutation counter(
   seen: Seen<Position>,
   proposal: Proposal,
 ) {
+  // The offer is saved as it was typed, and replaces the one that the person saw.
+  spec key = (seen.value.run_id, seen.value.company_id)
+  claim if succeeds {
+    is_current(old db, seen.value)
+      and saved_talks(db, key) is some(saved)
+      and (saved.latest.deal, saved.latest.note) == (proposal.deal, proposal.note)
+      and saved.latest.answer is none
+      and db.talks.differs_only_at(old db.talks, key)
+  }
+
+  claim succeeds
+    == (side_that_may_move(old db, user, seen.value, old tx.now) is not none
+      and (seen.value.answer is not none or proposal.deal != seen.value.deal)
+      and seen.value.number < 100)
+
   opened = current_talks(db, user, seen, tx.now)
   Proposal { deal, note } = proposal
   Talks { earlier, latest } = opened.talks
@@ -76,6 +109,21 @@ export mutation answer(
   seen: Seen<Position>,
   given: Answer,
 ) {
+  // The answer that was given is saved, on the offer that the person saw.
+  spec key = (seen.value.run_id, seen.value.company_id)
+  claim if succeeds {
+    is_current(old db, seen.value)
+      and saved_talks(db, key) is some(saved)
+      and (saved.latest.deal, saved.latest.answer) == (seen.value.deal, some(given))
+      and db.talks.differs_only_at(old db.talks, key)
+  }
+
+  claim succeeds
+    == (side_that_may_move(old db, user, seen.value, old tx.now) is some(side)
+      and saved_talks(old db, key) is some(was)
+      and was.latest.answer is none
+      and (side == was.latest.side) == (given is :withdrawn))
+
   opened = current_talks(db, user, seen, tx.now)
   access.check_may_answer(opened.side, opened.talks.latest, given)
   latest = Offer { ..opened.talks.latest, answer: given, answered_at: tx.now }
@@ -88,8 +136,29 @@ export mutation answer(
   }
 }
 
+// Whether a screen shows the latest offer as it now stands.
+spec fn is_current(db: State, seen: Position) -> Bool {
+  saved_talks(db, (seen.run_id, seen.company_id)) is some(saved)
+    and (seen.number, seen.deal, seen.answer)
+      == (saved.earlier.size + 1, saved.latest.deal, saved.latest.answer)
+}
+
+// The side that the user takes, if the run is open and their screen is up to date.
+spec fn side_that_may_move(db: State, user: User, seen: Position, now: Moment) -> Side? {
+  if not (is_open(db, seen.run_id, now) and is_current(db, seen)) { return none }
+  talks.side_of(user.id, user.role, seen.company_id)
+}
+
 // Returns the talks that a move is for, if their run is open and they're as the person saw them.
 fn current_talks(db: State, user: User, seen: Seen<Position>, now: Moment) -> OpenedTalks {
+  claim succeeds == (side_that_may_move(db, user, seen.value, now) is not none)
+  claim if succeeds {
+    (result.run_id, result.company_id) == (seen.value.run_id, seen.value.company_id)
+      and side_that_may_move(db, user, seen.value, now) == some(result.side)
+      and saved_talks(db, (result.run_id, result.company_id)) is some(saved)
+      and identical(saved, result.talks)
+  }
+
   opened = access.talks_with(db, user, seen.value.run_id, seen.value.company_id)
   _ = access.open_run(db, opened.run_id, now)
   seen.check_unchanged(

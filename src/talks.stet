@@ -84,6 +84,12 @@ pub fn is_fair_move(before: Talks?, after: Talks, side: Side) -> Bool {
           and kept == Offer { ..was.latest, answer: kept.answer, answered_at: kept.answered_at }))
   }
 
+  // Nor is an answer refused if it's that side's to give.
+  claim if before is some(was) and after.latest.answer is some(given) {
+    answered = Offer { ..was.latest, answer: given, answered_at: after.latest.answered_at }
+    if was.latest.allows(side, given) and after == Talks { ..was, latest: answered } { result }
+  }
+
   is_own_new_offer = after.latest.side == side and after.latest.answer is none
   previous = before else return is_own_new_offer and side is :company and after.earlier.is_empty()
   if is_own_new_offer { return after.earlier == previous.earlier + [previous.latest] }

@@ -1,0 +1,17 @@
+// What the claims on the exports mean by "saved" and "open". These read the tables themselves, so
+// that a slip in the code that they check can't change them too. They're never built.
+import server/private_rows
+import ./state { State }
+import ./talks { Talks }
+
+// The key is a run's id and a company's.
+pub spec fn saved_talks(db: State, key: (Text, Text)) -> Talks? {
+  (try db.talks.row(key)).read(private_rows.read_as(key.1))
+}
+
+pub spec fn is_open(db: State, run_id: Text, now: Moment) -> Bool {
+  db.runs.row(run_id) is some(run)
+    and db.bookings.row(run_id) is none
+    and not run.is_taken_down
+    and now < run.deadline
+}
