@@ -4,6 +4,7 @@ import calls
 import server/backend { User }
 import server/private_rows { Private }
 import ../share/deal { Side }
+import ./facts { saved_talks }
 import ./roles
 import ./state { Run, State }
 import ./talks { Answer, Offer, Talks }
@@ -49,6 +50,12 @@ pub fn talks_with(db: State, user: User, run_id: Str, company_id: Str) -> Opened
 
 // The house has a part in every company's talks, and a company only in its own.
 pub fn all_talks(db: State, user: User) -> List<OpenedTalks> {
+  claim if succeeds and user.role < 1 {
+    every opened in result {
+      opened.company_id == user.id and saved_talks(db, (opened.run_id, user.id)) == opened.talks
+    }
+  }
+
   keys = if roles.is_house(user.role) {
     db.talks.all().keys()
   } else {

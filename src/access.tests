@@ -73,6 +73,20 @@ test "a company can't tell on what terms a rival booked the run" with scenarios 
   })
 }
 
+test "a company can't tell which rival booked the run" with scenarios {
+  set_time_limit(5m)
+  two_worlds.run(play, worlds => {
+    ann = first_offer()
+    (bo, cy) = (bid(ann.house, ann.run_id, "bo", mixed), bid(ann.house, ann.run_id, "cy", mixed))
+    _ = worlds.secretly_either(
+      owner: ann.house,
+      outsiders: [cy.company],
+      () => ann.house.post_call(ann.answering(:accepted)),
+      () => ann.house.post_call(bo.answering(:accepted)),
+    )
+  })
+}
+
 test "a company can't tell whether a rival has made an offer" with scenarios {
   set_time_limit(5m)
   two_worlds.run(play, worlds => {

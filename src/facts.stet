@@ -1,6 +1,7 @@
 // What the claims on the exports mean by "saved" and "open". These read the tables themselves, so
 // that a slip in the code that they check can't change them too. They're never built.
 import server/private_rows
+import ./negotiations { Position }
 import ./state { State }
 import ./talks { Talks }
 
@@ -14,4 +15,11 @@ pub spec fn is_open(db: State, run_id: Text, now: Moment) -> Bool {
     and db.bookings.row(run_id) is none
     and not run.is_taken_down
     and now < run.deadline
+}
+
+// Whether this is the latest offer as it now stands.
+pub spec fn is_current(db: State, seen: Position) -> Bool {
+  saved_talks(db, (seen.run_id, seen.company_id)) is some(saved)
+    and (seen.number, seen.deal, seen.answer)
+      == (saved.earlier.size + 1, saved.latest.deal, saved.latest.answer)
 }

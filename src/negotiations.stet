@@ -5,6 +5,7 @@ import ../share/listing { RunStatus }
 import ../share/stage { Stage }
 import ./access { OpenedTalks }
 import ./account
+import ./facts { is_current }
 import ./runs { Run }
 import ./state { State }
 import ./talks { Answer }
@@ -37,6 +38,13 @@ pub data Negotiation { summary: Summary, offers: List<Offer>, may_answer: List<A
 
 // Gives all that the user has a part in, with the latest news first.
 export query list(user: User, db: State, now: Now) -> List<Summary> {
+  // A company's list has no entry but its own, and each has the terms that are saved in that row.
+  claim if succeeds and user.role < 1 {
+    every entry in result {
+      entry.position.company_id == user.id and is_current(db, entry.position)
+    }
+  }
+
   summaries = access.all_talks(db, user).map(opened => summary_of(db, opened, now))
   summaries.sorted_by(summary => summary.updated_at).reversed()
 }
@@ -81,6 +89,8 @@ fn shown(db: State, opened: OpenedTalks, now: Moment) -> Negotiation {
 }
 
 fn summary_of(db: State, opened: OpenedTalks, now: Moment) -> Summary {
+  claim if succeeds { result.position == position_of(opened) }
+
   run = runs.shown(db, opened.run_id, access.run(db, opened.run_id), now)
   latest = opened.talks.latest
   Summary {

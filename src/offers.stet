@@ -5,7 +5,7 @@ import server/backend { Tx, User }
 import server/private_rows { Private }
 import ../share/deal { Deal, Side }
 import ./access { OpenedTalks }
-import ./facts { is_open, saved_talks }
+import ./facts { is_current, is_open, saved_talks }
 import ./negotiations { Position }
 import ./notices { News }
 import ./runs { Run }
@@ -31,7 +31,7 @@ export mutation propose(
     saved_talks(db, key) is some(saved)
       and (saved.latest.deal, saved.latest.note) == (proposal.deal, proposal.note)
       and db.runs.row(key.0)?.listing == seen.value.listing
-      and db.talks.differs_only_at(old db.talks, key)
+      and touches_only(old db, db, key)
   }
 
   // The rules would all hold if every move were refused, so each says exactly when it isn't.
@@ -74,7 +74,7 @@ export mutation counter(
       and saved_talks(db, key) is some(saved)
       and (saved.latest.deal, saved.latest.note) == (proposal.deal, proposal.note)
       and saved.latest.answer is none
-      and db.talks.differs_only_at(old db.talks, key)
+      and touches_only(old db, db, key)
   }
 
   claim succeeds
@@ -115,7 +115,7 @@ export mutation answer(
     is_current(old db, seen.value)
       and saved_talks(db, key) is some(saved)
       and (saved.latest.deal, saved.latest.answer) == (seen.value.deal, some(given))
-      and db.talks.differs_only_at(old db.talks, key)
+      and touches_only(old db, db, key)
   }
 
   claim succeeds
@@ -136,11 +136,11 @@ export mutation answer(
   }
 }
 
-// Whether a screen shows the latest offer as it now stands.
-spec fn is_current(db: State, seen: Position) -> Bool {
-  saved_talks(db, (seen.run_id, seen.company_id)) is some(saved)
-    and (seen.number, seen.deal, seen.answer)
-      == (saved.earlier.size + 1, saved.latest.deal, saved.latest.answer)
+// A move copies its terms to no other talks, and to no name or run, which everyone can read.
+spec fn touches_only(before: State, after: State, key: (Text, Text)) -> Bool {
+  after.talks.differs_only_at(before.talks, key)
+    and identical(after.names, before.names)
+    and identical(after.runs, before.runs)
 }
 
 // The side that the user takes, if the run is open and their screen is up to date.
