@@ -1,7 +1,7 @@
 // Who may see and do what. Queries and mutations get their rows from these functions, and don't
 // test the user themselves. The exports that only the house may call take `Staff`.
 import calls
-import server/backend { User }
+import server/backend { Tx, User }
 import server/private_rows { Private }
 import ../share/deal { Side }
 import ./facts { saved_talks }
@@ -75,8 +75,9 @@ pub fn talks_for_run(db: State, user: User, run_id: Str) -> List<OpenedTalks> {
   keys.filter_map(key => find_talks(db, user, key.0, key.1))
 }
 
-pub fn check_is_company(user: User) {
-  if roles.is_house(user.role) {
+// `user.role` was read when the request arrived, and a promotion may have been saved since.
+pub fn check_is_company(user: User, tx: Tx) {
+  if roles.is_house(user.role) or roles.is_house(tx.members.get(user.id)?.role else 0) {
     fail calls.forbidden("Only a company can make the first offer.")
   }
 }
@@ -100,6 +101,10 @@ pub fn check_may_answer(side: Side, offer: Offer, answer: Answer) {
 // The house sees every company's terms, so a company that has made an offer can't become part of
 // it.
 pub fn check_may_hold_role(db: State, user_id: Str, role: roles.Role) {
+  claim if succeeds and role is not :company {
+    every run_id: Text { db.talks.row((run_id, user_id)) is none }
+  }
+
   if roles.is_house(role.rank()) and db.talks.count_by(it => it.company, user_id) > 0 {
     fail calls.invalid(
       "This company has made offers, so it can't join the house. Invite another address."

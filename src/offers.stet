@@ -37,12 +37,13 @@ export mutation propose(
   // The rules would all hold if every move were refused, so each says exactly when it isn't.
   claim succeeds
     == (user.role < 1
+      and ((old tx).members.get(user.id)?.role else 0) < 1
       and is_open(old db, key.0, old tx.now)
       and seen.value.status is :open
       and (old db).runs.row(key.0)?.listing == seen.value.listing
       and (old db).talks.row(key) is none)
 
-  access.check_is_company(user)
+  access.check_is_company(user, tx)
   run_id = seen.value.id
   run = runs.shown(db, run_id, access.open_run(db, run_id, tx.now), tx.now)
   seen.check_unchanged(

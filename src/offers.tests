@@ -8,6 +8,7 @@ import ./examples { door_split, flat_rent, mixed, slot, spring }
 import ./main { play }
 import ./negotiations { Negotiation }
 import ./people
+import ./roles { Role }
 
 with scenarios
 
@@ -228,6 +229,83 @@ test "if the house accepts as the company withdraws, exactly one of them goes th
     replies = simulate(only: [], () => tasks.map_index(2, i => moves[i].0.post_call(moves[i].1)))
     expect replies.count(reply => reply.status() == 200) == 1
     expect ann.now().summary.stage == if replies[0].status() == 200 { :agreed } else { :withdrawn }
+  })
+}
+
+test "if a company is promoted as it makes its first offer, exactly one of them goes through" {
+  play(() => {
+    (house, (ann, ann_id)) = (signed_in("admin"), people.invited("ann"))
+    offering = proposing(ann, house.send(Server.runs.post(spring())), flat_rent)
+    moves = [(copy ann, offering), (copy house, Server.people.set_role(ann_id, :staff))]
+    replies = simulate(only: [], () => tasks.map_index(2, i => moves[i].0.post_call(moves[i].1)))
+    has_offered = not house.send(Server.negotiations.list()).is_empty()
+    is_promoted = house.send(Server.people.list()).any(it => it.id == ann_id and it.role is :staff)
+    expect replies.map(reply => reply.status() == 200) == [has_offered, is_promoted]
+    expect has_offered != is_promoted
+  })
+}
+
+// Sends a move whose body trickles in, and has the admin change its sender's role meanwhile.
+fn overtaken(sender: TestClient, move: ExportCall<()>, id: Text, role: Role) -> List<Int> {
+  moves = [
+    sender.with_slow_body(2s).new_call(move),
+    signed_in("admin").new_call(Server.people.set_role(id, role)),
+  ]
+  tasks.map_index(2, i => {
+    wait(1s * i)
+    moves[i].send().status()
+  })
+}
+
+test "a first offer that's still on its way when its company is promoted is refused" {
+  play(() => {
+    (house, (ann, ann_id)) = (signed_in("admin"), people.invited("ann"))
+    offering = proposing(ann, house.send(Server.runs.post(spring())), flat_rent)
+    expect overtaken(ann, offering, ann_id, :staff) == [403, 200]
+    expect house.send(Server.negotiations.list()).is_empty()
+  })
+}
+
+test "someone who leaves the house can't finish accepting an offer, or see it any more" {
+  play(() => {
+    (ann, (sam, sam_id)) = (first_offer(), people.invited("sam", :staff))
+    expect sam.send(Server.negotiations.list()).size == 1
+    expect overtaken(sam, ann.answering(:accepted), sam_id, :company) == [403, 200]
+    expect ann.stages() == (:your_turn, :their_turn)
+    expect sam.send(Server.negotiations.list()).is_empty()
+  })
+}
+
+test "if the house edits a run as its first offer comes in, exactly one of them goes through" {
+  play(() => {
+    (house, ann) = (signed_in("admin"), joined("ann"))
+    run_id = house.send(Server.runs.post(spring()))
+    var smaller = spring()
+    smaller.room.seats = 10
+    moves = [
+      ann.new_call(proposing(ann, run_id, flat_rent)),
+      house.new_call(Server.runs.update(run_id, Edit.of(spring(), smaller))),
+    ]
+    replies = simulate(only: [], () => tasks.map(moves, move => move.send()))
+    has_offered = not house.send(Server.negotiations.list()).is_empty()
+    is_edited = house.send(Server.runs.one(run_id)).listing == smaller
+    expect replies.map(reply => reply.status() == 200) == [has_offered, is_edited]
+    expect has_offered != is_edited
+  })
+}
+
+test "if the house takes a run down as a company accepts, exactly one of them goes through" {
+  play(() => {
+    ann = first_offer()
+    ann.house.send(ann.countering(mixed))
+    moves = [
+      ann.company.new_call(ann.answering(:accepted)),
+      ann.house.new_call(Server.runs.take_down(Seen.of(ann.now().summary.run))),
+    ]
+    replies = simulate(only: [], () => tasks.map(moves, move => move.send()))
+    expect replies.count(reply => reply.status() == 200) == 1
+    expect ann.now().summary.run.status
+      == if replies[0].status() == 200 { :booked } else { :taken_down }
   })
 }
 

@@ -82,6 +82,11 @@ export mutation withdraw(staff: Staff, edit db: State, edit tx: Tx, id: Text) {
 }
 
 export mutation set_role(staff: Staff, edit db: State, edit tx: Tx, id: Text, role: Role) {
+  // A company that has made an offer never becomes part of the house.
+  claim if succeeds and role is not :company {
+    every run_id: Text { db.talks.row((run_id, id)) is none }
+  }
+
   roles.check_at_least(staff.role, :admin)
   access.check_may_hold_role(db, id, role)
   members.set_role(edit tx, id, role.rank(), members.as_staff(staff), database)
