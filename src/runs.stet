@@ -30,6 +30,10 @@ export mutation post(
   zone: ServerZone,
   listing: Listing,
 ) -> Text {
+  claim if succeeds {
+    db.runs.row(result) is some(run) and run.listing == listing and ends_with_opening_day(run, zone)
+  }
+
   id = tx.new_id()
   db.runs.insert(id, scheduled(listing, zone, tx.now))
   id
@@ -43,6 +47,10 @@ export mutation update(
   id: Text,
   change: Edit<Listing>,
 ) -> Listing {
+  claim if succeeds {
+    db.runs.row(id) is some(run) and run.listing == result and ends_with_opening_day(run, zone)
+  }
+
   saved = access.open_run(db, id, tx.now)
   if db.has_offers(id) {
     fail calls.invalid(
@@ -63,8 +71,30 @@ export mutation take_down(_staff: Staff, edit db: State, edit tx: Tx, seen: Seen
   notices.tell_bidders(db, edit tx, :taken_down, id)
 }
 
+// The deadline is the first moment at which the theater's calendar is past the opening day. Stet's
+// time zones promise nothing at the two ends of the calendar.
+spec fn ends_with_opening_day(run: state.Run, zone: ServerZone) -> Bool {
+  opens = run.listing.opens
+  if 0 < opens.year < 9998 {
+    opens < zone.to_local(run.deadline).date and every earlier: Moment {
+      if earlier < run.deadline { zone.to_local(earlier).date <= opens }
+    }
+  } else {
+    true
+  }
+}
+
 // Checks a listing's dates, and works out when its offers end.
 fn scheduled(listing: Listing, zone: ServerZone, now: Moment) -> state.Run {
+  claim if succeeds {
+    result.listing == listing
+      and listing.opens <= listing.closes
+      and now < result.deadline
+      and not result.is_taken_down
+  }
+
+  claim if succeeds { ends_with_opening_day(result, zone) }
+
   if listing.closes < listing.opens {
     fail calls.invalid("A run can't close before it opens.", field: "closes")
   }

@@ -1,5 +1,6 @@
 import calls { Edit, Seen }
 import test_tabs { css }
+import time
 import server/scenarios { anonymous, wait }
 import ./account { joined, signed_in }
 import ./examples { slot, spring }
@@ -36,6 +37,28 @@ test "a run is open until its opening day ends where the theater is" {
     expect house.send(Server.runs.board())[0].status is :open
     wait(15m)
     expect house.send(Server.runs.board())[0].status is :expired
+  })
+}
+
+test "an opening day on which the clocks go forward still ends at midnight" {
+  play_in("EST5EDT,M3.2.0,M11.1.0", () => {
+    house = signed_in("admin")
+    _ = house.send(Server.runs.post(slot("Short day", "2027-03-14", "2027-03-21")))
+    midnight = time.parse("2027-03-15T00:00:00-04:00") else panic("that's a time")
+    wait(midnight - Clock.now() - 1s)
+    expect house.send(Server.runs.board())[0].status is :open
+    wait(1s)
+    expect house.send(Server.runs.board())[0].status is :expired
+  })
+}
+
+test "a run can open centuries from now, but not on the calendar's last day" {
+  play(() => {
+    house = signed_in("admin")
+    id = house.send(Server.runs.post(slot("Far", each("2400-02-29", "9999-12-30"), "9999-12-31")))
+    expect house.send(Server.runs.one(id)).status is :open
+    expect house.send(Server.runs.post(slot("Last", "9999-12-31", "9999-12-31"))) fails e
+      and e.message == "That's too far ahead."
   })
 }
 
