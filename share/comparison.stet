@@ -41,6 +41,11 @@ fn stretches_of<T: Equal + Copy + Owned>(answers: [T]) -> List<Stretch<T>> {
 
 // The side that earns more from the newest deal than from the previous one, or none for a tie.
 pub fn who_gains(newest: Deal, previous: Deal, room: Room, audience: Audience) -> Side? {
+  claim every side: Side {
+    (result == some(side))
+      == (newest.split(room, audience).share(side) > previous.split(room, audience).share(side))
+  }
+
   (now, before) = (newest.split(room, audience), previous.split(room, audience))
   if now.house == before.house { return none }
   if now.house > before.house { :house } else { :company }

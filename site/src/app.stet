@@ -1,7 +1,9 @@
 // The page. Each screen is a view with an address. To add one, write it in a file of its own and
 // import that file here.
 import calls { CallError }
+import locale
 import site
+import widgets/dialog
 import ./layout { Layout }
 import ./account_screen
 import ./board_screen
@@ -12,6 +14,16 @@ import ./reset_screens
 import ./run_form_screens
 import ./run_screen
 import ./welcome { Welcome }
+import ./words
+import ../../src/offers
+import ../../src/runs
+
+// An answer or a takedown can't be undone, so no screen sends one without asking first.
+claim before Server.offers.answer(_, _) { dialog.confirm returned true }
+claim before Server.runs.take_down(_) { dialog.confirm returned true }
+
+// No screen has its own way to write money, which could round it.
+claim never uses locale.money except [words.dollars]
 
 // The page's settings, which an ordinary app leaves as they are.
 const config = site.Config {}

@@ -81,6 +81,20 @@ pub view Bargaining(negotiation: Negotiation) {
 
 // An offer is compared with the one before it, and a draft with the one that it would replace.
 fn charted(offers: [Offer], picked: Int?, draft: Deal?) -> (Named, Named?) {
+  // The chart is of the latest offer, unless there's a draft or an older one is picked.
+  spec count = offers.size
+  claim if picked is none and draft is none {
+    result.0.deal == offers[count - 1].deal and result.1?.deal == offers.get(count - 2)?.deal
+  }
+
+  claim if picked is none and draft is some(typed) {
+    result.0.deal == typed and result.1?.deal == offers.last()?.deal
+  }
+
+  claim if picked is some(place) and place <= count {
+    result.0.deal == offers[place - 1].deal and result.1?.deal == offers.get(place - 2)?.deal
+  }
+
   var deals = offers.map(offer => Named { name: "offer {offer.number}", deal: offer.deal })
   if draft is some(deal) { deals.push(Named { name: "your draft", deal }) }
   if picked is some(number) { deals.truncate(number) }

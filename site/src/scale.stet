@@ -5,6 +5,10 @@ import ../../share/listing { Seats, Usd }
 pub type Scale { low: Int, high: Int, step: Int }
 
 pub fn Scale.new(amounts: [Usd]) -> Scale {
+  // No line leaves the chart, not even for a loss.
+  claim result.low <= 0 < result.high
+  claim every amount in amounts { result.low <= amount.units <= result.high }
+
   least = min(0, amounts.min()?.units else 0)
   most = max(1, amounts.max()?.units else 0)
   step = round_step(most - least, 7)
