@@ -38,6 +38,7 @@ test "the house's board has the offers that it owes an answer, and each run's in
       == ["House gets $100 rent + 25% of the door, at least $250"]
     expect tab.texts(css(".standing > *"))
       == ["Open for offers", "2 offers on the table", "Booked", "ann"]
+    expect tab.texts(css(".waiting time")) == ["2 hours ago"]
     tab.click("bo, for Spring slot")
     expect tab.is_visible("bo sent you these terms.")
   })
@@ -54,6 +55,8 @@ test "a company's board has only its own news" {
       "Spring slot", "Apr 8, 2027", "Your turn", "50% of the door", "now",
       "Summer", "Jul 1, 2027", "Agreed", "$300 rent", "1 hour ago",
     ]
+    tab.click("Summer")
+    expect tab.is_visible("The house accepted offer 1. The run is booked for ann.")
   })
 }
 
@@ -63,5 +66,7 @@ test "the house's list has every negotiation, with the latest move first" {
     expect tab.texts(css("tbody td:nth-child(3)")) == ["ann", "ann", "bo", "cy"]
     expect tab.texts(css("tbody .badge"))
       == ["Awaiting their reply", "Agreed", "Your turn", "Offer withdrawn"]
+    tab.click(css("tbody tr:nth-child(3) a"))
+    expect tab.is_visible("bo sent you these terms.")
   })
 }

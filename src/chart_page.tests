@@ -30,6 +30,21 @@ test "each line is drawn at the height of its amounts" {
   })
 }
 
+test "the legend has each line's color, and only the previous deal is faint" {
+  play(() => {
+    tab = open_tab("/")
+    for (look, label) in [
+      (".tone-1:not(.faint)", "House, the door split"),
+      (".tone-2:not(.faint)", "Company, the door split"),
+      (".tone-1.faint", "House, the flat fee"),
+      (".tone-2.faint", "Company, the flat fee"),
+    ] {
+      expect tab.texts(css(".legend li{look}")) == [label]
+      expect tab.attribute(css("polyline{look}"), "data-line") == some(label)
+    }
+  })
+}
+
 test "the sizes at which the newer deal wins are shaded and listed" {
   play(() => {
     tab = open_tab("/")

@@ -5,7 +5,7 @@ import test_tabs { BrowserTab, css }
 import server/scenarios
 import ../share/deal { Deal, Hundredths }
 import ../share/listing { Listing, Room, Usd }
-import ./account { signed_in }
+import ./account { joined, signed_in }
 import ./examples { spring }
 import ./main { play }
 import ./negotiation_page { company_tab, house_tab }
@@ -56,6 +56,45 @@ test "the panel, the history and the dialog that books the run all give the exac
       css("dialog"),
       "This books “Spring slot” for ann, and can't be undone. For each show, the house gets {sentence}.",
     )
+  })
+}
+
+test "the totals are for this run's number of shows, and are left out for a single one" {
+  play(() => {
+    (house, ann, performances) = (signed_in("admin"), joined("ann"), each(1, 3))
+    tab = ann.open_tab("/runs/{house.send(Server.runs.post(Listing { ..spring(), performances }))}")
+    totals = if performances == 1 {
+      ""
+    } else {
+      "$720 over 3 shows; -$720 over 3 shows; $0 over 3 shows"
+    }
+
+    tab.click("Flat fee")
+    tab.type("Tickets sold", "0")
+    expect tab.texts(css(".readout .total")).join("; ") == totals
+
+    tab.click("Send offer")
+    tab.type("Tickets sold", "0")
+    expect tab.is_visible("You sent these terms. The house can accept them at any time.")
+    expect tab.texts(css(".readout .total")).join("; ") == totals
+  })
+}
+
+test "a counteroffer starts from the latest terms, and is saved as it was typed" {
+  play(() => {
+    ann = countered(odd_room, only_minimum, Deal { rent: 10.05, percent: 33.33, minimum: 99.99 })
+    tab = company_tab(ann)
+    tab.click("Counter")
+    expect ["Flat rent", "House share", "Minimum"].map(field => tab.value(field))
+      == ["10.05", "33.33", "99.99"]
+    expect tab.texts(css(".term-fields [aria-hidden]")) == ["$", "%", "$"]
+
+    tab.type("House share", "33.32")
+    tab.type("Note", "A hair less.")
+    tab.click("Send offer")
+    sent = ann.for_house().offers[2]
+    expect sent.deal == Deal { rent: 10.05, percent: 33.32, minimum: 99.99 }
+    expect sent.note == "A hair less."
   })
 }
 

@@ -174,12 +174,40 @@ test "the history has every offer, and charts any of them against the one before
   })
 }
 
+test "each offer in the history has its own note and age" {
+  play(() => {
+    ann = first_offer()
+    wait(2h)
+    ann.house.send(ann.countering(door_split, note: "Share the risk?"))
+    wait(1h)
+    ann.company.send(ann.countering(mixed, note: "Some of it."))
+    tab = house_tab(ann)
+    expect tab.texts(css(".history .prose")) == ["“Some of it.”", "“Share the risk?”"]
+    expect tab.texts(css(".history small")) == ["ann, now", "Admin, 1 hour ago", "ann, 3 hours ago"]
+    expect tab.texts(css("blockquote")) == ["Some of it."]
+  })
+}
+
+test "saying no to the question leaves an offer on the table" {
+  play(() => {
+    (ann, verb) = (first_offer(), each("Accept", "Decline", "Withdraw"))
+    ann.company.send(ann.countering(mixed))
+    tab = if verb == "Withdraw" { company_tab(ann) } else { house_tab(ann) }
+    tab.click(verb)
+    expect tab.has_text(css("dialog"), "{verb} offer 2?")
+    tab.click("Cancel")
+    expect ann.now().summary.stage is :their_turn
+  })
+}
+
 test "the table has the figures for each audience size" {
   play(() => {
     ann = first_offer()
     ann.house.send(ann.countering(mixed))
     tab = company_tab(ann)
     tab.click("Show the figures for every audience size")
+    expect tab.texts(css("thead th"))
+      == ["Tickets", "House", "Company", "Ticket income", "Who gains"]
     expect tab.texts(css("tbody tr:nth-child(4) td")) == ["3", "$250", "-$190", "$60", "Company"]
     tab.click("Tickets")
     expect tab.texts(css("tbody tr:nth-child(1) td")) == ["60", "$400", "$800", "$1,200", "House"]

@@ -21,6 +21,8 @@ test "the house sees each company's offer for this run, and which pays most at e
 
     tab = ann.house.open_tab("/runs/{ann.run_id}")
     tab.type("Tickets sold", "12")
+    expect tab.texts(css("thead th"))
+      == ["Company", "Status", "House gets", "Empty room", "At 12 tickets", "Full room"]
     expect tab.texts(css("tbody td")) == [
       "ann", "Your turn", "$300 rent", "$300", "$300", "$300",
       "bo", "Awaiting their reply", "50% of the door", "$0", "$120", "$600",
@@ -36,6 +38,10 @@ test "the house sees each company's offer for this run, and which pays most at e
     expect points(tab, "ann", [0, 60]) == ["0.00,50.00", "100.00,50.00"]
     expect points(tab, "bo (your counter)", [0, 60]) == ["0.00,100.00", "100.00,0.00"]
     expect not tab.is_visible("Edit")
+
+    // A company has one color, in the table and on the chart.
+    expect tab.texts(css(".swatch.tone-3")) == ["bo"]
+    expect tab.attribute(css("polyline.tone-3"), "data-line") == some("bo (your counter)")
 
     tab.click("ann")
     expect tab.is_visible("ann sent you these terms.")

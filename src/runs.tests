@@ -68,10 +68,12 @@ test "the board lists runs in the order that they open, with their figures" with
     expect tab.is_visible("No runs are open right now.")
     _ = house.send(Server.runs.post(slot("Winter slot", "2027-12-30", "2028-01-09")))
     _ = house.send(Server.runs.post(spring()))
+    _ = house.send(Server.runs.post(slot("One night", "2027-06-01", "2027-06-01")))
     tab.reload()
-    expect tab.texts(css(".run-card h3")) == ["Spring slot", "Winter slot"]
+    expect tab.texts(css(".run-card h3")) == ["Spring slot", "One night", "Winter slot"]
     expect tab.texts(css(".run-card .dates"))
-      == ["Apr 8 – Apr 18, 2027", "Dec 30, 2027 – Jan 9, 2028"]
+      == ["Apr 8 – Apr 18, 2027", "Jun 1, 2027", "Dec 30, 2027 – Jan 9, 2028"]
+    expect tab.texts(css(".run-card:first-child dt")) == ["Shows", "Seats", "Ticket", "Full room"]
     expect tab.texts(css(".run-card:first-child dd")) == ["8", "60", "$20", "$1,200"]
   })
 }
