@@ -1,6 +1,7 @@
 import calls { Seen }
-import server/scenarios { Checkpoint, checkpoint, last_as_reply, wait }
+import server/scenarios { Checkpoint, checkpoint, last_as_reply, set_peer, wait }
 import ./examples { door_split, mixed }
+import ../share/deal { Deal }
 import ./main { play }
 import ./offers { bid, first_offer }
 import ./people { invited }
@@ -65,5 +66,52 @@ test "a company that made an offer is told if the run is taken down" {
     (ann, since) = (first_offer(), from_now())
     ann.house.send(Server.runs.take_down(Seen.of(ann.now().summary.run)))
     expect inbox("ann", since) == ["The house has taken down “Spring slot”."]
+  })
+}
+
+test "each mail's subject says what happened" {
+  play(() => {
+    ann = first_offer()
+    (bo, since) = (bid(ann.house, ann.run_id, "bo", mixed), from_now())
+    ann.house.send(ann.answering(:declined))
+    ann.house.send(ann.countering(door_split))
+    bo.house.send(bo.answering(:accepted))
+    wait(10s)
+    expect since.outgoing_calls("MAIL ann@example.com").map(call => call.header("Subject"))
+      == ["Your offer was declined", "You have a new offer", "A run is no longer open"]
+    expect since.outgoing_calls("MAIL bo@example.com").map(call => call.header("Subject"))
+      == ["Your offer was accepted"]
+  })
+}
+
+test "an offer's terms and note reach no mail and no log" {
+  play(() => {
+    (ann, since) = (first_offer(), from_now())
+    deal = Deal { rent: 731.19, percent: 17.83, minimum: 947.61 }
+    _ = bid(ann.house, ann.run_id, "bo", deal, note: "A secret note")
+    ann.house.send(ann.countering(deal, note: "A secret note"))
+    ann.company.send(ann.answering(:accepted))
+    expect inbox("admin", since).size == 2
+    expect inbox("bo", since).size == 2  // The first has his code to join.
+    for secret in ["731.19", "17.83", "947.61", "secret note"] {
+      expect since.places_reached(secret).is_empty()
+    }
+  })
+}
+
+test "mail that waits out an outage goes to nobody who has left the house, or hasn't yet joined it" {
+  play(() => {
+    (ann, (_, sam_id)) = (first_offer(), invited("sam", :staff))
+    ann.house.send(Server.people.invite("New", "new@example.com", :staff))
+    ann.house.send(ann.countering(mixed))
+    since = from_now()
+    set_peer("smtp", :down)
+    ann.company.send(ann.answering(:accepted))
+    wait(5s)
+    ann.house.send(Server.people.set_role(sam_id, :company))
+    set_peer("smtp", :ok)
+    wait(30m)
+    expect inbox("admin", since) == ["ann has accepted your offer, and “Spring slot” is booked."]
+    expect inbox("sam", since).is_empty() and inbox("new", since).is_empty()
   })
 }
