@@ -20,6 +20,7 @@ import ./state { database }
 
 // Nothing else can look inside saved offers. This doesn't cover a copy of one.
 claim never uses private_rows.read_as except [access.open, state.State.rules]
+claim never uses private_rows.Private.read_for_index
 
 fn main() {
   system.private_file_modes()  // so that this machine's other users can't read what it saves

@@ -140,7 +140,12 @@ fn moves_are_in_time(before: State, after: State, now: Moment) -> Bool {
   })
 }
 
-pub fn State.has_offers(self, run_id: Str) -> Bool { @talks.count_under(run_id) > 0 }
+pub fn State.has_offers(self, run_id: Str) -> Bool {
+  // The rules and the exports both call this, so only its claim would notice a mistake in it.
+  claim result == any company_id: Text { @talks.row((run_id, company_id)) is not none }
+
+  @talks.count_under(run_id) > 0
+}
 
 pub fn State.status(self, run_id: Str, run: Run, now: Moment) -> RunStatus {
   // The rules and the exports both call this, so only these claims would notice a mistake in it.
