@@ -8,6 +8,7 @@ The brief leaves these open. Each says what the app does until the owner decides
 - **Whom does the newest offer have to be better for, to "beat" the previous one?** What one side gains the other loses, so the chart marks both, and says which side is better off.
 - **May two runs share dates?** They may, as a late show can follow an early one. Nothing stops the house from booking both.
 - **Can a company have several accounts?** No. An account is a company, so its people share one.
+- **May someone who has left the house bid as a company?** They may, once an admin has made them one, though never in a negotiation where they spoke for the house. They see no rival's terms after that, but may remember those on runs that are still open. Disabling the account instead avoids that.
 
 ## Rules that must always hold
 The **house** is everyone with the role of staff or admin. Any other account is a **company**. A visitor who hasn't signed in sees no run and no offer.

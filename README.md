@@ -12,31 +12,49 @@ Open the address that it prints, sign in as that admin, and post a run. In anoth
 Anyone can join as a company, unless share/joining.stet says otherwise. Admins invite the house's staff on the People screen, and can demote or disable each other. `stet test` and `stet run --watch` need Node 22.15 or later.
 
 ## What's proved
-`stet prove` shows these for every deal, room and audience size (share/deal.stet and share/comparison.stet):
+`stet prove` shows all of these. The proofs take the word of Stet's store, sign-in, time zones and page runtime, and say nothing of a call that panics.
+
+**The money,** for every deal, room and audience size (share/deal.stet and share/comparison.stet):
 - The two sides' amounts add up to the ticket income, to the cent, even when the company's is negative.
 - The house gets its rent plus its percentage, or its minimum if that's more. Selling another ticket never leaves either side worse off.
 - The ranges that are worked out for the chart cover every audience size once, and name a side exactly where the newer deal pays it more. So do the ranges for which company's offer pays the house most.
 
-It shows these for every change that the server can save (src/state.stet and src/talks.stet):
+**Every change that the server can save** (src/state.stet and src/talks.stet). These are also checked at each save, but not on rows that an older release saved.
 - Only the side that received the latest offer accepts or declines it, and only the side that made it withdraws it. An offer that was replaced, declined or withdrawn is never accepted.
-- Nobody makes an offer for the other side or for another company, and no offer is rewritten or erased.
-- A run is booked at most once, only by an accepted offer, and for good. Nothing is offered or answered once it's booked, taken down or past its deadline. Working out that deadline from the opening day is only tested.
+- Nobody makes an offer for the other side or for another company, and no offer is rewritten or erased. Each is saved with who sent it and when, and an answer with the time that it was given.
+- A run is booked at most once, only by an accepted offer, and for good. Nothing is offered or answered once it's booked, taken down or past its deadline.
 - Only the house posts or changes a run, and its listing never changes once it has an offer.
 
-A query or a mutation can look inside saved offers only through `access.open`, which is proved to open them for nobody but their company and the house. That each one passes it the real caller, and copies no terms elsewhere, is only tested.
+**Today's mutations** (src/offers.stet, src/runs.stet and src/people.stet). A new one needs claims of its own.
+- An offer or an answer is refused exactly when the rules say so, which includes any from an out-of-date screen. Otherwise it's saved as the server received it, and changes no other negotiation, no run and no name.
+- A run is posted as the server received it. Its deadline, after an edit too, is the end of its opening day in the server's time zone, for any year before 9998.
+- Changing someone's role never puts a company that has made an offer in the house, and nobody who is in the house by then can make a first offer.
 
-The proofs take the word of Stet's store and its sign-in.
+**Privacy** (src/access.stet and src/privacy.stet):
+- A query or a mutation can look inside saved offers only through `access.open`, which opens them for nobody but their company and the house.
+- Whatever a rival has offered or been offered, and whether or not it has, a company gets the same reply or refusal when it reads the board, a run or a negotiation, or makes an offer or an answer. That covers only the exports that privacy.stet lists, and not how long they take.
+- A company's list of negotiations has only its own, each with its own latest terms.
+
+**The page** (site/src/words.stet, app.stet, negotiation_screen.stet and scale.stet):
+- The functions that write an amount or a percentage give the browser its exact value, and ask for every decimal that it needs. The sentence for a deal gives each of its terms with that term's own amount.
+- The two deals that are picked for a negotiation's chart are the draft, the chosen offer or else the latest, and the one before it. The vertical axis reaches every amount that it's given, and zero.
+- No screen sends an answer, or takes a run down, without a yes in a dialog.
+
+## What's only checked at run time
+- That only the house sets someone else's name, at each save.
+- The limits on amounts, seats and text, as each request is read.
 
 ## What's only tested
-- That a company can't learn a rival's terms from any reply. The tests play a scene twice with different terms, and compare all that the rival is sent.
-- That a fair move is allowed and is saved as it was typed, and that a move from an out-of-date screen is refused.
+- That each screen puts the right figure in the right place, the digits that the browser writes, and the chart's lines and shading. The tests read these back, for losses, odd cents and generated deals too. They also check that a form sends what was typed.
+- That each side is shown its history, its turn and its lists as they were saved. Generated moves are played on the server and on a plain model (src/model.tests).
+- The rest of privacy: which rival booked a run, the order and the other details of a company's list, and the exports for accounts. The tests play a scene twice with different secrets, and compare all that the rival is sent. They can't call the export that resets a password, which reads no offers.
 - Two people acting at once, lost replies, crashes and restarts.
-- All that the page draws, including the chart's lines, shading and figures.
-- Accounts, roles and mail.
+- Accounts, invitations and the rest of roles.
+- Who is mailed, and that no mail or log has terms or notes in it.
 
 ## The code
 - share/ has the arithmetic and the types that both sides use.
-- src/ is the server. Start at state.stet and talks.stet for the data and its rules, and access.stet for who may see what. The files that end in _page.tests try the screens.
+- src/ is the server. Start at state.stet and talks.stet for the data and its rules, and access.stet for who may see what. facts.stet and privacy.stet are only for proofs. The files that end in _page.tests try the screens.
 - site/ is the page, which starts in site/src/app.stet. Its tables, dialogs, toasts, icons, avatars and relative times are Stet's own parts. Stet has none for charts, so chart.stet draws them.
 
 After changing a saved type, run `stet accept` and commit what it writes.
