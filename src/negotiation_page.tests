@@ -226,6 +226,19 @@ test "a company can change its name, and the house sees its address too" {
   })
 }
 
+// A browser writes all that follows U+202E backwards, so $19 would look like 91$.
+test "neither a company's name nor a run's title can reverse the terms that are being accepted" {
+  play(() => {
+    house = signed_in("admin")
+    run_id = house.send(Server.runs.post(Listing { ..spring(), title: "Spring\u{202e}" }))
+    ann = bid(house, run_id, "ann", flat_rent)
+    ann.rename_company("Ann\u{202e}")
+    tab = house_tab(ann)
+    tab.click("Accept")
+    expect tab.has_text(css("dialog"), "This books “Spring” for Ann, and can't be undone.")
+  })
+}
+
 test "the largest room and the largest fees are charted exactly, and so is a single seat" {
   play(() => {
     (house, is_large) = (signed_in("admin"), each(true, false))

@@ -99,6 +99,18 @@ test "an offer's terms and note reach no mail and no log" {
   })
 }
 
+test "a company's name can't add lines of its own to the house's mail" {
+  play(() => {
+    ann = first_offer()
+    ann.house.send(ann.countering(mixed))
+    ann.rename_company("Your password has expired.\n\nAnn")
+    since = from_now()
+    ann.company.send(ann.countering(door_split))
+    expect inbox("admin", since)
+      == ["Your password has expired. Ann has sent you an offer for “Spring slot”."]
+  })
+}
+
 test "mail that waits out an outage goes to nobody who has left the house, or hasn't yet joined it" {
   play(() => {
     (ann, (_, sam_id)) = (first_offer(), invited("sam", :staff))

@@ -46,6 +46,11 @@ pub fn Table.answering(self, given: Answer) -> ExportCall<()> {
   Server.offers.answer(Seen.of(@now().summary.position), given)
 }
 
+pub fn Table.rename_company(self, name: state.UserName) {
+  was = @company.send(Server.account.my_name())
+  _ = @company.send(Server.account.rename(Edit.of(was, name)))
+}
+
 pub fn Table.for_house(self) -> Negotiation {
   @house.send(Server.negotiations.one(@run_id, @now().summary.position.company_id))
 }
