@@ -7,6 +7,7 @@ import server/backend { Tx }
 import server/jobs
 import server/mail
 import ../share/deal { Side }
+import ../share/plain
 import ./account
 import ./mail_settings { Mailer }
 import ./roles
@@ -85,7 +86,7 @@ table subject(news: News) -> Str {
 
 fn describe(db: State, notice: Notice, reader: Side) -> Text {
   run = db.runs.get(notice.run_id) else panic("a run is never removed")
-  title = run.listing.title
+  title = plain.one_line(run.listing.title)
   them: Text = if reader is :house { account.name_of(db, notice.company_id) } else { "The house" }
   match notice.news {
     :new_offer => "{them} has sent you an offer for “{title}”."

@@ -2,6 +2,7 @@
 import calls
 import widgets/dialog
 import ../../share/deal { Deal }
+import ../../share/plain
 import ../../share/stage { Stage }
 import ../../src/negotiations { Negotiation, Offer, Summary }
 import ../../src/offers { Proposal }
@@ -107,10 +108,11 @@ fn situation(summary: Summary, latest: Offer) -> Text {
 fn confirm(given: Answer, summary: Summary) -> Bool {
   number = summary.position.number
   if given is :accepted {
+    title = plain.one_line(summary.run.listing.title)
     terms = words.terms(summary.position.deal)
     return await dialog.confirm(
       "Accept offer {number}?",
-      detail: "This books “{summary.run.listing.title}” for {summary.company}, and can't be undone. For each show, the house gets {terms}.",
+      detail: "This books “{title}” for {summary.company}, and can't be undone. For each show, the house gets {terms}.",
       accept: "Accept and book",
     )
   }
