@@ -111,6 +111,16 @@ test "an offer is declined or withdrawn, and then a new one is made" {
   })
 }
 
+test "the house is warned that declining the last offer that there's room for ends the talks" {
+  play(() => {
+    ann = first_offer()
+    ann.fill_to(100)
+    tab = house_tab(ann)
+    tab.click("Decline")
+    expect tab.has_text(css("dialog"), "This ends the negotiation")
+  })
+}
+
 test "a counteroffer is sent once, whatever the network does" {
   play(() => {
     ann = first_offer()

@@ -51,6 +51,13 @@ pub fn Table.rename_company(self, name: state.UserName) {
   _ = @company.send(Server.account.rename(Edit.of(was, name)))
 }
 
+// Has the company revise its offer until the negotiation holds this many.
+pub fn Table.fill_to(self, count: Int) {
+  for number in @now().offers.size + 1..=count {
+    @company.send(@countering(if number % 2 == 0 { mixed } else { door_split }))
+  }
+}
+
 pub fn Table.for_house(self) -> Negotiation {
   @house.send(Server.negotiations.one(@run_id, @now().summary.position.company_id))
 }
@@ -129,10 +136,7 @@ test "only a company starts the talks, once, and an offer has to change somethin
 test "the last offer that a negotiation can hold can still be accepted" {
   play(() => {
     ann = first_offer()
-    for number in 2..=max_offers {
-      ann.company.send(ann.countering(if number % 2 == 0 { mixed } else { door_split }))
-    }
-
+    ann.fill_to(max_offers)
     expect ann.house.send(ann.countering(flat_rent)) fails e and e.message.contains("limit of 100")
     ann.house.send(ann.answering(:accepted))
   })
