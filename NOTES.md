@@ -43,8 +43,8 @@ Privacy
 - A run can't be posted with an opening day that has passed. It takes offers until that day ends, in the server's time zone.
 - Taking a run down is final. The house can post a copy.
 - A company makes the first offer. After that either side may send a new one at any time, which replaces the latest, even its own.
-- Declining or withdrawing an offer doesn't end the talks. Either side can send another while the run is open.
-- An offer can't repeat the terms that are on the table, and one negotiation holds at most 100 offers.
+- Declining or withdrawing an offer doesn't end the talks. Either side can send another while the run is open, up to 100 in one negotiation. Declining or withdrawing the hundredth does end it, and the page warns of that first.
+- An offer can't repeat the terms that are on the table.
 - A company is told that a run is booked, but not by whom, or who else has made an offer.
 - A side is mailed when it becomes their turn, and when their offer is accepted or declined. A revision or a withdrawal sends nothing. Each company that made an offer is mailed if the run goes to another or is taken down. No mail has terms or notes in it.
 - The house sees a company's email address, since two may choose the same name. Anyone can change their own name, which also changes it on their past offers.

@@ -11,3 +11,6 @@ pub table Stage    | label: Str {
 
 // Whether there's an offer that can still be accepted.
 pub fn Stage.is_on_the_table(self) -> Bool { self is :your_turn | :their_turn }
+
+// A negotiation is saved whole at each move, so it can't be left to grow forever.
+pub const max_offers = 100

@@ -4,6 +4,7 @@ import calls { Seen }
 import server/backend { Tx, User }
 import server/private_rows { Private }
 import ../share/deal { Deal, Side }
+import ../share/stage { max_offers }
 import ./access { OpenedTalks }
 import ./facts { is_current, is_open, saved_talks }
 import ./negotiations { Position }
@@ -13,9 +14,6 @@ import ./state { State }
 import ./talks { Answer, Note, Offer, Talks }
 
 pub data Proposal { deal: Deal, note: Note }
-
-// A row is saved whole at each move, so it can't be left to grow forever.
-const max_offers = 100
 
 // A company's first offer for a run.
 export mutation propose(
@@ -129,7 +127,11 @@ export mutation answer(
   access.check_may_answer(opened.side, opened.talks.latest, given)
   latest = Offer { ..opened.talks.latest, answer: given, answered_at: tx.now }
   save(edit db, opened, Talks { ..opened.talks, latest })
-  if given is :declined { tell_other_side(edit tx, opened, :declined) }
+  if given is :declined {
+    has_room = opened.talks.offer_count() < max_offers
+    tell_other_side(edit tx, opened, if has_room { :declined } else { :declined_for_good })
+  }
+
   if given is :accepted {
     db.bookings.insert(opened.run_id, opened.company_id)
     tell_other_side(edit tx, opened, :accepted)

@@ -3,7 +3,7 @@ import calls
 import widgets/dialog
 import ../../share/deal { Deal }
 import ../../share/plain
-import ../../share/stage { Stage }
+import ../../share/stage { max_offers, Stage }
 import ../../src/negotiations { Negotiation, Offer, Summary }
 import ../../src/offers { Proposal }
 import ../../src/talks { Answer }
@@ -30,6 +30,11 @@ pub view LatestOffer(negotiation: Negotiation, latest: Offer, edit drafted: Deal
     <p class="situation" role="status">{situation(@summary, latest)}</p>
     <Terms deal={latest.deal}/>
     if not latest.note.is_blank() { <blockquote class="prose">{latest.note}</blockquote> }
+    if @is_open and not has_room(@summary) {
+      <p class="muted hint">
+        "There's no room for another offer, since the limit is {max_offers}."
+      </p>
+    }
     if @is_open and @drafted is not none {
       <CounterForm
         summary={@summary}
@@ -42,7 +47,9 @@ pub view LatestOffer(negotiation: Negotiation, latest: Offer, edit drafted: Deal
         if negotiation.may_answer.has(:accepted) {
           <button class="primary" on.click={await answer(:accepted)}>"Accept"</button>
         }
-        <button on.click={@drafted = latest.deal}>{counter_label(@summary.stage)}</button>
+        if has_room(@summary) {
+          <button on.click={@drafted = latest.deal}>{counter_label(@summary.stage)}</button>
+        }
         for given in negotiation.may_answer if given is not :accepted {
           <button class="ghost end" on.click={await answer(given)}>
             if given is :declined { "Decline" } else { "Withdraw" }
@@ -90,16 +97,24 @@ table counter_label(stage: Stage) -> Str {
   else        => "Make a new offer"
 }
 
+fn has_room(summary: Summary) -> Bool { summary.position.number < max_offers }
+
 fn situation(summary: Summary, latest: Offer) -> Text {
   them = if summary.my_side is :house { summary.company } else { "The house" }
   maker = if latest.side == summary.my_side { "You" } else { them }
   receiver = if latest.side == summary.my_side { them } else { "You" }
+  next = if has_room(summary) {
+    "Either side can send new ones."
+  } else {
+    "That ended the negotiation."
+  }
+
   match summary.stage {
     :your_turn => "{them} sent you these terms."
     :their_turn => "You sent these terms. {them} can accept them at any time."
     :agreed => "{receiver} accepted offer {latest.number}. The run is booked for {summary.company}."
-    :declined => "{receiver} declined these terms. Either side can send new ones."
-    :withdrawn => "{maker} withdrew these terms. Either side can send new ones."
+    :declined => "{receiver} declined these terms. {next}"
+    :withdrawn => "{maker} withdrew these terms. {next}"
     :booked_elsewhere => "Another company has booked this run."
     :run_closed => "This run is no longer taking offers."
   }
@@ -120,7 +135,11 @@ fn confirm(given: Answer, summary: Summary) -> Bool {
   verb = if given is :declined { "Decline" } else { "Withdraw" }
   await dialog.confirm(
     "{verb} offer {number}?",
-    detail: "It can't be accepted after that, but either side can send a new one.",
+    detail: if has_room(summary) {
+      "It can't be accepted after that, but either side can send a new one."
+    } else {
+      "This ends the negotiation for good, since it has reached its limit of {max_offers} offers."
+    },
     accept: "{verb} it",
   )
 }
