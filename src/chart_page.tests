@@ -1,8 +1,12 @@
-// These read the chart back, on the example that a visitor sees: 40% of the door against a rent of
-// $240, in 60 seats at $20.
+// These read the chart back, mostly on the example that a visitor sees: 40% of the door against a
+// rent of $240, in 60 seats at $20.
+import calls { Edit }
 import test_tabs { BrowserTab, css, open_tab }
-import server/scenarios
+import server/scenarios { becomes_true }
+import ./account { joined, signed_in }
+import ./examples { spring }
 import ./main { play }
+import ./runs
 
 with scenarios, test_tabs
 
@@ -92,5 +96,19 @@ test "pressing on the chart moves the marker there" {
     tab.pointer_down()
     tab.pointer_up()
     expect tab.value("Tickets sold") == "15" and tab.is_visible("With 15 of 60 seats sold")
+  })
+}
+
+test "the marker stays on the chart if the house takes seats away while a company is looking" {
+  play(() => {
+    house = signed_in("admin")
+    var larger = spring()
+    larger.room.seats = 500
+    run_id = house.send(Server.runs.post(larger))
+    tab = joined("ann").open_tab("/runs/{run_id}")
+    _ = house.send(Server.runs.update(run_id, Edit.of(larger, spring())))
+    expect becomes_true(5s, () => tab.is_visible("With 60 of 60 seats sold"))
+    expect tab.attribute(css(".marker"), "style") == some("left: 100%;")
+    expect tab.count(css(".marker i")) == 2
   })
 }
