@@ -29,7 +29,11 @@ pub fn Scale.points(self, amounts: [Usd], seats: Seats) -> Text {
     .join(" ")
 }
 
-pub fn x(audience: Int, seats: Seats) -> F64 { F64(audience) * 100.0 / F64(seats) }
+pub fn x(audience: Int, seats: Seats) -> F64 {
+  require 0 <= audience <= seats  // Nothing is drawn outside the chart.
+
+  F64(audience) * 100.0 / F64(seats)
+}
 
 // Where one audience size's column starts. That's halfway from the size before it, so that a
 // single size has a width.
