@@ -110,5 +110,9 @@ test "the marker stays on the chart if the house takes seats away while a compan
     expect becomes_true(5s, () => tab.is_visible("With 60 of 60 seats sold"))
     expect tab.attribute(css(".marker"), "style") == some("left: 100%;")
     expect tab.count(css(".marker i")) == 2
+
+    _ = house.send(Server.runs.update(run_id, Edit.of(spring(), larger)))
+    expect becomes_true(5s, () => tab.is_visible("With 333 of 500 seats sold"))
+    expect tab.value("Tickets sold") == "333"
   })
 }

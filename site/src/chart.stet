@@ -51,7 +51,7 @@ pub view Chart(label: Str, seats: Seats, lines: List<Line>, bands: List<Band>, e
           />
         }
       </svg>
-      <Marker lines={lines} axis={@axis} seats={seats} audience={@audience}/>
+      <Marker lines={lines} axis={@axis} seats={seats} picked={@audience}/>
     </div>
     <AudienceAxis seats={seats} audience={edit @audience}/>
   </div>
@@ -70,11 +70,12 @@ view Shading(band: Band, seats: Seats) {
   </div>
 }
 
-view Marker(lines: List<Line>, axis: Scale, seats: Seats, audience: Int) {
+view Marker(lines: List<Line>, axis: Scale, seats: Seats, picked: Int) {
+  audience = picked.clamp(0, seats)  // The house may have taken seats away since.
+
   <div class="marker" style.left="{scale.x(audience, seats).round_to(2)}%">
     for line in lines if not line.is_faint {
-      amount = line.amounts.get(audience) else continue
-      <i class="tone-{line.tone}" style.top="{axis.y(amount).round_to(2)}%"></i>
+      <i class="tone-{line.tone}" style.top="{axis.y(line.amounts[audience]).round_to(2)}%"></i>
     }
   </div>
 }
