@@ -1,7 +1,8 @@
 // The house's comparison of every company's offer for one run.
-import test_tabs { css }
+import test_tabs { BrowserTab, css }
 import server/scenarios
 import ../share/deal { Deal }
+import ./account { signed_in }
 import ./chart_page { points }
 import ./examples { door_split, mixed, spring }
 import ./main { play }
@@ -56,5 +57,29 @@ test "once a run is booked, only the agreed deal is charted" {
     expect tab.texts(css(".legend li")) == ["bo"]
     expect tab.texts(css("tbody .badge")) == ["Agreed", "Went to another company"]
     expect points(tab, "bo", [0, 60]) == ["0.00,37.50", "100.00,0.00"]
+  })
+}
+
+// Has seven companies bid, and then all but these withdraw.
+fn seven_bids(staying: [Int]) -> BrowserTab {
+  house = signed_in("admin")
+  run_id = house.send(Server.runs.post(spring()))
+  for number in 1..=7 {
+    talks = bid(house, run_id, "co{number}", mixed)
+    if not staying.has(number) { talks.company.send(talks.answering(:withdrawn)) }
+  }
+
+  house.open_tab("/runs/{run_id}")
+}
+
+fn color_of(tab: BrowserTab, number: Int) -> Text {
+  classes = tab.attribute(css(".legend li", text: "co{number}"), "class") else panic("no legend")
+  Text(classes.words().list().first_where(it => it.starts_with("tone-")) else panic("no color"))
+}
+
+test "the first company's line isn't the same color as the seventh's" {
+  play(() => {
+    tab = seven_bids([1, 7])
+    expect color_of(tab, 1) != color_of(tab, 7)
   })
 }
