@@ -83,3 +83,22 @@ test "the first company's line isn't the same color as the seventh's" {
     expect color_of(tab, 1) != color_of(tab, 7)
   })
 }
+
+// There are six colors. Each company takes a turn at withdrawing, so every pair is charted
+// together.
+test "each charted company has a color of its own, which is also its color in the table" {
+  set_time_limit(2m)
+  play(() => {
+    leaver = each(1..=7)
+    staying = [1, 2, 3, 4, 5, 6, 7].filter(number => number != leaver)
+    tab = seven_bids(staying)
+    for number in staying {
+      color = color_of(tab, number)
+      for part in [".legend li", ".swatch"] {
+        expect tab.texts(css("{part}.{color}")) == ["co{number}"]
+      }
+
+      expect tab.attribute(css("polyline.{color}"), "data-line") == some("co{number}")
+    }
+  })
+}
