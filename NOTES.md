@@ -49,5 +49,6 @@ Privacy
 - A side is mailed when it becomes their turn, and when their offer is accepted or declined. A revision or a withdrawal sends nothing. Each company that made an offer is mailed if the run goes to another or is taken down. No mail has terms or notes in it.
 - The house sees a company's email address, since two may choose the same name. Anyone can change their own name, which also changes it on their past offers.
 - Line breaks and direction marks in a name are shown to others as a space, as are a title's in mail and in the question before accepting.
+- On the house's chart each company has its own color, unless more than six offers are on the table.
 - Disabling a company leaves its offers on the table, for the house to decline.
 - An account that has made an offer can't be made staff or admin, since it would then see its rivals' terms.

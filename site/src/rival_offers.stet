@@ -19,19 +19,22 @@ pub view RivalOffers(room: Room, summaries: List<Summary>) {
   live charted =
     @in_order.filter(summary => summary.stage.is_on_the_table() or summary.stage is :agreed)
 
+  // While there are enough colors, a company keeps its own when another leaves the chart.
+  live colored = if @in_order.size <= color_count { @in_order } else { @charted }
+
   <section class="stack">
     <h2>"Offers"</h2>
-    <OfferTable summaries={@in_order} room={room} audience={@audience}/>
+    <OfferTable summaries={@in_order} colored={@colored} room={room} audience={@audience}/>
   </section>
   if not @charted.is_empty() {
     <div class="card stack">
       <h2>"What the house earns per show"</h2>
-      <Contest charted={@charted} everyone={@in_order} room={room} audience={edit @picked}/>
+      <Contest charted={@charted} colored={@colored} room={room} audience={edit @picked}/>
     </div>
   }
 }
 
-view Contest(charted: List<Summary>, everyone: List<Summary>, room: Room, edit audience: Int) {
+view Contest(charted: List<Summary>, colored: List<Summary>, room: Room, edit audience: Int) {
   live lines = charted.map(summary => Line {
     id: summary.id,
     label: if summary.stage is :their_turn {
@@ -39,7 +42,7 @@ view Contest(charted: List<Summary>, everyone: List<Summary>, room: Room, edit a
     } else {
       summary.company
     },
-    tone: tone_of(summary, everyone),
+    tone: tone_of(summary, colored),
     amounts: summary.position.deal.shares(room, :house),
   })
 
@@ -77,9 +80,12 @@ fn band_for(stretch: Stretch<List<Int>>, lines: [Line]) -> Band {
   }
 }
 
-// Tones 2 to 7 are for companies. This goes by id, so that a color doesn't move with the news.
-fn tone_of(summary: Summary, everyone: [Summary]) -> Int {
-  2 + everyone.count(other => other.id < summary.id) % 6
+// Tones 2 to 7 are for companies, and 0 is gray.
+const color_count = 6
+
+fn tone_of(summary: Summary, colored: [Summary]) -> Int {
+  place = colored.find_where(other => other.id == summary.id) else return 0
+  2 + place % color_count
 }
 
 data OfferRow {
@@ -96,8 +102,8 @@ data OfferRow {
 
 OfferRow is fields.Fields
 
-view OfferTable(summaries: List<Summary>, room: Room, audience: Audience) {
-  live rows = summaries.map(summary => row_for(summary, summaries, room, audience))
+view OfferTable(summaries: List<Summary>, colored: List<Summary>, room: Room, audience: Audience) {
+  live rows = summaries.map(summary => row_for(summary, colored, room, audience))
   live columns = [
     data_table.column("company", "Company", cell_class: "wrap"),
     data_table.column("stage", "Status"),
@@ -128,13 +134,13 @@ view OfferTable(summaries: List<Summary>, room: Room, audience: Audience) {
   if @table.page_count > 1 { <data_table.Footer table={@table}/> }
 }
 
-fn row_for(summary: Summary, everyone: [Summary], room: Room, audience: Audience) -> OfferRow {
+fn row_for(summary: Summary, colored: [Summary], room: Room, audience: Audience) -> OfferRow {
   deal = summary.position.deal
   OfferRow {
     run_id: summary.position.run_id,
     company_id: summary.position.company_id,
     company: summary.company,
-    tone: tone_of(summary, everyone),
+    tone: tone_of(summary, colored),
     stage: summary.stage,
     terms: words.terms(deal),
     empty: deal.split(room, 0).house,
