@@ -8,7 +8,10 @@ The brief leaves these open. Each says what the app does until the owner decides
 - **Whom does the newest offer have to be better for, to "beat" the previous one?** What one side gains the other loses, so the chart marks both, and says which side is better off.
 - **May two runs share dates?** They may, as a late show can follow an early one. Nothing stops the house from booking both.
 - **Can a company have several accounts?** No. An account is a company, so its people share one.
-- **May someone who has left the house bid as a company?** They may, once an admin has made them one, though never in a negotiation where they spoke for the house. They see no rival's terms after that, but may remember those on runs that are still open. Disabling the account instead avoids that.
+- **May someone who has left the house bid as a company?** They may, once an admin has made them one, though never in a negotiation where they spoke for the house. They see no rival's terms after that, but may remember those on runs that are still open. Disabling the account instead avoids that, unless they join again with another address.
+- **Should a disabled company's offers leave the table?** They stay, for the house to decline. Only the People screen shows that it's disabled, so the house can accept one, and book the run for good with a company that can't sign in and isn't mailed.
+- **Should there be a limit on the mail that a company can cause?** There's none but the limit on offers. Anyone can join, and by withdrawing and offering again, send each of the house's people 100 mails for each open run within a second. Each begins with the company's name, which may be a web address. Turning off joining in share/joining.stet keeps strangers out.
+- **Should the house always be able to reply?** The two sides share a negotiation's 100 offers, so a company that uses them all by revising leaves the house only Accept and Decline.
 
 ## Rules that must always hold
 The **house** is everyone with the role of staff or admin. Any other account is a **company**. A visitor who hasn't signed in sees no run and no offer.
@@ -50,5 +53,4 @@ Privacy
 - The house sees a company's email address, since two may choose the same name. Anyone can change their own name, which also changes it on their past offers.
 - Line breaks and direction marks in a name are shown to others as a space, as are a title's in mail and in the question before accepting.
 - On the house's chart each company has its own color, unless more than six offers are on the table.
-- Disabling a company leaves its offers on the table, for the house to decline.
 - An account that has made an offer can't be made staff or admin, since it would then see its rivals' terms.

@@ -26,9 +26,9 @@ Anyone can join as a company, unless share/joining.stet says otherwise. Admins i
 - Only the house posts or changes a run, and its listing never changes once it has an offer.
 
 **Today's mutations** (src/offers.stet, src/runs.stet and src/people.stet). A new one needs claims of its own.
-- An offer or an answer is refused exactly when the rules say so, which includes any from an out-of-date screen. Otherwise it's saved as the server received it, and changes no other negotiation, no run and no name.
-- A run is posted as the server received it. Its deadline, after an edit too, is the end of its opening day in the server's time zone, for any year before 9998.
-- Changing someone's role never puts a company that has made an offer in the house, and nobody who is in the house by then can make a first offer.
+- An offer or an answer is refused exactly when the rules say so, which includes any reply to an offer that has since changed. Otherwise it's saved as the server received it, and changes no other negotiation, no run and no name.
+- A run is posted as the server received it. Its deadline, after an edit too, is the end of its opening day in the server's time zone, for any year before 9998. That an edit or a takedown takes effect is only tested.
+- Changing someone's role never puts a company that has made an offer in the house, and nobody who is in the house by then can make a first offer. That inviting its address can't do so either is only tested.
 
 **Privacy** (src/access.stet and src/privacy.stet):
 - A query or a mutation can look inside saved offers only through `access.open`, which opens them for nobody but their company and the house.
@@ -38,7 +38,7 @@ Anyone can join as a company, unless share/joining.stet says otherwise. Admins i
 **The page** (site/src/words.stet, app.stet, negotiation_screen.stet and scale.stet):
 - The functions that write an amount or a percentage give the browser its exact value, and ask for every decimal that it needs. The sentence for a deal gives each of its terms with that term's own amount.
 - The two deals that are picked for a negotiation's chart are the draft, the chosen offer or else the latest, and the one before it. The vertical axis reaches every amount that it's given, and zero.
-- No screen sends an answer, or takes a run down, without a yes in a dialog.
+- No screen sends an answer, or takes a run down, without a yes in a dialog. That it sends the answer that was pressed, for the offer that the dialog described, is only tested.
 
 ## What's only checked at run time
 - That only the house sets someone else's name, at each save.
@@ -51,6 +51,7 @@ Anyone can join as a company, unless share/joining.stet says otherwise. Admins i
 - Two people acting at once, lost replies, crashes and restarts.
 - Accounts, invitations and the rest of roles.
 - Who is mailed, and that no mail or log has terms or notes in it.
+- That a name or a title can't add lines to a mail, or reverse the terms that are being accepted.
 
 ## The code
 - share/ has the arithmetic and the types that both sides use.
