@@ -2,6 +2,7 @@
 // test the user themselves. The exports that only the house may call take `Staff`.
 import calls
 import server/backend { Tx, User }
+import server/members { Members }
 import server/private_rows { Private }
 import ../share/deal { Side }
 import ./facts { saved_talks }
@@ -79,6 +80,15 @@ pub fn talks_for_run(db: State, user: User, run_id: Str) -> List<OpenedTalks> {
 pub fn check_is_company(user: User, tx: Tx) {
   if roles.is_house(user.role) or roles.is_house(tx.members.get(user.id)?.role else 0) {
     fail calls.forbidden("Only a company can make the first offer.")
+  }
+}
+
+pub fn is_disabled(accounts: Members, id: Str) -> Bool { accounts.get(id)?.disabled == true }
+
+// This reads the account inside the change, so it can't be disabled between the check and the save.
+pub fn check_is_enabled(tx: Tx, company_id: Str) {
+  if is_disabled(tx.members, company_id) {
+    fail calls.invalid("This company's account is disabled, so it can't be booked or sent an offer.")
   }
 }
 

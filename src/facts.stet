@@ -1,5 +1,6 @@
 // What the claims on the exports mean by "saved" and "open". These read the tables themselves, so
 // that a slip in the code that they check can't change them too. They're never built.
+import server/backend { Tx }
 import server/private_rows
 import ./negotiations { Position }
 import ./state { State }
@@ -16,6 +17,8 @@ pub spec fn is_open(db: State, run_id: Text, now: Moment) -> Bool {
     and not run.is_taken_down
     and now < run.deadline
 }
+
+pub spec fn is_enabled(tx: Tx, id: Text) -> Bool { tx.members.get(id)?.disabled != true }
 
 // Whether this is the latest offer as it now stands.
 pub spec fn is_current(db: State, seen: Position) -> Bool {

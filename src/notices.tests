@@ -10,13 +10,13 @@ import ./runs
 with scenarios
 
 // Starts watching the mail, once whatever was waiting has been sent.
-fn from_now() -> Checkpoint {
+pub fn from_now() -> Checkpoint {
   wait(10s)
   checkpoint()
 }
 
 // The first line of each mail that someone has been sent.
-fn inbox(name: Str, since: Checkpoint) -> List<Text> {
+pub fn inbox(name: Str, since: Checkpoint) -> List<Text> {
   wait(10s)
   since.outgoing_calls("MAIL {name}@example.com")
     .map(call => Text(last_as_reply([call]).body.lines()[0]))

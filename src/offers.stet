@@ -6,7 +6,7 @@ import server/private_rows { Private }
 import ../share/deal { Deal, Side }
 import ../share/stage { max_offers }
 import ./access { OpenedTalks }
-import ./facts { is_current, is_open, saved_talks }
+import ./facts { is_current, is_enabled, is_open, saved_talks }
 import ./negotiations { Position }
 import ./notices { News }
 import ./runs { Run }
@@ -79,9 +79,11 @@ export mutation counter(
   claim succeeds
     == (side_that_may_move(old db, user, seen.value, old tx.now) is not none
       and (seen.value.answer is not none or proposal.deal != seen.value.deal)
+      and is_enabled(old tx, key.1)
       and seen.value.number < 100)
 
   opened = current_talks(db, user, seen, tx.now)
+  access.check_is_enabled(tx, opened.company_id)
   Proposal { deal, note } = proposal
   Talks { earlier, latest } = opened.talks
   if latest.answer is none and deal == latest.deal {
@@ -121,10 +123,12 @@ export mutation answer(
     == (side_that_may_move(old db, user, seen.value, old tx.now) is some(side)
       and saved_talks(old db, key) is some(was)
       and was.latest.answer is none
-      and (side == was.latest.side) == (given is :withdrawn))
+      and (side == was.latest.side) == (given is :withdrawn)
+      and (given is not :accepted or is_enabled(old tx, key.1)))
 
   opened = current_talks(db, user, seen, tx.now)
   access.check_may_answer(opened.side, opened.talks.latest, given)
+  if given is :accepted { access.check_is_enabled(tx, opened.company_id) }
   latest = Offer { ..opened.talks.latest, answer: given, answered_at: tx.now }
   save(edit db, opened, Talks { ..opened.talks, latest })
   if given is :declined {

@@ -34,6 +34,8 @@ pub fn first_offer() -> Table {
   bid(house, house.send(Server.runs.post(spring())), "ann", flat_rent)
 }
 
+pub fn Table.company_id(self) -> Text { @now().summary.position.company_id }
+
 pub fn Table.now(self) -> Negotiation {
   @company.send(Server.negotiations.mine(@run_id)) else panic("it has made an offer")
 }

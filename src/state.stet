@@ -79,6 +79,14 @@ pub State is saved_state.Stored {
     )
     proved require kept_closed
 
+    booked_are_enabled = bookings.all_changes(before.bookings, (_, _, booking) => {
+      company_id = booking else return true
+      tx.members.get(company_id)?.disabled != true
+    })
+
+    kept_enabled = tx.keeps_rule("a run isn't booked for a disabled company", booked_are_enabled)
+    proved require kept_enabled
+
     // The rest look inside private rows. They're written here, since a helper that could do that
     // would be open to any export too.
     moves_are_fair = all_talks.all_changes(before.talks, (key, old_row, new_row) => {

@@ -13,6 +13,7 @@ const closed_run = "only an open run takes offers and answers"
 const unfair_move = "each side makes only its own moves"
 const not_booked = "accepting an offer books the run"
 const bad_booking = "a run is booked once and for good, by an accepted offer"
+const disabled_booking = "a run isn't booked for a disabled company"
 const false_record = "a move is saved with its true author and time"
 
 fn hour(number: Int) -> Moment { Moment.epoch() + 1h * number }
@@ -63,6 +64,10 @@ fn verdict(
   var tx = saved_state.fake_tx(user_id, hour(at_hour), role.rank())
   make_edit(edit after)
   saved_state.run_rules(before, after, edit tx)
+  verdict_of(tx)
+}
+
+fn verdict_of(tx: saved_state.Tx) -> Text {
   if tx.broken_rule is some(broken) { "{broken.text()}" } else { allowed }
 }
 
@@ -177,6 +182,23 @@ test "an acceptance and a booking go together, and a booking is never undone" {
   agree(edit booked)
   expect verdict("hal", before: booked, db => db.bookings.remove("spring")) == bad_booking
   expect verdict("hal", before: booked, db => db.bookings.put("spring", "bo")) == bad_booking
+}
+
+test "a run isn't booked for a disabled company" {
+  var tx = saved_state.fake_tx("hal", hour(0), Role.staff.rank())
+  id = members.add_account(edit tx, "cy", members.no_password(), database).id
+  is_disabled = each(true, false)
+  if is_disabled {
+    members.disable(edit tx, id, members.allowed_by_app(), database)
+  }
+
+  var before = with_one_offer()
+  save(edit before, id, offer(:company))
+  var after = copy before
+  save(edit after, id, offer(:company, :accepted))
+  after.bookings.put("spring", id)
+  saved_state.run_rules(before, after, edit tx)
+  expect verdict_of(tx) == if is_disabled { disabled_booking } else { allowed }
 }
 
 test "an offer is saved with its sender's id and the time that it was sent" {
