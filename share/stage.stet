@@ -13,4 +13,7 @@ pub table Stage    | label: Str {
 pub fn Stage.is_on_the_table(self) -> Bool { self is :your_turn | :their_turn }
 
 // A negotiation is saved whole at each move, so it can't be left to grow forever.
-pub const max_offers = 100
+pub const offers_per_side = 50
+
+// Who can send another offer, for as long as the run is open.
+pub type NextOffer = either | only_you | only_them | neither

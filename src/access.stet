@@ -88,7 +88,9 @@ pub fn is_disabled(accounts: Members, id: Str) -> Bool { accounts.get(id)?.disab
 // This reads the account inside the change, so it can't be disabled between the check and the save.
 pub fn check_is_enabled(tx: Tx, company_id: Str) {
   if is_disabled(tx.members, company_id) {
-    fail calls.invalid("This company's account is disabled, so it can't be booked or sent an offer.")
+    fail calls.invalid(
+      "This company's account is disabled, so it can't be booked or sent an offer."
+    )
   }
 }
 

@@ -27,3 +27,5 @@ pub const door_split = Deal { rent: 0, percent: 50, minimum: 0 }
 
 // The house gets $250 for up to 30 tickets, and $400 for a full room.
 pub const mixed = Deal { rent: 100, percent: 25, minimum: 250 }
+
+pub const higher_rent = Deal { rent: 400, percent: 0, minimum: 0 }

@@ -201,7 +201,7 @@ fn Scene.compare(self, model: Model) {
     if sent.is_empty() { continue }
 
     for side in Side.all {
-      Negotiation { summary, offers, may_answer } = @screen(company, side)
+      Negotiation { summary, offers, may_answer, .. } = @screen(company, side)
       expect offers.map(it => Sent {
         side: it.side,
         deal: it.deal,

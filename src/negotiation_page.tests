@@ -114,7 +114,8 @@ test "an offer is declined or withdrawn, and then a new one is made" {
 test "the house is warned that declining the last offer that there's room for ends the talks" {
   play(() => {
     ann = first_offer()
-    ann.fill_to(100)
+    ann.send_offers(:house, 50)
+    ann.send_offers(:company, 49)
     tab = house_tab(ann)
     tab.click("Decline")
     expect tab.has_text(css("dialog"), "This ends the negotiation")

@@ -2,7 +2,7 @@
 import server/backend { Now, User }
 import ../share/deal { Deal, Side }
 import ../share/listing { RunStatus }
-import ../share/stage { Stage }
+import ../share/stage { NextOffer, Stage }
 import ./access { OpenedTalks }
 import ./account
 import ./facts { is_current }
@@ -34,7 +34,12 @@ pub data Offer {
 }
 
 // `offers` has the oldest first, and is never empty.
-pub data Negotiation { summary: Summary, offers: List<Offer>, may_answer: List<Answer> }
+pub data Negotiation {
+  summary: Summary,
+  offers: List<Offer>,
+  may_answer: List<Answer>,
+  next_offer: NextOffer,
+}
 
 // Gives all that the user has a part in, with the latest news first.
 export query list(user: User, db: State, now: Now) -> List<Summary> {
@@ -85,7 +90,19 @@ fn shown(db: State, opened: OpenedTalks, now: Moment) -> Negotiation {
     summary.run.status is :open and opened.talks.latest.allows(opened.side, answer)
   })
 
-  Negotiation { summary, offers, may_answer }
+  next_offer = next_offer_of(
+    i_have_any: opened.talks.has_offers_left(opened.side),
+    they_have_any: opened.talks.has_offers_left(opened.side.other()),
+  )
+
+  Negotiation { summary, offers, may_answer, next_offer }
+}
+
+table next_offer_of(i_have_any: Bool, they_have_any: Bool) -> NextOffer {
+  false | false => :neither
+  true  | true  => :either
+  true  | false => :only_you
+  false | true  => :only_them
 }
 
 fn summary_of(db: State, opened: OpenedTalks, now: Moment) -> Summary {

@@ -14,7 +14,14 @@ import ./roles
 import ./state { database, State }
 import ./talks
 
-pub type News = new_offer | accepted | declined | booked_elsewhere | taken_down | declined_for_good
+pub type News =
+  | new_offer
+  | accepted
+  | declined
+  | booked_elsewhere
+  | taken_down
+  | declined_for_good
+  | declined_your_last
 
 data Notice { recipient_id: Text, news: News, run_id: Text, company_id: Text }
 
@@ -80,7 +87,7 @@ fn send(mailer: Mailer, site_url: Href, notice: Notice) {
 table subject(news: News) -> Str {
   :new_offer                       => "You have a new offer"
   :accepted                        => "Your offer was accepted"
-  :declined or :declined_for_good  => "Your offer was declined"
+  :declined or :declined_your_last or :declined_for_good => "Your offer was declined"
   :booked_elsewhere or :taken_down => "A run is no longer open"
 }
 
@@ -92,6 +99,7 @@ fn describe(db: State, notice: Notice, reader: Side) -> Text {
     :new_offer => "{them} has sent you an offer for “{title}”."
     :accepted => "{them} has accepted your offer, and “{title}” is booked."
     :declined => "{them} has declined your offer for “{title}”. You can send another."
+    :declined_your_last => "{them} has declined your offer for “{title}”. You have none left, so the next move is theirs."
     :declined_for_good =>
       "{them} has declined your offer for “{title}”, which ends the negotiation."
     :booked_elsewhere => "Another company has booked “{title}”."

@@ -4,7 +4,7 @@ import calls { Seen }
 import server/backend { Tx, User }
 import server/private_rows { Private }
 import ../share/deal { Deal, Side }
-import ../share/stage { max_offers }
+import ../share/stage { offers_per_side }
 import ./access { OpenedTalks }
 import ./facts { is_current, is_enabled, is_open, saved_talks }
 import ./negotiations { Position }
@@ -77,10 +77,11 @@ export mutation counter(
   }
 
   claim succeeds
-    == (side_that_may_move(old db, user, seen.value, old tx.now) is not none
+    == (side_that_may_move(old db, user, seen.value, old tx.now) is some(side)
       and (seen.value.answer is not none or proposal.deal != seen.value.deal)
       and is_enabled(old tx, key.1)
-      and seen.value.number < 100)
+      and saved_talks(old db, key) is some(was)
+      and talks.sent_by(was, side) < 50)
 
   opened = current_talks(db, user, seen, tx.now)
   access.check_is_enabled(tx, opened.company_id)
@@ -90,8 +91,8 @@ export mutation counter(
     fail calls.invalid("Those terms are already on the table. Change at least one of them.")
   }
 
-  if opened.talks.offer_count() >= max_offers {
-    fail calls.invalid("This negotiation has reached its limit of {max_offers} offers.")
+  if not opened.talks.has_offers_left(opened.side) {
+    fail calls.invalid("You have no offers left, since each side may send {offers_per_side}.")
   }
 
   offer = Offer { side: opened.side, author_id: user.id, deal, note, sent_at: tx.now }
@@ -131,11 +132,7 @@ export mutation answer(
   if given is :accepted { access.check_is_enabled(tx, opened.company_id) }
   latest = Offer { ..opened.talks.latest, answer: given, answered_at: tx.now }
   save(edit db, opened, Talks { ..opened.talks, latest })
-  if given is :declined {
-    has_room = opened.talks.offer_count() < max_offers
-    tell_other_side(edit tx, opened, if has_room { :declined } else { :declined_for_good })
-  }
-
+  if given is :declined { tell_other_side(edit tx, opened, news_of_decline(opened)) }
   if given is :accepted {
     db.bookings.insert(opened.run_id, opened.company_id)
     tell_other_side(edit tx, opened, :accepted)
@@ -178,6 +175,11 @@ fn current_talks(db: State, user: User, seen: Seen<Position>, now: Moment) -> Op
 
 fn save(edit db: State, opened: OpenedTalks, take changed: Talks) {
   db.talks.put((opened.run_id, opened.company_id), Private(opened.company_id, changed))
+}
+
+fn news_of_decline(opened: OpenedTalks) -> News {
+  if opened.talks.has_offers_left(opened.side.other()) { return :declined }
+  if opened.talks.has_offers_left(opened.side) { :declined_your_last } else { :declined_for_good }
 }
 
 fn tell_other_side(edit tx: Tx, opened: OpenedTalks, news: News) {

@@ -18,6 +18,8 @@ pub fn proposing(company: TestClient, run_id: Str, deal: Deal, note: Note = "") 
   Server.offers.propose(Seen.of(company.send(Server.runs.one(run_id))), Proposal { deal, note })
 }
 
+pub const none_left = "You have no offers left, since each side may send 50."
+
 // One company's negotiation for one run.
 pub data Table { house: TestClient, company: TestClient, run_id: Text }
 
@@ -53,10 +55,15 @@ pub fn Table.rename_company(self, name: state.UserName) {
   _ = @company.send(Server.account.rename(Edit.of(was, name)))
 }
 
-// Has the company revise its offer until the negotiation holds this many.
-pub fn Table.fill_to(self, count: Int) {
-  for number in @now().offers.size + 1..=count {
-    @company.send(@countering(if number % 2 == 0 { mixed } else { door_split }))
+pub fn Table.client(self, side: Side) -> TestClient {
+  if side is :house { @house } else { @company }
+}
+
+// Has a side send this many more offers, one after another.
+pub fn Table.send_offers(self, side: Side, count: Int) {
+  first = @now().offers.size + 1
+  for number in first..first + count {
+    @client(side).send(@countering(if number % 2 == 0 { mixed } else { door_split }))
   }
 }
 
@@ -138,9 +145,44 @@ test "only a company starts the talks, once, and an offer has to change somethin
 test "the last offer that a negotiation can hold can still be accepted" {
   play(() => {
     ann = first_offer()
-    ann.fill_to(max_offers)
-    expect ann.house.send(ann.countering(flat_rent)) fails e and e.message.contains("limit of 100")
+    ann.send_offers(:house, 50)
+    ann.send_offers(:company, 49)
+    for side in Side.all {
+      expect ann.client(side).send(ann.countering(flat_rent)) fails e and e.message == none_left
+    }
+
     ann.house.send(ann.answering(:accepted))
+  })
+}
+
+test "withdrawn and declined offers count toward a side's 50, and not toward the other's" {
+  play(() => {
+    ann = first_offer()
+    for number in 2..=50 {
+      if number % 2 == 0 {
+        ann.company.send(ann.answering(:withdrawn))
+      } else {
+        ann.house.send(ann.answering(:declined))
+      }
+
+      ann.company.send(ann.countering(flat_rent))
+    }
+
+    expect ann.company.send(ann.countering(mixed)) fails e and e.message == none_left
+    ann.send_offers(:house, 50)
+  })
+}
+
+test "the house's people share its 50 offers, even if two of them send the last at once" {
+  play(() => {
+    (ann, (sam, _)) = (first_offer(), people.invited("sam", :staff))
+    ann.send_offers(:house, 49)
+    (house, last) = ([copy ann.house, sam], ann.countering(flat_rent))
+    replies = simulate(only: [], () => tasks.map(house, person => person.post_call(last)))
+    expect replies.count(reply => reply.status() == 200) == 1
+    for person in house {
+      expect person.send(ann.countering(mixed)) fails e and e.message == none_left
+    }
   })
 }
 

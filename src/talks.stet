@@ -1,6 +1,7 @@
 // The offers that the house and one company have traded for one run, and the moves that each side
 // may make. `State.rules` holds every change to these.
 import ../share/deal { Deal, Side }
+import ../share/stage { offers_per_side }
 import ./roles
 
 pub type Note = Text where it.char_count() <= 1_000, "Keep the note to 1,000 characters."
@@ -22,6 +23,19 @@ pub data Talks { earlier: List<Offer> = [], latest: Offer }
 
 pub fn Talks.offer_count(self) -> Int { @earlier.size + 1 }
 pub fn Talks.is_agreed(self) -> Bool { @latest.answer == some(:accepted) }
+
+// Talks that an earlier release saved may have more from one side than the limit.
+pub fn Talks.has_offers_left(self, side: Side) -> Bool {
+  claim result == (sent_by(self, side) < 50)
+
+  earlier = @earlier.count(offer => offer.side == side)
+  earlier + (if @latest.side == side { 1 } else { 0 }) < offers_per_side
+}
+
+// Every offer counts, whoever wrote it and however it was answered.
+pub spec fn sent_by(talks: Talks, side: Side) -> Int {
+  (talks.earlier + [talks.latest]).count(offer => offer.side == side)
+}
 
 // The side that someone takes in a company's talks, or none if they have no part in them.
 pub fn side_of(user_id: Str, rank: Int, company_id: Str) -> Side? {
@@ -72,6 +86,11 @@ pub fn is_fair_move(before: Talks?, after: Talks, side: Side) -> Bool {
   claim if result {
     after.earlier.size
       == (before?.offer_count() else 0) - (if after.latest.answer is none { 0 } else { 1 })
+  }
+
+  // Nothing that one side does uses up the other side's offers.
+  claim if result {
+    sent_by(after, side.other()) == if before is some(was) { sent_by(was, side.other()) } else { 0 }
   }
 
   // No offer is rewritten or erased. All that one can gain is an answer, if it has none yet.

@@ -3,7 +3,7 @@ import calls
 import widgets/dialog
 import ../../share/deal { Deal }
 import ../../share/plain
-import ../../share/stage { max_offers, Stage }
+import ../../share/stage { offers_per_side, Stage }
 import ../../src/negotiations { Negotiation, Offer, Summary }
 import ../../src/offers { Proposal }
 import ../../src/talks { Answer }
@@ -17,7 +17,7 @@ pub view LatestOffer(negotiation: Negotiation, latest: Offer, edit drafted: Deal
   live is_open = @summary.run.status is :open
 
   fn answer(given: Answer) {
-    if await confirm(given, @summary) { await Server.offers.answer(@decision.seen, given) }
+    if await confirm(given, negotiation) { await Server.offers.answer(@decision.seen, given) }
   }
 
   <div class="card stack offer-panel" class.agreed={@summary.stage is :agreed} tabindex="-1">
@@ -27,15 +27,15 @@ pub view LatestOffer(negotiation: Negotiation, latest: Offer, edit drafted: Deal
       </h2>
       <span class="end"><StageBadge stage={@summary.stage}/></span>
     </div>
-    <p class="situation" role="status">{situation(@summary, latest)}</p>
+    <p class="situation" role="status">{situation(negotiation, latest)}</p>
     <Terms deal={latest.deal}/>
     if not latest.note.is_blank() { <blockquote class="prose">{latest.note}</blockquote> }
-    if @is_open and not has_room(@summary) {
+    if @is_open and negotiation.next_offer is :only_them | :neither {
       <p class="muted hint">
-        "There's no room for another offer, since the limit is {max_offers}."
+        "You have no offers left, since each side may send {offers_per_side}."
       </p>
     }
-    if @is_open and @drafted is not none {
+    if may_offer(negotiation) and @drafted is not none {
       <CounterForm
         summary={@summary}
         on.preview={@drafted = value}
@@ -47,7 +47,7 @@ pub view LatestOffer(negotiation: Negotiation, latest: Offer, edit drafted: Deal
         if negotiation.may_answer.has(:accepted) {
           <button class="primary" on.click={await answer(:accepted)}>"Accept"</button>
         }
-        if has_room(@summary) {
+        if may_offer(negotiation) {
           <button on.click={@drafted = latest.deal}>{counter_label(@summary.stage)}</button>
         }
         for given in negotiation.may_answer if given is not :accepted {
@@ -97,16 +97,20 @@ table counter_label(stage: Stage) -> Str {
   else        => "Make a new offer"
 }
 
-fn has_room(summary: Summary) -> Bool { summary.position.number < max_offers }
+pub fn may_offer(negotiation: Negotiation) -> Bool {
+  negotiation.summary.run.status is :open and negotiation.next_offer is :either | :only_you
+}
 
-fn situation(summary: Summary, latest: Offer) -> Text {
+fn situation(negotiation: Negotiation, latest: Offer) -> Text {
+  summary = negotiation.summary
   them = if summary.my_side is :house { summary.company } else { "The house" }
   maker = if latest.side == summary.my_side { "You" } else { them }
   receiver = if latest.side == summary.my_side { them } else { "You" }
-  next = if has_room(summary) {
-    "Either side can send new ones."
-  } else {
-    "That ended the negotiation."
+  next: Text = match negotiation.next_offer {
+    :either => "Either side can send new ones."
+    :only_you => "You can send new ones."
+    :only_them => "{them} can send new ones."
+    :neither => "That ended the negotiation."
   }
 
   match summary.stage {
@@ -120,7 +124,8 @@ fn situation(summary: Summary, latest: Offer) -> Text {
   }
 }
 
-fn confirm(given: Answer, summary: Summary) -> Bool {
+fn confirm(given: Answer, negotiation: Negotiation) -> Bool {
+  summary = negotiation.summary
   number = summary.position.number
   if given is :accepted {
     title = plain.one_line(summary.run.listing.title)
@@ -133,12 +138,14 @@ fn confirm(given: Answer, summary: Summary) -> Bool {
   }
 
   verb = if given is :declined { "Decline" } else { "Withdraw" }
+  them = if summary.my_side is :house { summary.company } else { "the house" }
   await dialog.confirm(
     "{verb} offer {number}?",
-    detail: if has_room(summary) {
-      "It can't be accepted after that, but either side can send a new one."
-    } else {
-      "This ends the negotiation for good, since it has reached its limit of {max_offers} offers."
+    detail: match negotiation.next_offer {
+      :either => "It can't be accepted after that, but either side can send a new one."
+      :only_you => "It can't be accepted after that, and only you can send a new offer."
+      :only_them => "It can't be accepted after that, and only {them} can send a new offer."
+      :neither => "This ends the negotiation for good, since neither side has any offers left."
     },
     accept: "{verb} it",
   )

@@ -5,7 +5,7 @@ import ../../src/negotiations { Negotiation, Offer }
 import ../../src/people
 import ./earnings { Earnings, Named }
 import ./history { History }
-import ./latest_offer { LatestOffer }
+import ./latest_offer { LatestOffer, may_offer }
 import ./layout { Shell }
 import ./run_parts { RunFacts }
 import ./words
@@ -42,7 +42,7 @@ pub view Bargaining(negotiation: Negotiation) {
   var drafted: Deal? = none
   var picked: Int? = none
   live run = negotiation.summary.run
-  live draft = if @run.status is :open { @drafted } else { none }
+  live draft = if may_offer(negotiation) { @drafted } else { none }
 
   // A new offer or a new draft brings the chart back to the present.
   task follow_latest {
