@@ -101,6 +101,23 @@ test "a company can't tell whether a rival has made an offer" with scenarios {
   })
 }
 
+test "a company can't tell whether a rival is disabled" with scenarios {
+  set_time_limit(5m)
+  two_worlds.run(play, worlds => {
+    ann = first_offer()
+    bo = bid(ann.house, ann.run_id, "bo", mixed)
+    disabling = Server.people.set_disabled(ann.company_id(), true)
+
+    // Everyone in a scene starts with the same password, so Bo could sign in as Ann.
+    ann.company.send(Server.account.change_password("a-password", "only-ann-knows-this"))
+    _ = worlds.secretly(
+      owner: ann.house,
+      outsiders: [bo.company],
+      () => ann.house.post_call(disabling),
+    )
+  })
+}
+
 test "a rival who knows every id can't read, counter or answer a company's offer" with scenarios {
   play(() => {
     ann = first_offer()

@@ -1,5 +1,6 @@
 // What each side is shown of its talks. offers.stet has the moves.
-import server/backend { Now, User }
+import server/backend { Now, Request, User }
+import server/members { Members }
 import ../share/deal { Deal, Side }
 import ../share/listing { RunStatus }
 import ../share/stage { NextOffer, Stage }
@@ -7,7 +8,7 @@ import ./access { OpenedTalks }
 import ./account
 import ./facts { is_current }
 import ./runs { Run }
-import ./state { State }
+import ./state { database, State }
 import ./talks { Answer }
 
 // The latest offer as someone saw it. A move passes this back, and is refused if it's out of date.
@@ -41,8 +42,36 @@ pub data Negotiation {
   next_offer: NextOffer,
 }
 
+// A query that takes `db` can't read the accounts, which say who is disabled. So these three leave
+// their work to plain functions, which the proofs of privacy are about.
+export query list(request: Request, user: User, now: Now) -> List<Summary> {
+  accounts = database.members()
+  database.read(request, db => list_in(db, accounts, user, now))
+}
+
+export query for_run(request: Request, user: User, now: Now, run_id: Text) -> List<Summary> {
+  accounts = database.members()
+  database.read(request, db => for_run_in(db, accounts, user, now, run_id))
+}
+
+export query one(
+  request: Request,
+  user: User,
+  now: Now,
+  run_id: Text,
+  company_id: Text,
+) -> Negotiation {
+  accounts = database.members()
+  database.read(request, db => one_in(db, accounts, user, now, run_id, company_id))
+}
+
+// Gives none if the user has made no offer for this run. Nobody who is signed in is disabled.
+export query mine(user: User, db: State, now: Now, run_id: Text) -> Negotiation? {
+  shown(db, try access.find_talks(db, user, run_id, user.id), now, is_disabled: false)
+}
+
 // Gives all that the user has a part in, with the latest news first.
-export query list(user: User, db: State, now: Now) -> List<Summary> {
+fn list_in(db: State, accounts: Members, user: User, now: Now) -> List<Summary> {
   // A company's list has no entry but its own, and each has the terms that are saved in that row.
   claim if succeeds and user.role < 1 {
     every entry in result {
@@ -50,21 +79,35 @@ export query list(user: User, db: State, now: Now) -> List<Summary> {
     }
   }
 
-  summaries = access.all_talks(db, user).map(opened => summary_of(db, opened, now))
+  summaries = access.all_talks(db, user).map(opened => {
+    summary_of(db, opened, now, access.is_disabled(accounts, opened.company_id))
+  })
+
   summaries.sorted_by(summary => summary.updated_at).reversed()
 }
 
-export query for_run(user: User, db: State, now: Now, run_id: Text) -> List<Summary> {
-  access.talks_for_run(db, user, run_id).map(opened => summary_of(db, opened, now))
+pub fn for_run_in(
+  db: State,
+  accounts: Members,
+  user: User,
+  now: Now,
+  run_id: Str,
+) -> List<Summary> {
+  access.talks_for_run(db, user, run_id).map(opened => {
+    summary_of(db, opened, now, access.is_disabled(accounts, opened.company_id))
+  })
 }
 
-export query one(user: User, db: State, now: Now, run_id: Text, company_id: Text) -> Negotiation {
-  shown(db, access.talks_with(db, user, run_id, company_id), now)
-}
-
-// Gives none if the user has made no offer for this run.
-export query mine(user: User, db: State, now: Now, run_id: Text) -> Negotiation? {
-  shown(db, try access.find_talks(db, user, run_id, user.id), now)
+pub fn one_in(
+  db: State,
+  accounts: Members,
+  user: User,
+  now: Now,
+  run_id: Str,
+  company_id: Str,
+) -> Negotiation {
+  opened = access.talks_with(db, user, run_id, company_id)
+  shown(db, opened, now, access.is_disabled(accounts, opened.company_id))
 }
 
 pub fn position_of(opened: OpenedTalks) -> Position {
@@ -77,7 +120,7 @@ pub fn position_of(opened: OpenedTalks) -> Position {
   }
 }
 
-fn shown(db: State, opened: OpenedTalks, now: Moment) -> Negotiation {
+fn shown(db: State, opened: OpenedTalks, now: Moment, is_disabled: Bool) -> Negotiation {
   var offers = List<Offer>()
   for i, saved in opened.talks.earlier + [opened.talks.latest] {
     talks.Offer { side, author_id, deal, note, sent_at, answer, .. } = saved
@@ -85,27 +128,31 @@ fn shown(db: State, opened: OpenedTalks, now: Moment) -> Negotiation {
     offers.push(Offer { number: i + 1, side, author, deal, note, sent_at, answer })
   }
 
-  summary = summary_of(db, opened, now)
+  summary = summary_of(db, opened, now, is_disabled)
   may_answer = Answer.all.filter(answer => {
-    summary.run.status is :open and opened.talks.latest.allows(opened.side, answer)
+    summary.run.status is :open
+      and opened.talks.latest.allows(opened.side, answer)
+      and not (is_disabled and answer is :accepted)
   })
 
   next_offer = next_offer_of(
     i_have_any: opened.talks.has_offers_left(opened.side),
     they_have_any: opened.talks.has_offers_left(opened.side.other()),
+    is_disabled: is_disabled,
   )
 
   Negotiation { summary, offers, may_answer, next_offer }
 }
 
-table next_offer_of(i_have_any: Bool, they_have_any: Bool) -> NextOffer {
-  false | false => :neither
-  true  | true  => :either
-  true  | false => :only_you
-  false | true  => :only_them
+table next_offer_of(i_have_any: Bool, they_have_any: Bool, is_disabled: Bool) -> NextOffer {
+  false | false | _     => :neither
+  _     | _     | true  => :not_while_disabled
+  true  | true  | false => :either
+  true  | false | false => :only_you
+  false | true  | false => :only_them
 }
 
-fn summary_of(db: State, opened: OpenedTalks, now: Moment) -> Summary {
+fn summary_of(db: State, opened: OpenedTalks, now: Moment, is_disabled: Bool) -> Summary {
   claim if succeeds { result.position == position_of(opened) }
 
   run = runs.shown(db, opened.run_id, access.run(db, opened.run_id), now)
@@ -116,18 +163,19 @@ fn summary_of(db: State, opened: OpenedTalks, now: Moment) -> Summary {
     company: account.name_of(db, opened.company_id),
     position: position_of(opened),
     my_side: opened.side,
-    stage: stage_of(latest.answer, run.status, is_mine: latest.side == opened.side),
+    stage: stage_of(latest.answer, run.status, is_disabled, is_mine: latest.side == opened.side),
     updated_at: latest.answered_at else latest.sent_at,
   }
 }
 
 // The first row that matches wins.
-table stage_of(answer: Answer?, status: RunStatus, is_mine: Bool) -> Stage {
-  some(:accepted)  | _                       | _     => :agreed
-  _                | :booked                 | _     => :booked_elsewhere
-  _                | :taken_down or :expired | _     => :run_closed
-  some(:declined)  | :open                   | _     => :declined
-  some(:withdrawn) | :open                   | _     => :withdrawn
-  none             | :open                   | true  => :their_turn
-  none             | :open                   | false => :your_turn
+table stage_of(answer: Answer?, status: RunStatus, is_disabled: Bool, is_mine: Bool) -> Stage {
+  some(:accepted)  | _                       | _     | _     => :agreed
+  _                | :booked                 | _     | _     => :booked_elsewhere
+  _                | :taken_down or :expired | _     | _     => :run_closed
+  some(:declined)  | :open                   | _     | _     => :declined
+  some(:withdrawn) | :open                   | _     | _     => :withdrawn
+  none             | :open                   | true  | _     => :account_disabled
+  none             | :open                   | false | true  => :their_turn
+  none             | :open                   | false | false => :your_turn
 }

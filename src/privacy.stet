@@ -2,9 +2,10 @@
 // export in two worlds that differ only by a secret, and claims that the reply or the refusal is
 // the same. Nothing calls this code. Add a function for each new export about runs or offers.
 //
-// A proof can't follow an index into two worlds, so `negotiations.list` has a claim of its own.
+// A proof can't follow an index into two worlds, so `negotiations.list_in` has a claim of its own.
 import calls { Seen }
 import server/backend { Now, Tx, User }
+import server/members { Members }
 import server/private_rows { Private }
 import ./negotiations { Position }
 import ./offers { Proposal }
@@ -17,6 +18,11 @@ pub data Secret { run_id: Text, rival_id: Text, talks: [Talks?; 2] }
 
 // This doesn't call `roles` or `access`, or a mistake there would change the rule with the code.
 fn Secret.is_kept_from(self, user: User) -> Bool { user.role < 1 and user.id != @rival_id }
+
+// Everyone else's account is a secret too, such as whether it's disabled.
+fn differ_only_in_others(accounts: [Members; 2], user: User) -> Bool {
+  accounts[0].get(user.id) == accounts[1].get(user.id)
+}
 
 type World = Int where 0 <= it <= 1
 
@@ -68,6 +74,7 @@ pub fn run_keeps_secret(
 
 pub fn for_run_keeps_secret(
   edit db: State,
+  accounts: [Members; 2],
   user: User,
   now: Now,
   run_id: Text,
@@ -76,10 +83,11 @@ pub fn for_run_keeps_secret(
   claim result
 
   if not secret.is_kept_from(user) { return proof_only(true) }
+  if not differ_only_in_others(accounts, user) { return proof_only(true) }
   secret.put(edit db, 0)
-  first = outcome(() => negotiations.for_run(user, db, now, run_id))
+  first = outcome(() => negotiations.for_run_in(db, accounts[0], user, now, run_id))
   secret.put(edit db, 1)
-  second = outcome(() => negotiations.for_run(user, db, now, run_id))
+  second = outcome(() => negotiations.for_run_in(db, accounts[1], user, now, run_id))
   proof_only(identical(first, second))
 }
 
@@ -102,6 +110,7 @@ pub fn mine_keeps_secret(
 
 pub fn negotiation_keeps_secret(
   edit db: State,
+  accounts: [Members; 2],
   user: User,
   now: Now,
   key: (Text, Text),
@@ -110,10 +119,11 @@ pub fn negotiation_keeps_secret(
   claim result
 
   if not secret.is_kept_from(user) { return proof_only(true) }
+  if not differ_only_in_others(accounts, user) { return proof_only(true) }
   secret.put(edit db, 0)
-  first = outcome(() => negotiations.one(user, db, now, key.0, key.1))
+  first = outcome(() => negotiations.one_in(db, accounts[0], user, now, key.0, key.1))
   secret.put(edit db, 1)
-  second = outcome(() => negotiations.one(user, db, now, key.0, key.1))
+  second = outcome(() => negotiations.one_in(db, accounts[1], user, now, key.0, key.1))
   proof_only(identical(first, second))
 }
 

@@ -44,8 +44,12 @@ pub view LatestOffer(negotiation: Negotiation, latest: Offer, edit drafted: Deal
       />
     } else if @is_open {
       <div class="row">
-        if negotiation.may_answer.has(:accepted) {
-          <button class="primary" on.click={await answer(:accepted)}>"Accept"</button>
+        // Removing the button would close its dialog, before the server could say why it refuses.
+        may_accept = negotiation.may_answer.has(:accepted)
+        if may_accept or @summary.stage is :account_disabled {
+          <button class="primary" hidden={not may_accept} on.click={await answer(:accepted)}>
+            "Accept"
+          </button>
         }
         if may_offer(negotiation) {
           <button on.click={@drafted = latest.deal}>{counter_label(@summary.stage)}</button>
@@ -111,6 +115,7 @@ fn situation(negotiation: Negotiation, latest: Offer) -> Text {
     :only_you => "You can send new ones."
     :only_them => "{them} can send new ones."
     :neither => "That ended the negotiation."
+    :not_while_disabled => "No offer can be sent while their account is disabled."
   }
 
   match summary.stage {
@@ -119,6 +124,7 @@ fn situation(negotiation: Negotiation, latest: Offer) -> Text {
     :agreed => "{receiver} accepted offer {latest.number}. The run is booked for {summary.company}."
     :declined => "{receiver} declined these terms. {next}"
     :withdrawn => "{maker} withdrew these terms. {next}"
+    :account_disabled => "These terms can't be accepted or changed while their account is disabled."
     :booked_elsewhere => "Another company has booked this run."
     :run_closed => "This run is no longer taking offers."
   }
@@ -146,6 +152,8 @@ fn confirm(given: Answer, negotiation: Negotiation) -> Bool {
       :only_you => "It can't be accepted after that, and only you can send a new offer."
       :only_them => "It can't be accepted after that, and only {them} can send a new offer."
       :neither => "This ends the negotiation for good, since neither side has any offers left."
+      :not_while_disabled =>
+        "It can't be accepted after that, and no offer can be sent while their account is disabled."
     },
     accept: "{verb} it",
   )

@@ -28,7 +28,9 @@ Row is fields.Fields
 view NegotiationsScreen() at "/negotiations" in Shell {
   live summaries = await Server.negotiations.list()
   live is_house = await Server.account.is_staff()
-  live stages = Stage.all.map(stage => FilterOption { value: stage.name, label: stage.label })
+  live stages = Stage.all
+    .filter(stage => @is_house or stage is not :account_disabled)
+    .map(stage => FilterOption { value: stage.name, label: stage.label })
   live columns = [
     data_table.column("run", "Run", cell_class: "wrap"),
     data_table.column("opens", "Opens"),

@@ -1,0 +1,127 @@
+// What the house is shown of a company that it has disabled.
+import test_tabs { css }
+import server/scenarios { wait }
+import ./disabled { refusal }
+import ./examples { mixed }
+import ./last_offer_page { buttons }
+import ./main { play }
+import ./negotiation_page { company_tab, house_tab }
+import ./negotiations
+import ./notices { from_now, inbox }
+import ./offers { Table, bid, first_offer }
+import ./people { invited }
+
+with scenarios, test_tabs
+
+// This gives the open tabs time to catch up.
+fn disable(talks: Table) {
+  talks.house.send(Server.people.set_disabled(talks.company_id(), true))
+  wait(5s)
+}
+
+test "a disabled company's offer is out of play until it's enabled, and a rival sees no change" {
+  play(() => {
+    ann = first_offer()
+    (bo, id) = (bid(ann.house, ann.run_id, "bo", mixed), ann.company_id())
+    (tab, rival) = (ann.house.open_tab("/runs/{ann.run_id}"), company_tab(bo))
+    ranges: List<Text> = [
+      "0–39 tickets: ann pays the most.",
+      "40 tickets: ann and bo tie for the most.",
+      "41–60 tickets: bo pays the most.",
+    ]
+    expect tab.texts(css(".findings li")) == ranges and tab.texts(css("nav .badge")) == ["2"]
+
+    rival_saw = rival.texts(css("body"))
+    disable(ann)
+    expect tab.texts(css("tbody tr:nth-child(2) td"))
+      == ["ann", "Account disabled", "$300 rent", "$300", "$300", "$300"]
+    expect tab.texts(css(".legend li")) == ["bo"] and tab.count(css("polyline[data-line]")) == 1
+    expect tab.count(css(".findings li")) == 0 and tab.texts(css("nav .badge")) == ["1"]
+    expect rival.texts(css("body")) == rival_saw
+    tab.click("ann")
+    expect buttons(tab) == ["Decline"] and tab.is_visible("Account disabled")
+
+    tab.back()
+    ann.house.send(Server.people.set_disabled(id, false))
+    wait(5s)
+    expect tab.texts(css(".findings li")) == ranges
+    expect tab.texts(css("tbody .badge")) == ["Your turn", "Your turn"]
+    tab.click("ann")
+    tab.click("Accept")
+    tab.click("Accept and book")
+    expect tab.is_visible("You accepted offer 1. The run is booked for ann.")
+  })
+}
+
+test "the board doesn't count a disabled company's offer, and the list says why" {
+  play(() => {
+    ann = first_offer()
+    if each(true, false) { ann.house.send(ann.countering(mixed)) }
+    _ = bid(ann.house, ann.run_id, "bo", mixed)
+    disable(ann)
+    tab = ann.house.open_tab("/")
+    expect tab.texts(css(".waiting a")) == ["bo, for Spring slot"]
+    expect tab.texts(css(".standing > *")) == ["Open for offers", "1 offer on the table"]
+    tab.click("Negotiations 1")
+    expect tab.texts(css("tbody .badge")) == ["Your turn", "Account disabled"]
+  })
+}
+
+test "if a colleague disables the company while the house is confirming, it's told why not" {
+  play(() => {
+    (ann, (sam, _)) = (first_offer(), invited("sam", :staff))
+    (id, tab, since) = (ann.company_id(), house_tab(ann), from_now())
+    tab.click("Accept")
+    sam.send(Server.people.set_disabled(id, true))
+    wait(each(0s, 5s))
+    tab.click("Accept and book")
+    expect tab.has_text(css("body"), refusal)
+
+    summary = sam.send(Server.negotiations.one(ann.run_id, id)).summary
+    expect summary.run.status is :open and summary.position.answer is none
+    for name in ["admin", "sam", "ann"] { expect inbox(name, since).is_empty() }
+  })
+}
+
+test "declining or withdrawing promises no new offer while the company is disabled, and no end" {
+  play(() => {
+    (ann, verb) = (first_offer(), each<Text>("Decline", "Withdraw"))
+    if verb == "Withdraw" { ann.house.send(ann.countering(mixed)) }
+    tab = house_tab(ann)
+    tab.click(if verb == "Withdraw" { "Revise" } else { "Counter" })
+    disable(ann)
+    expect buttons(tab) == [verb] and tab.is_visible("Account disabled")
+    tab.click(verb)
+    expect tab.is_visible(
+      "It can't be accepted after that, and no offer can be sent while their account is disabled."
+    )
+    tab.click("{verb} it")
+    done = if verb == "Withdraw" { "withdrew" } else { "declined" }
+    expect tab.texts(css(".situation"))
+      == ["You {done} these terms. No offer can be sent while their account is disabled."]
+    expect buttons(tab).is_empty() and not tab.is_visible("Account disabled")
+  })
+}
+
+test "the house is still warned before it declines the last offer of all" {
+  play(() => {
+    ann = first_offer()
+    ann.send_offers(:house, 50)
+    ann.send_offers(:company, 49)
+    tab = house_tab(ann)
+    disable(ann)
+    tab.click("Decline")
+    expect tab.has_text(css("dialog"), "This ends the negotiation for good")
+  })
+}
+
+test "a run stays booked for a company that's disabled afterwards" {
+  play(() => {
+    ann = first_offer()
+    ann.house.send(ann.answering(:accepted))
+    disable(ann)
+    tab = ann.house.open_tab("/runs/{ann.run_id}")
+    expect tab.is_visible("Booked") and tab.texts(css("tbody .badge")) == ["Agreed"]
+    expect tab.texts(css(".legend li")) == ["ann"]
+  })
+}
