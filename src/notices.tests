@@ -1,6 +1,6 @@
 import calls { Seen }
-import server/scenarios { Checkpoint, checkpoint, last_as_reply, set_peer, wait }
-import ./examples { door_split, mixed }
+import server/scenarios { Checkpoint, checkpoint, kill, last_as_reply, set_peer, start, wait }
+import ./examples { door_split, flat_rent, mixed }
 import ../share/deal { Deal }
 import ./main { play }
 import ./offers { bid, first_offer }
@@ -33,6 +33,88 @@ test "a side is mailed when it becomes their turn, and not again for a revision"
       == ["ann has declined your offer for “Spring slot”. You can send another."]
     expect last_as_reply(since.outgoing_calls("MAIL ann@example.com")).body.lines()[2]
       == "https://app.example/runs/{ann.run_id}"
+  })
+}
+
+const from_ann = "ann has sent you an offer for “Spring slot”."
+const from_house = "The house has sent you an offer for “Spring slot”."
+
+test "an offer within an hour of withdrawing one's own takes effect, and isn't mailed" {
+  play(() => {
+    (start_of_scene, ann) = (checkpoint(), first_offer())
+    expect inbox("admin", start_of_scene) == [from_ann]
+
+    since = from_now()
+    wait(10m)
+    ann.company.send(ann.answering(:withdrawn))
+    wait(1h - 1s)
+    ann.company.send(ann.countering(flat_rent))
+    expect ann.for_house().summary.stage is :your_turn and inbox("admin", since).is_empty()
+
+    wait(20m)
+    ann.company.send(ann.answering(:withdrawn))
+    wait(1h)
+    ann.company.send(ann.countering(flat_rent))
+    expect inbox("admin", since) == [from_ann]
+
+    ann.house.send(ann.answering(:declined))
+    ann.company.send(ann.countering(flat_rent))
+    ann.company.send(ann.answering(:withdrawn))
+    ann.house.send(ann.countering(mixed))
+    expect inbox("admin", since) == [from_ann, from_ann]
+    expect inbox("ann", since)
+      == ["The house has declined your offer for “Spring slot”. You can send another.", from_house]
+  })
+}
+
+test "the same goes for the house, whichever of its people withdrew" {
+  play(() => {
+    (ann, (sam, _), pause) = (first_offer(), invited("sam", :staff), each(1h - 1s, 1h))
+    ann.house.send(ann.countering(mixed))
+    since = from_now()
+    sam.send(ann.answering(:withdrawn))
+    wait(pause)
+    ann.house.send(ann.countering(door_split))
+    expect inbox("ann", since).size == if pause < 1h { 0 } else { 1 }
+  })
+}
+
+type Minutes = Int where 0 <= it <= 90
+type Fidget = revise | withdraw_for(Minutes) | pause(Minutes) | crash
+type Fidgets = List<Fidget> where it.size <= 12
+
+test "while the house makes no move, a company's offers cause at most one mail an hour" (
+  fidgets: Fidgets,
+) {
+  set_time_limit(5m)
+  play(() => {
+    _ = invited("sam", :staff)
+    (since, ann) = (from_now(), first_offer())
+    var mailed_at = Clock.now(), mail_count = 1
+    for fidget in fidgets {
+      wait(10s)  // A crash while a mail is being sent could repeat it.
+      match fidget {
+        :revise => ann.send_offers(:company, 1)
+        :withdraw_for(minutes) => {
+          ann.company.send(ann.answering(:withdrawn))
+          wait(1m * minutes)
+          ann.send_offers(:company, 1)
+        }
+        :pause(minutes) => wait(1m * minutes)
+        :crash => {
+          kill()
+          start([])
+        }
+      }
+
+      moved_at = Clock.now()
+      if inbox("admin", since).size > mail_count {
+        expect moved_at - mailed_at >= 1h
+        (mailed_at, mail_count) = (moved_at, mail_count + 1)
+      }
+
+      for name in ["admin", "sam"] { expect inbox(name, since).size == mail_count }
+    }
   })
 }
 

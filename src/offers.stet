@@ -83,6 +83,13 @@ export mutation counter(
       and saved_talks(old db, key) is some(was)
       and talks.sent_by(was, side) < 50)
 
+  // The other side is told once, or not at all if this is a revision.
+  claim if succeeds {
+    saved_talks(old db, key) is some(was)
+      and saved_talks(db, key) is some(saved)
+      and notices.tell.calls.size == if was.latest.is_revised_by(saved.latest) { 0 } else { 1 }
+  }
+
   opened = current_talks(db, user, seen, tx.now)
   access.check_is_enabled(tx, opened.company_id)
   Proposal { deal, note } = proposal
@@ -97,10 +104,7 @@ export mutation counter(
 
   offer = Offer { side: opened.side, author_id: user.id, deal, note, sent_at: tx.now }
   save(edit db, opened, Talks { earlier: earlier + [latest], latest: offer })
-
-  // The other side has already been told that it's their turn if this only revises an offer.
-  is_revision = latest.side == opened.side and latest.answer is none
-  if not is_revision { tell_other_side(edit tx, opened, :new_offer) }
+  if not latest.is_revised_by(offer) { tell_other_side(edit tx, opened, :new_offer) }
 }
 
 // Accepts, declines or withdraws the latest offer. Accepting it books the run.

@@ -57,6 +57,24 @@ pub fn Offer.allows(self, side: Side, given: Answer) -> Bool {
   }
 }
 
+// Whether the offer that follows this one only changes its sender's mind, which isn't worth a mail.
+pub fn Offer.is_revised_by(self, next: Offer) -> Bool {
+  claim if next.side != @side or @answer == some(:declined) { not result }
+  claim if next.side == @side and @answer == some(:withdrawn) and @answered_at is some(at) {
+    result == (next.sent_at.ms() - at.ms() < 3_600_000)
+  }
+
+  // Unless the other side has moved, an offer that's news comes an hour or more after the last.
+  spec is_left_alone = next.side == @side
+    and (@answer is none
+      or (@answer == some(:withdrawn) and @answered_at is some(at) and at >= @sent_at))
+  claim if is_left_alone and not result { next.sent_at.ms() - @sent_at.ms() >= 3_600_000 }
+
+  if next.side != @side { return false }
+  given = @answer else return true
+  given is :withdrawn and @answered_at is some(withdrawn_at) and next.sent_at - withdrawn_at < 1h
+}
+
 // Whether the offer says that its last move, which sent it or answered it, was made now. One that's
 // being sent also has to name the person who is sending it.
 pub fn Offer.records_move(self, user_id: Str, now: Moment) -> Bool {
