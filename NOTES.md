@@ -60,6 +60,7 @@ A careless or hostile company
 - One account is one company, so its people share it.
 - The house sees a company's email address, since two may choose the same name. Anyone can change their own name, which also changes it on their past offers.
 - Line breaks and direction marks in a name are shown to others as a space, as are a title's in mail and in the question before accepting.
+- A long name or title wraps, in the middle of a word if it has to, so every column of a table stays in view without scrolling sideways.
 - On the house's chart each company has its own color, unless more than six offers are on the table.
 - An account that has made an offer can't be made staff or admin, since it would then see its rivals' terms.
 - Someone who has left the house may bid once an admin has made them a company, though never in a negotiation where they spoke for the house. They see no rival's terms after that.

@@ -20,6 +20,16 @@ h2 { font-family: var(--font-heading); font-size: 1.4rem }
 .me .wide-only { max-width: 14rem; overflow: hidden; text-overflow: ellipsis; white-space: nowrap }
 .form-column { max-width: 36rem }
 
+/* A name, a title or an address may be one long word. In a table it gives way to the figures, which never break. */
+.name, .run-heading > div, dialog :is(h2, p) { overflow-wrap: anywhere }
+td .name { display: block; max-width: 16rem; overflow: clip }
+/* Here the rows are at their narrowest, before they become cards. */
+@media (48rem <= width < 64rem) {
+  td.wrap { min-width: 5rem }
+  td .name { max-width: 13vw }
+  td .badge { height: auto; white-space: normal }
+}
+
 .waiting li { position: relative; align-items: center; flex-wrap: nowrap }
 .waiting a { color: inherit; font-weight: 600; text-decoration: none; overflow-wrap: anywhere }
 .waiting a::after { content: ""; position: absolute; inset: 0 }

@@ -1,6 +1,6 @@
 // A name or a title mustn't push anything else out of view. These run in a real browser.
 import test_tabs { BrowserTab, css }
-import server/scenarios
+import server/scenarios { wait }
 import ../share/deal { Deal }
 import ../share/listing { Listing, Room }
 import ./account { signed_in }
@@ -25,12 +25,16 @@ test "a name of 100 W's and a title of 80 leave every column in view, for both c
     tab = house.open_tab(each<Text>("/runs/{run_id}", "/negotiations"))
     tab.resize(width, 800)
     expect cells_in_view(tab, width) == 12
+
+    // The name's link still covers its whole row.
+    tab.click(css("tbody tr:first-child"))
+    expect tab.address().contains("/with/")
   })
 }
 
 // The widths of window at which something on the screen spills, or has to be scrolled to sideways.
 fn too_narrow(tab: BrowserTab) -> List<Int> {
-  [1_280, 1_024, 800, 700, 390].filter(width => {
+  [1_280, 1_024, 800, 769, 768, 700, 390].filter(width => {
     tab.resize(width, 800)
     tab.overflows_horizontally(
       css("html, main, main :has(> table), td, .list li, .card, dialog, dialog p")
@@ -49,19 +53,21 @@ test "every screen and question fits its window, with the longest names and the 
     room = Room { seats: 500, ticket_price: 999.99 }
     listing = Listing { ..spring(), title: filled(text, 80), room }
     deal = Deal { rent: 99_999.99, percent: 99.99, minimum: 99_999.99 }
-    house = signed_in("admin")
-    ann = bid(house, house.send(Server.runs.post(listing)), "ann", deal)
+    (house, mailbox) = (signed_in("admin"), "w".repeat(64))
+    ann = bid(house, house.send(Server.runs.post(listing)), mailbox, deal)
     ann.rename_company(filled(text, 100))
     house.send(bid(house, ann.run_id, "bo", mixed).countering(deal))
     booked = Table { ..ann, run_id: house.send(Server.runs.post(listing)) }
     ann.company.send(proposing(ann.company, booked.run_id, deal))
+    _ = bid(house, booked.run_id, "cy", deal)
     house.send(booked.answering(:accepted))
+    wait(45m)
 
     (run, talks) = ("/runs/{ann.run_id}", "/runs/{ann.run_id}/with/{ann.company_id()}")
     var spills = Map<Text, List<Int>>()
     (office, company) = (house.open_tab("/"), ann.company.open_tab("/"))
     for (reader, tab) in [("house", office), ("company", company)] {
-      for address in ["/", "/negotiations", "/account", run, talks] {
+      for address in ["/", "/negotiations", "/account", run, talks, "/runs/{booked.run_id}"] {
         tab.visit(address)
         spills["{address} for the {reader}"] = too_narrow(tab)
       }
@@ -70,9 +76,9 @@ test "every screen and question fits its window, with the longest names and the 
     office.visit("/people")
     spills["/people"] = too_narrow(office)
     for (address, button) in [
-      (run, "Take down"),
+      (run, Text("Take down")),
       (talks, "Accept"),
-      ("/people", "Make ann@example.com staff"),
+      ("/people", "Make {mailbox}@example.com staff"),
     ] {
       office.visit(address)
       office.click(button)

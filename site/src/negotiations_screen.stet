@@ -57,12 +57,13 @@ view NegotiationsScreen() at "/negotiations" in Shell {
       view cell(row, field) {
         match field {
           "run" => <a
-            class="row-link"
+            class="row-link name"
             href={address(row.run_id, row.company_id, is_house: @is_house)}
           >
             {row.run}
           </a>
           "opens" => "{locale.date(row.opens)}"
+          "company" => <span class="name">{row.company}</span>
           "stage" => <StageBadge stage={row.stage}/>
           "updated_at" => <RelativeTime at={row.updated_at} is_past={true}/>
           else => "{@table.cell_text(row, field)}"

@@ -118,7 +118,7 @@ view OfferTable(summaries: List<Summary>, colored: List<Summary>, room: Room, au
     view cell(row, field) {
       match field {
         "company" => <a
-          class="row-link swatch tone-{row.tone}"
+          class="row-link name swatch tone-{row.tone}"
           href="/runs/{row.run_id}/with/{row.company_id}"
         >
           {row.company}
