@@ -61,14 +61,14 @@ pub fn Offer.allows(self, side: Side, given: Answer) -> Bool {
 pub fn Offer.is_revised_by(self, next: Offer) -> Bool {
   claim if next.side != @side or @answer == some(:declined) { not result }
   claim if next.side == @side and @answer == some(:withdrawn) and @answered_at is some(at) {
-    result == (next.sent_at.ms() - at.ms() < 3_600_000)
+    result == (next.sent_at - at < 1h)
   }
 
   // Unless the other side has moved, an offer that's news comes an hour or more after the last.
   spec is_left_alone = next.side == @side
     and (@answer is none
       or (@answer == some(:withdrawn) and @answered_at is some(at) and at >= @sent_at))
-  claim if is_left_alone and not result { next.sent_at.ms() - @sent_at.ms() >= 3_600_000 }
+  claim if is_left_alone and not result { next.sent_at - @sent_at >= 1h }
 
   if next.side != @side { return false }
   given = @answer else return true
