@@ -45,11 +45,21 @@ pub data Negotiation {
 // A query that takes `db` can't read the accounts, which say who is disabled. So these three leave
 // their work to plain functions, which the proofs of privacy are about.
 export query list(request: Request, user: User, now: Now) -> List<Summary> {
+  claim if succeeds {
+    any list_in(_, _, asker, _) returned reply { identical(asker, user) and result == reply }
+  }
+
   accounts = database.members()
   database.read(request, db => list_in(db, accounts, user, now))
 }
 
 export query for_run(request: Request, user: User, now: Now, run_id: Text) -> List<Summary> {
+  claim if succeeds {
+    any for_run_in(_, _, asker, _, run) returned reply {
+      identical(asker, user) and run == run_id and result == reply
+    }
+  }
+
   accounts = database.members()
   database.read(request, db => for_run_in(db, accounts, user, now, run_id))
 }
@@ -61,6 +71,12 @@ export query one(
   run_id: Text,
   company_id: Text,
 ) -> Negotiation {
+  claim if succeeds {
+    any one_in(_, _, asker, _, run, company) returned reply {
+      identical(asker, user) and (run, company) == (run_id, company_id) and result == reply
+    }
+  }
+
   accounts = database.members()
   database.read(request, db => one_in(db, accounts, user, now, run_id, company_id))
 }
