@@ -125,3 +125,13 @@ test "a run stays booked for a company that's disabled afterwards" {
     expect tab.texts(css(".legend li")) == ["ann"]
   })
 }
+
+test "only the house's list can be filtered for disabled accounts" {
+  play(() => {
+    (ann, is_house) = (first_offer(), each(true, false))
+    tab = (if is_house { ann.house } else { ann.company }).open_tab("/negotiations")
+    tab.click(css("button:not(th *)", text: "Status"))
+    expect tab.has_text(css("body"), "Offer withdrawn")
+    expect tab.has_text(css("body"), "Account disabled") == is_house
+  })
+}

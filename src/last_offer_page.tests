@@ -122,3 +122,16 @@ test "a draft is put away if a colleague sends the house's last offer meanwhile"
     expect buttons(tab) == ["Withdraw"] and not tab.screen().contains("your draft")
   })
 }
+
+test "the form closes once it has sent a side's last offer" {
+  play(() => {
+    ann = first_offer()
+    ann.send_offers(:company, 48)
+    tab = company_tab(ann)
+    tab.click("Revise")
+    tab.click("Flat fee")
+    tab.click("Send offer")
+    expect tab.is_visible("Offer 50") and tab.is_visible(none_left) and buttons(tab) == ["Withdraw"]
+    expect not tab.has_text(css("main"), "your draft")
+  })
+}
