@@ -59,20 +59,25 @@ pub fn Offer.allows(self, side: Side, given: Answer) -> Bool {
 
 // Whether the offer that follows this one only changes its sender's mind, which isn't worth a mail.
 pub fn Offer.is_revised_by(self, next: Offer) -> Bool {
-  claim if next.side != @side or @answer == some(:declined) { not result }
-  claim if next.side == @side and @answer == some(:withdrawn) and @answered_at is some(at) {
-    result == (next.sent_at - at < 1h)
-  }
-
-  // Unless the other side has moved, an offer that's news comes an hour or more after the last.
-  spec is_left_alone = next.side == @side
-    and (@answer is none
-      or (@answer == some(:withdrawn) and @answered_at is some(at) and at >= @sent_at))
-  claim if is_left_alone and not result { next.sent_at - @sent_at >= 1h }
-
   if next.side != @side { return false }
   given = @answer else return true
   given is :withdrawn and @answered_at is some(withdrawn_at) and next.sent_at - withdrawn_at < 1h
+}
+
+pub proof fn which_offers_are_mailed(last: Offer, next: Offer) {
+  claim if next.side != last.side or last.answer == some(:declined) { not last.is_revised_by(next) }
+  claim if next.side == last.side and last.answer is none { last.is_revised_by(next) }
+  claim if next.side == last.side
+      and last.answer == some(:withdrawn)
+      and last.answered_at is some(at) {
+    last.is_revised_by(next) == (next.sent_at - at < 1h)
+  }
+
+  // Unless the other side has moved, an offer that's news comes an hour or more after the last.
+  spec is_left_alone = next.side == last.side
+    and (last.answer is none
+      or (last.answer == some(:withdrawn) and last.answered_at is some(at) and at >= last.sent_at))
+  claim if is_left_alone and not last.is_revised_by(next) { next.sent_at - last.sent_at >= 1h }
 }
 
 // Whether the offer says that its last move, which sent it or answered it, was made now. One that's
