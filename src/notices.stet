@@ -87,7 +87,8 @@ fn send(mailer: Mailer, site_url: Href, notice: Notice) {
 table subject(news: News) -> Str {
   :new_offer                       => "You have a new offer"
   :accepted                        => "Your offer was accepted"
-  :declined or :declined_your_last or :declined_for_good => "Your offer was declined"
+  :declined or :declined_for_good  => "Your offer was declined"
+  :declined_your_last              => "Your offer was declined"
   :booked_elsewhere or :taken_down => "A run is no longer open"
 }
 
