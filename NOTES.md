@@ -1,7 +1,7 @@
 # Notes
 
 ## Open questions
-None.
+- **Should a company that's enabled again be sent the mail that it missed?** It isn't. If the house declined its offer meanwhile, or the run went to another, it finds out by signing in.
 
 ## Rules that must always hold
 The **house** is everyone with the role of staff or admin. Any other account is a **company**. A visitor who hasn't signed in sees no run and no offer.
@@ -49,11 +49,12 @@ A careless or hostile company
 - Declining or withdrawing an offer doesn't end the talks. Either side can send another while the run is open, if it has any left.
 - Each side has 50 offers in a negotiation, and the house's people share theirs. First offers, counters, revisions and withdrawn offers all count. A side that has none left can still accept, decline and withdraw.
 - A negotiation that was saved with over 50 from one side keeps them all. That side sends no more, and the other has the rest of its own 50.
-- Buttons, dialogs, sentences and mail promise another offer only to a side that can send one. They say that the negotiation ends only when neither side has any left.
+- Buttons, dialogs, sentences and mail promise another offer only to a side that can send one. They say that the negotiation ends only when neither side has any left. A mail says what was true when the move was made.
 - An offer can't repeat the terms that are on the table.
 - A company is told that a run is booked, but not by whom, or who else has made an offer.
 - A side is mailed when it becomes their turn, and when their offer is accepted or declined. A revision or a withdrawal sends nothing. Each company that made an offer is mailed if the run goes to another or is taken down. No mail has terms or notes in it.
 - An offer that a side sends less than an hour after withdrawing its own, with no offer in between, is a revision, so nobody is mailed. At an hour or more, the other side is.
+- The mail about a decline isn't counted in rule 16, so a company that declines the house's offer and then sends its own causes two.
 - While a company is disabled, the house can neither accept its offer nor send it one, and the refusal says why. The house can still decline, or withdraw its own.
 - The house sees "Account disabled" in place of "Your turn" or "Awaiting their reply". That offer isn't counted as waiting or as on the table, isn't on the house's chart of offers, and is never said to pay the most. Other companies see no difference.
 - Disabling changes no offer and no booking. Enabling the company puts each negotiation back in play as it stands.

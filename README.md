@@ -23,16 +23,20 @@ Anyone can join as a company, unless share/joining.stet says otherwise. Admins i
 - Only the side that received the latest offer accepts or declines it, and only the side that made it withdraws it. An offer that was replaced, declined or withdrawn is never accepted.
 - Nobody makes an offer for the other side or for another company, and no offer is rewritten or erased. Each is saved with who sent it and when, and an answer with the time that it was given.
 - A run is booked at most once, only by an accepted offer, and for good. Nothing is offered or answered once it's booked, taken down or past its deadline.
+- A run is never booked for a company that's disabled at that moment.
+- No move by one side changes how many offers the other has sent.
 - Only the house posts or changes a run, and its listing never changes once it has an offer.
 
 **Today's mutations** (src/offers.stet, src/runs.stet and src/people.stet). A new one needs claims of its own.
-- An offer or an answer is refused exactly when the rules say so, which includes any reply to an offer that has since changed. Otherwise it's saved as the server received it, and changes no other negotiation, no run and no name.
+- An offer or an answer is refused exactly when the rules say so, which includes any reply to an offer that has since changed, an offer from a side that has sent 50, and an offer or an acceptance while the company is disabled. Otherwise it's saved as the server received it, and changes no other negotiation, no run and no name.
+- Any offer after the first is announced once, unless it replaces that side's own unanswered offer, or one that it withdrew less than an hour before. So until the other side moves, an offer that's announced comes at least an hour after the one before, if the clock isn't set back. That announcing one sends each person on the other side one mail is only tested.
 - A run is posted as the server received it. Its deadline, after an edit too, is the end of its opening day in the server's time zone, for any year before 9998. That an edit or a takedown takes effect is only tested.
 - Changing someone's role never puts a company that has made an offer in the house, and nobody who is in the house by then can make a first offer. That inviting its address can't do so either is only tested.
 
 **Privacy** (src/access.stet and src/privacy.stet):
 - A query or a mutation can look inside saved offers only through `access.open`, which opens them for nobody but their company and the house.
 - Whatever a rival has offered or been offered, and whether or not it has, a company gets the same reply or refusal when it reads the board, a run or a negotiation, or makes an offer or an answer. That covers only the exports that privacy.stet lists, and not how long they take.
+- What a company reads of a negotiation doesn't depend on whether anyone else is disabled.
 - A company's list of negotiations has only its own, each with its own latest terms.
 
 **The page** (site/src/words.stet, app.stet, negotiation_screen.stet and scale.stet):
@@ -47,11 +51,14 @@ Anyone can join as a company, unless share/joining.stet says otherwise. Admins i
 ## What's only tested
 - That each screen puts the right figure in the right place, the digits that the browser writes, and the chart's lines and shading. The tests read these back, for losses, odd cents and generated deals too. They also check that a form sends what was typed.
 - That each side is shown its history, its turn and its lists as they were saved. Generated moves are played on the server and on a plain model (src/model.tests).
+- That a disabled company's offers are marked, and left out of the house's counts and chart.
+- That buttons, dialogs, sentences and mail promise another offer only to a side that can send one.
 - The rest of privacy: which rival booked a run, the order and the other details of a company's list, and the exports for accounts. The tests play a scene twice with different secrets, and compare all that the rival is sent. They can't call the export that resets a password, which reads no offers.
 - Two people acting at once, lost replies, crashes and restarts.
 - Accounts, invitations and the rest of roles.
 - Who is mailed, and that no mail or log has terms or notes in it.
 - That a name or a title can't add lines to a mail, or reverse the terms that are being accepted.
+- That the longest names and titles leave every column in view. Chromium tries that at seven widths, from 390 to 1,280 pixels.
 
 ## The code
 - share/ has the arithmetic and the types that both sides use.
