@@ -1,7 +1,7 @@
 # Notes
 
 ## Open questions
-- **Should a company that's enabled again be sent the mail that it missed?** It isn't. If the house declined its offer meanwhile, or the run went to another, it finds out by signing in.
+- **Should the house be able to cancel a show before opening day?** It can't. The ticket opens counts on that day and names cancelling in the same breath, so both wait. Only payments can be recorded earlier.
 
 ## Rules that must always hold
 The **house** is everyone with the role of staff or admin. Any other account is a **company**. A visitor who hasn't signed in sees no run and no offer.
@@ -36,6 +36,18 @@ A careless or hostile company
 15. Nothing that one side does uses up the other side's offers.
 16. While the house makes no move, one company's offers for one run cause at most one mail an hour per person.
 
+Settling a booked run
+
+17. Each total is the sum of its shows, each split as the chart splits it. A cancelled or uncounted show adds nothing.
+18. Paying what's owed leaves each side with exactly its total, and the two add up to the ticket income, to the cent.
+19. Only the house records a show or a payment, voids a payment, or sends a statement, and only for a booked run.
+20. A show's two counts never add up to more than the seats.
+21. A payment or a void never changes a show, a total or a statement.
+22. Only the booked company confirms or disputes, only the unanswered statement that it saw, and at most once.
+23. Confirmed counts never change.
+24. Nothing in a settlement's history is rewritten or erased. Each entry records who really made it, and when.
+25. No other company learns anything of a settlement, even whether one has begun.
+
 ## Other rules that a user would notice
 - Terms are for each performance, so a good night doesn't make up for a bad night's minimum.
 - The rent counts toward the minimum. The house gets the rent plus its percentage, or the minimum if that's more.
@@ -51,13 +63,15 @@ A careless or hostile company
 - A negotiation that was saved with over 50 from one side keeps them all. That side sends no more, and the other has the rest of its own 50.
 - Buttons, dialogs, sentences and mail promise another offer only to a side that can send one. They say that the negotiation ends only when neither side has any left. A mail says what was true when the move was made.
 - An offer can't repeat the terms that are on the table.
+- Either side is asked first if its offer would pay the house nothing even in a full room, as a share that rounds down to no cents would.
+- The offer form has both sides' amounts for the chart's chosen audience, just above its fields.
 - A company is told that a run is booked, but not by whom, or who else has made an offer.
-- A side is mailed when it becomes their turn, and when their offer is accepted or declined. A revision or a withdrawal sends nothing. Each company that made an offer is mailed if the run goes to another or is taken down. No mail has terms or notes in it.
+- A side is mailed when it becomes their turn, and when their offer is accepted or declined. A revision or a withdrawal sends nothing. Each company that made an offer is mailed if the run goes to another or is taken down. No mail has terms, counts, amounts or notes in it.
 - An offer that a side sends less than an hour after withdrawing its own, with no offer in between, is a revision, so nobody is mailed. At an hour or more, the other side is.
 - The mail about a decline isn't counted in rule 16, so a company that declines the house's offer and then sends its own causes two.
 - While a company is disabled, the house can neither accept its offer nor send it one, and the refusal says why. The house can still decline, or withdraw its own.
 - The house sees "Account disabled" in place of "Your turn" or "Awaiting their reply". That offer isn't counted as waiting or as on the table, isn't on the house's chart of offers, and is never said to pay the most. Other companies see no difference.
-- Disabling changes no offer and no booking. Enabling the company puts each negotiation back in play as it stands.
+- Disabling changes no offer and no booking. Enabling the company puts each negotiation back in play as it stands. It isn't sent the mail that it missed.
 - One account is one company, so its people share it.
 - The house sees a company's email address, since two may choose the same name. Anyone can change their own name, which also changes it on their past offers.
 - Line breaks and direction marks in a name are shown to others as a space, as are a title's in mail and in the question before accepting.
@@ -65,3 +79,18 @@ A careless or hostile company
 - On the house's chart each company has its own color, unless more than six offers are on the table.
 - An account that has made an offer can't be made staff or admin, since it would then see its rivals' terms.
 - Someone who has left the house may bid once an admin has made them a company, though never in a negotiation where they spoke for the house. They see no rival's terms after that.
+
+### Settling
+- Every booked run has a settlement, whenever it was booked. It's on the negotiation's screen, where the house keeps it and the booked company reads it.
+- From the start of opening day, in the server's time zone, the house records the tickets that each side sold for a show, or cancels it, in any order. It can correct or clear a show until a statement is confirmed.
+- A show that sold nothing still owes its rent or minimum, and a cancelled one owes nothing. The totals say how many shows are still to count.
+- A change to a show is refused if a colleague has changed that show since it was opened, even if they changed it back. So is one that changes nothing, which therefore takes back no statement.
+- Each side holds the money for the tickets that it sold. A payment is from $0.01 to $1,000,000, in either direction, at any time after booking, and may be more than is owed. A void one stays in view, counts for nothing, and can't be voided again.
+- A statement needs every show counted or cancelled, and a company that isn't disabled. It's refused if a colleague has changed a show, or sent one, since the house saw the totals.
+- Changing a show takes back an unanswered statement. Only after that, or a dispute, can another be sent, changed or not.
+- A dispute needs a note that isn't blank, of up to 1,000 characters.
+- "Agreed" becomes "Statement sent" while one is unanswered, which waits for the company. If the company is disabled, the house sees "Account disabled", and the deal is still charted.
+- It's "Disputed" until another statement is sent, which waits for the house unless the company is disabled. Once one is confirmed, it's "Settled" whenever nothing is owed, and otherwise "Payment due".
+- Anything that's added to a settlement's history is that negotiation's "Last move".
+- The company is mailed for each statement, and the house for each answer. Counts, payments and taking a statement back send nothing.
+- The accepted deal's chart marks each audience size that a counted show had. A replaced offer's chart has no marks.
