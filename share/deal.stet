@@ -78,6 +78,13 @@ pub proof fn another_ticket_hurts_nobody(deal: Deal, room: Room, fewer: Audience
   claim deal.split(room, fewer).company <= deal.split(room, more).company
 }
 
+// A small enough share rounds down to nothing, so this doesn't just look for three zeros.
+pub fn Deal.pays_nothing(self, room: Room) -> Bool {
+  claim result == every audience in 0..=room.seats { @split(room, audience).house == 0 }
+
+  @split(room, room.seats).house == 0
+}
+
 // The smallest audience at which the company doesn't lose money, if the room can hold it.
 pub fn Deal.break_even(self, room: Room) -> Audience? {
   claim if result is some(needed) { needed <= room.seats and @split(room, needed).company >= 0 }

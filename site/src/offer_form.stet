@@ -1,6 +1,7 @@
 // The form for an offer, which tells its parent the terms as they're typed so that it can chart
 // them.
 import editing { Draft }
+import widgets/dialog
 import ../../share/deal { Deal, Fee }
 import ../../share/listing { Room, Usd }
 import ../../src/offers { Proposal }
@@ -17,7 +18,12 @@ pub view OfferForm(start: Deal, room: Room, on.preview: Deal, on.send: Proposal,
     if @typed is some(deal) { on.preview(deal) }
   }
 
-  <form edits={edit @draft} key={1} on.submit={await on.send(form)}>
+  fn send(proposal: Proposal) {
+    if proposal.deal.pays_nothing(room) and not await confirm_nothing() { return }
+    await on.send(proposal)
+  }
+
+  <form edits={edit @draft} key={1} on.submit={await send(form)}>
     <div class="shapes" role="group" aria-label="Start from a common deal">
       for shape in Shape.all {
         <button type="button" class="small" on.click={@draft.deal.set(shape.deal(room))}>
@@ -45,6 +51,15 @@ pub view OfferForm(start: Deal, room: Room, on.preview: Deal, on.send: Proposal,
     </div>
     <footer>children()</footer>
   </form>
+}
+
+fn confirm_nothing() -> Bool {
+  await dialog.confirm(
+    "Do you mean to offer nothing?",
+    detail: "On these terms the house gets nothing, even from a full room.",
+    accept: "Yes, send it",
+    decline: "No, go back",
+  )
 }
 
 table Shape | label: Str {
