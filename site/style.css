@@ -92,6 +92,8 @@ td .name { display: block; max-width: 16rem; overflow: clip }
 blockquote.prose { margin: 0; padding-left: .75rem; border-left: 3px solid var(--border); color: var(--muted-foreground); font-style: italic }
 .shapes { display: flex; flex-wrap: wrap; gap: .4rem }
 .term-fields { display: grid; grid-template-columns: repeat(3, minmax(0, 1fr)); align-items: start; gap: .5rem }
+.typed-amounts { justify-content: space-between; gap: .25rem .5rem; padding: .5rem .75rem; border-radius: var(--radius); background: var(--muted) }
+.typed-amounts dt { color: var(--tone, var(--muted-foreground)) }
 .term-fields input { min-width: 0 }
 .hint { margin: 0; font-size: .82rem }
 .back { display: flex; align-items: center; gap: .35rem; text-decoration: none }

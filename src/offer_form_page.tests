@@ -78,3 +78,34 @@ test "either side is asked about a later offer too, and saying no keeps what was
     expect saved_deals() == [no_terms] and tab.texts(css("blockquote")) == ["It's for charity."]
   })
 }
+
+fn amounts(tab: BrowserTab) -> List<Text> { tab.texts(css(".typed-amounts dd")) }
+
+test "on a phone, both sides' amounts are in view as the rent is typed" {
+  play(() => {
+    tab = new_company_tab()
+    tab.resize(390, 800)
+    tab.type("Flat rent", "300")
+    expect tab.texts(css(".typed-amounts dt")) == ["Per show, with", "House", "Company"]
+    expect amounts(tab) == ["40 tickets", "$300", "$500"]
+
+    // Nothing has scrolled, and the bar at the foot of the window covers neither.
+    expect tab.bounding_box(css(".brand")).y >= 0.0 and tab.bounding_box(css("h1")).y >= 0.0
+    for box in tab.bounding_boxes(css(".typed-amounts dd, .term-fields input")) {
+      expect box.y >= 0.0 and box.y + box.height <= tab.bounding_box(css("nav")).y
+      expect box.x >= 0.0 and box.x + box.width <= 390.0
+    }
+  })
+}
+
+test "the amounts follow the chart's audience, and are left out while a term isn't valid" {
+  play(() => {
+    tab = if each(true, false) { new_company_tab() } else { house_tab(first_offer()) }
+    if tab.is_visible("Counter") { tab.click("Counter") }
+    tab.type("Flat rent", "250")
+    tab.type("Tickets sold", "7")
+    expect amounts(tab) == ["7 tickets", "$250", "-$110"]
+    tab.type("House share", "101")
+    expect amounts(tab) == ["7 tickets", "–", "–"]
+  })
+}

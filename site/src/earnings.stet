@@ -9,8 +9,16 @@ import ./words { dollars }
 // A deal and what to call it in a sentence, such as "offer 2" or "your draft".
 pub data Named { name: Text, deal: Deal }
 
-pub view Earnings(room: Room, performances: Performances, newest: Named, previous: Named?) {
-  var picked = room.seats * 2 / 3
+// The audience size that's chosen until someone moves the chart's marker.
+pub fn usual_audience(room: Room) -> Int { room.seats * 2 / 3 }
+
+pub view Earnings(
+  room: Room,
+  performances: Performances,
+  newest: Named,
+  previous: Named?,
+  edit picked: Int,
+) {
   var shows_table = false
   live audience: Audience = @picked.clamp(0, room.seats)
   live gains = if previous is some(before) {

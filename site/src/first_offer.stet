@@ -11,6 +11,7 @@ const blank_deal = Deal { rent: 0, percent: 0, minimum: 0 }
 pub view FirstOffer(run: Run) {
   live decision = calls.deciding_on(run)
   var drafted = blank_deal
+  var audience = earnings.usual_audience(run.listing.room)
 
   <div class="bargain">
     <div class="card stack offer-panel">
@@ -21,6 +22,7 @@ pub view FirstOffer(run: Run) {
       <OfferForm
         start={blank_deal}
         room={run.listing.room}
+        picked={@audience}
         on.preview={@drafted = value}
         on.send={await Server.offers.propose(@decision.seen, value)}
       >
@@ -34,6 +36,7 @@ pub view FirstOffer(run: Run) {
         performances={run.listing.performances}
         newest={Named { name: "your draft", deal: @drafted }}
         previous={none}
+        picked={edit @audience}
       />
     </div>
   </div>

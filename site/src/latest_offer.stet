@@ -11,7 +11,7 @@ import ./offer_form { OfferForm }
 import ./words { dollars }
 
 // `drafted` has the terms that are being typed, and is none unless the form is open.
-pub view LatestOffer(negotiation: Negotiation, latest: Offer, edit drafted: Deal?) {
+pub view LatestOffer(negotiation: Negotiation, latest: Offer, audience: Int, edit drafted: Deal?) {
   live summary = negotiation.summary
   live decision = calls.deciding_on(@summary.position)
   live is_open = @summary.run.status is :open
@@ -38,6 +38,7 @@ pub view LatestOffer(negotiation: Negotiation, latest: Offer, edit drafted: Deal
     if may_offer(negotiation) and @drafted is not none {
       <CounterForm
         summary={@summary}
+        audience={audience}
         on.preview={@drafted = value}
         on.send={await Server.offers.counter(@decision.seen, value)}
         on.close={@drafted = none}
@@ -65,11 +66,12 @@ pub view LatestOffer(negotiation: Negotiation, latest: Offer, edit drafted: Deal
 }
 
 // This is a view of its own, so that a slow save can't close a form that has been opened since.
-view CounterForm(summary: Summary, on.preview: Deal, on.send: Proposal, on.close) {
+view CounterForm(summary: Summary, audience: Int, on.preview: Deal, on.send: Proposal, on.close) {
   <h3>"Your new offer"</h3>
   <OfferForm
     start={summary.position.deal}
     room={summary.run.listing.room}
+    picked={audience}
     on.preview={on.preview(value)}
     on.send={
       await on.send(value)

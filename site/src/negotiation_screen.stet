@@ -29,7 +29,7 @@ view NegotiationScreen(
     </div>
     <RunFacts listing={@listing}/>
   </div>
-  <Bargaining negotiation={@negotiation}/>
+  <Bargaining key={@summary.id} negotiation={@negotiation}/>
 }
 
 view Contact(company_id: Text) {
@@ -41,6 +41,7 @@ view Contact(company_id: Text) {
 pub view Bargaining(negotiation: Negotiation) {
   var drafted: Deal? = none
   var picked: Int? = none
+  var audience = earnings.usual_audience(negotiation.summary.run.listing.room)
   live run = negotiation.summary.run
   live draft = if may_offer(negotiation) { @drafted } else { none }
 
@@ -55,7 +56,12 @@ pub view Bargaining(negotiation: Negotiation) {
   (newest, previous) = charted(negotiation.offers, @picked, @draft)
 
   <div class="bargain">
-    <LatestOffer negotiation={negotiation} latest={latest} drafted={edit @drafted}/>
+    <LatestOffer
+      negotiation={negotiation}
+      latest={latest}
+      audience={@audience}
+      drafted={edit @drafted}
+    />
     <div class="card stack earnings-panel">
       <h2>"What each side earns per show"</h2>
       if @picked is some(number) and number != latest.number {
@@ -69,6 +75,7 @@ pub view Bargaining(negotiation: Negotiation) {
         performances={@run.listing.performances}
         newest={newest}
         previous={previous}
+        picked={edit @audience}
       />
     </div>
     <History

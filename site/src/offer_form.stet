@@ -2,13 +2,22 @@
 // them.
 import editing { Draft }
 import widgets/dialog
-import ../../share/deal { Deal, Fee }
+import ../../share/deal { Audience, Deal, Fee, Side }
 import ../../share/listing { Room, Usd }
 import ../../src/offers { Proposal }
+import ./earnings
 import ./run_parts { AmountField }
+import ./words { dollars }
 
-// `children` are the form's buttons.
-pub view OfferForm(start: Deal, room: Room, on.preview: Deal, on.send: Proposal, children: view()) {
+// `picked` is the audience size that's chosen on the chart, and `children` are the form's buttons.
+pub view OfferForm(
+  start: Deal,
+  room: Room,
+  picked: Int,
+  on.preview: Deal,
+  on.send: Proposal,
+  children: view(),
+) {
   var draft = Draft<Proposal>.blank().preset((edit new) => new.deal.set(start))
   live typed = @draft.deal.value()
 
@@ -31,6 +40,7 @@ pub view OfferForm(start: Deal, room: Room, on.preview: Deal, on.send: Proposal,
         </button>
       }
     </div>
+    <TypedAmounts deal={@typed} room={room} audience={picked.clamp(0, room.seats)}/>
     <div class="term-fields">
       <AmountField label="Flat rent" unit="$" value={edit @draft.deal.rent}/>
       <AmountField label="House share" unit="%" value={edit @draft.deal.percent}/>
@@ -51,6 +61,20 @@ pub view OfferForm(start: Deal, room: Room, on.preview: Deal, on.send: Proposal,
     </div>
     <footer>children()</footer>
   </form>
+}
+
+// On a phone the chart is out of sight. These go above the fields, where no keyboard covers them.
+view TypedAmounts(deal: Deal?, room: Room, audience: Audience) {
+  <dl class="facts typed-amounts">
+    <div><dt>"Per show, with"</dt><dd>{words.tickets(audience, audience)}</dd></div>
+    for side in Side.all {
+      amount = deal.map(it => it.split(room, audience).share(side))
+      <div class="tone-{earnings.tone(side)}">
+        <dt>{words.side_title(side)}</dt>
+        <dd class.danger={(amount else 0) < 0}>{amount.map(dollars) else "–"}</dd>
+      </div>
+    }
+  </dl>
 }
 
 fn confirm_nothing() -> Bool {

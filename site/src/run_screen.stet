@@ -27,9 +27,9 @@ view RunScreen(id: Text) at "/runs/{id}" in Shell {
       <RivalOffers room={@run.listing.room} summaries={@summaries}/>
     }
   } else if @mine is some(negotiation) {
-    <Bargaining negotiation={negotiation}/>
+    <Bargaining key={negotiation.summary.id} negotiation={negotiation}/>
   } else if @run.status is :open {
-    <FirstOffer run={@run}/>
+    <FirstOffer key={@run.id} run={@run}/>
   } else {
     <p class="empty">"This run is no longer taking offers."</p>
   }

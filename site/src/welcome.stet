@@ -6,6 +6,8 @@ import ./earnings { Earnings, Named }
 import ./sign_in { SignInForm }
 
 pub view Welcome() {
+  var audience = 40
+
   <main>
     <div class="curtain">
       <div>
@@ -30,6 +32,7 @@ pub view Welcome() {
         performances={8}
         newest={Named { name: "the door split", deal: Deal { rent: 0, percent: 40, minimum: 0 } }}
         previous={Named { name: "the flat fee", deal: Deal { rent: 240, percent: 0, minimum: 0 } }}
+        picked={edit @audience}
       />
     </section>
   </main>
