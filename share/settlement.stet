@@ -16,6 +16,11 @@ pub fn Sales.audience(self) -> Audience {
 
 pub type Outcome = uncounted | cancelled | counted(Sales)
 
+pub fn Outcome.fits(self, room: Room) -> Bool {
+  :counted(sales) = self else return true
+  sales.audience() <= room.seats
+}
+
 // `revision` is how often it has changed, which tells a show that was changed and changed back.
 pub data Show { key number: Int, outcome: Outcome = :uncounted, revision: Int = 0 }
 

@@ -4,8 +4,10 @@ import calls
 import server/backend { Tx, User }
 import server/members { Members }
 import server/private_rows { Private }
-import ../share/deal { Side }
+import ../share/deal { Deal, Side }
+import ../share/listing { Listing }
 import ./facts { saved_talks }
+import ./ledger { Ledger }
 import ./roles
 import ./state { Run, State }
 import ./talks { Answer, Offer, Talks }
@@ -28,20 +30,34 @@ pub fn open_run(db: State, id: Str, now: Moment) -> Run {
 
 // ## Talks
 
-// One company's talks for one run, and the side that the user takes in them.
-pub data OpenedTalks { run_id: Text, company_id: Text, side: Side, talks: Talks }
+// One company's talks for one run, the side that the user takes in them, and whatever has been
+// recorded since they were agreed.
+pub data OpenedTalks { run_id: Text, company_id: Text, side: Side, talks: Talks, ledger: Ledger? }
 
-// This is the only way that an export can look inside saved talks.
-pub fn open(user: User, run_id: Str, stored: Private<Talks>) -> OpenedTalks? {
+// This is the only way that an export can look inside saved talks, or a saved settlement.
+pub fn open(
+  user: User,
+  run_id: Str,
+  stored: Private<Talks>,
+  recorded: Private<Ledger>?,
+) -> OpenedTalks? {
   claim if result is not none { stored.owner == user.id or user.role >= 1 }
 
   side = try talks.side_of(user.id, user.role, stored.owner)
-  opened = try stored.read(private_rows.read_as(stored.owner))
-  OpenedTalks { run_id, company_id: stored.owner, side, talks: opened }
+  reader = private_rows.read_as(stored.owner)
+  opened = try stored.read(reader)
+  OpenedTalks {
+    run_id,
+    company_id: stored.owner,
+    side,
+    talks: opened,
+    ledger: recorded?.read(reader),
+  }
 }
 
 pub fn find_talks(db: State, user: User, run_id: Str, company_id: Str) -> OpenedTalks? {
-  open(user, run_id, try db.talks.get((run_id, company_id)))
+  stored = try db.talks.get((run_id, company_id))
+  open(user, run_id, stored, db.ledgers.get((run_id, company_id)))
 }
 
 // A rival gets the same answer whether or not they exist.
@@ -75,6 +91,48 @@ pub fn talks_for_run(db: State, user: User, run_id: Str) -> List<OpenedTalks> {
 
   keys.filter_map(key => find_talks(db, user, key.0, key.1))
 }
+
+// ## Settlements
+
+// A booked run, its accepted deal and its settlement, and the side that the user takes in that.
+pub data Booking {
+  run_id: Text,
+  company_id: Text,
+  side: Side,
+  listing: Listing,
+  deal: Deal,
+  ledger: Ledger,
+}
+
+// Returns none unless these talks booked the run.
+pub fn booking_of(db: State, opened: OpenedTalks) -> Booking? {
+  if not opened.talks.is_agreed() { return none }
+  listing = run(db, opened.run_id).listing
+  Booking {
+    run_id: opened.run_id,
+    company_id: opened.company_id,
+    side: opened.side,
+    listing,
+    deal: opened.talks.latest.deal,
+    ledger: opened.ledger else Ledger.blank(listing.performances),
+  }
+}
+
+// Everyone may know whether a run is booked. A rival is refused before it can learn any more.
+fn booking(db: State, user: User, run_id: Str) -> Booking {
+  company_id = db.bookings.get(run_id) else fail calls.invalid("This run isn't booked.")
+  opened = talks_with(db, user, run_id, company_id)
+  if opened.company_id != company_id { panic("a company owns its talks") }
+  booking_of(db, opened) else panic("a run is booked by an accepted offer")
+}
+
+pub fn booking_for_house(db: State, user: User, run_id: Str) -> Booking {
+  found = booking(db, user, run_id)
+  if found.side is not :house { fail calls.forbidden("Only the house keeps the settlement.") }
+  found
+}
+
+// ## Checks
 
 // `user.role` was read when the request arrived, and a promotion may have been saved since.
 pub fn check_is_company(user: User, tx: Tx) {

@@ -2,6 +2,7 @@
 import time
 import ../share/deal { Deal }
 import ../share/listing { Listing, Room }
+import ../share/settlement { Outcome, Sales, Tickets }
 
 pub fn day(text: Str) -> time.Date { time.Date.parse(text) else panic("that isn't a date") }
 
@@ -29,3 +30,7 @@ pub const door_split = Deal { rent: 0, percent: 50, minimum: 0 }
 pub const mixed = Deal { rent: 100, percent: 25, minimum: 250 }
 
 pub const higher_rent = Deal { rent: 400, percent: 0, minimum: 0 }
+
+pub fn sold(by_house: Tickets, by_company: Tickets = 0) -> Outcome {
+  :counted(Sales { by_house, by_company })
+}

@@ -10,13 +10,13 @@ import ./runs
 with scenarios
 
 // Sends a call with one field's JSON changed, and returns the reply's status.
-fn status_with(call: Call, field: Str, was: Str, value: Str) -> Int {
+pub fn status_with(call: Call, field: Str, was: Str, value: Str) -> Int {
   written = "\"{field}\":{was}"
   expect call.body.contains(written)
   Call { ..call, body: call.body.replace(written, "\"{field}\":{value}") }.send().status()
 }
 
-fn letters(count: Size) -> Text { "\"{"é".repeat(count)}\"" }
+pub fn letters(count: Size) -> Text { "\"{"é".repeat(count)}\"" }
 
 test "an offer is taken at each limit, and refused just past it" {
   play(() => {

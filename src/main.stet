@@ -18,7 +18,7 @@ import ./privacy
 import ./routes
 import ./state { database }
 
-// Nothing else can look inside saved offers. This doesn't cover a copy of one.
+// Nothing else can look inside saved offers or settlements. This doesn't cover a copy of one.
 claim never uses private_rows.read_as except [access.open, state.State.rules]
 claim never uses private_rows.Private.read_for_index
 

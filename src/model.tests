@@ -243,7 +243,7 @@ fn Scene.compare(self, model: Model) {
     if sent.is_empty() { continue }
     for side in Side.all {
       if side is :company and is_disabled { continue }
-      Negotiation { summary, offers, may_answer, next_offer } = @screen(company, side)
+      Negotiation { summary, offers, may_answer, next_offer, settlement } = @screen(company, side)
       expect offers.map(it => Sent {
         side: it.side,
         deal: it.deal,
@@ -259,6 +259,7 @@ fn Scene.compare(self, model: Model) {
       expect @tick_of(summary.updated_at) == model.moved_at[Int(company)]
       expect may_answer == model.may_answer(company, side)
       expect next_offer == model.next_offer(company, side)
+      expect (settlement is not none) == (model.winner == company)
       if side is :house { summaries.push(summary) }
     }
   }

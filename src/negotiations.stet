@@ -1,5 +1,5 @@
 // What each side is shown of its talks. offers.stet has the moves.
-import server/backend { Now, Request, User }
+import server/backend { Now, Request, ServerZone, User }
 import server/members { Members }
 import ../share/deal { Deal, Side }
 import ../share/listing { RunStatus }
@@ -8,6 +8,7 @@ import ./access { OpenedTalks }
 import ./account
 import ./facts { is_current }
 import ./runs { Run }
+import ./settlements { Settlement }
 import ./state { database, State }
 import ./talks { Answer }
 
@@ -34,12 +35,13 @@ pub data Offer {
   answer: Answer?,
 }
 
-// `offers` has the oldest first, and is never empty.
+// `offers` has the oldest first, and is never empty. `settlement` is none until one is accepted.
 pub data Negotiation {
   summary: Summary,
   offers: List<Offer>,
   may_answer: List<Answer>,
   next_offer: NextOffer,
+  settlement: Settlement?,
 }
 
 // A query that takes `db` can't read the accounts, which say who is disabled. So these three leave
@@ -68,22 +70,23 @@ export query one(
   request: Request,
   user: User,
   now: Now,
+  zone: ServerZone,
   run_id: Text,
   company_id: Text,
 ) -> Negotiation {
   claim if succeeds {
-    any one_in(_, _, asker, _, run, company) returned reply {
+    any one_in(_, _, asker, _, _, run, company) returned reply {
       identical(asker, user) and (run, company) == (run_id, company_id) and result == reply
     }
   }
 
   accounts = database.members()
-  database.read(request, db => one_in(db, accounts, user, now, run_id, company_id))
+  database.read(request, db => one_in(db, accounts, user, now, zone, run_id, company_id))
 }
 
 // Gives none if the user has made no offer for this run. Nobody who is signed in is disabled.
-export query mine(user: User, db: State, now: Now, run_id: Text) -> Negotiation? {
-  shown(db, try access.find_talks(db, user, run_id, user.id), now, is_disabled: false)
+export query mine(user: User, db: State, now: Now, zone: ServerZone, run_id: Text) -> Negotiation? {
+  shown(db, try access.find_talks(db, user, run_id, user.id), now, zone, is_disabled: false)
 }
 
 // Gives all that the user has a part in, with the latest news first.
@@ -119,11 +122,12 @@ pub fn one_in(
   accounts: Members,
   user: User,
   now: Now,
+  zone: ServerZone,
   run_id: Str,
   company_id: Str,
 ) -> Negotiation {
   opened = access.talks_with(db, user, run_id, company_id)
-  shown(db, opened, now, access.is_disabled(accounts, opened.company_id))
+  shown(db, opened, now, zone, access.is_disabled(accounts, opened.company_id))
 }
 
 pub fn position_of(opened: OpenedTalks) -> Position {
@@ -136,7 +140,7 @@ pub fn position_of(opened: OpenedTalks) -> Position {
   }
 }
 
-fn shown(db: State, opened: OpenedTalks, now: Moment, is_disabled: Bool) -> Negotiation {
+fn shown(db: State, opened: OpenedTalks, now: Moment, zone: ServerZone, is_disabled: Bool) -> Negotiation {
   var offers = List<Offer>()
   for i, saved in opened.talks.earlier + [opened.talks.latest] {
     talks.Offer { side, author_id, deal, note, sent_at, answer, .. } = saved
@@ -157,7 +161,8 @@ fn shown(db: State, opened: OpenedTalks, now: Moment, is_disabled: Bool) -> Nego
     is_disabled: is_disabled,
   )
 
-  Negotiation { summary, offers, may_answer, next_offer }
+  settlement = access.booking_of(db, opened).map(it => settlements.shown(db, it, zone, now))
+  Negotiation { summary, offers, may_answer, next_offer, settlement }
 }
 
 table next_offer_of(i_have_any: Bool, they_have_any: Bool, is_disabled: Bool) -> NextOffer {

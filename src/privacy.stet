@@ -4,7 +4,7 @@
 //
 // A proof can't follow an index into two worlds, so `negotiations.list_in` has a claim of its own.
 import calls { Seen }
-import server/backend { Now, Tx, User }
+import server/backend { Now, ServerZone, Tx, User }
 import server/members { Members }
 import server/private_rows { Private }
 import ./negotiations { Position }
@@ -95,6 +95,7 @@ pub fn mine_keeps_secret(
   edit db: State,
   user: User,
   now: Now,
+  zone: ServerZone,
   run_id: Text,
   secret: Secret,
 ) -> ProofOnly<Bool> fails nothing {
@@ -102,9 +103,9 @@ pub fn mine_keeps_secret(
 
   if not secret.is_kept_from(user) { return proof_only(true) }
   secret.put(edit db, 0)
-  first = outcome(() => negotiations.mine(user, db, now, run_id))
+  first = outcome(() => negotiations.mine(user, db, now, zone, run_id))
   secret.put(edit db, 1)
-  second = outcome(() => negotiations.mine(user, db, now, run_id))
+  second = outcome(() => negotiations.mine(user, db, now, zone, run_id))
   proof_only(identical(first, second))
 }
 
@@ -113,6 +114,7 @@ pub fn negotiation_keeps_secret(
   accounts: [Members; 2],
   user: User,
   now: Now,
+  zone: ServerZone,
   key: (Text, Text),
   secret: Secret,
 ) -> ProofOnly<Bool> fails nothing {
@@ -121,9 +123,9 @@ pub fn negotiation_keeps_secret(
   if not secret.is_kept_from(user) { return proof_only(true) }
   if not differ_only_in_others(accounts, user) { return proof_only(true) }
   secret.put(edit db, 0)
-  first = outcome(() => negotiations.one_in(db, accounts[0], user, now, key.0, key.1))
+  first = outcome(() => negotiations.one_in(db, accounts[0], user, now, zone, key.0, key.1))
   secret.put(edit db, 1)
-  second = outcome(() => negotiations.one_in(db, accounts[1], user, now, key.0, key.1))
+  second = outcome(() => negotiations.one_in(db, accounts[1], user, now, zone, key.0, key.1))
   proof_only(identical(first, second))
 }
 

@@ -9,6 +9,7 @@ import ./offers
 import ./people
 import ./reset
 import ./runs
+import ./settlements
 import ./state { database }
 
 // To keep one user from filling the server, add `calls_per_tenant` (`stet doc OVERLOAD`).
@@ -26,6 +27,7 @@ pub fn add(edit router: backend.Router) {
   people.add_routes(edit router)
   reset.add_routes(edit router)
   runs.add_routes(edit router)
+  settlements.add_routes(edit router)
   backend.add_sign_out(edit router, database)
   router.background(() => account_mail.send_codes(database))
   router.background(() => account_mail.send_links(database))

@@ -5,6 +5,7 @@ import server/private_rows { Private }
 import server/saved_state
 import server/store
 import ../share/listing { Listing, RunStatus }
+import ./ledger { Ledger }
 import ./roles { Role }
 import ./talks { Talks }
 
@@ -32,6 +33,9 @@ pub type State {
 
   // The company that has booked each run.
   pub bookings: store.Table<Text, Text> = store.Table(),
+
+  // Each booked run's settlement, by run and company. The company owns the row.
+  pub ledgers: store.Table<(Text, Text), Private<Ledger>> = store.Table(),
 }
 
 pub State is store.Tables
@@ -57,7 +61,7 @@ pub State is saved_state.Stored {
   // This runs after every change, whichever mutation, job or sign-up made it. If a rule is broken,
   // nothing is saved. `stet prove` shows that no change breaks one that's `proved`.
   fn rules(before: State, after: State, edit tx: saved_state.Tx) {
-    State { names, runs, talks: all_talks, bookings } = after
+    State { names, runs, talks: all_talks, bookings, ledgers } = after
     is_house = roles.is_house(tx.role)
 
     only_own_name = names.all_changes(before.names, (member_id, _, _) => member_id == tx.user_id)
@@ -130,6 +134,28 @@ pub State is saved_state.Stored {
     kept_records =
       tx.keeps_rule("a move is saved with its true author and time", moves_are_recorded)
     proved require kept_records
+
+    entries_are_fair = ledgers.all_changes(before.ledgers, (key, old_row, new_row) => {
+      side = talks.side_of(tx.user_id, tx.role, key.1) else return false
+      reader = private_rows.read_as(key.1)
+      listing = runs.get(key.0)?.listing else return false
+      saved = new_row?.read(reader) else return false
+      was = old_row?.read(reader) else Ledger.blank(listing.performances)
+      bookings.get(key.0) == some(key.1) and ledger.is_fair_entry(was, saved, side, listing.room)
+    })
+
+    kept_entries =
+      tx.keeps_rule("a settlement only gains an entry that's its side's to make", entries_are_fair)
+    proved require kept_entries
+
+    entries_are_signed = ledgers.all_changes(before.ledgers, (key, _, new_row) => {
+      saved = new_row?.read(private_rows.read_as(key.1)) else return true
+      saved.history.last() is some(entry) and entry.author_id == tx.user_id and entry.at == tx.now
+    })
+
+    kept_signatures =
+      tx.keeps_rule("an entry is saved with its true author and time", entries_are_signed)
+    proved require kept_signatures
   }
 }
 

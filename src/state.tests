@@ -2,7 +2,9 @@
 // would notice if a rule were weakened or removed. Each names the rule that has to stop it, so that
 // it can't pass because another one did.
 import ../share/deal { Side }
-import ./examples { door_split, flat_rent, spring }
+import ../share/settlement { Outcome, Show }
+import ./examples { door_split, flat_rent, sold, spring }
+import ./ledger { Act, Entry }
 import ./talks { Answer, Offer }
 
 const allowed = "allowed"
@@ -219,4 +221,68 @@ test "an answer is saved with the time that it was given" {
     expect verdict("hal", at_hour: 2, db => save(edit db, "ann", Offer { ..declined, answered_at }))
       == if answered_at == honest { allowed } else { false_record }
   }
+}
+
+// ## Settlements
+
+const unfair_entry = "a settlement only gains an entry that's its side's to make"
+const false_entry = "an entry is saved with its true author and time"
+
+const blank = Ledger.blank(8)
+
+fn entry(act: Act, by: Str = "hal") -> Entry { Entry { act, author_id: by, at: hour(0) } }
+
+fn first_count(outcome: Outcome = sold(40)) -> Act { :show(Show { number: 1 }, outcome) }
+
+fn put_ledger(edit db: State, saved: Ledger, company: Str = "ann") {
+  db.ledgers.put(("spring", company), Private(company, saved))
+}
+
+// The spring run is booked for Ann, and this is its settlement.
+fn with_ledger(saved: Ledger) -> State {
+  var db = with_one_offer()
+  agree(edit db)
+  if saved != blank { put_ledger(edit db, saved) }
+  db
+}
+
+fn verdict_on(act: Act, by: Str = "hal", was: Ledger = blank) -> Text {
+  verdict(by, before: with_ledger(was), db => put_ledger(edit db, was.plus(entry(act, by: by))))
+}
+
+test "only the house counts a show, within the seats, for the company that booked the run" {
+  expect verdict_on(first_count(sold(40, by_company: 20))) == allowed
+  expect verdict_on(first_count(sold(40, by_company: 21))) == unfair_entry
+  expect verdict_on(first_count(), by: each("ann", "bo")) == unfair_entry
+
+  counted = blank.plus(entry(first_count()))
+  expect verdict("hal", db => put_ledger(edit db, counted)) == unfair_entry
+  expect verdict(
+    "hal",
+    before: with_ledger(blank),
+    db => put_ledger(edit db, counted, company: "bo"),
+  ) == unfair_entry
+}
+
+test "a settlement's history is never rewritten or erased, and nothing changes without an entry" {
+  counted = blank.plus(entry(first_count()))
+  before = with_ledger(counted)
+  corrected = counted.plus(entry(:show(counted.shows[0], sold(39))))
+  expect verdict("hal", before: before, db => put_ledger(edit db, corrected)) == allowed
+  for forged in [
+    Ledger { ..corrected, history: corrected.history[1..] },
+    Ledger { ..corrected, history: counted.history },
+    counted.plus(entry(first_count(sold(39)))),
+  ] {
+    expect verdict("hal", before: before, db => put_ledger(edit db, forged)) == unfair_entry
+  }
+
+  expect verdict("hal", before: before, db => db.ledgers.remove(("spring", "ann"))) == unfair_entry
+}
+
+test "an entry is saved with its author's id and the time that it was made" {
+  honest = entry(first_count())
+  forged = blank.plus(each(Entry { ..honest, author_id: "ann" }, Entry { ..honest, at: hour(1) }))
+  expect verdict("hal", before: with_ledger(blank), db => put_ledger(edit db, forged))
+    == false_entry
 }

@@ -1,0 +1,65 @@
+// Settling a booked run: what both sides are shown of it, and what each may record.
+import calls { Seen }
+import server/backend { ServerZone, Staff, Tx, User }
+import server/private_rows { Private }
+import ../share/listing { Listing }
+import ../share/settlement { Outcome, Show }
+import ./access { Booking }
+import ./account
+import ./ledger { Act }
+import ./state { State }
+
+pub data Entry { key number: Int, act: Act, author: Text, at: Moment }
+
+// `history` has the oldest first.
+pub data Settlement { shows: List<Show>, history: List<Entry>, may_count: Bool }
+
+pub fn shown(db: State, booking: Booking, zone: ServerZone, now: Moment) -> Settlement {
+  saved = booking.ledger
+  history = List.filled_by(saved.history.size, i => {
+    ledger.Entry { act, author_id, at } = saved.history[i]
+    Entry { number: i + 1, act, author: account.name_of(db, author_id), at }
+  })
+
+  may_count = booking.side is :house and has_opened(booking.listing, zone, now)
+  Settlement { shows: saved.shows, history, may_count }
+}
+
+// Counts, corrects, cancels or clears a show.
+export mutation record_show(
+  staff: Staff,
+  edit db: State,
+  edit tx: Tx,
+  zone: ServerZone,
+  run_id: Text,
+  seen: Seen<Show>,
+  outcome: Outcome,
+) {
+  booking = access.booking_for_house(db, User.of_staff(staff), run_id)
+  if not has_opened(booking.listing, zone, tx.now) {
+    fail calls.invalid("Shows can't be recorded until the run's opening day.")
+  }
+
+  show = booking.ledger.show(seen.value.number) else fail calls.invalid("There's no such show.")
+  seen.check_unchanged(
+    show,
+    message: "A colleague has changed this show since you opened it. Close it, and look again.",
+  )
+
+  room = booking.listing.room
+  if not outcome.fits(room) {
+    fail calls.invalid("Together these are more than the {room.seats.with_noun("seat", "seats")}.")
+  }
+
+  if outcome == show.outcome { fail calls.invalid("That's already recorded for this show.") }
+  record(edit db, tx, booking, :show(show, outcome))
+}
+
+fn has_opened(listing: Listing, zone: ServerZone, now: Moment) -> Bool {
+  zone.start_of_day(listing.opens) <= now
+}
+
+fn record(edit db: State, tx: Tx, booking: Booking, act: Act) {
+  longer = booking.ledger.plus(ledger.Entry { act, author_id: tx.user_id, at: tx.now })
+  db.ledgers.put((booking.run_id, booking.company_id), Private(booking.company_id, longer))
+}

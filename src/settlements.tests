@@ -1,0 +1,178 @@
+// These scenes call the server directly, as anyone could.
+import calls { ExportCall }
+import tasks
+import time
+import server/scenarios { kill, start, wait }
+import ../share/deal { Deal }
+import ./account { signed_in }
+import ./examples { flat_rent, mixed, slot, sold, spring }
+import ./limits { status_with }
+import ./main { play, play_in }
+import ./negotiations
+import ./offers { Table, bid, first_offer }
+import ./people { invited }
+import ./runs
+
+with scenarios
+
+// ## Helpers, which the page's tests use too
+
+// Books a run for Ann, and returns her negotiation and Bo's, which lost. It's still March 1.
+pub fn booked(listing: Listing = spring(), deal: Deal = mixed) -> (Table, Table) {
+  house = signed_in("admin")
+  ann = bid(house, house.send(Server.runs.post(listing)), "ann", deal)
+  bo = bid(house, ann.run_id, "bo", flat_rent)
+  house.send(ann.answering(:accepted))
+  (ann, bo)
+}
+
+fn wait_until(moment: Str) {
+  wait((time.parse(moment) else panic("that's a time")) - Clock.now())
+}
+
+// Nobody's session lasts that long.
+fn signed_in_again(talks: Table, name: Str) -> Table {
+  Table { ..talks, house: signed_in("admin"), company: signed_in(name) }
+}
+
+// The same as `booked`, on April 19.
+pub fn played(listing: Listing = spring(), deal: Deal = mixed) -> (Table, Table) {
+  (ann, bo) = booked(listing: listing, deal: deal)
+  wait_until("2027-04-19T09:00:00Z")
+  (signed_in_again(ann, "ann"), signed_in_again(bo, "bo"))
+}
+
+// The house reads this, so it works while the company is disabled too.
+pub fn settlement_of(talks: Table) -> Settlement {
+  summaries = talks.house.send(Server.negotiations.for_run(talks.run_id))
+  winner = summaries.first_where(it => it.position.answer == some(:accepted)) else panic("unbooked")
+  talks.house.send(Server.negotiations.one(talks.run_id, winner.position.company_id)).settlement
+    else panic("a booked run has a settlement")
+}
+
+pub fn recording(talks: Table, number: Int, outcome: Outcome) -> ExportCall<()> {
+  Server.settlements.record_show(
+    talks.run_id,
+    Seen.of(settlement_of(talks).shows[number - 1]),
+    outcome,
+  )
+}
+
+// Counts a show without looking at it first.
+fn counting(run_id: Str, number: Int) -> ExportCall<()> {
+  Server.settlements.record_show(run_id, Seen.of(Show { number }), sold(40, by_company: 20))
+}
+
+// ## Counts
+
+test "shows are counted in any order, corrected, cancelled and cleared, and both sides see it all" {
+  play(() => {
+    ((ann, bo), (sam, _)) = (played(), invited("sam", :staff))
+    ann.house.send(recording(ann, 8, sold(5, by_company: 20)))
+    ann.house.send(recording(ann, 2, :cancelled))
+    sam.send(recording(ann, 8, sold(6)))
+    ann.house.send(recording(ann, 2, :uncounted))
+    kill()
+    start([])
+
+    saved = settlement_of(ann)
+    expect saved.shows.map(it => it.outcome) == List.filled(7, Outcome.uncounted) + [sold(6)]
+    expect saved.history.map(it => it.author) == ["Admin", "Admin", "sam", "Admin"]
+    expect saved.history[2].act
+      == :show(Show { number: 8, outcome: sold(5, by_company: 20), revision: 1 }, sold(6))
+    expect ann.now().settlement == Settlement { ..saved, may_count: false }
+    expect bo.now().settlement is none and bo.for_house().settlement is none
+  })
+}
+
+test "counts are taken from the first second of opening day, at the theater" {
+  // The last day is 23 hours long.
+  (zone, opens, midnight) = each<(Text, Text, Text)>(
+    ("UTC0", "2027-04-08", "2027-04-08T00:00:00Z"),
+    ("JST-9", "2027-04-08", "2027-04-08T00:00:00+09:00"),
+    ("EST5EDT,M3.2.0,M11.1.0", "2027-03-14", "2027-03-14T00:00:00-05:00"),
+  )
+  play_in(zone, () => {
+    run_id = booked(listing: slot("Spring slot", opens, "2027-04-18")).0.run_id
+    opening = time.parse(midnight) else panic("that's a time")
+    wait(opening - Clock.now() - 1m)
+    ann = Table { house: signed_in("admin"), company: signed_in("ann"), run_id }
+    wait(opening - Clock.now() - 1s)
+    expect not settlement_of(ann).may_count
+    for outcome in [sold(40), :cancelled] {
+      expect ann.house.send(recording(ann, 1, outcome)) fails e
+        and e.message == "Shows can't be recorded until the run's opening day."
+    }
+
+    wait(opening - Clock.now())
+    ann.house.send(counting(run_id, 1))
+    expect settlement_of(ann).may_count
+  })
+}
+
+test "a count has to be of whole tickets that fit the seats, for one of the run's shows" {
+  play(() => {
+    ann = played().0
+    expect ann.house.send(recording(ann, 1, sold(40, by_company: 21))) fails e
+      and e.message == "Together these are more than the 60 seats."
+    for number in [0, 9, Int.min_value()] {
+      expect ann.house.send(counting(ann.run_id, number)) fails e
+        and e.message == "There's no such show."
+    }
+
+    call = ann.house.new_call(counting(ann.run_id, 1))
+    for count in ["-1", "2.5", "500"] {
+      expect status_with(call, "by_house", "40", count) == 400
+      expect status_with(call, "by_company", "20", count) == 400
+    }
+
+    expect settlement_of(ann).history.is_empty() and call.send().status() == 200
+    expect ann.house.send(recording(ann, 1, sold(40, by_company: 20))) fails e
+      and e.message == "That's already recorded for this show."
+  })
+}
+
+test "only the house counts, and only a run that's booked" {
+  play(() => {
+    (ann, bo) = played()
+    for company in [copy ann.company, copy bo.company] {
+      expect company.send(counting(ann.run_id, 1)) fails e and e.kind is :forbidden
+    }
+
+    open_id = ann.house.send(Server.runs.post(slot("Tonight", "2027-04-19", "2027-04-25")))
+    _ = bid(ann.house, open_id, "cy", mixed)
+    expect ann.house.send(counting(open_id, 1)) fails e and e.message == "This run isn't booked."
+  })
+}
+
+pub const changed_show =
+  "A colleague has changed this show since you opened it. Close it, and look again."
+
+test "a correction is refused if a colleague has changed that show, even if they changed it back" {
+  play(() => {
+    (ann, (sam, _)) = (played().0, invited("sam", :staff))
+    ann.house.send(counting(ann.run_id, 1))
+    (stale, other_show) = (recording(ann, 1, sold(38, by_company: 20)), recording(ann, 2, sold(1)))
+    for count in [39, 40] {
+      sam.send(recording(ann, 1, sold(count, by_company: 20)))
+      expect ann.house.send(stale) fails e and e.message == changed_show
+    }
+
+    ann.house.send(other_show)
+  })
+}
+
+test "if two of the house's people correct a show at once, exactly one of them goes through" {
+  play(() => {
+    (ann, (sam, _)) = (played().0, invited("sam", :staff))
+    ann.house.send(counting(ann.run_id, 1))
+    moves = [
+      ann.house.new_call(recording(ann, 1, sold(39))),
+      sam.new_call(recording(ann, 1, sold(38))),
+    ]
+    replies = simulate(only: [], () => tasks.map(moves, move => move.send()))
+    expect replies.count(reply => reply.status() == 200) == 1
+    expect settlement_of(ann).shows[0].outcome
+      == sold(if replies[0].status() == 200 { 39 } else { 38 })
+  })
+}
