@@ -170,6 +170,7 @@ fn set_up_users(name: Str) -> Customer {
   user.send(proposing(user, booked.run_id, mixed))
   admin.send(booked.answering(:accepted))
   admin.send(recording(booked, 1, sold(40)))
+  admin.send(Server.settlements.record_payment(booked.run_id, :company, 500))
 
   _ = admin.send(Server.runs.post(spring()))  // This one has no offer, so it can be edited.
   Customer {

@@ -2,8 +2,9 @@
 import calls { Seen }
 import server/backend { ServerZone, Staff, Tx, User }
 import server/private_rows { Private }
+import ../share/deal { Side }
 import ../share/listing { Listing }
-import ../share/settlement { Outcome, Show }
+import ../share/settlement { Debt, Outcome, Payment, PaymentAmount, Show, Totals }
 import ./access { Booking }
 import ./account
 import ./ledger { Act }
@@ -12,7 +13,14 @@ import ./state { State }
 pub data Entry { key number: Int, act: Act, author: Text, at: Moment }
 
 // `history` has the oldest first.
-pub data Settlement { shows: List<Show>, history: List<Entry>, may_count: Bool }
+pub data Settlement {
+  shows: List<Show>,
+  payments: List<Payment>,
+  totals: Totals,
+  debt: Debt?,
+  history: List<Entry>,
+  may_count: Bool,
+}
 
 pub fn shown(db: State, booking: Booking, zone: ServerZone, now: Moment) -> Settlement {
   saved = booking.ledger
@@ -21,8 +29,14 @@ pub fn shown(db: State, booking: Booking, zone: ServerZone, now: Moment) -> Sett
     Entry { number: i + 1, act, author: account.name_of(db, author_id), at }
   })
 
-  may_count = booking.side is :house and has_opened(booking.listing, zone, now)
-  Settlement { shows: saved.shows, history, may_count }
+  Settlement {
+    shows: saved.shows,
+    payments: saved.payments,
+    totals: settlement.totals(saved.shows, booking.deal, booking.listing.room),
+    debt: settlement.debt(saved.shows, saved.payments, booking.deal, booking.listing.room),
+    history,
+    may_count: booking.side is :house and has_opened(booking.listing, zone, now),
+  }
 }
 
 // Counts, corrects, cancels or clears a show.
@@ -53,6 +67,27 @@ export mutation record_show(
 
   if outcome == show.outcome { fail calls.invalid("That's already recorded for this show.") }
   record(edit db, tx, booking, :show(show, outcome))
+}
+
+export mutation record_payment(
+  staff: Staff,
+  edit db: State,
+  edit tx: Tx,
+  run_id: Text,
+  payer: Side,
+  amount: PaymentAmount,
+) {
+  booking = access.booking_for_house(db, User.of_staff(staff), run_id)
+  number = booking.ledger.payments.size + 1
+  record(edit db, tx, booking, :payment(Payment { number, payer, amount }))
+}
+
+// Voiding is all that can change a payment, so its number says what the person saw.
+export mutation void_payment(staff: Staff, edit db: State, edit tx: Tx, run_id: Text, number: Int) {
+  booking = access.booking_for_house(db, User.of_staff(staff), run_id)
+  paid = booking.ledger.payment(number) else fail calls.invalid("There's no such payment.")
+  if paid.is_void { fail calls.invalid("That payment is already void.") }
+  record(edit db, tx, booking, :void(paid))
 }
 
 fn has_opened(listing: Listing, zone: ServerZone, now: Moment) -> Bool {

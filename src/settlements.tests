@@ -9,6 +9,7 @@ import ./examples { flat_rent, mixed, slot, sold, spring }
 import ./limits { status_with }
 import ./main { play, play_in }
 import ./negotiations
+import ./notices { from_now, inbox }
 import ./offers { Table, bid, first_offer }
 import ./people { invited }
 import ./runs
@@ -26,19 +27,17 @@ pub fn booked(listing: Listing = spring(), deal: Deal = mixed) -> (Table, Table)
   (ann, bo)
 }
 
-fn wait_until(moment: Str) {
-  wait((time.parse(moment) else panic("that's a time")) - Clock.now())
-}
+pub fn wait_for_april_19() { wait(24h * 49) }
 
-// Nobody's session lasts that long.
-fn signed_in_again(talks: Table, name: Str) -> Table {
+// No session lasts from March 1 to the run.
+pub fn signed_in_again(talks: Table, name: Str) -> Table {
   Table { ..talks, house: signed_in("admin"), company: signed_in(name) }
 }
 
 // The same as `booked`, on April 19.
 pub fn played(listing: Listing = spring(), deal: Deal = mixed) -> (Table, Table) {
   (ann, bo) = booked(listing: listing, deal: deal)
-  wait_until("2027-04-19T09:00:00Z")
+  wait_for_april_19()
   (signed_in_again(ann, "ann"), signed_in_again(bo, "bo"))
 }
 
@@ -56,6 +55,10 @@ pub fn recording(talks: Table, number: Int, outcome: Outcome) -> ExportCall<()> 
     Seen.of(settlement_of(talks).shows[number - 1]),
     outcome,
   )
+}
+
+pub fn paying(talks: Table, payer: Side, amount: PaymentAmount) -> ExportCall<()> {
+  Server.settlements.record_payment(talks.run_id, payer, amount)
 }
 
 // Counts a show without looking at it first.
@@ -174,5 +177,86 @@ test "if two of the house's people correct a show at once, exactly one of them g
     expect replies.count(reply => reply.status() == 200) == 1
     expect settlement_of(ann).shows[0].outcome
       == sold(if replies[0].status() == 200 { 39 } else { 38 })
+  })
+}
+
+// ## Payments
+
+test "a deposit changes who owes what and not the split, is voided once, and mails nobody" {
+  play(() => {
+    early = booked().0
+    since = from_now()
+    early.house.send(paying(early, :company, 500))
+    wait_for_april_19()
+    ann = signed_in_again(early, "ann")
+    for i, outcome in [sold(5, by_company: 20), sold(0, by_company: 60), sold(0), :cancelled] {
+      ann.house.send(recording(ann, i + 1, outcome))
+    }
+
+    totals = Totals { income: 1_700, house: 900, company: 800 }
+    expect settlement_of(ann).totals == totals
+    expect settlement_of(ann).debt == Debt { debtor: :company, amount: 300 }
+
+    voiding = Server.settlements.void_payment(ann.run_id, 1)
+    ann.house.send(voiding)
+    expect ann.house.send(voiding) fails e and e.message == "That payment is already void."
+    after = settlement_of(ann)
+    expect after.payments == [Payment { number: 1, payer: :company, amount: 500, is_void: true }]
+    expect after.totals == totals and after.debt == Debt { debtor: :company, amount: 800 }
+    for name in ["admin", "ann", "bo"] { expect inbox(name, since).is_empty() }
+  })
+}
+
+test "a payment is from $0.01 to $1,000,000, recorded by the house for a run that's booked" {
+  play(() => {
+    (ann, bo) = booked()
+    call = ann.house.new_call(paying(ann, :company, 500))
+    for amount in ["0", "-1", "0.015", "1000000.01"] {
+      expect status_with(call, "amount", "500.00", amount) == 400
+    }
+
+    for amount in ["0.01", "1000000"] {
+      expect status_with(call, "amount", "500.00", amount) == 200
+    }
+
+    for company in [copy ann.company, copy bo.company] {
+      for move in [paying(ann, :company, 5), Server.settlements.void_payment(ann.run_id, 1)] {
+        expect company.send(move) fails e and e.kind is :forbidden
+      }
+    }
+
+    for number in [0, 3] {
+      expect ann.house.send(Server.settlements.void_payment(ann.run_id, number)) fails e
+        and e.message == "There's no such payment."
+    }
+
+    cy = bid(ann.house, ann.house.send(Server.runs.post(spring())), "cy", mixed)
+    expect ann.house.send(paying(cy, :company, 5)) fails e and e.message == "This run isn't booked."
+    expect settlement_of(ann).debt == Debt { debtor: :house, amount: 1_000_000.01 }
+  })
+}
+
+test "a payment is saved once, even if the server crashes or its disk fails" {
+  play(() => {
+    ann = booked().0
+    same_call = ann.house.with_header("idempotency-key", "k1")
+    _ = simulate(() => same_call.post_call(paying(ann, :company, 500)))
+    same_call.send(paying(ann, :company, 500))
+    expect settlement_of(ann).payments.size == 1
+  })
+}
+
+test "if two people each record a payment and void another at once, both are kept and one voids" {
+  play(() => {
+    (ann, (sam, _)) = (booked().0, invited("sam", :staff))
+    ann.house.send(paying(ann, :company, 500))
+    house = [copy ann.house, sam]
+    voided = simulate(only: [], () => tasks.map(house, person => {
+      person.send(paying(ann, :company, 20))
+      person.post_call(Server.settlements.void_payment(ann.run_id, 1)).status() == 200
+    }))
+
+    expect voided.count(it => it) == 1
+    expect settlement_of(ann).debt == Debt { debtor: :house, amount: 40 }
   })
 }

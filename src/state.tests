@@ -2,7 +2,7 @@
 // would notice if a rule were weakened or removed. Each names the rule that has to stop it, so that
 // it can't pass because another one did.
 import ../share/deal { Side }
-import ../share/settlement { Outcome, Show }
+import ../share/settlement { Outcome, Payment, Show }
 import ./examples { door_split, flat_rent, sold, spring }
 import ./ledger { Act, Entry }
 import ./talks { Answer, Offer }
@@ -285,4 +285,19 @@ test "an entry is saved with its author's id and the time that it was made" {
   forged = blank.plus(each(Entry { ..honest, author_id: "ann" }, Entry { ..honest, at: hour(1) }))
   expect verdict("hal", before: with_ledger(blank), db => put_ledger(edit db, forged))
     == false_entry
+}
+
+test "only the house records a payment, and voids it once, as it was recorded" {
+  deposit = Payment { number: 1, payer: :company, amount: 500 }
+  paid = blank.plus(entry(:payment(deposit)))
+  for by in ["hal", "ann", "bo"] {
+    expected = if by == "hal" { allowed } else { unfair_entry }
+    expect verdict_on(:payment(deposit), by: by) == expected
+    expect verdict_on(:void(deposit), by: by, was: paid) == expected
+  }
+
+  expect verdict_on(:payment(deposit), was: paid) == unfair_entry
+  expect verdict_on(:void(Payment { ..deposit, amount: 5 }), was: paid) == unfair_entry
+  voided = paid.plus(entry(:void(deposit)))
+  expect verdict_on(:void(each(deposit, voided.payments[0])), was: voided) == unfair_entry
 }
