@@ -132,6 +132,15 @@ pub fn booking_for_house(db: State, user: User, run_id: Str) -> Booking {
   found
 }
 
+pub fn booking_for_company(db: State, user: User, run_id: Str) -> Booking {
+  found = booking(db, user, run_id)
+  if found.side is not :company {
+    fail calls.forbidden("Only the company can answer a statement.")
+  }
+
+  found
+}
+
 // ## Checks
 
 // `user.role` was read when the request arrived, and a promotion may have been saved since.

@@ -2,13 +2,13 @@ import server/access_test { Customer }
 import server/scenarios { anonymous }
 import server/two_worlds
 import ./account { joined, signed_in }
-import ./examples { door_split, flat_rent, mixed, slot, sold, spring }
+import ./examples { door_split, flat_rent, mixed, sold, spring, tonight }
 import ./main { play }
 import ./offers { Table, bid, first_offer, proposing }
 import ./people { invited }
 import ./roles { Role }
 import ./runs
-import ./settlements { recording }
+import ./settlements { answering, recording, sending }
 import ./talks { Answer }
 import ./negotiations
 
@@ -165,20 +165,25 @@ fn set_up_users(name: Str) -> Customer {
     admin.send(Server.people.set_role(invited("{role.name}-{number}").1, role))
   }
 
-  tonight = slot("Tonight", "2027-03-01", "2027-03-07")
-  booked = Table { ..talks, run_id: admin.send(Server.runs.post(tonight)) }
+  booked = Table { ..talks, run_id: admin.send(Server.runs.post(tonight())) }
   user.send(proposing(user, booked.run_id, mixed))
   admin.send(booked.answering(:accepted))
   admin.send(recording(booked, 1, sold(40)))
   admin.send(Server.settlements.record_payment(booked.run_id, :company, 500))
+  admin.send(sending(booked))
+  user.send(answering(booked, :disputed("A complaint from {name}")))
+  admin.send(sending(booked))
 
   _ = admin.send(Server.runs.post(spring()))  // This one has no offer, so it can be edited.
   Customer {
     people: [user],
     staff: [copy admin, copy clerk],  // They may see every user's data.
     staff_only: [
-      "/_calls/people/*", "/_calls/runs/post", "/_calls/runs/update", "/_calls/runs/take_down",
-      "/_calls/settlements/*",
+      "/_calls/people/*",
+      "/_calls/runs/post",
+      "/_calls/runs/update",
+      "/_calls/runs/take_down",
+      "/_calls/settlements/* except /_calls/settlements/answer",
     ],
     refused: [(signed_out, "/_calls/account/my_name"), (clerk, only_for_admins)],
     leavers: [(leaver, admin.new_call(Server.people.set_disabled(leaver_id, true)))],

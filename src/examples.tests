@@ -22,6 +22,11 @@ pub fn slot(title: listing.Title, opens: Str, closes: Str) -> Listing {
   Listing { ..spring(), title, opens: day(opens), closes: day(closes) }
 }
 
+// One show, which can be counted as soon as a scene starts.
+pub fn tonight() -> Listing {
+  Listing { ..slot("Tonight", "2027-03-01", "2027-03-01"), performances: 1 }
+}
+
 // These two pay the same at 30 tickets.
 pub const flat_rent = Deal { rent: 300, percent: 0, minimum: 0 }
 pub const door_split = Deal { rent: 0, percent: 50, minimum: 0 }

@@ -1,16 +1,38 @@
 // All that has been recorded for one booked run, and what each side may add to it. `State.rules`
 // holds every change to this.
-import ../share/deal { Side }
+import ../share/deal { Deal, Side }
 import ../share/listing { Performances, Room }
-import ../share/settlement { Outcome, Payment, Show }
+import ../share/settlement { Outcome, Payment, Show, Totals }
+
+// `revision` is how many changes the shows had had, since two sets of counts may total the same.
+pub data Statement { number: Int, revision: Int, totals: Totals }
+
+pub type Complaint = Text
+  where not it.is_blank() and it.char_count() <= 1_000, "Say what's wrong, in up to 1,000 characters."
+
+pub type Verdict = confirmed | disputed(Complaint)
 
 // Each says enough to be read by itself in the history.
-pub type Act = show(was: Show, now: Outcome) | payment(Payment) | void(Payment)
+pub type Act =
+  | show(was: Show, now: Outcome)
+  | payment(Payment)
+  | void(Payment)
+  | statement(Statement)
+  | answer(Statement, Verdict)
 
 pub data Entry { act: Act, author_id: Text, at: Moment }
 
+// How the latest statement stands. It's `counting` if there's none, or it was taken back.
+pub type Phase = counting | sent | disputed | confirmed
+
 // `history` has the oldest first, and the other fields are what it has come to.
-pub data Ledger { shows: List<Show>, payments: List<Payment> = [], history: List<Entry> = [] }
+pub data Ledger {
+  shows: List<Show>,
+  payments: List<Payment> = [],
+  statement_count: Int = 0,
+  phase: Phase = :counting,
+  history: List<Entry> = [],
+}
 
 // A booked run has no row until something is recorded for it, and reads as this.
 pub fn Ledger.blank(performances: Performances) -> Ledger {
@@ -25,12 +47,25 @@ pub fn Ledger.payment(self, number: Int) -> Payment? {
   if 1 <= number <= @payments.size { @payments[number - 1] } else { none }
 }
 
-pub fn Ledger.allows(self, side: Side, act: Act, room: Room) -> Bool {
+// The statement that's unanswered, or else the one that could be sent now.
+pub fn Ledger.statement(self, deal: Deal, room: Room) -> Statement? {
+  if @phase is :confirmed or @shows.any(show => show.outcome is :uncounted) { return none }
+  Statement {
+    number: if @phase is :sent { @statement_count } else { @statement_count + 1 },
+    revision: @shows.sum(show => show.revision),
+    totals: settlement.totals(@shows, deal, room),
+  }
+}
+
+pub fn Ledger.allows(self, side: Side, act: Act, deal: Deal, room: Room) -> Bool {
+  if (side is :company) != (act is :answer(_, _)) { return false }
   match act {
     :show(was, now) =>
-      side is :house and @show(was.number) == was and now != was.outcome and now.fits(room)
-    :payment(paid) => side is :house and paid.number == @payments.size + 1 and not paid.is_void
-    :void(paid) => side is :house and @payment(paid.number) == paid and not paid.is_void
+      @phase is not :confirmed and @show(was.number) == was and now != was.outcome and now.fits(room)
+    :payment(paid) => paid.number == @payments.size + 1 and not paid.is_void
+    :void(paid) => @payment(paid.number) == paid and not paid.is_void
+    :statement(sent) => @phase is not :sent and @statement(deal, room) == sent
+    :answer(sent, _) => @phase is :sent and @statement(deal, room) == sent
   }
 }
 
@@ -38,10 +73,18 @@ pub fn Ledger.allows(self, side: Side, act: Act, room: Room) -> Bool {
 pub fn Ledger.plus(self, entry: Entry) -> Ledger {
   var next = copy self
   match entry.act {
-    :show(was, now) =>
+    :show(was, now) => {
       next.shows[was.number - 1] = Show { ..was, outcome: now, revision: was.revision + 1 }
+      if @phase is :sent { next.phase = :counting }
+    }
     :payment(paid) => next.payments.push(paid)
     :void(paid) => next.payments[paid.number - 1].is_void = true
+    :statement(_) => {
+      next.statement_count += 1
+      next.phase = :sent
+    }
+    :answer(_, :confirmed) => next.phase = :confirmed
+    :answer(_, :disputed(_)) => next.phase = :disputed
   }
 
   next.history.push(entry)
@@ -49,7 +92,7 @@ pub fn Ledger.plus(self, entry: Entry) -> Ledger {
 }
 
 // Whether `side` can turn `before` into `after` by one entry.
-pub fn is_fair_entry(before: Ledger, after: Ledger, side: Side, room: Room) -> Bool {
+pub fn is_fair_entry(before: Ledger, after: Ledger, side: Side, deal: Deal, room: Room) -> Bool {
   entry = after.history.last() else return false
-  before.allows(side, entry.act, room) and after == before.plus(entry)
+  before.allows(side, entry.act, deal, room) and after == before.plus(entry)
 }

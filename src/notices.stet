@@ -1,5 +1,5 @@
 // The mail that tells a side to come and look. A job is saved in the same change as its move, so a
-// crash loses none. No mail has any terms or notes in it.
+// crash loses none. No mail has any terms, counts, amounts or notes in it.
 import error
 import json { Json }
 import smtp
@@ -22,6 +22,9 @@ pub type News =
   | taken_down
   | declined_for_good
   | declined_your_last
+  | statement_sent
+  | statement_confirmed
+  | statement_disputed
 
 data Notice { recipient_id: Text, news: News, run_id: Text, company_id: Text }
 
@@ -90,6 +93,9 @@ table subject(news: News) -> Str {
   :declined or :declined_for_good  => "Your offer was declined"
   :declined_your_last              => "Your offer was declined"
   :booked_elsewhere or :taken_down => "A run is no longer open"
+  :statement_sent                  => "You have a statement to check"
+  :statement_confirmed             => "Your statement was confirmed"
+  :statement_disputed              => "Your statement was disputed"
 }
 
 fn describe(db: State, notice: Notice, reader: Side) -> Text {
@@ -105,5 +111,8 @@ fn describe(db: State, notice: Notice, reader: Side) -> Text {
       "{them} has declined your offer for “{title}”, which ends the negotiation."
     :booked_elsewhere => "Another company has booked “{title}”."
     :taken_down => "The house has taken down “{title}”."
+    :statement_sent => "The house has sent you a statement for “{title}”."
+    :statement_confirmed => "{them} has confirmed your statement for “{title}”."
+    :statement_disputed => "{them} has disputed your statement for “{title}”."
   }
 }

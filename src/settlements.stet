@@ -7,23 +7,27 @@ import ../share/listing { Listing }
 import ../share/settlement { Debt, Outcome, Payment, PaymentAmount, Show, Totals }
 import ./access { Booking }
 import ./account
-import ./ledger { Act }
+import ./ledger { Act, Phase, Statement, Verdict }
+import ./notices { News }
 import ./state { State }
 
 pub data Entry { key number: Int, act: Act, author: Text, at: Moment }
 
-// `history` has the oldest first.
+// `history` has the oldest first. `statement` is the one that's unanswered, or else the one that
+// could be sent now.
 pub data Settlement {
   shows: List<Show>,
   payments: List<Payment>,
   totals: Totals,
   debt: Debt?,
+  phase: Phase,
+  statement: Statement?,
   history: List<Entry>,
   may_count: Bool,
 }
 
 pub fn shown(db: State, booking: Booking, zone: ServerZone, now: Moment) -> Settlement {
-  saved = booking.ledger
+  (saved, deal, room) = (booking.ledger, booking.deal, booking.listing.room)
   history = List.filled_by(saved.history.size, i => {
     ledger.Entry { act, author_id, at } = saved.history[i]
     Entry { number: i + 1, act, author: account.name_of(db, author_id), at }
@@ -32,10 +36,14 @@ pub fn shown(db: State, booking: Booking, zone: ServerZone, now: Moment) -> Sett
   Settlement {
     shows: saved.shows,
     payments: saved.payments,
-    totals: settlement.totals(saved.shows, booking.deal, booking.listing.room),
-    debt: settlement.debt(saved.shows, saved.payments, booking.deal, booking.listing.room),
+    totals: settlement.totals(saved.shows, deal, room),
+    debt: settlement.debt(saved.shows, saved.payments, deal, room),
+    phase: saved.phase,
+    statement: saved.statement(deal, room),
     history,
-    may_count: booking.side is :house and has_opened(booking.listing, zone, now),
+    may_count: booking.side is :house
+      and saved.phase is not :confirmed
+      and has_opened(booking.listing, zone, now),
   }
 }
 
@@ -50,6 +58,7 @@ export mutation record_show(
   outcome: Outcome,
 ) {
   booking = access.booking_for_house(db, User.of_staff(staff), run_id)
+  check_is_unconfirmed(booking)
   if not has_opened(booking.listing, zone, tx.now) {
     fail calls.invalid("Shows can't be recorded until the run's opening day.")
   }
@@ -88,6 +97,67 @@ export mutation void_payment(staff: Staff, edit db: State, edit tx: Tx, run_id: 
   paid = booking.ledger.payment(number) else fail calls.invalid("There's no such payment.")
   if paid.is_void { fail calls.invalid("That payment is already void.") }
   record(edit db, tx, booking, :void(paid))
+}
+
+export mutation send_statement(
+  staff: Staff,
+  edit db: State,
+  edit tx: Tx,
+  run_id: Text,
+  seen: Seen<Statement>,
+) {
+  booking = access.booking_for_house(db, User.of_staff(staff), run_id)
+  check_is_unconfirmed(booking)
+  if booking.ledger.phase is :sent {
+    fail calls.invalid("A statement is already waiting for the company's answer.")
+  }
+
+  statement = booking.ledger.statement(booking.deal, booking.listing.room)
+    else fail calls.invalid("Count or cancel every show before you send a statement.")
+  if access.is_disabled(tx.members, booking.company_id) {
+    fail calls.invalid("This company's account is disabled, so it can't be sent a statement.")
+  }
+
+  seen.check_unchanged(
+    statement,
+    message: "The settlement has changed since you saw it. Look again before you send it.",
+  )
+
+  record(edit db, tx, booking, :statement(statement))
+  notices.tell(edit tx, :company, :statement_sent, run_id, booking.company_id)
+}
+
+// Confirms or disputes the statement that's unanswered.
+export mutation answer(
+  user: User,
+  edit db: State,
+  edit tx: Tx,
+  run_id: Text,
+  seen: Seen<Statement>,
+  verdict: Verdict,
+) {
+  booking = access.booking_for_company(db, user, run_id)
+  match booking.ledger.phase {
+    :sent => {}
+    :counting => fail calls.invalid(taken_back)
+    :disputed | :confirmed => fail calls.invalid("The latest statement has already been answered.")
+  }
+
+  statement = booking.ledger.statement(booking.deal, booking.listing.room)
+    else panic("changing a show takes a statement back")
+  seen.check_unchanged(statement, message: taken_back)
+  record(edit db, tx, booking, :answer(statement, verdict))
+  news: News = if verdict is :confirmed { :statement_confirmed } else { :statement_disputed }
+  notices.tell(edit tx, :house, news, run_id, booking.company_id)
+}
+
+const taken_back =
+  "That statement is no longer waiting for an answer. Look again before you decide."
+
+fn check_is_unconfirmed(booking: Booking) {
+  if booking.ledger.phase is :confirmed {
+    fail calls.invalid("The company has confirmed these counts, so they're final.")
+  }
 }
 
 fn has_opened(listing: Listing, zone: ServerZone, now: Moment) -> Bool {

@@ -61,6 +61,35 @@ pub fn paying(talks: Table, payer: Side, amount: PaymentAmount) -> ExportCall<()
   Server.settlements.record_payment(talks.run_id, payer, amount)
 }
 
+// Sells 5, 10, 15, 20, 40, 50, 60 and 60 tickets, all at the house.
+pub fn count_all(talks: Table) {
+  for i, count in [5, 10, 15, 20, 40, 50, 60, 60] {
+    talks.house.send(recording(talks, i + 1, sold(count)))
+  }
+}
+
+// If there's no statement to send or answer, this makes one up.
+fn seen_statement(talks: Table) -> Seen<Statement> {
+  shown = settlement_of(talks)
+  Seen.of(shown.statement else Statement { number: 1, revision: 0, totals: shown.totals })
+}
+
+pub fn sending(talks: Table) -> ExportCall<()> {
+  Server.settlements.send_statement(talks.run_id, seen_statement(talks))
+}
+
+pub fn answering(talks: Table, verdict: Verdict) -> ExportCall<()> {
+  Server.settlements.answer(talks.run_id, seen_statement(talks), verdict)
+}
+
+// The same as `played`, with every show counted and the statement sent.
+pub fn stated() -> (Table, Table) {
+  (ann, bo) = played()
+  count_all(ann)
+  ann.house.send(sending(ann))
+  (ann, bo)
+}
+
 // Counts a show without looking at it first.
 fn counting(run_id: Str, number: Int) -> ExportCall<()> {
   Server.settlements.record_show(run_id, Seen.of(Show { number }), sold(40, by_company: 20))

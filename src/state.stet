@@ -139,9 +139,11 @@ pub State is saved_state.Stored {
       side = talks.side_of(tx.user_id, tx.role, key.1) else return false
       reader = private_rows.read_as(key.1)
       listing = runs.get(key.0)?.listing else return false
+      deal = all_talks.get(key)?.read(reader)?.latest.deal else return false
       saved = new_row?.read(reader) else return false
       was = old_row?.read(reader) else Ledger.blank(listing.performances)
-      bookings.get(key.0) == some(key.1) and ledger.is_fair_entry(was, saved, side, listing.room)
+      bookings.get(key.0) == some(key.1)
+        and ledger.is_fair_entry(was, saved, side, deal, listing.room)
     })
 
     kept_entries =
@@ -156,6 +158,16 @@ pub State is saved_state.Stored {
     kept_signatures =
       tx.keeps_rule("an entry is saved with its true author and time", entries_are_signed)
     proved require kept_signatures
+
+    recipients_are_enabled = ledgers.all_changes(before.ledgers, (key, _, new_row) => {
+      saved = new_row?.read(private_rows.read_as(key.1)) else return true
+      saved.history.last()?.act is not some(:statement(_))
+        or tx.members.get(key.1)?.disabled != true
+    })
+
+    kept_recipients =
+      tx.keeps_rule("a statement isn't sent to a disabled company", recipients_are_enabled)
+    proved require kept_recipients
   }
 }
 

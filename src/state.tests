@@ -2,9 +2,9 @@
 // would notice if a rule were weakened or removed. Each names the rule that has to stop it, so that
 // it can't pass because another one did.
 import ../share/deal { Side }
-import ../share/settlement { Outcome, Payment, Show }
+import ../share/settlement { Outcome, Payment, Show, Totals }
 import ./examples { door_split, flat_rent, sold, spring }
-import ./ledger { Act, Entry }
+import ./ledger { Act, Entry, Statement, Verdict }
 import ./talks { Answer, Offer }
 
 const allowed = "allowed"
@@ -300,4 +300,58 @@ test "only the house records a payment, and voids it once, as it was recorded" {
   expect verdict_on(:void(Payment { ..deposit, amount: 5 }), was: paid) == unfair_entry
   voided = paid.plus(entry(:void(deposit)))
   expect verdict_on(:void(each(deposit, voided.payments[0])), was: voided) == unfair_entry
+}
+
+// Every show has sold 40 tickets.
+fn all_counted() -> Ledger {
+  var counted = copy blank
+  for show in blank.shows { counted = counted.plus(entry(:show(show, sold(40)))) }
+  counted
+}
+
+const first_statement = Statement {
+  number: 1,
+  revision: 8,
+  totals: Totals { income: 6_400, house: 2_400, company: 4_000 },
+}
+
+test "only the house sends a statement, of the true totals, once every show is counted" {
+  (counted, act) = (all_counted(), Act.statement(first_statement))
+  expect verdict_on(act, was: counted) == allowed
+  expect verdict_on(act, by: "ann", was: counted) == unfair_entry
+  expect verdict_on(act, was: counted.plus(entry(act))) == unfair_entry
+
+  nothing = Totals { income: 0, house: 0, company: 0 }
+  expect verdict_on(:statement(Statement { ..first_statement, totals: nothing }), was: counted)
+    == unfair_entry
+  expect verdict_on(:statement(Statement { number: 1, revision: 0, totals: nothing }))
+    == unfair_entry
+}
+
+test "only the company answers a statement, once, and a confirmed show never changes" {
+  sent = all_counted().plus(entry(:statement(first_statement)))
+  given = each(Verdict.confirmed, Verdict.disputed("No."))
+  (answer, correction) = (Act.answer(first_statement, given), Act.show(sent.shows[0], sold(39)))
+  expect verdict_on(answer, by: "ann", was: sent) == allowed
+  expect verdict_on(answer, by: each("hal", "bo"), was: sent) == unfair_entry
+  for was in [all_counted(), sent.plus(entry(answer)), sent.plus(entry(correction))] {
+    expect verdict_on(answer, by: "ann", was: was) == unfair_entry
+  }
+
+  expect verdict_on(correction, was: sent.plus(entry(answer)))
+    == if given is :confirmed { unfair_entry } else { allowed }
+}
+
+test "a statement isn't sent to a disabled company" {
+  var tx = saved_state.fake_tx("hal", hour(0), Role.staff.rank())
+  id = members.add_account(edit tx, "cy", members.no_password(), database).id
+  members.disable(edit tx, id, members.allowed_by_app(), database)
+  var before = with_one_offer()
+  save(edit before, id, offer(:company, :accepted))
+  before.bookings.put("spring", id)
+  put_ledger(edit before, all_counted(), company: id)
+  var after = copy before
+  put_ledger(edit after, all_counted().plus(entry(:statement(first_statement))), company: id)
+  saved_state.run_rules(before, after, edit tx)
+  expect verdict_of(tx) == "a statement isn't sent to a disabled company"
 }
