@@ -3,6 +3,10 @@ pub table Stage    | label: Str {
   your_turn        | "Your turn"
   their_turn       | "Awaiting their reply"
   agreed           | "Agreed"
+  statement_sent   | "Statement sent"
+  disputed         | "Disputed"
+  payment_due      | "Payment due"
+  settled          | "Settled"
   declined         | "Offer declined"
   withdrawn        | "Offer withdrawn"
   account_disabled | "Account disabled"

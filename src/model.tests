@@ -256,6 +256,8 @@ fn Scene.compare(self, model: Model) {
       expect offers.all(it => it.author == if it.side is :house { "Admin" } else { company.name })
       expect (summary.company, summary.my_side) == (Text(company.name), side)
       expect summary.stage == model.stage(company, side)
+      expect summary.is_waiting == (summary.stage is :your_turn)
+      expect summary.is_agreed == (model.winner == company)
       expect @tick_of(summary.updated_at) == model.moved_at[Int(company)]
       expect may_answer == model.may_answer(company, side)
       expect next_offer == model.next_offer(company, side)

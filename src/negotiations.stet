@@ -2,11 +2,13 @@
 import server/backend { Now, Request, ServerZone, User }
 import server/members { Members }
 import ../share/deal { Deal, Side }
-import ../share/listing { RunStatus }
+import ../share/listing { Room, RunStatus }
 import ../share/stage { NextOffer, Stage }
+import ../share/settlement { debt }
 import ./access { OpenedTalks }
 import ./account
 import ./facts { is_current }
+import ./ledger { Ledger }
 import ./runs { Run }
 import ./settlements { Settlement }
 import ./state { database, State }
@@ -15,6 +17,7 @@ import ./talks { Answer }
 // The latest offer as someone saw it. A move passes this back, and is refused if it's out of date.
 pub data Position { run_id: Text, company_id: Text, number: Int, deal: Deal, answer: Answer? }
 
+// `is_agreed` stays true at every stage of a settlement, and `is_waiting` is for the reader's move.
 pub data Summary {
   key id: Text,
   run: Run,
@@ -22,6 +25,8 @@ pub data Summary {
   position: Position,
   my_side: Side,
   stage: Stage,
+  is_agreed: Bool,
+  is_waiting: Bool,
   updated_at: Moment,
 }
 
@@ -178,14 +183,22 @@ fn summary_of(db: State, opened: OpenedTalks, now: Moment, is_disabled: Bool) ->
 
   run = runs.shown(db, opened.run_id, access.run(db, opened.run_id), now)
   latest = opened.talks.latest
+  stage = if opened.ledger is some(recorded) {
+    settling_stage(recorded, latest.deal, run.listing.room, is_disabled)
+  } else {
+    stage_of(latest.answer, run.status, is_disabled, is_mine: latest.side == opened.side)
+  }
+
   Summary {
     id: "{opened.run_id}/{opened.company_id}",
     run,
     company: account.name_of(db, opened.company_id),
     position: position_of(opened),
     my_side: opened.side,
-    stage: stage_of(latest.answer, run.status, is_disabled, is_mine: latest.side == opened.side),
-    updated_at: latest.answered_at else latest.sent_at,
+    stage,
+    is_agreed: opened.talks.is_agreed(),
+    is_waiting: waits_for(stage, opened.side, is_disabled),
+    updated_at: opened.ledger?.history.last()?.at else latest.answered_at else latest.sent_at,
   }
 }
 
@@ -199,4 +212,21 @@ table stage_of(answer: Answer?, status: RunStatus, is_disabled: Bool, is_mine: B
   none             | :open                   | true  | _     => :account_disabled
   none             | :open                   | false | true  => :their_turn
   none             | :open                   | false | false => :your_turn
+}
+
+fn settling_stage(recorded: Ledger, deal: Deal, room: Room, is_disabled: Bool) -> Stage {
+  match recorded.phase {
+    :counting => :agreed
+    :sent => if is_disabled { :account_disabled } else { :statement_sent }
+    :disputed => :disputed
+    :confirmed =>
+      if debt(recorded.shows, recorded.payments, deal, room) is none { :settled } else { :payment_due }
+  }
+}
+
+table waits_for(stage: Stage, side: Side, is_disabled: Bool) -> Bool {
+  :your_turn      | _        | _     => true
+  :statement_sent | :company | _     => true
+  :disputed       | :house   | false => true
+  _               | _        | _     => false
 }

@@ -1,4 +1,4 @@
-// The first screen, which has the offers that are waiting for the user, and every run.
+// The first screen, which has the negotiations that are waiting for the user, and every run.
 import avatar { Avatar }
 import icons { Icon }
 import widgets/relative_time { RelativeTime }
@@ -15,7 +15,7 @@ view BoardScreen() at "/" in Shell {
   live runs = await Server.runs.board()
   live summaries = await Server.negotiations.list()
   live is_house = await Server.account.is_staff()
-  live waiting = @summaries.filter(summary => summary.stage is :your_turn)
+  live waiting = @summaries.filter(summary => summary.is_waiting)
   live open = @runs.filter(run => run.status is :open)
   live closed = @runs.filter(run => run.status is not :open).reversed()
 
@@ -64,7 +64,13 @@ view WaitingOffer(summary: Summary) {
     <Avatar name={sender}/>
     <div>
       <a href={link}>"{sender}, for {summary.run.listing.title}"</a>
-      <small>"House gets {words.terms(summary.position.deal)}"</small>
+      <small>
+        if summary.is_agreed {
+          {summary.stage.label}
+        } else {
+          "House gets {words.terms(summary.position.deal)}"
+        }
+      </small>
     </div>
     <RelativeTime class="muted wide-only" at={summary.updated_at} is_past={true}/>
     <Icon name={icons.chevron_right}/>
@@ -91,11 +97,11 @@ view RunCards(runs: List<Run>, summaries: List<Summary>) {
 // A company is told how its own offer stands, and the house how much interest there is.
 view Standing(run: Run, summaries: List<Summary>) {
   if summaries is [own] and own.my_side is :company {
-    <StageBadge stage={own.stage}/>
+    <StageBadge stage={own.stage} is_waiting={own.is_waiting}/>
   } else {
     <RunBadge status={run.status}/>
     on_the_table = summaries.count(summary => summary.stage.is_on_the_table())
-    if summaries.first_where(summary => summary.stage is :agreed) is some(agreed) {
+    if summaries.first_where(summary => summary.is_agreed) is some(agreed) {
       <small>{agreed.company}</small>
     } else if on_the_table > 0 {
       <small>"{on_the_table.with_noun("offer", "offers")} on the table"</small>

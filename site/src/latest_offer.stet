@@ -20,12 +20,12 @@ pub view LatestOffer(negotiation: Negotiation, latest: Offer, audience: Int, edi
     if await confirm(given, negotiation) { await Server.offers.answer(@decision.seen, given) }
   }
 
-  <div class="card stack offer-panel" class.agreed={@summary.stage is :agreed} tabindex="-1">
+  <div class="card stack offer-panel" class.agreed={@summary.is_agreed} tabindex="-1">
     <div class="row">
       <h2>
-        if @summary.stage is :agreed { "The deal" } else { "Offer {latest.number}" }
+        if @summary.is_agreed { "The deal" } else { "Offer {latest.number}" }
       </h2>
-      <span class="end"><StageBadge stage={@summary.stage}/></span>
+      <span class="end"><StageBadge stage={@summary.stage} is_waiting={@summary.is_waiting}/></span>
     </div>
     <p class="situation" role="status">{situation(negotiation, latest)}</p>
     <Terms deal={latest.deal}/>
@@ -91,8 +91,8 @@ view Terms(deal: Deal) {
   </dl>
 }
 
-pub view StageBadge(stage: Stage) {
-  <span class="badge" class.primary={stage is :your_turn} class.success={stage is :agreed}>
+pub view StageBadge(stage: Stage, is_waiting: Bool) {
+  <span class="badge" class.primary={is_waiting} class.success={stage is :agreed | :settled} class.warning={stage is :payment_due}>
     {stage.label}
   </span>
 }
@@ -120,10 +120,13 @@ fn situation(negotiation: Negotiation, latest: Offer) -> Text {
     :not_while_disabled => "No offer can be sent while their account is disabled."
   }
 
-  match summary.stage {
+  // What has happened since an agreement is for the settlement to say.
+  stage: Stage = if summary.is_agreed { :agreed } else { summary.stage }
+  match stage {
     :your_turn => "{them} sent you these terms."
     :their_turn => "You sent these terms. {them} can accept them at any time."
-    :agreed => "{receiver} accepted offer {latest.number}. The run is booked for {summary.company}."
+    :agreed | :statement_sent | :disputed | :payment_due | :settled =>
+      "{receiver} accepted offer {latest.number}. The run is booked for {summary.company}."
     :declined => "{receiver} declined these terms. {next}"
     :withdrawn => "{maker} withdrew these terms. {next}"
     :account_disabled => "These terms can't be accepted or changed while their account is disabled."

@@ -28,7 +28,7 @@ pub view Shell(children: view()) in Layout {
   live name = await Server.account.my_name()
   live is_house = await Server.account.is_staff()
   live summaries = await Server.negotiations.list()
-  live waiting = @summaries.count(summary => summary.stage is :your_turn)
+  live waiting = @summaries.count(summary => summary.is_waiting)
   live section = router.segments().first() else ""
 
   task live { await Server.follow_changes() }

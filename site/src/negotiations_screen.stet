@@ -17,6 +17,7 @@ data Row {
   opens: time.Date,
   company: Text,
   stage: Stage,
+  is_waiting: Bool,
   terms: Text,
   updated_at: Moment,
   run_id: Text,
@@ -64,7 +65,7 @@ view NegotiationsScreen() at "/negotiations" in Shell {
           </a>
           "opens" => "{locale.date(row.opens)}"
           "company" => <span class="name">{row.company}</span>
-          "stage" => <StageBadge stage={row.stage}/>
+          "stage" => <StageBadge stage={row.stage} is_waiting={row.is_waiting}/>
           "updated_at" => <RelativeTime at={row.updated_at} is_past={true}/>
           else => "{@table.cell_text(row, field)}"
         }
@@ -80,6 +81,7 @@ fn row_for(summary: Summary) -> Row {
     opens: summary.run.listing.opens,
     company: summary.company,
     stage: summary.stage,
+    is_waiting: summary.is_waiting,
     terms: words.terms(summary.position.deal),
     updated_at: summary.updated_at,
     run_id: summary.position.run_id,

@@ -17,7 +17,7 @@ pub view RivalOffers(room: Room, summaries: List<Summary>) {
 
   live in_order = summaries.sorted_by(summary => summary.id)
   live charted =
-    @in_order.filter(summary => summary.stage.is_on_the_table() or summary.stage is :agreed)
+    @in_order.filter(summary => summary.stage.is_on_the_table() or summary.is_agreed)
 
   // While there are enough colors, a company keeps its own when another leaves the chart.
   live colored = if @in_order.size <= color_count { @in_order } else { @charted }
@@ -94,6 +94,7 @@ data OfferRow {
   company: Text,
   tone: Int,
   stage: Stage,
+  is_waiting: Bool,
   terms: Text,
   empty: Usd,
   chosen: Usd,
@@ -123,7 +124,7 @@ view OfferTable(summaries: List<Summary>, colored: List<Summary>, room: Room, au
         >
           {row.company}
         </a>
-        "stage" => <StageBadge stage={row.stage}/>
+        "stage" => <StageBadge stage={row.stage} is_waiting={row.is_waiting}/>
         "terms" => "{row.terms}"
         "empty" => "{dollars(row.empty)}"
         "chosen" => "{dollars(row.chosen)}"
@@ -142,6 +143,7 @@ fn row_for(summary: Summary, colored: [Summary], room: Room, audience: Audience)
     company: summary.company,
     tone: tone_of(summary, colored),
     stage: summary.stage,
+    is_waiting: summary.is_waiting,
     terms: words.terms(deal),
     empty: deal.split(room, 0).house,
     chosen: deal.split(room, audience).house,
