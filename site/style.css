@@ -98,7 +98,13 @@ blockquote.prose { margin: 0; padding-left: .75rem; border-left: 3px solid var(-
 .hint { margin: 0; font-size: .82rem }
 .back { display: flex; align-items: center; gap: .35rem; text-decoration: none }
 
-/* What's under a chart */
+/* A booked run's settlement comes before its deal. */
+.settlement { display: grid; grid-template-columns: minmax(0, 1fr); gap: 1.75rem; margin-block: 1.5rem 2.5rem }
+.settlement-summary { border-top: 4px solid var(--primary) }
+.debt { font-size: 1.15rem; font-weight: 600; overflow-wrap: anywhere }
+.shows td.show, .shows th:first-child { text-align: start }
+
+/* What's under a chart, and a settlement's totals */
 .readout { container-type: inline-size }
 .readout h3 { margin-bottom: .5rem; font-family: inherit; font-size: .95rem }
 .readout dl { display: grid; grid-template-columns: repeat(3, minmax(0, 1fr)); gap: 1.5rem; margin: 0 }

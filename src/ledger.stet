@@ -8,7 +8,8 @@ import ../share/settlement { Outcome, Payment, Show, Totals }
 pub data Statement { number: Int, revision: Int, totals: Totals }
 
 pub type Complaint = Text
-  where not it.is_blank() and it.char_count() <= 1_000, "Say what's wrong, in up to 1,000 characters."
+  where not it.is_blank() and it.char_count() <= 1_000,
+    "Say what's wrong, in up to 1,000 characters."
 
 pub type Verdict = confirmed | disputed(Complaint)
 
@@ -60,8 +61,10 @@ pub fn Ledger.statement(self, deal: Deal, room: Room) -> Statement? {
 pub fn Ledger.allows(self, side: Side, act: Act, deal: Deal, room: Room) -> Bool {
   if (side is :company) != (act is :answer(_, _)) { return false }
   match act {
-    :show(was, now) =>
-      @phase is not :confirmed and @show(was.number) == was and now != was.outcome and now.fits(room)
+    :show(was, now) => @phase is not :confirmed
+      and @show(was.number) == was
+      and now != was.outcome
+      and now.fits(room)
     :payment(paid) => paid.number == @payments.size + 1 and not paid.is_void
     :void(paid) => @payment(paid.number) == paid and not paid.is_void
     :statement(sent) => @phase is not :sent and @statement(deal, room) == sent

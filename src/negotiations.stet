@@ -145,7 +145,13 @@ pub fn position_of(opened: OpenedTalks) -> Position {
   }
 }
 
-fn shown(db: State, opened: OpenedTalks, now: Moment, zone: ServerZone, is_disabled: Bool) -> Negotiation {
+fn shown(
+  db: State,
+  opened: OpenedTalks,
+  now: Moment,
+  zone: ServerZone,
+  is_disabled: Bool,
+) -> Negotiation {
   var offers = List<Offer>()
   for i, saved in opened.talks.earlier + [opened.talks.latest] {
     talks.Offer { side, author_id, deal, note, sent_at, answer, .. } = saved
@@ -219,8 +225,11 @@ fn settling_stage(recorded: Ledger, deal: Deal, room: Room, is_disabled: Bool) -
     :counting => :agreed
     :sent => if is_disabled { :account_disabled } else { :statement_sent }
     :disputed => :disputed
-    :confirmed =>
-      if debt(recorded.shows, recorded.payments, deal, room) is none { :settled } else { :payment_due }
+    :confirmed => if debt(recorded.shows, recorded.payments, deal, room) is none {
+      :settled
+    } else {
+      :payment_due
+    }
   }
 }
 

@@ -92,7 +92,12 @@ view Terms(deal: Deal) {
 }
 
 pub view StageBadge(stage: Stage, is_waiting: Bool) {
-  <span class="badge" class.primary={is_waiting} class.success={stage is :agreed | :settled} class.warning={stage is :payment_due}>
+  <span
+    class="badge"
+    class.primary={is_waiting}
+    class.success={stage is :agreed | :settled}
+    class.warning={stage is :payment_due}
+  >
     {stage.label}
   </span>
 }

@@ -8,6 +8,7 @@ import ./history { History }
 import ./latest_offer { LatestOffer, may_offer }
 import ./layout { Shell }
 import ./run_parts { RunFacts }
+import ./settlement_panel { SettlementPanel }
 import ./words
 
 view NegotiationScreen(
@@ -55,6 +56,9 @@ pub view Bargaining(negotiation: Negotiation) {
   latest = negotiation.offers.last() else return
   (newest, previous) = charted(negotiation.offers, @picked, @draft)
 
+  if negotiation.settlement is some(recorded) {
+    <SettlementPanel summary={negotiation.summary} recorded={recorded}/>
+  }
   <div class="bargain">
     <LatestOffer
       negotiation={negotiation}

@@ -16,8 +16,7 @@ pub view RivalOffers(room: Room, summaries: List<Summary>) {
   live audience: Audience = @picked.clamp(0, room.seats)
 
   live in_order = summaries.sorted_by(summary => summary.id)
-  live charted =
-    @in_order.filter(summary => summary.stage.is_on_the_table() or summary.is_agreed)
+  live charted = @in_order.filter(summary => summary.stage.is_on_the_table() or summary.is_agreed)
 
   // While there are enough colors, a company keeps its own when another leaves the chart.
   live colored = if @in_order.size <= color_count { @in_order } else { @charted }

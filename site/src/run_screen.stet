@@ -20,7 +20,11 @@ view RunScreen(id: Text) at "/runs/{id}" in Shell {
   <title>{@run.listing.title}</title>
   <RunHeading run={@run}/>
   if @is_house {
-    <HouseTools run={@run} has_offers={not @summaries.is_empty()}/>
+    <HouseTools
+      run={@run}
+      has_offers={not @summaries.is_empty()}
+      booked_for={@summaries.first_where(it => it.is_agreed)?.position.company_id}
+    />
     if @summaries.is_empty() {
       <p class="empty">"No company has made an offer for this run."</p>
     } else {
@@ -35,7 +39,7 @@ view RunScreen(id: Text) at "/runs/{id}" in Shell {
   }
 }
 
-view HouseTools(run: Run, has_offers: Bool) {
+view HouseTools(run: Run, has_offers: Bool, booked_for: Text?) {
   live decision = calls.deciding_on(run)
 
   action take_down() {
@@ -52,6 +56,11 @@ view HouseTools(run: Run, has_offers: Bool) {
   }
 
   <div class="row">
+    if booked_for is some(company_id) {
+      <a class="button small primary" href="/runs/{run.id}/with/{company_id}">
+        <Icon name={icons.receipt}/>"Settlement"
+      </a>
+    }
     if run.status is :open and not has_offers {
       <a class="button small" href="/runs/{run.id}/edit"><Icon name={icons.pencil}/>"Edit"</a>
     }

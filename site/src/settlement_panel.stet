@@ -1,0 +1,60 @@
+// A booked run's settlement, which the house keeps and the company reads.
+import ../../share/listing { Usd }
+import ../../share/settlement { Debt }
+import ../../src/negotiations { Summary }
+import ../../src/settlements { Settlement }
+import ./latest_offer { StageBadge }
+import ./show_table { ShowTable }
+import ./words { dollars }
+
+pub view SettlementPanel(summary: Summary, recorded: Settlement) {
+  <div class="settlement">
+    <div class="card stack settlement-summary">
+      <div class="row">
+        <h2>"Settlement"</h2>
+        <span class="end"><StageBadge stage={summary.stage} is_waiting={summary.is_waiting}/></span>
+      </div>
+      <TotalsReadout recorded={recorded}/>
+      <p class="debt" role="status">{debt_sentence(recorded.debt, summary)}</p>
+    </div>
+    <ShowTable key={summary.id} summary={summary} recorded={recorded}/>
+  </div>
+}
+
+view TotalsReadout(recorded: Settlement) {
+  totals = recorded.totals
+  uncounted = recorded.shows.count(show => show.outcome is :uncounted)
+
+  <div class="readout totals">
+    <h3>
+      if uncounted > 0 {
+        "Totals so far, with {uncounted.with_noun("show", "shows")} to count"
+      } else {
+        "Totals for the run"
+      }
+    </h3>
+    <dl>
+      <Total label="House" tone={1} amount={totals.house}/>
+      <Total label="Company" tone={2} amount={totals.company}/>
+      <Total label="Ticket income" tone={0} amount={totals.income}/>
+    </dl>
+  </div>
+}
+
+view Total(label: Str, tone: Int, amount: Usd) {
+  <div class="tone-{tone}">
+    <dt>{label}</dt>
+    <dd class="amount" class.danger={amount < 0}>{dollars(amount)}</dd>
+  </div>
+}
+
+fn debt_sentence(debt: Debt?, summary: Summary) -> Text {
+  owed = debt else return "Neither side owes the other anything."
+  amount = dollars(owed.amount)
+  match (owed.debtor, summary.my_side) {
+    (:house, :house) => "The house owes {summary.company} {amount}."
+    (:house, :company) => "The house owes you {amount}."
+    (:company, :house) => "{summary.company} owes the house {amount}."
+    (:company, :company) => "You owe the house {amount}."
+  }
+}

@@ -1,0 +1,154 @@
+// A settlement's figures, and how the house records them, through the page.
+import test_tabs { BrowserTab, css }
+import server/scenarios { wait }
+import ../share/deal { Deal }
+import ../share/listing { Listing, Room }
+import ./examples { sold, spring }
+import ./main { play }
+import ./negotiation_page { company_tab, house_tab }
+import ./offers { Table }
+import ./people { invited }
+import ./settlements { booked, changed_show, played, recording, settlement_of }
+
+with scenarios, test_tabs
+
+pub fn count(tab: BrowserTab, show: Int, by_house: Int, by_company: Int = 0) {
+  tab.click(
+    if tab.is_visible("Count show {show}") { "Count show {show}" } else { "Correct show {show}" }
+  )
+  tab.type("Sold by the house", "{by_house}")
+  tab.type("Sold by the company", "{by_company}")
+  tab.click("Save")
+}
+
+// The house's, the company's and the income.
+pub fn totals(tab: BrowserTab) -> List<Text> { tab.texts(css(".totals .amount")) }
+
+pub fn debt(tab: BrowserTab) -> Text { tab.texts(css(".debt")).join("") }
+
+fn column(tab: BrowserTab, number: Int) -> List<Text> {
+  tab.texts(css(".shows tbody td:nth-child({number})"))
+}
+
+test "both sides see each show's split, the totals and who owes whom" {
+  play(() => {
+    ann = played().0
+    (house, company) = (ann.house.open_tab("/runs/{ann.run_id}"), company_tab(ann))
+    house.click(css("a", text: "Settlement"))
+    expect totals(house) == ["$0", "$0", "$0"]
+    expect debt(house) == "Neither side owes the other anything."
+    for i, tickets in reverse [5, 10, 15, 20, 40, 50, 60, 60] { count(house, i + 1, tickets) }
+
+    wait(5s)
+    for tab in [house, company] {
+      expect column(tab, 5) == ["$250", "$250", "$250", "$250", "$300", "$350", "$400", "$400"]
+      expect tab.texts(css(".shows tbody tr:first-child td"))[..6]
+        == ["Show 1", "5", "0", "$100", "$250", "-$150"]
+      expect tab.texts(css(".shows th"))[..6]
+        == ["Show", "House sold", "Company sold", "Income", "House gets", "Company gets"]
+      expect tab.texts(css(".totals :is(h3, dt)"))
+        == ["Totals for the run", "House", "Company", "Ticket income"]
+      expect totals(tab) == ["$2,450", "$2,750", "$5,200"]
+    }
+
+    expect debt(house) == "The house owes ann $2,750."
+      and debt(company) == "The house owes you $2,750."
+    expect company.count(css(".shows tbody button")) == 0
+  })
+}
+
+test "an empty show owes its minimum, a cancelled one nothing, and the totals say what's left out" {
+  play(() => {
+    ann = played().0
+    tab = house_tab(ann)
+    count(tab, 1, 5, by_company: 20)
+    count(tab, 2, 0, by_company: 60)
+    count(tab, 3, 0)
+    tab.click("Count show 4")
+    tab.click("Mark as cancelled")
+    expect column(tab, 1)[2..5] == ["Show 3", "Show 4 Cancelled", "Show 5 Not counted"]
+    expect column(tab, 3)[..5] == ["20", "60", "0", "–", "–"]
+    expect column(tab, 5)[..5] == ["$250", "$400", "$250", "–", "–"]
+    expect tab.is_visible("Totals so far, with 4 shows to count")
+    expect totals(tab) == ["$900", "$800", "$1,700"]
+    expect debt(tab) == "ann owes the house $800."
+      and debt(company_tab(ann)) == "You owe the house $800."
+
+    tab.click("Correct show 2")
+    expect tab.value("Sold by the house") == "0" and tab.value("Sold by the company") == "60"
+    tab.click("Clear this show")
+    expect tab.is_visible("Totals so far, with 5 shows to count")
+    expect totals(tab) == ["$500", "$0", "$500"]
+  })
+}
+
+test "the totals add up each show's own cents" {
+  play(() => {
+    listing = Listing { ..spring(), performances: 3, room: Room { seats: 60, ticket_price: 12.35 } }
+    tab = house_tab(played(listing: listing, deal: Deal { rent: 0, percent: 33.33, minimum: 0 }).0)
+    for i, tickets in [1, 1, 7] { count(tab, i + 1, tickets) }
+    expect column(tab, 5) == ["$4.11", "$4.11", "$28.81"]
+    expect totals(tab) == ["$37.03", "$74.12", "$111.15"]
+  })
+}
+
+test "the house is told when it can count, and a screen that's open then lets it" {
+  play(() => {
+    tab = house_tab(booked(listing: Listing { ..spring(), opens: examples.day("2027-03-02") }).0)
+    expect tab.is_visible("Shows can be counted from Mar 2, 2027.")
+    expect not tab.is_visible("Count show 1")
+    tab.hide()
+    wait(15h)
+    tab.show()
+    wait(5s)
+    count(tab, 1, 40)
+    expect totals(tab) == ["$300", "$500", "$800"]
+  })
+}
+
+test "a count that can't be right is refused with the reason, and isn't carried to another show" {
+  play(() => {
+    ann = played().0
+    tab = house_tab(ann)
+    tab.click("Count show 1")
+    for (by_house, by_company, reason) in [
+      ("40", "21", "more than the 60 seats"),
+      ("400", "400", "more than the seats"),
+      ("-1", "0", "from 0 to the number of seats"),
+      ("2.5", "0", "whole number"),
+    ] {
+      tab.type("Sold by the house", by_house)
+      tab.type("Sold by the company", by_company)
+      tab.click("Save")
+      expect tab.has_text(css("dialog"), reason)
+    }
+
+    tab.click("Close")
+    tab.click("Count show 2")
+    expect tab.value("Sold by the house") == "" and settlement_of(ann).history.is_empty()
+  })
+}
+
+test "of two people who have a show open, the second to save is refused until they look again" {
+  play(() => {
+    (ann, (sam, _)) = (played().0, invited("sam", :staff))
+    ann.house.send(recording(ann, 1, sold(40, by_company: 20)))
+    (first, second) = (house_tab(ann), house_tab(Table { ..ann, house: sam }))
+    for (tab, tickets) in [(first, "39"), (second, "38")] {
+      tab.click("Correct show 1")
+      tab.type("Sold by the house", tickets)
+    }
+
+    first.click("Save")
+    wait(each(0s, 5s))
+    for button in ["Save", "Mark as cancelled", "Clear this show"] {
+      second.click(button)
+      expect second.has_text(css("dialog"), changed_show)
+    }
+
+    expect settlement_of(ann).shows[0].outcome == sold(39, by_company: 20)
+    second.click("Close")
+    count(second, 1, 38, by_company: 20)
+    expect settlement_of(ann).shows[0].outcome == sold(38, by_company: 20)
+  })
+}
