@@ -102,7 +102,12 @@ blockquote.prose { margin: 0; padding-left: .75rem; border-left: 3px solid var(-
 .settlement { display: grid; grid-template-columns: minmax(0, 1fr); gap: 1.75rem; margin-block: 1.5rem 2.5rem }
 .settlement-summary { border-top: 4px solid var(--primary) }
 .debt { font-size: 1.15rem; font-weight: 600; overflow-wrap: anywhere }
-.shows td.show, .shows th:first-child { text-align: start }
+.settlement td.numbered { text-align: start }
+.void { color: var(--muted-foreground); text-decoration: line-through }
+.payment-form { display: flex; flex-flow: row wrap; align-items: start; gap: .75rem; max-width: none }
+.payment-form > div { flex: 1 1 12rem; max-width: 20rem }
+.payment-form > button { margin-top: 1.65rem }
+.payment-form .form-error { flex-basis: 100% }
 
 /* What's under a chart, and a settlement's totals */
 .readout { container-type: inline-size }

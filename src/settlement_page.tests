@@ -8,7 +8,7 @@ import ./main { play }
 import ./negotiation_page { company_tab, house_tab }
 import ./offers { Table }
 import ./people { invited }
-import ./settlements { booked, changed_show, played, recording, settlement_of }
+import ./settlements { booked, changed_show, paying, played, recording, settlement_of }
 
 with scenarios, test_tabs
 
@@ -150,5 +150,76 @@ test "of two people who have a show open, the second to save is refused until th
     second.click("Close")
     count(second, 1, 38, by_company: 20)
     expect settlement_of(ann).shows[0].outcome == sold(38, by_company: 20)
+  })
+}
+
+// ## Payments
+
+pub fn pay(tab: BrowserTab, payer: Str, amount: Str) {
+  tab.type("Amount paid", amount)
+  tab.type("Who paid", payer)
+  tab.click("Record payment")
+}
+
+test "a deposit is recorded once, whatever the network does" {
+  play(() => {
+    ann = booked().0
+    tab = house_tab(ann)
+    tab.set_network(each(:lost_request(1), :lost_reply(1), :repeat(5s)))
+    pay(tab, "company", "500")
+    wait(45s)
+    expect settlement_of(ann).payments.map(it => (it.payer, it.amount)) == [(:company, 500)]
+    expect debt(tab) == "The house owes ann $500." and tab.value("Amount paid") == ""
+  })
+}
+
+test "a payment is voided after a yes, and both sides still see it" {
+  play(() => {
+    ann = booked().0
+    tab = house_tab(ann)
+    pay(tab, "company", "500")
+    pay(tab, "house", "12.34")
+    tab.click("Void payment 1")
+    expect tab.has_text(css("dialog"), "The $500 paid by the company to the house will no longer")
+    tab.click("Cancel")
+    expect debt(tab) == "The house owes ann $487.66."
+
+    tab.click("Void payment 1")
+    tab.click("Void it")
+    expect debt(tab) == "ann owes the house $12.34." and not tab.is_visible("Void payment 1")
+    company = company_tab(ann)
+    expect company.texts(css(".payments td")) == [
+      "Payment 1 Void", "by the company to the house", "$500",
+      "Payment 2", "by the house to the company", "$12.34",
+    ]
+    expect company.count(css(".payments :is(form, tbody button)")) == 0
+  })
+}
+
+test "a payment needs a payer, and an amount within the limits" {
+  play(() => {
+    ann = booked().0
+    tab = house_tab(ann)
+    for amount in ["0", "1000000.01"] {
+      pay(tab, "house", amount)
+      expect tab.is_visible("Enter an amount from $0.01 to $1,000,000.")
+    }
+
+    tab.reload()
+    pay(tab, "", "5")
+    expect settlement_of(ann).payments.is_empty()
+  })
+}
+
+test "if a colleague voids a payment while the house is confirming, it's told so" {
+  play(() => {
+    (ann, (sam, _)) = (booked().0, invited("sam", :staff))
+    sam.send(paying(ann, :company, 500))
+    tab = house_tab(ann)
+    tab.click("Void payment 1")
+    sam.send(Server.settlements.void_payment(ann.run_id, 1))
+    wait(each(0s, 5s))
+    tab.click("Void it")
+    expect tab.has_text(css("body"), "That payment is already void.")
   })
 }

@@ -17,10 +17,12 @@ import ./welcome { Welcome }
 import ./words
 import ../../src/offers
 import ../../src/runs
+import ../../src/settlements
 
-// An answer or a takedown can't be undone, so no screen sends one without asking first.
+// An answer, a takedown or a void can't be undone, so no screen sends one without asking first.
 claim before Server.offers.answer(_, _) { dialog.confirm returned true }
 claim before Server.runs.take_down(_) { dialog.confirm returned true }
+claim before Server.settlements.void_payment(_, _) { dialog.confirm returned true }
 
 // No screen has its own way to write money, which could round it.
 claim never uses locale.money except [words.dollars]

@@ -4,6 +4,7 @@ import ../../share/settlement { Debt }
 import ../../src/negotiations { Summary }
 import ../../src/settlements { Settlement }
 import ./latest_offer { StageBadge }
+import ./payment_table { PaymentTable }
 import ./show_table { ShowTable }
 import ./words { dollars }
 
@@ -18,6 +19,11 @@ pub view SettlementPanel(summary: Summary, recorded: Settlement) {
       <p class="debt" role="status">{debt_sentence(recorded.debt, summary)}</p>
     </div>
     <ShowTable key={summary.id} summary={summary} recorded={recorded}/>
+    <PaymentTable
+      run_id={summary.run.id}
+      payments={recorded.payments}
+      is_house={summary.my_side is :house}
+    />
   </div>
 }
 

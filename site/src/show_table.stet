@@ -31,7 +31,7 @@ pub view ShowTable(summary: Summary, recorded: Settlement) {
   live listing = summary.run.listing
   live rows = recorded.shows.map(show => row_for(show, summary.position.deal, @listing.room))
   live columns = [
-    data_table.column("number", "Show", cell_class: "show"),
+    data_table.column("number", "Show", cell_class: "numbered"),
     data_table.column("by_house", "House sold"),
     data_table.column("by_company", "Company sold"),
     data_table.column("income", "Income"),

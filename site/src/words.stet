@@ -50,6 +50,11 @@ pub table side_title(side: Side) -> Str {
   :company => "Company"
 }
 
+pub table direction(payer: Side) -> Str {
+  :house   => "by the house to the company"
+  :company => "by the company to the house"
+}
+
 pub fn percent(share: Percent) -> Text {
   claim any locale.number<Hundredths>(written, decimals, max_decimals) returned text {
     result == "{text}%" and written == share and decimals is none and max_decimals >= 2
