@@ -24,6 +24,10 @@ claim before Server.offers.answer(_, _) { dialog.confirm returned true }
 claim before Server.runs.take_down(_) { dialog.confirm returned true }
 claim before Server.settlements.void_payment(_, _) { dialog.confirm returned true }
 
+claim before Server.settlements.answer(_, _, verdict) {
+  if verdict is :confirmed { dialog.confirm returned true }
+}
+
 // No screen has its own way to write money, which could round it.
 claim never uses locale.money except [words.dollars]
 

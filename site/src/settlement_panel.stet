@@ -6,6 +6,7 @@ import ../../src/settlements { Settlement }
 import ./latest_offer { StageBadge }
 import ./payment_table { PaymentTable }
 import ./show_table { ShowTable }
+import ./statement_moves { StatementMoves }
 import ./words { dollars }
 
 pub view SettlementPanel(summary: Summary, recorded: Settlement) {
@@ -17,6 +18,7 @@ pub view SettlementPanel(summary: Summary, recorded: Settlement) {
       </div>
       <TotalsReadout recorded={recorded}/>
       <p class="debt" role="status">{debt_sentence(recorded.debt, summary)}</p>
+      <StatementMoves run_id={summary.run.id} recorded={recorded} side={summary.my_side}/>
     </div>
     <ShowTable key={summary.id} summary={summary} recorded={recorded}/>
     <PaymentTable

@@ -3,6 +3,7 @@
 import locale
 import ../../share/deal { Deal, Hundredths, Percent, Side }
 import ../../share/listing { Listing, Usd }
+import ../../share/settlement { Totals }
 
 // Leaves the cents off a whole number of dollars.
 pub fn dollars(amount: Usd) -> Text {
@@ -53,6 +54,11 @@ pub table side_title(side: Side) -> Str {
 pub table direction(payer: Side) -> Str {
   :house   => "by the house to the company"
   :company => "by the company to the house"
+}
+
+pub fn totals(of: Totals) -> Text {
+  (income, house, company) = (dollars(of.income), dollars(of.house), dollars(of.company))
+  "Of {income} in ticket income, the house gets {house} and the company gets {company}."
 }
 
 pub fn percent(share: Percent) -> Text {
