@@ -4,9 +4,9 @@ import server/scenarios { wait }
 import ./examples { sold }
 import ./main { play }
 import ./negotiation_page { company_tab, house_tab }
-import ./people
+import ./people { invited }
 import ./settlement_page { count, debt, pay, totals }
-import ./settlements { count_all, played, recording, stated }
+import ./settlements { answering, count_all, paying, played, recording, sending, stated }
 import ./statements { no_recipient, not_waiting }
 
 with scenarios, test_tabs
@@ -131,5 +131,54 @@ test "the house is told why a disabled company can't be sent a statement" {
     expect status(tab) == "Agreed"
     tab.click("Send statement")
     expect status(tab) == "Statement sent"
+  })
+}
+
+// ## History
+
+fn history(tab: BrowserTab, column: Int) -> List<Text> {
+  tab.texts(css(".entries tbody td:nth-child({column})"))
+}
+
+test "both sides still see the old count, the new one, both statements and the note" {
+  play(() => {
+    ann = stated().0
+    ann.company.send(answering(ann, :disputed("Show 4 sold 35")))
+    ann.house.send(recording(ann, 4, sold(35)))
+    ann.house.send(sending(ann))
+    ann.company.send(answering(ann, :confirmed))
+    for tab in [house_tab(ann), company_tab(ann)] {
+      expect history(tab, 1)[..6] == [
+        "Confirmed statement 2.",
+        "Sent statement 2. Of $5,500 in ticket income, the house gets $2,475 and the company gets $3,025.",
+        "Corrected show 4 from 20 sold by the house and 0 by the company, to 35 sold by the house and 0 by the company.",
+        "Disputed statement 1. Show 4 sold 35",
+        "Sent statement 1. Of $5,200 in ticket income, the house gets $2,450 and the company gets $2,750.",
+        "Counted show 8: 60 sold by the house and 0 by the company.",
+      ]
+      expect history(tab, 2)[..5] == ["ann", "Admin", "Admin", "ann", "Admin"]
+      tab.click(css(".entries button[aria-label='Next page']"))
+      expect history(tab, 1).last() == "Counted show 1: 5 sold by the house and 0 by the company."
+    }
+  })
+}
+
+test "each entry says who made it and when, and which change took a statement back" {
+  play(() => {
+    (ann, (sam, _)) = (stated().0, invited("sam", :staff))
+    sam.send(paying(ann, :company, 12.5))
+    wait(3h)
+    ann.house.send(Server.settlements.void_payment(ann.run_id, 1))
+    sam.send(recording(ann, 2, :uncounted))
+    ann.house.send(recording(ann, 2, :cancelled))
+    tab = company_tab(ann)
+    expect history(tab, 1)[..4] == [
+      "Cancelled show 2.",
+      "Cleared show 2, which was 10 sold by the house and 0 by the company. That took back statement 1.",
+      "Voided payment 1: $12.50 by the company to the house.",
+      "Recorded payment 1: $12.50 by the company to the house.",
+    ]
+    expect history(tab, 2)[..4] == ["Admin", "sam", "Admin", "sam"]
+    expect history(tab, 3)[2..4] == ["Apr 19, 2027, 12:00 PM", "Apr 19, 2027, 9:00 AM"]
   })
 }

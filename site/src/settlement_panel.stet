@@ -5,6 +5,7 @@ import ../../src/negotiations { Summary }
 import ../../src/settlements { Settlement }
 import ./latest_offer { StageBadge }
 import ./payment_table { PaymentTable }
+import ./settlement_history { SettlementHistory }
 import ./show_table { ShowTable }
 import ./statement_moves { StatementMoves }
 import ./words { dollars }
@@ -26,6 +27,7 @@ pub view SettlementPanel(summary: Summary, recorded: Settlement) {
       payments={recorded.payments}
       is_house={summary.my_side is :house}
     />
+    if not recorded.history.is_empty() { <SettlementHistory history={recorded.history}/> }
   </div>
 }
 
