@@ -3,11 +3,13 @@ import test_tabs { BrowserTab, css }
 import server/scenarios { wait }
 import ../share/deal { Deal }
 import ../share/listing { Listing, Room }
-import ./examples { sold, spring }
+import ./account { signed_in }
+import ./examples { day, flat_rent, mixed, sold, spring, tonight }
 import ./main { play }
 import ./negotiation_page { company_tab, house_tab }
-import ./offers { Table }
+import ./offers { Table, bid }
 import ./people { invited }
+import ./runs
 import ./settlements { booked, changed_show, paying, played, recording, settlement_of }
 
 with scenarios, test_tabs
@@ -94,7 +96,7 @@ test "the totals add up each show's own cents" {
 
 test "the house is told when it can count, and a screen that's open then lets it" {
   play(() => {
-    tab = house_tab(booked(listing: Listing { ..spring(), opens: examples.day("2027-03-02") }).0)
+    tab = house_tab(booked(listing: Listing { ..spring(), opens: day("2027-03-02") }).0)
     expect tab.is_visible("Shows can be counted from Mar 2, 2027.")
     expect not tab.is_visible("Count show 1")
     tab.hide()
@@ -150,6 +152,42 @@ test "of two people who have a show open, the second to save is refused until th
     second.click("Close")
     count(second, 1, 38, by_company: 20)
     expect settlement_of(ann).shows[0].outcome == sold(38, by_company: 20)
+  })
+}
+
+test "the deal's chart marks each counted show's audience, on both sides' lines" {
+  play(() => {
+    ann = played().0
+    outcomes = [sold(5, by_company: 20), sold(0, by_company: 60), sold(0), :cancelled, sold(60)]
+    for i, outcome in outcomes { ann.house.send(recording(ann, i + 1, outcome)) }
+    tab = if each(true, false) { house_tab(ann) } else { company_tab(ann) }
+    expect tab.count(css(".mark")) == 3 and tab.is_visible("Counted shows")
+
+    // From the top, $800 is at 0 and -$400 at 100.
+    for (title, left, house, company) in [
+      ("0 tickets: show 3", "0", "45.83", "87.5"),
+      ("25 tickets: show 1", "41.67", "45.83", "45.83"),
+      ("60 tickets: shows 2 and 5", "100", "33.33", "0"),
+    ] {
+      mark = ".mark[title='{title}']"
+      expect tab.attribute(css(mark), "style") == some("left: {left}%;")
+      expect tab.attribute(css("{mark} .tone-1"), "style") == some("top: {house}%;")
+      expect tab.attribute(css("{mark} .tone-2"), "style") == some("top: {company}%;")
+    }
+  })
+}
+
+test "an offer that was replaced has no marks" {
+  play(() => {
+    house = signed_in("admin")
+    ann = bid(house, house.send(Server.runs.post(tonight())), "ann", flat_rent)
+    house.send(ann.countering(mixed))
+    ann.company.send(ann.answering(:accepted))
+    house.send(recording(ann, 1, sold(25)))
+    tab = company_tab(ann)
+    expect tab.count(css(".mark i")) == 2
+    tab.click("Chart offer 1")
+    expect tab.count(css(".mark")) == 0
   })
 }
 

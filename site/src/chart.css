@@ -5,6 +5,7 @@
 .legend li::before { content: ""; flex: none; width: 1.3rem; border-top: 3px solid var(--tone) }
 .legend .faint { color: var(--muted-foreground) }
 .legend .faint::before { border-top: 2px dashed var(--tone) }
+.legend .counted::before { width: .55rem; height: .55rem; border: 2px solid var(--foreground); rotate: 45deg }
 
 .plot { position: relative; height: clamp(14rem, 38vh, 21rem); margin: .5rem .6rem 0 var(--gutter); cursor: ew-resize; touch-action: pan-y; user-select: none }
 .plot:has(.band) { margin-top: 2.7rem }
@@ -26,6 +27,9 @@ polyline.faint { stroke-width: 1.5; stroke-dasharray: 5 5 }
 .band.tone-0 { background: none }
 @container (width < 4.6rem) { .band > span > span { display: none } }
 @container (width < 2.8rem) { .band > span { display: none } }
+
+.mark { position: absolute; inset-block: 0 }
+.mark i { position: absolute; width: .6rem; height: .6rem; translate: -50% -50%; rotate: 45deg; border: 2px solid var(--tone); background: var(--card) }
 
 .marker { position: absolute; inset-block: 0; border-left: 1px solid var(--foreground); pointer-events: none }
 .marker i { position: absolute; width: .85rem; height: .85rem; translate: calc(-50% - .5px) -50%; border: 2px solid var(--card); border-radius: 50%; background: var(--tone) }

@@ -10,7 +10,17 @@ pub data Line { key id: Text, label: Text, tone: Int, is_faint: Bool = false, am
 // Audience sizes to shade, and what's true of them. Tone 0 isn't shaded.
 pub data Band { key first: Int, last: Int, tone: Int, label: Text }
 
-pub view Chart(label: Str, seats: Seats, lines: List<Line>, bands: List<Band>, edit audience: Int) {
+// An audience size that a show really had, and which shows had it.
+pub data Mark { key audience: Int, label: Text }
+
+pub view Chart(
+  label: Str,
+  seats: Seats,
+  lines: List<Line>,
+  bands: List<Band>,
+  marks: List<Mark> = [],
+  edit audience: Int,
+) {
   live axis = Scale(lines.flat_map(line => line.amounts))
   var is_dragging = false
 
@@ -23,6 +33,7 @@ pub view Chart(label: Str, seats: Seats, lines: List<Line>, bands: List<Band>, e
       for line in lines {
         <li class="tone-{line.tone}" class.faint={line.is_faint}>{line.label}</li>
       }
+      if not marks.is_empty() { <li class="counted">"Counted shows"</li> }
     </ul>
     <div
       class="plot"
@@ -51,6 +62,15 @@ pub view Chart(label: Str, seats: Seats, lines: List<Line>, bands: List<Band>, e
           />
         }
       </svg>
+      for mark in marks {
+        <div
+          class="mark"
+          style.left="{scale.x(mark.audience, seats).round_to(2)}%"
+          title={mark.label}
+        >
+          <Dots lines={lines} axis={@axis} audience={mark.audience}/>
+        </div>
+      }
       <Marker lines={lines} axis={@axis} seats={seats} picked={@audience}/>
     </div>
     <AudienceAxis seats={seats} audience={edit @audience}/>
@@ -74,10 +94,14 @@ view Marker(lines: List<Line>, axis: Scale, seats: Seats, picked: Int) {
   audience = picked.clamp(0, seats)  // The house may have taken seats away since.
 
   <div class="marker" style.left="{scale.x(audience, seats).round_to(2)}%">
-    for line in lines if not line.is_faint {
-      <i class="tone-{line.tone}" style.top="{axis.y(line.amounts[audience]).round_to(2)}%"></i>
-    }
+    <Dots lines={lines} axis={axis} audience={audience}/>
   </div>
+}
+
+view Dots(lines: List<Line>, axis: Scale, audience: Int) {
+  for line in lines if not line.is_faint {
+    <i class="tone-{line.tone}" style.top="{axis.y(line.amounts[audience]).round_to(2)}%"></i>
+  }
 }
 
 view AudienceAxis(seats: Seats, edit audience: Int) {

@@ -1,8 +1,10 @@
 // What each side would earn from a deal, and how that compares with the deal before it.
+import locale
 import ../../share/comparison { Stretch }
 import ../../share/deal { Audience, Deal, Side, Split }
 import ../../share/listing { Performances, Room }
-import ./chart { Band, Chart, Line }
+import ../../share/settlement { Show }
+import ./chart { Band, Chart, Line, Mark }
 import ./seat_table { SeatTable }
 import ./words { dollars }
 
@@ -17,6 +19,7 @@ pub view Earnings(
   performances: Performances,
   newest: Named,
   previous: Named?,
+  shows: List<Show> = [],
   edit picked: Int,
 ) {
   var shows_table = false
@@ -35,6 +38,7 @@ pub view Earnings(
     seats={room.seats}
     lines={@lines}
     bands={@gains.map(band_for)}
+    marks={marks_for(shows)}
     audience={edit @picked}
   />
   <Readout
@@ -116,6 +120,21 @@ fn lines_for(named: Named, room: Room, is_faint: Bool = false) -> List<Line> {
     tone: tone(side),
     is_faint,
     amounts: named.deal.shares(room, side),
+  })
+}
+
+// Shows that sold alike share a mark.
+fn marks_for(shows: [Show]) -> List<Mark> {
+  var numbers = Map<Int, List<Text>>()
+  for show in shows {
+    if show.sales() is some(sales) {
+      numbers.get_or_insert(sales.audience(), []).push("{show.number}")
+    }
+  }
+
+  numbers.map((audience, alike) => {
+    noun = if alike.size == 1 { "show" } else { "shows" }
+    Mark { audience, label: "{words.tickets(audience, audience)}: {noun} {locale.list(alike)}" }
   })
 }
 

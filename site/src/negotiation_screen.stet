@@ -55,6 +55,7 @@ pub view Bargaining(negotiation: Negotiation) {
 
   latest = negotiation.offers.last() else return
   (newest, previous) = charted(negotiation.offers, @picked, @draft)
+  is_replaced = @picked is some(number) and number != latest.number
 
   if negotiation.settlement is some(recorded) {
     <SettlementPanel summary={negotiation.summary} recorded={recorded}/>
@@ -68,7 +69,7 @@ pub view Bargaining(negotiation: Negotiation) {
     />
     <div class="card stack earnings-panel">
       <h2>"What each side earns per show"</h2>
-      if @picked is some(number) and number != latest.number {
+      if is_replaced and @picked is some(number) {
         <p class="alert warning">
           <span>"This is offer {number}, which has been replaced. "</span>
           <button class="link" on.click={@picked = none}>"Back to the latest"</button>
@@ -79,6 +80,7 @@ pub view Bargaining(negotiation: Negotiation) {
         performances={@run.listing.performances}
         newest={newest}
         previous={previous}
+        shows={if is_replaced { [] } else { negotiation.settlement?.shows else [] }}
         picked={edit @audience}
       />
     </div>
