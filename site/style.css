@@ -28,6 +28,7 @@ td .name { display: block; max-width: 16rem; overflow: clip }
   td.wrap { min-width: 5rem }
   td .name { max-width: 13vw }
   td .badge { height: auto; white-space: normal }
+  .shows :is(th, th button, td:first-child) { height: auto; white-space: normal }
 }
 
 .waiting li { position: relative; align-items: center; flex-wrap: nowrap }
@@ -100,9 +101,12 @@ blockquote.prose { margin: 0; padding-left: .75rem; border-left: 3px solid var(-
 
 /* A booked run's settlement comes before its deal. */
 .settlement { display: grid; grid-template-columns: minmax(0, 1fr); gap: 1.75rem; margin-block: 1.5rem 2.5rem }
-.settlement-summary { border-top: 4px solid var(--primary) }
+.settlement-summary { border-top: 4px solid var(--primary); --gap: .85rem }
 .debt { font-size: 1.15rem; font-weight: 600; overflow-wrap: anywhere }
-.settlement td.numbered { text-align: start }
+/* A show's or a payment's number is its name, and isn't lined up as a figure. */
+.settlement :is(th, td):first-child { text-align: start }
+.settlement th:first-child button { flex-direction: row }
+.shows td .muted { margin-left: .25rem; font-size: .85em; font-weight: 400 }
 .void { color: var(--muted-foreground); text-decoration: line-through }
 .payment-form { display: flex; flex-flow: row wrap; align-items: start; gap: .75rem; max-width: none }
 .payment-form > div { flex: 1 1 12rem; max-width: 20rem }
@@ -126,6 +130,9 @@ blockquote.prose { margin: 0; padding-left: .75rem; border-left: 3px solid var(-
   .readout dl > div + div::before { top: -.6rem; left: 50% }
   .readout .amount { font-size: 1.3rem; text-align: end }
   .readout .total { grid-column: 2; text-align: end }
+}
+@container (width >= 32rem) {
+  .totals .amount { font-size: min(1.6rem, 2.8cqi) }
 }
 .findings { display: grid; gap: .35rem; margin: 0; padding: 0; list-style: none; font-size: .9rem }
 .findings li { padding-left: .7rem; border-left: 3px solid var(--tone, var(--border)); overflow-wrap: anywhere }

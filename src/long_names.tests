@@ -1,13 +1,18 @@
 // A name or a title mustn't push anything else out of view. These run in a real browser.
+import calls { Seen }
 import test_tabs { BrowserTab, css }
 import server/scenarios { wait }
 import ../share/deal { Deal }
-import ../share/listing { Listing, Room }
+import ../share/listing { Listing, Room, TicketPrice }
+import ../share/settlement { Show }
 import ./account { signed_in }
-import ./examples { flat_rent, mixed, spring }
+import ./examples { flat_rent, mixed, sold, spring }
 import ./main { play }
+import ./negotiation_page { company_tab, house_tab }
 import ./offers { Table, bid, proposing }
 import ./runs
+import ./settlement_page { totals }
+import ./settlements { answering, paying, played, sending }
 
 with scenarios, test_tabs
 
@@ -37,7 +42,7 @@ fn too_narrow(tab: BrowserTab) -> List<Int> {
   [1_280, 1_024, 800, 769, 768, 700, 390].filter(width => {
     tab.resize(width, 800)
     tab.overflows_horizontally(
-      css("html, main, main :has(> table), td, .list li, .card, dialog, dialog p")
+      css("html, main, main :has(> table), td, .list li, .card, dialog, dialog p, .totals dd")
     )
   })
 }
@@ -87,5 +92,48 @@ test "every screen and question fits its window, with the longest names and the 
 
     spills.retain((_, widths) => not widths.is_empty())
     expect spills == Map()
+  })
+}
+
+test "the largest settlement fits its window, with the longest name and note" {
+  set_time_limit(5m)
+  play(() => {
+    // The second has smaller figures, but they're longer.
+    (ticket_price, expected) = each<(TicketPrice, List<Text>)>(
+      (1_000, ["$45,661,500", "$136,838,500", "$182,500,000"]),
+      (999.99, ["$45,661,043.75", "$136,837,131.25", "$182,498,175"]),
+    )
+    room = Room { seats: 500, ticket_price }
+    ann = played(listing: Listing { ..spring(), performances: 365, room }).0
+    ann.rename_company("W".repeat(100))
+    for number in 1..=365 {
+      ann.house.send(
+        Server.settlements.record_show(ann.run_id, Seen.of(Show { number }), sold(500))
+      )
+    }
+
+    ann.house.send(paying(ann, :company, 999_999.99))
+    ann.house.send(sending(ann))
+    (house, company) = (house_tab(ann), company_tab(ann))
+    for tab in [house, company] {
+      expect totals(tab) == expected
+      expect too_narrow(tab).is_empty()
+      for width in [1_280, 390] {
+        tab.resize(width, 800)
+        for box in tab.bounding_boxes(css(".settlement :is(td, dd, .debt)")) {
+          expect box.x >= 0.0 and box.x + box.width <= F64(width)
+        }
+      }
+    }
+
+    for (tab, button) in [(company, "Confirm"), (company, "Dispute"), (house, "Correct show 1")] {
+      tab.click(button)
+      expect too_narrow(tab).is_empty()
+      tab.press("escape")
+    }
+
+    ann.company.send(answering(ann, :disputed("W".repeat(1_000))))
+    wait(5s)
+    expect house.count(css(".settlement blockquote")) == 2 and too_narrow(house).is_empty()
   })
 }

@@ -24,8 +24,8 @@ pub view PaymentTable(run_id: Text, payments: List<Payment>, is_house: Bool) {
   })
 
   live columns = [
-    data_table.column("number", "Payment", cell_class: "numbered"),
-    data_table.column("payer", "Paid"),
+    data_table.column("number", "Payment"),
+    data_table.column("payer", "Paid", cell_class: "wrap"),
     data_table.column("amount", "Amount"),
     data_table.actions_column("Void", width: 96),
   ].filter(column => is_house or not column.is_actions)

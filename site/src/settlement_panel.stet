@@ -17,6 +17,7 @@ pub view SettlementPanel(summary: Summary, recorded: Settlement) {
         <h2>"Settlement"</h2>
         <span class="end"><StageBadge stage={summary.stage} is_waiting={summary.is_waiting}/></span>
       </div>
+      <p class="muted">"For each show, the house gets {words.terms(summary.position.deal)}."</p>
       <TotalsReadout recorded={recorded}/>
       <p class="debt" role="status">{debt_sentence(recorded.debt, summary)}</p>
       <StatementMoves run_id={summary.run.id} recorded={recorded} side={summary.my_side}/>

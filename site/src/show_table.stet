@@ -31,7 +31,7 @@ pub view ShowTable(summary: Summary, recorded: Settlement) {
   live listing = summary.run.listing
   live rows = recorded.shows.map(show => row_for(show, summary.position.deal, @listing.room))
   live columns = [
-    data_table.column("number", "Show", cell_class: "numbered"),
+    data_table.column("number", "Show"),
     data_table.column("by_house", "House sold"),
     data_table.column("by_company", "Company sold"),
     data_table.column("income", "Income"),
@@ -92,9 +92,11 @@ fn count_text(count: Int?) -> Text {
 }
 
 view ShowName(row: ShowRow) {
-  "Show {row.number} "
-  if row.is_cancelled { <span class="badge">"Cancelled"</span> }
-  if row.is_uncounted() { <small class="muted">"Not counted"</small> }
+  <span>
+    "Show {row.number} "
+    if row.is_cancelled { <span class="badge">"Cancelled"</span> }
+    if row.is_uncounted() { <span class="muted">"Not counted"</span> }
+  </span>
 }
 
 view Amount(amount: Usd?) {

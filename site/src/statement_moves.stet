@@ -32,7 +32,7 @@ table situation(phase: Phase, side: Side) -> Str {
   :counting  | :company => "The house can send you a statement when it has counted every show."
   :sent      | :house   => "The company hasn't answered your statement of these counts."
   :sent      | :company => "The house has sent you these counts as a statement. Are they right?"
-  :disputed  | :house   => "The company disputed your statement. Send another, changed or not."
+  :disputed  | :house   => "The company disputed your statement, and is waiting for another."
   :disputed  | :company => "You disputed the statement. The house can send another."
   :confirmed | :house   => "The company confirmed these counts, so they're final."
   :confirmed | :company => "You confirmed these counts, so they're final."
