@@ -120,7 +120,7 @@ pub fn booking_of(db: State, opened: OpenedTalks) -> Booking? {
 
 // Everyone may know whether a run is booked. A rival is refused before it can learn any more.
 fn booking(db: State, user: User, run_id: Str) -> Booking {
-  company_id = db.bookings.get(run_id) else fail calls.invalid("This run isn't booked.")
+  company_id = db.bookings.get(run_id) else fail calls.not_found("This run isn't booked.")
   opened = talks_with(db, user, run_id, company_id)
   if opened.company_id != company_id { panic("a company owns its talks") }
   booking_of(db, opened) else panic("a run is booked by an accepted offer")

@@ -1,14 +1,17 @@
+import calls { Seen }
 import server/access_test { Customer }
-import server/scenarios { anonymous }
+import server/scenarios { TestClient, anonymous }
 import server/two_worlds
+import ../share/settlement { Show, Totals }
 import ./account { joined, signed_in }
 import ./examples { door_split, flat_rent, mixed, sold, spring, tonight }
+import ./ledger { Statement, Verdict }
 import ./main { play }
 import ./offers { Table, bid, first_offer, proposing }
 import ./people { invited }
 import ./roles { Role }
 import ./runs
-import ./settlements { answering, recording, sending }
+import ./settlements { answering, booked, paying, recording, sending }
 import ./talks { Answer }
 import ./negotiations
 
@@ -39,6 +42,7 @@ test "only staff can tell what a member's email address is" with scenarios {
       () => admin.post_call(Server.people.invite("Ann", "ann@example.com", :company)),
       () => admin.post_call(Server.people.invite("Ann", "amy@example.com", :company)),
     )
+    try_to_settle(bo, "no-such-run")
   })
 }
 
@@ -55,6 +59,7 @@ test "a company can't tell what a rival offered, or what the house replied" with
       () => sender.post_call(ann.countering(door_split, note: "Half each")),
       () => sender.post_call(ann.countering(mixed, note: "Some of both")),
     )
+    try_to_settle(bo.company, ann.run_id)
   })
 }
 
@@ -71,6 +76,7 @@ test "a company can't tell on what terms a rival booked the run" with scenarios 
     )
 
     ann.house.send(ann.answering(:accepted))
+    try_to_settle(bo.company, ann.run_id)
   })
 }
 
@@ -85,6 +91,7 @@ test "a company can't tell which rival booked the run" with scenarios {
       () => ann.house.post_call(ann.answering(:accepted)),
       () => ann.house.post_call(bo.answering(:accepted)),
     )
+    try_to_settle(cy.company, ann.run_id)
   })
 }
 
@@ -99,6 +106,7 @@ test "a company can't tell whether a rival has made an offer" with scenarios {
       () => ann.post_call(proposing(ann, run_id, mixed)),
     )
     bo.send(proposing(bo, run_id, mixed))
+    try_to_settle(bo, run_id)
   })
 }
 
@@ -116,6 +124,44 @@ test "a company can't tell whether a rival is disabled" with scenarios {
       outsiders: [bo.company],
       () => ann.house.post_call(disabling),
     )
+    try_to_settle(bo.company, ann.run_id)
+  })
+}
+
+// Tries each move in a settlement, with arguments that fit `tonight` once it has sold 40 tickets.
+fn try_to_settle(outsider: TestClient, run_id: Str) {
+  totals = Totals { income: 800, house: 300, company: 500 }
+  statement = Seen.of(Statement { number: 1, revision: 1, totals })
+  for move in [
+    Server.settlements.record_show(run_id, Seen.of(Show { number: 1 }), sold(40)),
+    Server.settlements.record_payment(run_id, :company, 500),
+    Server.settlements.void_payment(run_id, 1),
+    Server.settlements.send_statement(run_id, statement),
+    Server.settlements.answer(run_id, statement, :confirmed),
+  ] {
+    expect outsider.send(move) fails _
+  }
+}
+
+test "a company can't tell whether a rival's settlement has begun, or how far it has got"
+    with scenarios {
+  set_time_limit(5m)
+  verdict = each<Verdict?>(none, :confirmed, :disputed("A secret note"))
+  two_worlds.run(play, worlds => {
+    (ann, bo) = booked(listing: tonight())
+    cy = joined("cy")
+    _ = worlds.secretly(
+      owner: ann.house,
+      outsiders: [copy bo.company, copy cy, anonymous()],
+      () => {
+        ann.house.send(recording(ann, 1, sold(40)))
+        ann.house.send(sending(ann))
+        if verdict is some(given) { ann.company.send(answering(ann, given)) }
+        ann.house.post_call(paying(ann, :house, 500))
+      },
+    )
+
+    for outsider in [bo.company, cy] { try_to_settle(outsider, ann.run_id) }
   })
 }
 
@@ -165,14 +211,12 @@ fn set_up_users(name: Str) -> Customer {
     admin.send(Server.people.set_role(invited("{role.name}-{number}").1, role))
   }
 
-  booked = Table { ..talks, run_id: admin.send(Server.runs.post(tonight())) }
-  user.send(proposing(user, booked.run_id, mixed))
-  admin.send(booked.answering(:accepted))
-  admin.send(recording(booked, 1, sold(40)))
-  admin.send(Server.settlements.record_payment(booked.run_id, :company, 500))
-  admin.send(sending(booked))
-  user.send(answering(booked, :disputed("A complaint from {name}")))
-  admin.send(sending(booked))
+  won = Table { ..talks, run_id: admin.send(Server.runs.post(tonight())) }
+  user.send(proposing(user, won.run_id, mixed))
+  admin.send(won.answering(:accepted))
+  admin.send(paying(won, :company, 500))
+  admin.send(recording(won, 1, sold(40)))
+  admin.send(sending(won))
 
   _ = admin.send(Server.runs.post(spring()))  // This one has no offer, so it can be edited.
   Customer {
