@@ -1,7 +1,7 @@
 // Who may see and do what. Queries and mutations get their rows from these functions, and don't
 // test the user themselves. The exports that only the house may call take `Staff`.
 import calls
-import server/backend { Tx, User }
+import server/backend { Staff, Tx, User }
 import server/members { Members }
 import server/private_rows { Private }
 import ../share/deal { Deal, Side }
@@ -126,7 +126,10 @@ fn booking(db: State, user: User, run_id: Str) -> Booking {
   booking_of(db, opened) else panic("a run is booked by an accepted offer")
 }
 
-pub fn booking_for_house(db: State, user: User, run_id: Str) -> Booking {
+pub fn booking_for_house(db: State, staff: Staff, tx: Tx, run_id: Str) -> Booking {
+  // The rules go by `tx.user_id`, and a proof doesn't know that this is the same person.
+  user = User.of_staff(staff)
+  if user.id != tx.user_id { panic("a change is made for its caller") }
   found = booking(db, user, run_id)
   if found.side is not :house { fail calls.forbidden("Only the house keeps the settlement.") }
   found

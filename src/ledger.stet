@@ -45,11 +45,18 @@ pub fn Ledger.show(self, number: Int) -> Show? {
 }
 
 pub fn Ledger.payment(self, number: Int) -> Payment? {
-  if 1 <= number <= @payments.size { @payments[number - 1] } else { none }
+  if not (1 <= number <= @payments.size) { return none }
+  if @payments[number - 1].number != number { panic("payments are numbered in order") }
+  @payments[number - 1]
 }
 
 // The statement that's unanswered, or else the one that could be sent now.
 pub fn Ledger.statement(self, deal: Deal, room: Room) -> Statement? {
+  // The rules and the exports both call this, so only these claims would notice a mistake in it.
+  claim (result is none)
+    == (@phase is :confirmed or any show in @shows { show.outcome is :uncounted })
+  claim if @phase is :sent and result is some(waiting) { waiting.number == @statement_count }
+
   if @phase is :confirmed or @shows.any(show => show.outcome is :uncounted) { return none }
   Statement {
     number: if @phase is :sent { @statement_count } else { @statement_count + 1 },
@@ -96,6 +103,59 @@ pub fn Ledger.plus(self, entry: Entry) -> Ledger {
 
 // Whether `side` can turn `before` into `after` by one entry.
 pub fn is_fair_entry(before: Ledger, after: Ledger, side: Side, deal: Deal, room: Room) -> Bool {
+  // Nothing in the history is rewritten or erased.
+  claim if result {
+    after.history.size == before.history.size + 1
+      and after.history[..before.history.size] == before.history
+  }
+
+  // Confirmed counts never change, and nor do those of a statement that can still be answered.
+  claim if result and before.phase is :confirmed { after.phase is :confirmed }
+  claim if result and after.phase is :confirmed | :sent { after.shows == before.shows }
+
+  // All that the company can do is to answer a statement, once, and the house can't do that.
+  claim if result {
+    (side is :company) == (after.phase != before.phase and after.phase is :confirmed | :disputed)
+  }
+
+  claim if result and side is :company {
+    before.phase is :sent and (after.shows, after.payments) == (before.shows, before.payments)
+  }
+
+  // Each statement has a number of its own, leaves out no show, and has the shows' true totals.
+  spec is_sending = after.phase is :sent and before.phase is not :sent
+  claim if result {
+    after.statement_count == before.statement_count + (if is_sending { 1 } else { 0 })
+  }
+
+  claim if result and is_sending {
+    after.history.last()?.act is some(:statement(sent))
+      and sent.number == after.statement_count
+      and sent.totals == settlement.totals(before.shows, deal, room)
+      and every show in before.shows { show.outcome is not :uncounted }
+  }
+
+  // A show isn't added or removed, or given more tickets than there are seats.
+  claim if result {
+    after.shows.size == before.shows.size and every i in 0..after.shows.size {
+      if after.shows[i] != before.shows[i] and after.shows[i].outcome is :counted(sales) {
+        sales.by_house + sales.by_company <= room.seats
+      }
+    }
+  }
+
+  // All that can happen to a payment is to be voided, and no payment changes a show or a statement.
+  claim if result {
+    after.payments.size >= before.payments.size and every i in 0..before.payments.size {
+      after.payments[i] == before.payments[i]
+        or after.payments[i] == Payment { ..before.payments[i], is_void: true }
+    }
+  }
+
+  claim if result and after.payments != before.payments {
+    (after.shows, after.phase) == (before.shows, before.phase)
+  }
+
   entry = after.history.last() else return false
   before.allows(side, entry.act, deal, room) and after == before.plus(entry)
 }

@@ -172,7 +172,13 @@ fn shown(
     is_disabled: is_disabled,
   )
 
-  settlement = access.booking_of(db, opened).map(it => settlements.shown(db, it, zone, now))
+  settlement: Settlement? = if access.booking_of(db, opened) is some(booking) {
+    authors = booking.ledger.history.map(entry => account.name_of(db, entry.author_id))
+    settlements.shown(booking, authors, zone, now)
+  } else {
+    none
+  }
+
   Negotiation { summary, offers, may_answer, next_offer, settlement }
 }
 

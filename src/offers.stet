@@ -83,6 +83,15 @@ export mutation counter(
       and saved_talks(old db, key) is some(was)
       and talks.sent_by(was, side) < 50)
 
+  // It's a move that `State.rules` allows, signed and dated.
+  claim if succeeds {
+    side_that_may_move(old db, user, seen.value, old tx.now) is some(side)
+      and saved_talks(old db, key) is some(was)
+      and saved_talks(db, key) is some(saved)
+      and talks.is_fair_move(was, saved, side)
+      and saved.latest.records_move(user.id, old tx.now)
+  }
+
   // The other side is told once, or not at all if this is a revision.
   claim if succeeds {
     saved_talks(old db, key) is some(was)

@@ -1,20 +1,24 @@
-// Proves that what a company is sent doesn't depend on its rivals' talks. Each function calls one
-// export in two worlds that differ only by a secret, and claims that the reply or the refusal is
-// the same. Nothing calls this code. Add a function for each new export about runs or offers.
+// Proves that what a company is sent doesn't depend on its rivals' talks or settlements. Each
+// function calls one export in two worlds that differ only by a secret, and claims that the reply
+// or the refusal is the same. Nothing calls this code. Add a function for each new export about
+// runs or offers that a company can call.
 //
 // A proof can't follow an index into two worlds, so `negotiations.list_in` has a claim of its own.
 import calls { Seen }
 import server/backend { Now, ServerZone, Tx, User }
 import server/members { Members }
 import server/private_rows { Private }
+import ./ledger { Ledger, Statement, Verdict }
 import ./negotiations { Position }
 import ./offers { Proposal }
 import ./runs { Run }
+import ./settlements
 import ./state { State }
 import ./talks { Answer, Talks }
 
-// Two versions of a rival's talks for a run, where none means that it has made no offer.
-pub data Secret { run_id: Text, rival_id: Text, talks: [Talks?; 2] }
+// Two versions of a rival's talks for a run and of their settlement, where none means that it has
+// made no offer, or that nothing has been recorded.
+pub data Secret { run_id: Text, rival_id: Text, talks: [Talks?; 2], ledgers: [Ledger?; 2] }
 
 // This doesn't call `roles` or `access`, or a mistake there would change the rule with the code.
 fn Secret.is_kept_from(self, user: User) -> Bool { user.role < 1 and user.id != @rival_id }
@@ -32,6 +36,12 @@ fn Secret.put(self, edit db: State, world: World) {
     db.talks.put(key, Private(@rival_id, row))
   } else {
     db.talks.remove(key)
+  }
+
+  if @ledgers[world] is some(row) {
+    db.ledgers.put(key, Private(@rival_id, row))
+  } else {
+    db.ledgers.remove(key)
   }
 }
 
@@ -189,5 +199,24 @@ pub fn answer_keeps_secret(
   secret.split(edit one, edit other)
   first = outcome(() => offers.answer(user, edit one.db, edit one.tx, seen, given))
   second = outcome(() => offers.answer(user, edit other.db, edit other.tx, seen, given))
+  proof_only(identical(first, second))
+}
+
+pub fn verdict_keeps_secret(
+  edit one: Change,
+  edit other: Change,
+  user: User,
+  run_id: Text,
+  seen: Seen<Statement>,
+  verdict: Verdict,
+  secret: Secret,
+) -> ProofOnly<Bool> fails nothing {
+  claim result
+
+  if not secret.is_kept_from(user) { return proof_only(true) }
+  secret.split(edit one, edit other)
+  first = outcome(() => settlements.answer(user, edit one.db, edit one.tx, run_id, seen, verdict))
+  second =
+    outcome(() => settlements.answer(user, edit other.db, edit other.tx, run_id, seen, verdict))
   proof_only(identical(first, second))
 }

@@ -6,8 +6,8 @@ import ../share/deal { Side }
 import ../share/listing { Listing }
 import ../share/settlement { Debt, Outcome, Payment, PaymentAmount, Show, Totals }
 import ./access { Booking }
-import ./account
-import ./ledger { Act, Phase, Statement, Verdict }
+import ./facts { is_enabled, recorded_for, saved_ledger, saved_statement, saved_talks }
+import ./ledger { Act, Ledger, Phase, Statement, Verdict }
 import ./notices { News }
 import ./state { State }
 
@@ -26,11 +26,12 @@ pub data Settlement {
   may_count: Bool,
 }
 
-pub fn shown(db: State, booking: Booking, zone: ServerZone, now: Moment) -> Settlement {
+// `authors` has the name for each entry in the history.
+pub fn shown(booking: Booking, authors: [Text], zone: ServerZone, now: Moment) -> Settlement {
   (saved, deal, room) = (booking.ledger, booking.deal, booking.listing.room)
   history = List.filled_by(saved.history.size, i => {
-    ledger.Entry { act, author_id, at } = saved.history[i]
-    Entry { number: i + 1, act, author: account.name_of(db, author_id), at }
+    ledger.Entry { act, at, .. } = saved.history[i]
+    Entry { number: i + 1, act, author: authors[i], at }
   })
 
   Settlement {
@@ -57,7 +58,27 @@ export mutation record_show(
   seen: Seen<Show>,
   outcome: Outcome,
 ) {
-  booking = access.booking_for_house(db, User.of_staff(staff), run_id)
+  // The rules would all hold if every move were refused, so each says exactly when it isn't.
+  claim succeeds
+    == (kept_by(staff, old db, run_id) is some(was)
+      and (old db).runs.row(run_id)?.listing is some(listing)
+      and zone.start_of_day(listing.opens) <= old tx.now
+      and was.phase is not :confirmed
+      and was.shows.get(seen.value.number - 1) == seen.value
+      and outcome != seen.value.outcome
+      and if outcome is :counted(sales) { sales.by_house + sales.by_company <= listing.room.seats })
+
+  claim if succeeds {
+    saved_ledger(old db, run_id) is some(was)
+      and saved_ledger(db, run_id) is some(saved)
+      and adds_one_entry(:house, old db, db, tx, run_id)
+      and saved.shows.size == was.shows.size
+      and every i, show in saved.shows {
+        show.outcome == if i + 1 == seen.value.number { outcome } else { was.shows[i].outcome }
+      }
+  }
+
+  booking = access.booking_for_house(db, staff, tx, run_id)
   check_is_unconfirmed(booking)
   if not has_opened(booking.listing, zone, tx.now) {
     fail calls.invalid("Shows can't be recorded until the run's opening day.")
@@ -86,14 +107,28 @@ export mutation record_payment(
   payer: Side,
   amount: PaymentAmount,
 ) {
-  booking = access.booking_for_house(db, User.of_staff(staff), run_id)
+  claim succeeds == (kept_by(staff, old db, run_id) is not none)
+  claim if succeeds {
+    saved_ledger(old db, run_id) is some(was)
+      and saved_ledger(db, run_id)?.payments
+        == was.payments + [Payment { number: was.payments.size + 1, payer, amount }]
+      and adds_one_entry(:house, old db, db, tx, run_id)
+  }
+
+  booking = access.booking_for_house(db, staff, tx, run_id)
   number = booking.ledger.payments.size + 1
   record(edit db, tx, booking, :payment(Payment { number, payer, amount }))
 }
 
 // Voiding is all that can change a payment, so its number says what the person saw.
 export mutation void_payment(staff: Staff, edit db: State, edit tx: Tx, run_id: Text, number: Int) {
-  booking = access.booking_for_house(db, User.of_staff(staff), run_id)
+  claim succeeds == (kept_by(staff, old db, run_id)?.payments.get(number - 1)?.is_void == false)
+  claim if succeeds {
+    saved_ledger(db, run_id)?.payments.get(number - 1)?.is_void == true
+      and adds_one_entry(:house, old db, db, tx, run_id)
+  }
+
+  booking = access.booking_for_house(db, staff, tx, run_id)
   paid = booking.ledger.payment(number) else fail calls.invalid("There's no such payment.")
   if paid.is_void { fail calls.invalid("That payment is already void.") }
   record(edit db, tx, booking, :void(paid))
@@ -106,7 +141,19 @@ export mutation send_statement(
   run_id: Text,
   seen: Seen<Statement>,
 ) {
-  booking = access.booking_for_house(db, User.of_staff(staff), run_id)
+  claim succeeds
+    == (kept_by(staff, old db, run_id)?.phase is some(:counting | :disputed)
+      and saved_statement(old db, run_id) == seen.value
+      and (old db).bookings.row(run_id) is some(company_id)
+      and is_enabled(old tx, company_id))
+
+  claim if succeeds {
+    saved_ledger(db, run_id)?.phase == some(:sent)
+      and adds_one_entry(:house, old db, db, tx, run_id)
+      and notices.tell.calls.size == 1
+  }
+
+  booking = access.booking_for_house(db, staff, tx, run_id)
   check_is_unconfirmed(booking)
   if booking.ledger.phase is :sent {
     fail calls.invalid("A statement is already waiting for the company's answer.")
@@ -136,6 +183,21 @@ export mutation answer(
   seen: Seen<Statement>,
   verdict: Verdict,
 ) {
+  // Only the booked company answers, and only the unanswered statement that it saw.
+  claim succeeds
+    == (user.role < 1
+      and (old db).bookings.row(run_id) == user.id
+      and saved_ledger(old db, run_id)?.phase == some(:sent)
+      and saved_statement(old db, run_id) == seen.value)
+
+  claim if succeeds {
+    saved_ledger(db, run_id) is some(saved)
+      and saved.history.last()?.act == some(:answer(seen.value, verdict))
+      and (saved.phase is :confirmed) == (verdict is :confirmed)
+      and adds_one_entry(:company, old db, db, tx, run_id)
+      and notices.tell.calls.size == 1
+  }
+
   booking = access.booking_for_company(db, user, run_id)
   match booking.ledger.phase {
     :sent => {}
@@ -149,6 +211,30 @@ export mutation answer(
   record(edit db, tx, booking, :answer(statement, verdict))
   news: News = if verdict is :confirmed { :statement_confirmed } else { :statement_disputed }
   notices.tell(edit tx, :house, news, run_id, booking.company_id)
+}
+
+// A booked run's settlement, unless it's this very person who booked it.
+spec fn kept_by(staff: Staff, db: State, run_id: Text) -> Ledger? {
+  user = User.of_staff(staff)
+  if user.role < 1 or db.bookings.row(run_id) == user.id { return none }
+  saved_ledger(db, run_id)
+}
+
+// A move adds one entry that `State.rules` allows, signed and dated. It leaves no trace in another
+// settlement, or in anything that a rival can read.
+spec fn adds_one_entry(side: Side, before: State, after: State, tx: Tx, run_id: Text) -> Bool {
+  before.bookings.row(run_id) is some(company_id)
+    and (side is :company or tx.user_id != company_id)
+    and before.runs.row(run_id) is some(run)
+    and saved_talks(before, (run_id, company_id)) is some(agreed)
+    and saved_ledger(before, run_id) is some(was)
+    and recorded_for(after, (run_id, company_id)) is some(saved)
+    and ledger.is_fair_entry(was, saved, side, agreed.latest.deal, run.listing.room)
+    and saved.history.last() is some(entry)
+    and (entry.author_id, entry.at) == (tx.user_id, tx.now)
+    and (entry.act is not :statement(_) or is_enabled(tx, company_id))
+    and after.ledgers.differs_only_at(before.ledgers, (run_id, company_id))
+    and identical(after, State { ..before, ledgers: after.ledgers })
 }
 
 const taken_back =

@@ -132,6 +132,11 @@ pub fn is_fair_move(before: Talks?, after: Talks, side: Side) -> Bool {
     if was.latest.allows(side, given) and after == Talks { ..was, latest: answered } { result }
   }
 
+  // Nor is a side's own new offer, if it keeps all the earlier ones.
+  claim if before is some(was) and after.latest.side == side and after.latest.answer is none {
+    if after.earlier == was.earlier + [was.latest] { result }
+  }
+
   is_own_new_offer = after.latest.side == side and after.latest.answer is none
   previous = before else return is_own_new_offer and side is :company and after.earlier.is_empty()
   if is_own_new_offer { return after.earlier == previous.earlier + [previous.latest] }
