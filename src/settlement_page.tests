@@ -150,7 +150,10 @@ test "of two people who have a show open, the second to save is refused until th
 
     expect settlement_of(ann).shows[0].outcome == sold(39, by_company: 20)
     second.click("Close")
-    count(second, 1, 38, by_company: 20)
+    second.click("Correct show 1")
+    expect second.value("Sold by the house") == "39"
+    second.type("Sold by the house", "38")
+    second.click("Save")
     expect settlement_of(ann).shows[0].outcome == sold(38, by_company: 20)
   })
 }

@@ -134,6 +134,15 @@ test "the house is told why a disabled company can't be sent a statement" {
   })
 }
 
+test "pressing things at random breaks neither side's settlement" {
+  set_time_limit(2m)
+  play(() => {
+    ann = stated().0
+    ann.house.send(paying(ann, :company, 500))
+    (if each(true, false) { company_tab(ann) } else { house_tab(ann) }).run_random_steps(60)
+  })
+}
+
 // ## History
 
 fn history(tab: BrowserTab, column: Int) -> List<Text> {
