@@ -2,6 +2,8 @@
 
 A small playhouse's offer board. The house posts open runs, and companies offer a flat rent, a share of ticket income and a minimum. The two sides trade counteroffers until one accepts. As you type, a chart shows what each side would earn from an empty room to a full one, and marks the audience sizes at which the new terms beat the last ones. The house can also chart every company's offer side by side.
 
+Once a run is booked, the house records each show's ticket sales and any payments, and both sides see who owes whom. The house then sends the counts as a statement, which the company confirms or disputes.
+
 NOTES.md has the rules, and the questions that the brief left open.
 
 ## Starting it
@@ -14,55 +16,66 @@ Anyone can join as a company, unless share/joining.stet says otherwise. Admins i
 ## What's proved
 `stet prove` shows all of these. The proofs take the word of Stet's store, sign-in, time zones and page runtime, and say nothing of a call that panics.
 
-**The money,** for every deal, room and audience size (share/deal.stet and share/comparison.stet):
+**The money,** for every deal, room and audience size (share/deal.stet, comparison.stet and settlement.stet):
 - The two sides' amounts add up to the ticket income, to the cent, even when the company's is negative.
 - The house gets its rent plus its percentage, or its minimum if that's more. Selling another ticket never leaves either side worse off.
 - The ranges that are worked out for the chart cover every audience size once, and name a side exactly where the newer deal pays it more. So do the ranges for which company's offer pays the house most.
+- A settlement's totals are the sums of its counted shows, each split as the chart splits it, and the two sides' add up to the ticket income. Paying what's owed leaves each side with exactly its total, given the tickets that it sold and the payments that aren't void.
+- The test for whether an offer pays the house nothing is true exactly when no audience size pays it a cent.
 
-**Every change that the server can save** (src/state.stet and src/talks.stet). These are also checked at each save, but not on rows that an older release saved.
+**Every change that the server can save** (src/state.stet, talks.stet and ledger.stet). These are also checked at each save, but not on rows that an older release saved.
 - Only the side that received the latest offer accepts or declines it, and only the side that made it withdraws it. An offer that was replaced, declined or withdrawn is never accepted.
 - Nobody makes an offer for the other side or for another company, and no offer is rewritten or erased. Each is saved with who sent it and when, and an answer with the time that it was given.
 - A run is booked at most once, only by an accepted offer, and for good. Nothing is offered or answered once it's booked, taken down or past its deadline.
 - A run is never booked for a company that's disabled at that moment.
 - No move by one side changes how many offers the other has sent.
 - Only the house posts or changes a run, and its listing never changes once it has an offer.
+- A settlement is only for the company that booked the run. Each change adds one entry to its history, with who made it and when, and none is rewritten or erased.
+- Only that company confirms or disputes a statement, only while it's unanswered, and it can change no show or payment. Confirmed counts never change, and changing a show leaves no statement to answer.
+- A statement has the true totals of every show, and is never sent to a disabled company. A show is never given more tickets than there are seats.
+- All that can happen to a payment is to be voided. Neither changes a show, or how a statement stands.
 
-**Today's mutations** (src/offers.stet, src/runs.stet and src/people.stet). A new one needs claims of its own.
+**Today's mutations** (src/offers.stet, settlements.stet, runs.stet and people.stet). A new one needs claims of its own.
 - An offer or an answer is refused exactly when the rules say so, which includes any reply to an offer that has since changed, an offer from a side that has sent 50, and an offer or an acceptance while the company is disabled. Otherwise it's saved as the server received it, and changes no other negotiation, no run and no name.
 - Any offer after the first is announced once, unless it replaces that side's own unanswered offer, or one that it withdrew less than an hour before. So until the other side moves, an offer that's announced comes at least an hour after the one before, if the clock isn't set back. That announcing one sends each person on the other side one mail is only tested.
+- A count, a payment, a void, a statement or its answer is refused exactly when the rules say so. That includes a count before opening day, a change to a show that isn't as it was seen, and an answer to any statement but the unanswered one. Otherwise it's saved as the server received it, and changes nothing outside that settlement. That a show which was changed and changed back is noticed is only tested.
+- Each statement and each answer is announced once. Who is mailed is only tested.
 - A run is posted as the server received it. Its deadline, after an edit too, is the end of its opening day in the server's time zone, for any year before 9998. That an edit or a takedown takes effect is only tested.
 - Changing someone's role never puts a company that has made an offer in the house, and nobody who is in the house by then can make a first offer. That inviting its address can't do so either is only tested.
 
 **Privacy** (src/access.stet and src/privacy.stet):
-- A query or a mutation can look inside saved offers only through `access.open`, which opens them for nobody but their company and the house.
-- Whatever a rival has offered or been offered, and whether or not it has, a company gets the same reply or refusal when it reads the board, a run or a negotiation, or makes an offer or an answer. That covers only the exports that privacy.stet lists, and not how long they take.
+- A query or a mutation can look inside saved offers or settlements only through `access.open`, which opens them for nobody but their company and the house.
+- Whatever a rival has offered or been offered, whatever is in its settlement, and whether or not there's either, a company gets the same reply or refusal when it reads the board, a run or a negotiation, makes an offer, or answers an offer or a statement. That covers only the exports that privacy.stet lists, and not how long they take.
 - What a company reads of a negotiation doesn't depend on whether anyone else is disabled.
 - A company's list of negotiations has only its own, each with its own latest terms.
 
 **The page** (site/src/words.stet, app.stet, negotiation_screen.stet and scale.stet):
 - The functions that write an amount or a percentage give the browser its exact value, and ask for every decimal that it needs. The sentence for a deal gives each of its terms with that term's own amount.
 - The two deals that are picked for a negotiation's chart are the draft, the chosen offer or else the latest, and the one before it. The vertical axis reaches every amount that it's given, and zero.
-- No screen sends an answer, or takes a run down, without a yes in a dialog. That it sends the answer that was pressed, for the offer that the dialog described, is only tested.
+- No screen answers an offer, confirms a statement, voids a payment or takes a run down without a yes in a dialog. That it sends the answer that was pressed, for the offer or statement that the dialog described, is only tested.
 
 ## What's only checked at run time
 - That only the house sets someone else's name, at each save.
-- The limits on amounts, seats and text, as each request is read.
+- The limits on amounts, seats, counts and text, as each request is read.
+- That the person who keeps a settlement is the one whom the change is saved for, at each call.
 
 ## What's only tested
-- That each screen puts the right figure in the right place, the digits that the browser writes, and the chart's lines and shading. The tests read these back, for losses, odd cents and generated deals too. They also check that a form sends what was typed.
+- That each screen puts the right figure in the right place, the digits that the browser writes, and the chart's lines, shading and marks. The tests read these back, for losses, odd cents and generated deals too. They also check that a form sends what was typed.
 - That each side is shown its history, its turn and its lists as they were saved. Generated moves are played on the server and on a plain model (src/model.tests).
+- That each side is shown its settlement's own figures and history, the right status, and what's waiting for it. src/settlement_model.tests plays generated moves against a model of that.
+- That the offer form asks before it offers nothing, and has both sides' amounts in view on a phone.
 - That a disabled company's offers are marked, and left out of the house's counts and chart.
 - That buttons, dialogs, sentences and mail promise another offer only to a side that can send one.
 - The rest of privacy: which rival booked a run, the order and the other details of a company's list, and the exports for accounts. The tests play a scene twice with different secrets, and compare all that the rival is sent. They can't call the export that resets a password, which reads no offers.
 - Two people acting at once, lost replies, crashes and restarts.
 - Accounts, invitations and the rest of roles.
-- Who is mailed, and that no mail or log has terms or notes in it.
+- Who is mailed, and that no mail or log has terms, counts, amounts or notes in it.
 - That a name or a title can't add lines to a mail, or reverse the terms that are being accepted.
-- That the longest names and titles leave every column in view. Chromium tries that at seven widths, from 390 to 1,280 pixels.
+- That the longest names, titles and notes, and the largest settlement, leave every column in view. Chromium tries that at seven widths, from 390 to 1,280 pixels.
 
 ## The code
 - share/ has the arithmetic and the types that both sides use.
-- src/ is the server. Start at state.stet and talks.stet for the data and its rules, and access.stet for who may see what. facts.stet and privacy.stet are only for proofs. The files that end in _page.tests try the screens.
+- src/ is the server. Start at state.stet, talks.stet and ledger.stet for the data and its rules, and access.stet for who may see what. facts.stet and privacy.stet are only for proofs. The files that end in _page.tests try the screens.
 - site/ is the page, which starts in site/src/app.stet. Its tables, dialogs, toasts, icons, avatars and relative times are Stet's own parts. Stet has none for charts, so chart.stet draws them.
 
 After changing a saved type, run `stet accept` and commit what it writes.
