@@ -76,7 +76,7 @@ Anyone can join as a company, unless share/joining.stet says otherwise. Admins i
 ## The code
 - share/ has the arithmetic and the types that both sides use.
 - src/ is the server. Start at state.stet, talks.stet and ledger.stet for the data and its rules, and access.stet for who may see what. facts.stet and privacy.stet are only for proofs. The files that end in _page.tests try the screens.
-- site/ is the page, which starts in site/src/app.stet. Its tables, dialogs, toasts, icons, avatars and relative times are Stet's own parts. Stet has none for charts, so chart.stet draws them.
+- site/ is the page, which starts in site/src/app.stet. Its tables, dialogs, toasts, icons, avatars and relative times are Stet's own parts. Stet has none for charts, so chart.stet draws them. Shows are counted in a dialog, and not in data_table's grid, since a show's two counts are checked and saved together, and it may be cancelled instead.
 
 After changing a saved type, run `stet accept` and commit what it writes.
 

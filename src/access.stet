@@ -6,7 +6,7 @@ import server/members { Members }
 import server/private_rows { Private }
 import ../share/deal { Deal, Side }
 import ../share/listing { Listing }
-import ./facts { saved_talks }
+import ./facts { saved_ledger, saved_talks }
 import ./ledger { Ledger }
 import ./roles
 import ./state { Run, State }
@@ -120,6 +120,11 @@ pub fn booking_of(db: State, opened: OpenedTalks) -> Booking? {
 
 // Everyone may know whether a run is booked. A rival is refused before it can learn any more.
 fn booking(db: State, user: User, run_id: Str) -> Booking {
+  claim succeeds == (side_in(db, user, run_id) is not none)
+  claim if succeeds {
+    side_in(db, user, run_id) == result.side and is_as_saved(result, db, run_id)
+  }
+
   company_id = db.bookings.get(run_id) else fail calls.not_found("This run isn't booked.")
   opened = talks_with(db, user, run_id, company_id)
   if opened.company_id != company_id { panic("a company owns its talks") }
@@ -127,6 +132,11 @@ fn booking(db: State, user: User, run_id: Str) -> Booking {
 }
 
 pub fn booking_for_house(db: State, staff: Staff, tx: Tx, run_id: Str) -> Booking {
+  claim succeeds == (side_in(db, User.of_staff(staff), run_id) == some(:house))
+  claim if succeeds {
+    result.company_id != tx.user_id and is_as_saved(result, db, run_id)
+  }
+
   // The rules go by `tx.user_id`, and a proof doesn't know that this is the same person.
   user = User.of_staff(staff)
   if user.id != tx.user_id { panic("a change is made for its caller") }
@@ -136,12 +146,30 @@ pub fn booking_for_house(db: State, staff: Staff, tx: Tx, run_id: Str) -> Bookin
 }
 
 pub fn booking_for_company(db: State, user: User, run_id: Str) -> Booking {
+  claim succeeds == (side_in(db, user, run_id) == some(:company))
+  claim if succeeds { is_as_saved(result, db, run_id) }
+
   found = booking(db, user, run_id)
   if found.side is not :company {
     fail calls.forbidden("Only the company can answer a statement.")
   }
 
   found
+}
+
+// The side that the user takes in a run's settlement, if it has one.
+spec fn side_in(db: State, user: User, run_id: Text) -> Side? {
+  if saved_ledger(db, run_id) is none { return none }
+  talks.side_of(user.id, user.role, try db.bookings.row(run_id))
+}
+
+spec fn is_as_saved(found: Booking, db: State, run_id: Text) -> Bool {
+  found.run_id == run_id
+    and db.bookings.row(run_id) == found.company_id
+    and db.runs.row(run_id)?.listing == found.listing
+    and saved_talks(db, (run_id, found.company_id))?.latest.deal == found.deal
+    and saved_ledger(db, run_id) is some(saved)
+    and identical(saved, found.ledger)
 }
 
 // ## Checks

@@ -81,6 +81,8 @@ pub fn Ledger.allows(self, side: Side, act: Act, deal: Deal, room: Room) -> Bool
 
 // The ledger has to allow the entry's act.
 pub fn Ledger.plus(self, entry: Entry) -> Ledger {
+  claim result.history == @history + [entry]
+
   var next = copy self
   match entry.act {
     :show(was, now) => {
@@ -154,6 +156,11 @@ pub fn is_fair_entry(before: Ledger, after: Ledger, side: Side, deal: Deal, room
 
   claim if result and after.payments != before.payments {
     (after.shows, after.phase) == (before.shows, before.phase)
+  }
+
+  // Nor is an entry refused if it's allowed.
+  claim if after.history.last() is some(last) and before.allows(side, last.act, deal, room) {
+    if after == before.plus(last) { result }
   }
 
   entry = after.history.last() else return false

@@ -39,6 +39,10 @@ Notices is jobs.Queue {
 
 // Tells one side of a company's talks. For the house, that's each of its people.
 pub fn tell(edit tx: Tx, side: Side, news: News, run_id: Str, company_id: Str) {
+  // The rules look at these after a move has been announced.
+  claim (tx.user_id, tx.now) == (old tx.user_id, old tx.now)
+  claim identical(tx.members, old tx.members)
+
   recipients: List<Text> = match side {
     :company => [company_id]
     :house => tx.members.list().items.filter(it => roles.is_house(it.role)).map(it => it.id)

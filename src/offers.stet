@@ -83,13 +83,19 @@ export mutation counter(
       and saved_talks(old db, key) is some(was)
       and talks.sent_by(was, side) < 50)
 
-  // It's a move that `State.rules` allows, signed and dated.
+  // It's a move that `State.rules` allows. Their proofs need these two said separately.
   claim if succeeds {
     side_that_may_move(old db, user, seen.value, old tx.now) is some(side)
       and saved_talks(old db, key) is some(was)
       and saved_talks(db, key) is some(saved)
       and talks.is_fair_move(was, saved, side)
+  }
+
+  claim if succeeds {
+    db.talks.differs_only_at(old db.talks, key)
+      and saved_talks(db, key) is some(saved)
       and saved.latest.records_move(user.id, old tx.now)
+      and (tx.user_id, tx.now) == (old tx.user_id, old tx.now)
   }
 
   // The other side is told once, or not at all if this is a revision.

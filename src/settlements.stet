@@ -150,8 +150,9 @@ export mutation send_statement(
   claim if succeeds {
     saved_ledger(db, run_id)?.phase == some(:sent)
       and adds_one_entry(:house, old db, db, tx, run_id)
-      and notices.tell.calls.size == 1
   }
+
+  claim if succeeds { notices.tell.calls.size == 1 }
 
   booking = access.booking_for_house(db, staff, tx, run_id)
   check_is_unconfirmed(booking)
@@ -195,8 +196,9 @@ export mutation answer(
       and saved.history.last()?.act == some(:answer(seen.value, verdict))
       and (saved.phase is :confirmed) == (verdict is :confirmed)
       and adds_one_entry(:company, old db, db, tx, run_id)
-      and notices.tell.calls.size == 1
   }
+
+  claim if succeeds { notices.tell.calls.size == 1 }
 
   booking = access.booking_for_company(db, user, run_id)
   match booking.ledger.phase {

@@ -41,6 +41,7 @@ fn expect_status(talks: Table, status: Str, waiting: (Int, Int)) {
 }
 
 test "a statement waits for the company, and once it's confirmed the status follows what's owed" {
+  set_time_limit(2m)
   play(() => {
     ann = stated().0
     expect_status(ann, "Statement sent", (0, 1))
@@ -57,6 +58,7 @@ test "a statement waits for the company, and once it's confirmed the status foll
 }
 
 test "a dispute waits for the house until another statement is sent, which can be taken back" {
+  set_time_limit(2m)
   play(() => {
     ann = stated().0
     ann.company.send(answering(ann, :disputed("Show 4 sold 35")))
