@@ -1,7 +1,7 @@
 # Notes
 
 ## Open questions
-- **Should the house be able to cancel a show before opening day?** It can't. The ticket opens counts on that day and names cancelling in the same breath, so both wait. Only payments can be recorded earlier.
+- **Should a company's marker start from other companies' shows too?** The ticket reads that way, but it doesn't, since that would break rule 25. With only Ann's run counted, Bo would read her audiences off his own screen, and with more runs he could work out each new count from the change. So a company's start comes from the runs that it booked itself, and a newcomer starts at two thirds. The house's comes from every run, so the two sides of a negotiation may start at different sizes. To share the counts, rule 25 has to be relaxed first.
 
 ## Rules that must always hold
 The **house** is everyone with the role of staff or admin. Any other account is a **company**. A visitor who hasn't signed in sees no run and no offer.
@@ -48,6 +48,11 @@ Settling a booked run
 24. Nothing in a settlement's history is rewritten or erased. Each entry records who really made it, and when.
 25. No other company learns anything of a settlement, even whether one has begun.
 
+Where a chart starts
+
+26. The marker starts at the exact share of their seats that past shows sold, times this run's seats, rounded down. It's never outside the room.
+27. Where the marker starts changes no offer, no settlement, and no amount at any audience size.
+
 ## Other rules that a user would notice
 - Terms are for each performance, so a good night doesn't make up for a bad night's minimum.
 - The rent counts toward the minimum. The house gets the rent plus its percentage, or the minimum if that's more.
@@ -80,9 +85,14 @@ Settling a booked run
 - An account that has made an offer can't be made staff or admin, since it would then see its rivals' terms.
 - Someone who has left the house may bid once an admin has made them a company, though never in a negotiation where they spoke for the house. They see no rival's terms after that.
 
+### Where the marker starts
+- A past show is one that's counted, with its latest counts, confirmed or not, even if it sold nothing, is in the run that's on the screen, or its company is disabled. The house goes by all of them, and a company only by its own (rule 25).
+- A sentence by the slider says how many there were, and the percentage of their seats that they sold, rounded down. With none, the marker starts at two thirds of the seats, and there's no sentence.
+- The past shows are read as a screen opens. Until it's opened again, a new count changes neither the marker nor the sentence, even when a first offer turns that screen into a negotiation.
+
 ### Settling
 - Every booked run has a settlement, whenever it was booked. It's on the negotiation's screen, where the house keeps it and the booked company reads it.
-- From the start of opening day, in the server's time zone, the house records the tickets that each side sold for a show, or cancels it, in any order. It can correct or clear a show until a statement is confirmed.
+- From the start of opening day, in the server's time zone, the house records the tickets that each side sold for a show, or cancels it, in any order. Cancelling waits for that day too. It can correct or clear a show until a statement is confirmed.
 - A show that sold nothing still owes its rent or minimum, and a cancelled one owes nothing. The totals say how many shows are still to count.
 - A change to a show is refused if a colleague has changed that show since it was opened, even if they changed it back. So is one that changes nothing, which therefore takes back no statement.
 - Each side holds the money for the tickets that it sold. A payment is from $0.01 to $1,000,000, in either direction, at any time after booking, and may be more than is owed. A void one stays in view, counts for nothing, and can't be voided again.
@@ -94,3 +104,5 @@ Settling a booked run
 - Anything that's added to a settlement's history is that negotiation's "Last move".
 - The company is mailed for each statement, and the house for each answer. Counts, payments and taking a statement back send nothing.
 - The accepted deal's chart marks each audience size that a counted show had. A replaced offer's chart has no marks.
+- While any show is counted or cancelled, the chart below the settlement has no "over 8 shows" estimates, whichever offer it's of. A negotiation that lost the run has no settlement, and keeps them, or their going would tell a rival that one had begun (rule 25).
+- On a phone, a show that's uncounted or cancelled has no lines for its figures.
