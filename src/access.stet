@@ -118,6 +118,14 @@ pub fn booking_of(db: State, opened: OpenedTalks) -> Booking? {
   }
 }
 
+// The house has a part in every booking, and a company only in its own.
+pub fn all_bookings(db: State, user: User) -> List<Booking> {
+  db.bookings.all()
+    .map(row => (row.key(), row.value()))
+    .filter(key => roles.is_house(user.role) or key.1 == user.id)
+    .filter_map(key => booking_of(db, try find_talks(db, user, key.0, key.1)))
+}
+
 // Everyone may know whether a run is booked. A rival is refused before it can learn any more.
 fn booking(db: State, user: User, run_id: Str) -> Booking {
   claim succeeds == (side_in(db, user, run_id) is not none)

@@ -7,6 +7,7 @@ import ../share/listing { Listing, Room, Usd }
 import ../share/settlement { Outcome }
 import ../share/stage { Stage }
 import ./account { signed_in }
+import ./audiences
 import ./examples { sold, tonight }
 import ./ledger { Verdict }
 import ./main { play }
@@ -75,6 +76,18 @@ fn Model.figures(self) -> (Int, Int, Int) {
   }
 
   (income, house, house - held)
+}
+
+// The shows that are counted, their tickets and their seats.
+fn Model.drew(self) -> (Int, Int, Int) {
+  var shows = 0, tickets = 0
+  for show in @shows {
+    :counted(sales) = show else continue
+    shows += 1
+    tickets += sales.by_house + sales.by_company
+  }
+
+  (shows, tickets, 6 * shows)
 }
 
 fn Model.stage(self) -> Stage {
@@ -214,6 +227,9 @@ fn Scene.compare(self, model: Model) {
       } else {
         model.is_unanswered
       }
+
+    past = @ann.client(side).send(Server.audiences.past())
+    expect (past.shows, past.tickets, past.seats) == model.drew()
   }
 }
 
@@ -227,6 +243,7 @@ fn play_both(steps: [Step]) {
       scene.take(step, edit model)
       scene.compare(model)
       expect bo.now() == rival_saw and inbox("bo", since).is_empty()
+      expect bo.company.send(Server.audiences.past()).shows == 0
       expect inbox("ann", since).size == model.statements
       expect inbox("admin", since).map(line => line.contains("confirmed")) == model.answers
     }
