@@ -39,4 +39,5 @@ polyline.faint { stroke-width: 1.5; stroke-dasharray: 5 5 }
 .ticks span { position: absolute; translate: -50% }
 .audience-axis input { display: block; width: calc(100% + 1rem); max-width: none; margin: 0 -.5rem }
 .audience-axis p { display: flex; max-width: none; justify-content: space-between }
+.past-shows { max-width: none; margin: .3rem .6rem 0 var(--gutter); color: var(--muted-foreground); font-size: .82rem; text-align: center }
 .chart { print-color-adjust: exact }

@@ -1,6 +1,7 @@
 // A chart of amounts from an empty room to a full one, with a marker for one audience size. The SVG
 // stretches to fill its box, so the labels are HTML, which stays the same size on any screen.
 import ../../share/listing { Seats, Usd }
+import ../../share/turnout { Turnout }
 import ./scale { Scale }
 import ./words { dollars }
 
@@ -13,12 +14,14 @@ pub data Band { key first: Int, last: Int, tone: Int, label: Text }
 // An audience size that a show really had, and which shows had it.
 pub data Mark { key audience: Int, label: Text }
 
+// `past` is what the marker started from.
 pub view Chart(
   label: Str,
   seats: Seats,
   lines: List<Line>,
   bands: List<Band>,
   marks: List<Mark> = [],
+  past: Turnout,
   edit audience: Int,
 ) {
   live axis = Scale(lines.flat_map(line => line.amounts))
@@ -74,6 +77,7 @@ pub view Chart(
       <Marker lines={lines} axis={@axis} seats={seats} picked={@audience}/>
     </div>
     <AudienceAxis seats={seats} audience={edit @audience}/>
+    if words.past_shows(past) is some(sentence) { <p class="past-shows">{sentence}</p> }
   </div>
 }
 

@@ -4,6 +4,7 @@ import ../../share/comparison { Stretch }
 import ../../share/deal { Audience, Deal, Side, Split }
 import ../../share/listing { Performances, Room }
 import ../../share/settlement { Show }
+import ../../share/turnout { Turnout }
 import ./chart { Band, Chart, Line, Mark }
 import ./seat_table { SeatTable }
 import ./words { dollars }
@@ -11,15 +12,13 @@ import ./words { dollars }
 // A deal and what to call it in a sentence, such as "offer 2" or "your draft".
 pub data Named { name: Text, deal: Deal }
 
-// The audience size that's chosen until someone moves the chart's marker.
-pub fn usual_audience(room: Room) -> Int { room.seats * 2 / 3 }
-
 pub view Earnings(
   room: Room,
   performances: Performances,
   newest: Named,
   previous: Named?,
   shows: List<Show> = [],
+  past: Turnout = Turnout {},
   edit picked: Int,
 ) {
   var shows_table = false
@@ -39,6 +38,7 @@ pub view Earnings(
     lines={@lines}
     bands={@gains.map(band_for)}
     marks={marks_for(shows)}
+    past={past}
     audience={edit @picked}
   />
   <Readout

@@ -1,6 +1,7 @@
 // What a company sees of a run that it hasn't made an offer for.
 import calls
 import ../../share/deal { Deal }
+import ../../share/turnout { Turnout }
 import ../../src/offers
 import ../../src/runs { Run }
 import ./earnings { Earnings, Named }
@@ -8,10 +9,10 @@ import ./offer_form { OfferForm }
 
 const blank_deal = Deal { rent: 0, percent: 0, minimum: 0 }
 
-pub view FirstOffer(run: Run) {
+pub view FirstOffer(run: Run, past: Turnout) {
   live decision = calls.deciding_on(run)
   var drafted = blank_deal
-  var audience = earnings.usual_audience(run.listing.room)
+  var audience = past.start(run.listing.room)
 
   <div class="bargain">
     <div class="card stack offer-panel">
@@ -36,6 +37,7 @@ pub view FirstOffer(run: Run) {
         performances={run.listing.performances}
         newest={Named { name: "your draft", deal: @drafted }}
         previous={none}
+        past={past}
         picked={edit @audience}
       />
     </div>

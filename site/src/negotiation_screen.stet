@@ -1,6 +1,8 @@
 // One negotiation. The house has a screen for each, and a company sees its own on the run's.
 import icons { Icon }
 import ../../share/deal { Deal }
+import ../../share/turnout { Turnout }
+import ../../src/audiences
 import ../../src/negotiations { Negotiation, Offer }
 import ../../src/people
 import ./earnings { Earnings, Named }
@@ -16,6 +18,8 @@ view NegotiationScreen(
   company_id: Text,
 ) at "/runs/{run_id}/with/{company_id}" in Shell {
   live negotiation = await Server.negotiations.one(run_id, company_id)
+  live past = await Server.audiences.past()
+  var past_on_opening = @past  // A new count changes nothing on a screen that's open.
   live summary = @negotiation.summary
   live listing = @summary.run.listing
 
@@ -30,7 +34,7 @@ view NegotiationScreen(
     </div>
     <RunFacts listing={@listing}/>
   </div>
-  <Bargaining key={@summary.id} negotiation={@negotiation}/>
+  <Bargaining key={@summary.id} negotiation={@negotiation} past={@past_on_opening}/>
 }
 
 view Contact(company_id: Text) {
@@ -39,10 +43,10 @@ view Contact(company_id: Text) {
   <p class="muted">{@email else "…"}</p>
 }
 
-pub view Bargaining(negotiation: Negotiation) {
+pub view Bargaining(negotiation: Negotiation, past: Turnout) {
   var drafted: Deal? = none
   var picked: Int? = none
-  var audience = earnings.usual_audience(negotiation.summary.run.listing.room)
+  var audience = past.start(negotiation.summary.run.listing.room)
   live run = negotiation.summary.run
   live draft = if may_offer(negotiation) { @drafted } else { none }
 
@@ -81,6 +85,7 @@ pub view Bargaining(negotiation: Negotiation) {
         newest={newest}
         previous={previous}
         shows={if is_replaced { [] } else { negotiation.settlement?.shows else [] }}
+        past={past}
         picked={edit @audience}
       />
     </div>

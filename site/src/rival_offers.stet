@@ -6,13 +6,14 @@ import ../../share/comparison { Stretch }
 import ../../share/deal { Audience }
 import ../../share/listing { Room, Usd }
 import ../../share/stage { Stage }
+import ../../share/turnout { Turnout }
 import ../../src/negotiations { Summary }
 import ./chart { Band, Chart, Line }
 import ./latest_offer { StageBadge }
 import ./words { dollars }
 
-pub view RivalOffers(room: Room, summaries: List<Summary>) {
-  var picked = room.seats * 2 / 3
+pub view RivalOffers(room: Room, summaries: List<Summary>, past: Turnout) {
+  var picked = past.start(room)
   live audience: Audience = @picked.clamp(0, room.seats)
 
   live in_order = summaries.sorted_by(summary => summary.id)
@@ -28,12 +29,24 @@ pub view RivalOffers(room: Room, summaries: List<Summary>) {
   if not @charted.is_empty() {
     <div class="card stack">
       <h2>"What the house earns per show"</h2>
-      <Contest charted={@charted} colored={@colored} room={room} audience={edit @picked}/>
+      <Contest
+        charted={@charted}
+        colored={@colored}
+        room={room}
+        past={past}
+        audience={edit @picked}
+      />
     </div>
   }
 }
 
-view Contest(charted: List<Summary>, colored: List<Summary>, room: Room, edit audience: Int) {
+view Contest(
+  charted: List<Summary>,
+  colored: List<Summary>,
+  room: Room,
+  past: Turnout,
+  edit audience: Int,
+) {
   live lines = charted.map(summary => Line {
     id: summary.id,
     label: if summary.stage is :their_turn {
@@ -57,6 +70,7 @@ view Contest(charted: List<Summary>, colored: List<Summary>, room: Room, edit au
     seats={room.seats}
     lines={@lines}
     bands={@bands}
+    past={past}
     audience={edit @audience}
   />
   <ul class="findings">

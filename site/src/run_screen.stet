@@ -3,6 +3,7 @@ import calls
 import icons { Icon }
 import widgets/dialog
 import ../../src/account
+import ../../src/audiences
 import ../../src/negotiations
 import ../../src/runs { Run }
 import ./first_offer { FirstOffer }
@@ -16,6 +17,8 @@ view RunScreen(id: Text) at "/runs/{id}" in Shell {
   live is_house = await Server.account.is_staff()
   live mine = await Server.negotiations.mine(id)
   live summaries = await Server.negotiations.for_run(id)
+  live past = await Server.audiences.past()
+  var past_on_opening = @past  // A new count changes nothing on a screen that's open.
 
   <title>{@run.listing.title}</title>
   <RunHeading run={@run}/>
@@ -28,12 +31,12 @@ view RunScreen(id: Text) at "/runs/{id}" in Shell {
     if @summaries.is_empty() {
       <p class="empty">"No company has made an offer for this run."</p>
     } else {
-      <RivalOffers room={@run.listing.room} summaries={@summaries}/>
+      <RivalOffers room={@run.listing.room} summaries={@summaries} past={@past_on_opening}/>
     }
   } else if @mine is some(negotiation) {
-    <Bargaining key={negotiation.summary.id} negotiation={negotiation}/>
+    <Bargaining key={negotiation.summary.id} negotiation={negotiation} past={@past_on_opening}/>
   } else if @run.status is :open {
-    <FirstOffer key={@run.id} run={@run}/>
+    <FirstOffer key={@run.id} run={@run} past={@past_on_opening}/>
   } else {
     <p class="empty">"This run is no longer taking offers."</p>
   }

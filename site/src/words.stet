@@ -4,6 +4,7 @@ import locale
 import ../../share/deal { Deal, Hundredths, Percent, Side }
 import ../../share/listing { Listing, Usd }
 import ../../share/settlement { Totals }
+import ../../share/turnout { Turnout }
 
 // Leaves the cents off a whole number of dollars.
 pub fn dollars(amount: Usd) -> Text {
@@ -44,6 +45,11 @@ pub fn sizes(first: Int, last: Int) -> Text {
 
 pub fn tickets(first: Int, last: Int) -> Text {
   if first == last { first.with_noun("ticket", "tickets") } else { "{sizes(first, last)} tickets" }
+}
+
+pub fn past_shows(past: Turnout) -> Text? {
+  (sold, whose) = (try past.percent(), if past.shows == 1 { "its" } else { "their" })
+  "{past.shows.with_noun("past show")} sold {sold}% of {whose} seats."
 }
 
 pub table side_title(side: Side) -> Str {
