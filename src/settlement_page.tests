@@ -4,7 +4,7 @@ import server/scenarios { wait }
 import ../share/deal { Deal }
 import ../share/listing { Listing, Room }
 import ./account { signed_in }
-import ./examples { day, flat_rent, mixed, sold, spring, tonight }
+import ./examples { day, flat_rent, mixed, slot, sold, spring, tonight }
 import ./main { play }
 import ./negotiation_page { company_tab, house_tab }
 import ./offers { Table, bid }
@@ -191,6 +191,50 @@ test "an offer that was replaced has no marks" {
     expect tab.count(css(".mark i")) == 2
     tab.click("Chart offer 1")
     expect tab.count(css(".mark")) == 0
+  })
+}
+
+fn estimates(tab: BrowserTab) -> List<Text> { tab.texts(css(".readout .total")) }
+
+test "a run's estimates are left out while a show is counted or cancelled, but not for a rival" {
+  play(() => {
+    (ann, bo) = played()
+    open_id = ann.house.send(Server.runs.post(slot("Autumn slot", "2027-10-07", "2027-10-17")))
+    (house, company) = (house_tab(ann), company_tab(ann))
+    at_40: List<Text> = ["$2,400 over 8 shows", "$4,000 over 8 shows", "$6,400 over 8 shows"]
+    expect estimates(house) == at_40 and estimates(company) == at_40
+
+    rival_saw = company_tab(bo).screen()
+    number = each(1, 8)
+    ann.house.send(recording(ann, number, each(sold(0), :cancelled)))
+    wait(5s)
+    for tab in [house, company] {
+      expect not tab.screen().contains("over 8 shows") and tab.value("Tickets sold") == "40"
+    }
+
+    expect estimates(ann.company.open_tab("/runs/{open_id}")).size == 3
+    rival = company_tab(bo)
+    expect estimates(rival) == at_40 and rival.screen() == rival_saw
+
+    ann.house.send(recording(ann, number, :uncounted))
+    wait(5s)
+    expect estimates(house) == at_40 and estimates(company) == at_40
+  })
+}
+
+test "an offer that was replaced has no estimates below the real totals either" {
+  play(() => {
+    house = signed_in("admin")
+    listing = Listing { ..tonight(), performances: 8 }
+    ann = bid(house, house.send(Server.runs.post(listing)), "ann", flat_rent)
+    house.send(ann.countering(mixed))
+    ann.company.send(ann.answering(:accepted))
+    tab = company_tab(ann)
+    tab.click("Chart offer 1")
+    expect estimates(tab).size == 3
+    house.send(recording(ann, 1, sold(25)))
+    wait(5s)
+    expect tab.is_visible("Back to the latest") and estimates(tab).is_empty()
   })
 }
 

@@ -12,12 +12,14 @@ import ./words { dollars }
 // A deal and what to call it in a sentence, such as "offer 2" or "your draft".
 pub data Named { name: Text, deal: Deal }
 
+// The estimates are for a whole run whose shows all sell alike.
 pub view Earnings(
   room: Room,
   performances: Performances,
   newest: Named,
   previous: Named?,
   shows: List<Show> = [],
+  has_estimates: Bool = true,
   past: Turnout = Turnout {},
   edit picked: Int,
 ) {
@@ -45,6 +47,7 @@ pub view Earnings(
     audience={@audience}
     room={room}
     performances={performances}
+    has_estimates={has_estimates and performances > 1}
     split={newest.deal.split(room, @audience)}
     previous={previous}
   />
@@ -72,6 +75,7 @@ view Readout(
   audience: Audience,
   room: Room,
   performances: Performances,
+  has_estimates: Bool,
   split: Split,
   previous: Named?,
 ) {
@@ -88,7 +92,7 @@ view Readout(
             change = split.share(side) - before.deal.split(room, audience).share(side)
             <dd class="change">{words.change_from(change, before.name)}</dd>
           }
-          if performances > 1 {
+          if has_estimates {
             <dd class="total">"{dollars(total.share(side))} over {performances} shows"</dd>
           }
         </div>
@@ -99,7 +103,7 @@ view Readout(
         if previous is not none {
           <dd class="change">"{audience} × {dollars(room.ticket_price)}"</dd>
         }
-        if performances > 1 {
+        if has_estimates {
           <dd class="total">"{dollars(total.income)} over {performances} shows"</dd>
         }
       </div>

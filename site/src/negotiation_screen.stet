@@ -60,6 +60,7 @@ pub view Bargaining(negotiation: Negotiation, past: Turnout) {
   latest = negotiation.offers.last() else return
   (newest, previous) = charted(negotiation.offers, @picked, @draft)
   is_replaced = @picked is some(number) and number != latest.number
+  shows = negotiation.settlement?.shows else []
 
   if negotiation.settlement is some(recorded) {
     <SettlementPanel summary={negotiation.summary} recorded={recorded}/>
@@ -84,7 +85,8 @@ pub view Bargaining(negotiation: Negotiation, past: Turnout) {
         performances={@run.listing.performances}
         newest={newest}
         previous={previous}
-        shows={if is_replaced { [] } else { negotiation.settlement?.shows else [] }}
+        shows={if is_replaced { [] } else { shows }}
+        has_estimates={shows.all(show => show.outcome is :uncounted)}
         past={past}
         picked={edit @audience}
       />
