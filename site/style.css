@@ -107,6 +107,8 @@ blockquote.prose { margin: 0; padding-left: .75rem; border-left: 3px solid var(-
 .settlement :is(th, td):first-child { text-align: start }
 .settlement th:first-child button { flex-direction: row }
 .shows td .muted { margin-left: .25rem; font-size: .85em; font-weight: 400 }
+/* In a card each cell takes a line, which a dash isn't worth. */
+@media screen and (width <= 48rem) { .shows td:has(.no-figure) { display: none } }
 .void { color: var(--muted-foreground); text-decoration: line-through }
 .payment-form { display: flex; flex-flow: row wrap; align-items: start; gap: .75rem; max-width: none }
 .payment-form > div { flex: 1 1 12rem; max-width: 20rem }

@@ -32,6 +32,10 @@ fn column(tab: BrowserTab, number: Int) -> List<Text> {
   tab.texts(css(".shows tbody td:nth-child({number})"))
 }
 
+fn cells(tab: BrowserTab, show: Int) -> List<Text> {
+  tab.texts(css(".shows tbody tr:nth-child({show}) td"))
+}
+
 test "both sides see each show's split, the totals and who owes whom" {
   play(() => {
     ann = played().0
@@ -81,6 +85,27 @@ test "an empty show owes its minimum, a cancelled one nothing, and the totals sa
     tab.click("Clear this show")
     expect tab.is_visible("Totals so far, with 5 shows to count")
     expect totals(tab) == ["$500", "$0", "$500"]
+  })
+}
+
+test "on a phone, an uncounted or cancelled show has no dashes, and can still be counted" {
+  play(() => {
+    ann = played().0
+    ann.house.send(recording(ann, 1, sold(0)))
+    ann.house.send(recording(ann, 3, :cancelled))
+    (house, company, width) = (house_tab(ann), company_tab(ann), each(390, 768))
+    for tab in [house, company] {
+      tab.resize(769, 800)
+      expect cells(tab, 2)[..6] == ["Show 2 Not counted", "–", "–", "–", "–", "–"]
+      tab.resize(width, 800)
+      expect cells(tab, 1)[..6] == ["Show 1", "0", "0", "$0", "$250", "-$250"]
+    }
+
+    expect cells(company, 2) == ["Show 2 Not counted"] and cells(company, 3) == ["Show 3 Cancelled"]
+    expect cells(house, 2) == ["Show 2 Not counted", "Count"]
+    expect cells(house, 3) == ["Show 3 Cancelled", "Correct"]
+    count(house, 2, 40)
+    expect cells(house, 2) == ["Show 2", "40", "0", "$800", "$300", "$500", "Correct"]
   })
 }
 

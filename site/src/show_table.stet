@@ -50,8 +50,8 @@ pub view ShowTable(summary: Summary, recorded: Settlement) {
       view cell(row, field) {
         match field {
           "number" => <ShowName row={row}/>
-          "by_house" => "{count_text(row.by_house)}"
-          "by_company" => "{count_text(row.by_company)}"
+          "by_house" => <Count count={row.by_house}/>
+          "by_company" => <Count count={row.by_company}/>
           "income" => <Amount amount={row.income}/>
           "house" => <Amount amount={row.house}/>
           "company" => <Amount amount={row.company}/>
@@ -87,10 +87,6 @@ fn row_for(show: Show, deal: Deal, room: Room) -> ShowRow {
 
 fn ShowRow.is_uncounted(self) -> Bool { @income is none and not @is_cancelled }
 
-fn count_text(count: Int?) -> Text {
-  if count is some(sold) { "{sold}" } else { "–" }
-}
-
 view ShowName(row: ShowRow) {
   <span>
     "Show {row.number} "
@@ -99,9 +95,15 @@ view ShowName(row: ShowRow) {
   </span>
 }
 
-view Amount(amount: Usd?) {
-  <span class.danger={(amount else 0) < 0}>{amount.map(dollars) else "–"}</span>
+view Count(count: Int?) {
+  if count is some(sold) { "{sold}" } else { <NoFigure/> }
 }
+
+view Amount(amount: Usd?) {
+  if amount is some(known) { <span class.danger={known < 0}>{dollars(known)}</span> } else { <NoFigure/> }
+}
+
+view NoFigure() { <span class="no-figure">"–"</span> }
 
 view RecordButton(row: ShowRow, on.press) {
   verb = if row.is_uncounted() { "Count" } else { "Correct" }
