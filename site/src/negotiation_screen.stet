@@ -60,7 +60,7 @@ pub view Bargaining(negotiation: Negotiation, past: Turnout) {
   latest = negotiation.offers.last() else return
   (newest, previous) = charted(negotiation.offers, @picked, @draft)
   is_replaced = @picked is some(number) and number != latest.number
-  shows = negotiation.settlement?.shows else []
+  has_real_totals = negotiation.settlement?.shows.any(it => it.outcome is not :uncounted) == true
 
   if negotiation.settlement is some(recorded) {
     <SettlementPanel summary={negotiation.summary} recorded={recorded}/>
@@ -85,8 +85,8 @@ pub view Bargaining(negotiation: Negotiation, past: Turnout) {
         performances={@run.listing.performances}
         newest={newest}
         previous={previous}
-        shows={if is_replaced { [] } else { shows }}
-        has_estimates={shows.all(show => show.outcome is :uncounted)}
+        shows={if is_replaced { [] } else { negotiation.settlement?.shows else [] }}
+        has_estimates={not has_real_totals}
         past={past}
         picked={edit @audience}
       />

@@ -100,7 +100,11 @@ view Count(count: Int?) {
 }
 
 view Amount(amount: Usd?) {
-  if amount is some(known) { <span class.danger={known < 0}>{dollars(known)}</span> } else { <NoFigure/> }
+  if amount is some(known) {
+    <span class.danger={known < 0}>{dollars(known)}</span>
+  } else {
+    <NoFigure/>
+  }
 }
 
 view NoFigure() { <span class="no-figure">"–"</span> }
