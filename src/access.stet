@@ -123,7 +123,8 @@ pub fn all_bookings(db: State, user: User) -> List<Booking> {
   db.bookings.all()
     .map(row => (row.key(), row.value()))
     .filter(key => roles.is_house(user.role) or key.1 == user.id)
-    .filter_map(key => booking_of(db, try find_talks(db, user, key.0, key.1)))
+    .map(key => booking_of(db, try find_talks(db, user, key.0, key.1)))
+    .filter_map(found => found)  // The proof of privacy can only follow `db` through a `map`.
 }
 
 // Everyone may know whether a run is booked. A rival is refused before it can learn any more.

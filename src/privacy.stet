@@ -8,6 +8,7 @@ import calls { Seen }
 import server/backend { Now, ServerZone, Tx, User }
 import server/members { Members }
 import server/private_rows { Private }
+import ./audiences
 import ./ledger { Ledger, Statement, Verdict }
 import ./negotiations { Position }
 import ./offers { Proposal }
@@ -136,6 +137,18 @@ pub fn negotiation_keeps_secret(
   first = outcome(() => negotiations.one_in(db, accounts[0], user, now, zone, key.0, key.1))
   secret.put(edit db, 1)
   second = outcome(() => negotiations.one_in(db, accounts[1], user, now, zone, key.0, key.1))
+  proof_only(identical(first, second))
+}
+
+pub fn past_keeps_secret(edit db: State, user: User, secret: Secret) -> ProofOnly<Bool>
+    fails nothing {
+  claim result
+
+  if not secret.is_kept_from(user) { return proof_only(true) }
+  secret.put(edit db, 0)
+  first = outcome(() => audiences.past(user, db))
+  secret.put(edit db, 1)
+  second = outcome(() => audiences.past(user, db))
   proof_only(identical(first, second))
 }
 

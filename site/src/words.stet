@@ -48,6 +48,8 @@ pub fn tickets(first: Int, last: Int) -> Text {
 }
 
 pub fn past_shows(past: Turnout) -> Text? {
+  claim (result is none) == (past.shows == 0)
+
   (sold, whose) = (try past.percent(), if past.shows == 1 { "its" } else { "their" })
   "{past.shows.with_noun("past show")} sold {sold}% of {whose} seats."
 }
