@@ -3,6 +3,7 @@ import test_tabs { BrowserTab, css }
 import server/scenarios { wait }
 import ../share/listing { Listing, Room, Seats }
 import ./audiences { two_companies_played }
+import ./chart_page { points }
 import ./examples { door_split, flat_rent, slot, sold }
 import ./main { play }
 import ./negotiation_page { company_tab, house_tab }
@@ -173,5 +174,28 @@ test "statements, their answers and payments don't move the start" {
         tab.close()
       }
     }
+  })
+}
+
+// The offer that a shortcut fills in, and its amounts at a chosen size and on the chart's lines.
+fn figures(tab: BrowserTab) -> List<Text> {
+  sizes = List.filled_by(61, size => size)
+  tab.click("Some of each")
+  tab.type("Tickets sold", "10")
+  ["Flat rent", "House share", "Minimum"].map(field => tab.value(field))
+    + tab.texts(css(".readout dd"))
+    + points(tab, "House, your draft", sizes)
+    + points(tab, "Company, your draft", sizes)
+}
+
+test "where the marker starts changes no offer, and no amount at any audience size" {
+  play(() => {
+    spring = played().0
+    autumn = autumn_for(spring)
+    from_40 = company_tab(autumn)
+    count_all(spring)
+    from_32 = company_tab(autumn)
+    expect marker(from_40) == ["40"] and marker(from_32) == from_spring
+    expect figures(from_32) == figures(from_40)
   })
 }
