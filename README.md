@@ -1,6 +1,6 @@
 # Flat Fee or Door Split
 
-A small playhouse's offer board. The house posts open runs, and companies offer a flat rent, a share of ticket income and a minimum. The two sides trade counteroffers until one accepts. As you type, a chart shows what each side would earn from an empty room to a full one, and marks the audience sizes at which the new terms beat the last ones. The house can also chart every company's offer side by side.
+A small playhouse's offer board. The house posts open runs, and companies offer a flat rent, a share of ticket income and a minimum. The two sides trade counteroffers until one accepts. As you type, a chart shows what each side would earn from an empty room to a full one, and marks the audience sizes at which the new terms beat the last ones. The house can also chart every company's offer side by side. A chart's marker starts at the audience that past shows drew: all of them for the house, and only its own for a company.
 
 Once a run is booked, the house records each show's ticket sales and any payments, and both sides see who owes whom. The house then sends the counts as a statement, which the company confirms or disputes.
 
@@ -16,12 +16,13 @@ Anyone can join as a company, unless share/joining.stet says otherwise. Admins i
 ## What's proved
 `stet prove` shows all of these. The proofs take the word of Stet's store, sign-in, time zones and page runtime, and say nothing of a call that panics.
 
-**The money,** for every deal, room and audience size (share/deal.stet, comparison.stet and settlement.stet):
+**The money,** for every deal, room and audience size (share/deal.stet, comparison.stet, settlement.stet and turnout.stet):
 - The two sides' amounts add up to the ticket income, to the cent, even when the company's is negative.
 - The house gets its rent plus its percentage, or its minimum if that's more. Selling another ticket never leaves either side worse off.
 - The ranges that are worked out for the chart cover every audience size once, and name a side exactly where the newer deal pays it more. So do the ranges for which company's offer pays the house most.
 - A settlement's totals are the sums of its counted shows, each split as the chart splits it, and the two sides' add up to the ticket income. Paying what's owed leaves each side with exactly its total, given the tickets that it sold and the payments that aren't void.
 - The test for whether an offer pays the house nothing is true exactly when no audience size pays it a cent.
+- The start that's worked out for a marker is the tickets that the counted shows sold, divided by their seats, times this run's seats, and only then rounded down. With no counted show it's two thirds. It's never outside the room. Finding the runs whose shows count is only tested.
 
 **Every change that the server can save** (src/state.stet, talks.stet and ledger.stet). These are also checked at each save, but not on rows that an older release saved.
 - Only the side that received the latest offer accepts or declines it, and only the side that made it withdraws it. An offer that was replaced, declined or withdrawn is never accepted.
@@ -45,7 +46,7 @@ Anyone can join as a company, unless share/joining.stet says otherwise. Admins i
 
 **Privacy** (src/access.stet and src/privacy.stet):
 - A query or a mutation can look inside saved offers or settlements only through `access.open`, which opens them for nobody but their company and the house.
-- Whatever a rival has offered or been offered, whatever is in its settlement, and whether or not there's either, a company gets the same reply or refusal when it reads the board, a run or a negotiation, makes an offer, or answers an offer or a statement. That covers only the exports that privacy.stet lists, and not how long they take.
+- Whatever a rival has offered or been offered, whatever is in its settlement, and whether or not there's either, a company gets the same reply or refusal when it reads the board, a run, a negotiation or what past shows drew, makes an offer, or answers an offer or a statement. That covers only the exports that privacy.stet lists, and not how long they take.
 - What a company reads of a negotiation doesn't depend on whether anyone else is disabled.
 - A company's list of negotiations has only its own, each with its own latest terms.
 
@@ -57,12 +58,15 @@ Anyone can join as a company, unless share/joining.stet says otherwise. Admins i
 ## What's only checked at run time
 - That only the house sets someone else's name, at each save.
 - The limits on amounts, seats, counts and text, as each request is read.
+- That past shows sold no more tickets than they had seats, as they're added up.
 - That the person who keeps a settlement is the one whom the change is saved for, at each call.
 
 ## What's only tested
 - That each screen puts the right figure in the right place, the digits that the browser writes, and the chart's lines, shading and marks. The tests read these back, for losses, odd cents and generated deals too. They also check that a form sends what was typed.
 - That each side is shown its history, its turn and its lists as they were saved. Generated moves are played on the server and on a plain model (src/model.tests).
 - That each side is shown its settlement's own figures and history, the right status, and what's waiting for it. src/settlement_model.tests plays generated moves against a model of that.
+- That each chart starts from the right past shows and says so, that a new count doesn't move an open screen's marker, and that the start changes no offer or amount (src/audiences.tests and start_page.tests).
+- That a run's estimates are left out once a show is counted or cancelled, and a show's dashes on a phone.
 - That the offer form asks before it offers nothing, and has both sides' amounts in view on a phone.
 - That a disabled company's offers are marked, and left out of the house's counts and chart.
 - That buttons, dialogs, sentences and mail promise another offer only to a side that can send one.
