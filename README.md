@@ -14,17 +14,17 @@ Open the address that it prints, sign in as that admin, and post a run. In anoth
 Anyone can join as a company, unless share/joining.stet says otherwise. Admins invite the house's staff on the People screen, and can demote or disable each other. `stet test` and `stet run --watch` need Node 22.15 or later.
 
 ## What's proved
-`stet prove` shows all of these. The proofs take the word of Stet's store, sign-in, time zones and page runtime, and say nothing of a call that panics.
+`stet prove` shows all of these. The proofs trust Stet's store, sign-in, time zones and page runtime, and say nothing of a call that crashes.
 
 **The money,** for every deal, room and audience size (share/deal.stet, comparison.stet, settlement.stet and turnout.stet):
 - The two sides' amounts add up to the ticket income, to the cent, even when the company's is negative.
-- The house gets its rent plus its percentage, or its minimum if that's more. Selling another ticket never leaves either side worse off.
-- The ranges that are worked out for the chart cover every audience size once, and name a side exactly where the newer deal pays it more. So do the ranges for which company's offer pays the house most.
+- The house gets its rent plus its percentage, rounded down to a cent, or its minimum if that's more. Selling another ticket never leaves either side worse off.
+- When two deals are compared, a side is said to gain at exactly the audience sizes where the newer one pays it more. When several are, those that pay the house most are named at every size.
 - A settlement's totals are the sums of its counted shows, each split as the chart splits it, and the two sides' add up to the ticket income. Paying what's owed leaves each side with exactly its total, given the tickets that it sold and the payments that aren't void.
-- The test for whether an offer pays the house nothing is true exactly when no audience size pays it a cent.
-- The start that's worked out for a marker is the tickets that the counted shows sold, divided by their seats, times this run's seats, and only then rounded down. With no counted show it's two thirds. It's never outside the room. Finding the runs whose shows count is only tested.
+- An offer is judged to pay the house nothing exactly when no audience size pays it a cent.
+- A marker starts at the share of their seats that past shows sold, times this run's seats, and only then rounded down. With no past show it starts at two thirds. It's never outside the room. Finding the past shows, and drawing the marker there, are only tested.
 
-**Every change that the server can save** (src/state.stet, talks.stet and ledger.stet). These are also checked at each save, but not on rows that an older release saved.
+**Every change that the server can save** (src/state.stet, talks.stet and ledger.stet). These are also checked at each save. They say nothing of what an older release saved.
 - Only the side that received the latest offer accepts or declines it, and only the side that made it withdraws it. An offer that was replaced, declined or withdrawn is never accepted.
 - Nobody makes an offer for the other side or for another company, and no offer is rewritten or erased. Each is saved with who sent it and when, and an answer with the time that it was given.
 - A run is booked at most once, only by an accepted offer, and for good. Nothing is offered or answered once it's booked, taken down or past its deadline.
@@ -32,28 +32,35 @@ Anyone can join as a company, unless share/joining.stet says otherwise. Admins i
 - No move by one side changes how many offers the other has sent.
 - Only the house posts or changes a run, and its listing never changes once it has an offer.
 - A settlement is only for the company that booked the run. Each change adds one entry to its history, with who made it and when, and none is rewritten or erased.
-- Only that company confirms or disputes a statement, only while it's unanswered, and it can change no show or payment. Confirmed counts never change, and changing a show leaves no statement to answer.
-- A statement has the true totals of every show, and is never sent to a disabled company. A show is never given more tickets than there are seats.
-- All that can happen to a payment is to be voided. Neither changes a show, or how a statement stands.
+- Only that company confirms or disputes a statement, and only while it's unanswered. It can change no show or payment.
+- Confirmed counts never change, and changing a show takes back an unanswered statement.
+- A statement has the true totals of every show in the settlement, and is never sent to a disabled company. That a settlement starts with one uncounted show for each performance is only tested.
+- A show is never given more tickets than there are seats.
+- A payment can be voided, but never changed or erased. Recording or voiding one changes no show and no statement.
 
-**Today's mutations** (src/offers.stet, settlements.stet, runs.stet and people.stet). A new one needs claims of its own.
-- An offer or an answer is refused exactly when the rules say so, which includes any reply to an offer that has since changed, an offer from a side that has sent 50, and an offer or an acceptance while the company is disabled. Otherwise it's saved as the server received it, and changes no other negotiation, no run and no name.
-- Any offer after the first is announced once, unless it replaces that side's own unanswered offer, or one that it withdrew less than an hour before. So until the other side moves, an offer that's announced comes at least an hour after the one before, if the clock isn't set back. That announcing one sends each person on the other side one mail is only tested.
-- A count, a payment, a void, a statement or its answer is refused exactly when the rules say so. That includes a count before opening day, a change to a show that isn't as it was seen, and an answer to any statement but the unanswered one. Otherwise it's saved as the server received it, and changes nothing outside that settlement. That a show which was changed and changed back is noticed is only tested.
-- Each statement and each answer is announced once. Who is mailed is only tested.
+**Each action that the app has today** (src/offers.stet, settlements.stet, runs.stet and people.stet). A new one needs claims of its own.
+- Making, accepting, declining or withdrawing an offer is refused exactly when the rules say so. Otherwise it's saved as the server received it, and changes no other company's offers, no listing and no name.
+- Nobody replies to an offer that has changed since they saw it, and a side that has sent 50 offers sends no more.
+- While a company is disabled, no offer in its negotiations is countered or accepted. Its first offer is stopped by Stet's sign-in, and not by a proof.
+- Counting a show, recording or voiding a payment, and sending, confirming or disputing a statement are each refused exactly when the rules say so. Otherwise they're saved as the server received them, and change nothing outside that settlement. That voiding a payment leaves the other payments alone is only tested.
+- No show is counted before opening day, and a company can answer only the statement that it saw.
+- The house can't save a show, or send a statement, if that show's counts or the statement's totals aren't the ones that it saw. Noticing a change that leaves them the same, as when a show is changed and changed back, is only tested.
+- One notice is sent for each statement, each confirmation or dispute, and each offer after the first. The exception is a revision, which replaces that side's own unanswered offer, or one that it withdrew less than an hour before. So until the other side moves, notices of a side's offers are at least an hour apart, unless the clock is set back. Who is mailed a notice, and all other mail, are only tested.
 - A run is posted as the server received it. Its deadline, after an edit too, is the end of its opening day in the server's time zone, for any year before 9998. That an edit or a takedown takes effect is only tested.
-- Changing someone's role never puts a company that has made an offer in the house, and nobody who is in the house by then can make a first offer. That inviting its address can't do so either is only tested.
+- A company that has made an offer is refused the role of staff or admin. That it can't be invited as one is only tested.
+- Nobody in the house can make a first offer, even if they were promoted while it was on its way.
 
 **Privacy** (src/access.stet and src/privacy.stet):
-- A query or a mutation can look inside saved offers or settlements only through `access.open`, which opens them for nobody but their company and the house.
-- Whatever a rival has offered or been offered, whatever is in its settlement, and whether or not there's either, a company gets the same reply or refusal when it reads the board, a run, a negotiation or what past shows drew, makes an offer, or answers an offer or a statement. That covers only the exports that privacy.stet lists, and not how long they take.
+- Saved offers and settlements are opened only for their own company and the house. Every request has to go through `access.open` to read them.
+- A company gets the same reply whatever is in a rival's offers or settlement, and whether or not the rival has any, apart from seeing that a run is booked. That's proved for reading the board, a run, a negotiation or what past shows drew, for making an offer, and for answering an offer or a statement. It doesn't cover how long a reply takes.
 - What a company reads of a negotiation doesn't depend on whether anyone else is disabled.
 - A company's list of negotiations has only its own, each with its own latest terms.
 
 **The page** (site/src/words.stet, app.stet, negotiation_screen.stet and scale.stet):
-- The functions that write an amount or a percentage give the browser its exact value, and ask for every decimal that it needs. The sentence for a deal gives each of its terms with that term's own amount.
-- The two deals that are picked for a negotiation's chart are the draft, the chosen offer or else the latest, and the one before it. The vertical axis reaches every amount that it's given, and zero.
-- No screen answers an offer, confirms a statement, voids a payment or takes a run down without a yes in a dialog. That it sends the answer that was pressed, for the offer or statement that the dialog described, is only tested.
+- An amount or a percentage is handed to the browser to write with nothing rounded away. The sentence for a deal gives each of its terms with that term's own amount.
+- Two deals are chosen for a negotiation's chart. The newer is the offer that was picked, or else the draft, or else the latest offer. The older is the offer before it.
+- A chart's vertical axis reaches zero, and every amount that it's given.
+- No screen accepts, declines or withdraws an offer, confirms a statement, voids a payment or takes a run down without a yes in a dialog. That it sends the answer that was pressed, for the offer or statement that the dialog described, is only tested.
 
 ## What's only checked at run time
 - That only the house sets someone else's name, at each save.
