@@ -10,7 +10,7 @@ import ./settlements { count_all, paying, played, recording, sending, stated }
 with scenarios, test_tabs
 
 // Presses Confirm, and reads the question that opens.
-fn question(tab: BrowserTab) -> Text {
+pub fn question(tab: BrowserTab) -> Text {
   tab.click("Confirm")
   tab.texts(css("dialog p")).join(" ")
 }

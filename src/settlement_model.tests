@@ -1,6 +1,7 @@
 // Plays generated moves on the real server and on a plain model, which is written from the ticket
 // and calls none of the server's code. After each move, what both sides are shown has to match.
 import calls { ExportCall }
+import test_tabs
 import server/scenarios { TestClient, kill, start }
 import ../share/deal { Deal, Side }
 import ../share/listing { Listing, Room, Usd }
@@ -8,9 +9,11 @@ import ../share/settlement { Outcome }
 import ../share/stage { Stage }
 import ./account { signed_in }
 import ./audiences
+import ./confirming_page { question }
 import ./examples { sold, tonight }
 import ./ledger { Verdict }
 import ./main { play }
+import ./negotiation_page { company_tab }
 import ./negotiations
 import ./notices { from_now, inbox }
 import ./offers { Table }
@@ -233,10 +236,13 @@ fn Scene.compare(self, model: Model) {
   }
 }
 
+fn book_two_shows() -> (Table, Table) {
+  booked(listing: Listing { ..tonight(), performances: 2, room: small_room }, deal: terms)
+}
+
 fn play_both(steps: [Step]) {
   play(() => {
-    (ann, bo) =
-      booked(listing: Listing { ..tonight(), performances: 2, room: small_room }, deal: terms)
+    (ann, bo) = book_two_shows()
     var scene = Scene { ann, company_id: ann.company_id() }, model = Model {}
     (since, rival_saw) = (from_now(), bo.now())
     for step in steps {
@@ -284,4 +290,71 @@ test "so does one that's taken back, disputed, confirmed and paid" {
     :void(1),
     :pay_what_is_owed,
   ])
+}
+
+// ## The question before confirming
+
+fn dollars(cents: Int) -> Text {
+  (sign, whole, part) = (if cents < 0 { "-" } else { "" }, cents.abs() / 100, cents.abs() % 100)
+  if part == 0 { "{sign}${whole}" } else { "{sign}${whole}.{part.zero_pad(2)}" }
+}
+
+fn Model.question(self) -> Text {
+  var by_house = 0, by_company = 0
+  for show in @shows {
+    :counted(sales) = show else continue
+    by_house += sales.by_house
+    by_company += sales.by_company
+  }
+
+  (income, house, owed) = @figures()
+  debt: Text = if owed == 0 {
+    "Neither side owes the other anything."
+  } else if owed > 0 {
+    "You owe the house {dollars(owed)}."
+  } else {
+    "The house owes you {dollars(-owed)}."
+  }
+
+  [
+    "The house sold {by_house.with_noun("ticket")} and you sold {by_company}.",
+    "Of {dollars(income)} in ticket income, the house gets {dollars(house)}",
+    "and the company gets {dollars(income - house)}.",
+    debt,
+    "Confirming fixes these counts for good.",
+  ].join(" ")
+}
+
+type HalfCount = Int where 0 <= it <= 3
+type MoneyStep = pay(Side, Cents) | pay_what_is_owed | void(PaymentNumber)
+type MoneySteps = List<MoneyStep> where it.size <= 5
+
+// A show that has no counts is cancelled.
+test "the question has the statement's own figures, and the debt as it opens, on an old screen too" (
+  counts: [(HalfCount, HalfCount)?; 2],
+  money: MoneySteps,
+) with test_tabs {
+  set_time_limit(5m)
+  play(() => {
+    ann = book_two_shows().0
+    var scene = Scene { ann, company_id: ann.company_id() }, model = Model {}
+    for show, count in counts {
+      scene.take(count.map(it => Step.count(show, it.0, it.1)) else :cancel(show), edit model)
+    }
+
+    scene.take(:send, edit model)
+    tab = company_tab(ann)
+    expect question(tab) == model.question()
+    for move in money {
+      tab.click("Cancel")
+      step: Step = match move {
+        :pay(payer, cents) => :pay(payer, cents)
+        :pay_what_is_owed => :pay_what_is_owed
+        :void(number) => :void(number)
+      }
+
+      scene.take(step, edit model)
+      expect question(tab) == model.question()
+    }
+  })
 }
