@@ -53,6 +53,10 @@ Where a chart starts
 26. The marker starts at the exact share of their seats that past shows sold, times this run's seats, rounded down. It's never outside the room.
 27. Where the marker starts changes no offer, no settlement, and no amount at any audience size.
 
+What a screen says
+
+28. The question before confirming gives that statement's own counts and totals, and the true debt when it opened, to the cent.
+
 ## Other rules that a user would notice
 - Terms are for each performance, so a good night doesn't make up for a bad night's minimum.
 - The rent counts toward the minimum. The house gets the rent plus its percentage, or the minimum if that's more.
@@ -98,6 +102,7 @@ Where a chart starts
 - Each side holds the money for the tickets that it sold. A payment is from $0.01 to $1,000,000, in either direction, at any time after booking, and may be more than is owed. A void one stays in view, counts for nothing, and can't be voided again.
 - A statement needs every show counted or cancelled, and a company that isn't disabled. It's refused if a colleague has changed a show, or sent one, since the house saw the totals.
 - Changing a show takes back an unanswered statement. Only after that, or a dispute, can another be sent, changed or not.
+- The question before confirming says how many tickets each side sold, the totals, and who owes whom. It's read from the server as it opens, so it counts every payment, and a statement that's no longer waiting is refused at once. A payment or a void while it's open changes nothing in it, and doesn't stop the confirmation.
 - A dispute needs a note that isn't blank, of up to 1,000 characters.
 - "Agreed" becomes "Statement sent" while one is unanswered, which waits for the company. If the company is disabled, the house sees "Account disabled", and the deal is still charted.
 - It's "Disputed" until another statement is sent, which waits for the house unless the company is disabled. Once one is confirmed, it's "Settled" whenever nothing is owed, and otherwise "Payment due".

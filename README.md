@@ -21,6 +21,7 @@ Anyone can join as a company, unless share/joining.stet says otherwise. Admins i
 - The house gets its rent plus its percentage, rounded down to a cent, or its minimum if that's more. Selling another ticket never leaves either side worse off.
 - When two deals are compared, a side is said to gain at exactly the audience sizes where the newer one pays it more. When several are, those that pay the house most are named at every size.
 - A settlement's totals are the sums of its counted shows, each split as the chart splits it, and the two sides' add up to the ticket income. Paying what's owed leaves each side with exactly its total, given the tickets that it sold and the payments that aren't void.
+- The tickets that each side sold over a run are the sums of its counted shows.
 - An offer is judged to pay the house nothing exactly when no audience size pays it a cent.
 - A marker starts at the share of their seats that past shows sold, times this run's seats, and only then rounded down. With no past show it starts at two thirds. It's never outside the room. Finding the past shows, and drawing the marker there, are only tested.
 
@@ -58,6 +59,7 @@ Anyone can join as a company, unless share/joining.stet says otherwise. Admins i
 
 **The page** (site/src/words.stet, app.stet, negotiation_screen.stet and scale.stet):
 - An amount or a percentage is handed to the browser to write with nothing rounded away. The sentence for a deal gives each of its terms with that term's own amount.
+- The sentence that tells a company who owes whom has the right debtor and amount for the debt that it's given.
 - Two deals are chosen for a negotiation's chart. The newer is the offer that was picked, or else the draft, or else the latest offer. The older is the offer before it.
 - A chart's vertical axis reaches zero, and every amount that it's given.
 - No screen accepts, declines or withdraws an offer, confirms a statement, voids a payment or takes a run down without a yes in a dialog. That it sends the answer that was pressed, for the offer or statement that the dialog described, is only tested.
@@ -72,6 +74,7 @@ Anyone can join as a company, unless share/joining.stet says otherwise. Admins i
 - That each screen puts the right figure in the right place, the digits that the browser writes, and the chart's lines, shading and marks. The tests read these back, for losses, odd cents and generated deals too. They also check that a form sends what was typed.
 - That each side is shown its history, its turn and its lists as they were saved. Generated moves are played on the server and on a plain model (src/model.tests).
 - That each side is shown its settlement's own figures and history, the right status, and what's waiting for it. src/settlement_model.tests plays generated moves against a model of that.
+- That the question before confirming has that statement's counts and totals, and the debt as it opens, even on a screen that's behind. Generated counts and payments are checked against the same model.
 - That each chart starts from the right past shows and says so, that a new count doesn't move an open screen's marker, and that the start changes no offer or amount (src/audiences.tests and start_page.tests).
 - That a run's estimates are left out once a show is counted or cancelled, and a show's dashes on a phone.
 - That the offer form asks before it offers nothing, and has both sides' amounts in view on a phone.

@@ -59,6 +59,26 @@ pub fn totals(shows: [Show], deal: Deal, room: Room) -> Totals {
   sum
 }
 
+// The tickets that each side sold, over the whole run.
+pub data TicketsSold { by_house: Int, by_company: Int }
+
+pub fn tickets_sold(shows: [Show]) -> TicketsSold {
+  claim result.by_house == shows.sum(show => show.sales()?.by_house else 0)
+  claim result.by_company == shows.sum(show => show.sales()?.by_company else 0)
+
+  var sum = TicketsSold { by_house: 0, by_company: 0 }
+  for show in shows {
+    sales = show.sales() else continue
+    sum.by_house += sales.by_house
+    sum.by_company += sales.by_company
+  }
+
+  sum
+}
+
+pub const taken_back =
+  "That statement is no longer waiting for an answer. Look again before you decide."
+
 pub type PaymentAmount = Usd
   where 0.01 <= it <= 1_000_000, "Enter an amount from $0.01 to $1,000,000."
 

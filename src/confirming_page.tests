@@ -6,6 +6,7 @@ import ./main { play }
 import ./negotiation_page { company_tab }
 import ./settlement_page { debt }
 import ./settlements { count_all, paying, played, recording, sending, stated }
+import ./statements { not_waiting }
 
 with scenarios, test_tabs
 
@@ -67,5 +68,20 @@ test "the question says when nothing is owed, and a void while it's open doesn't
     tab.click("Confirm the counts")
     expect tab.texts(css(".settlement-summary .badge")) == ["Payment due"]
     expect debt(tab) == "The house owes you $350."
+  })
+}
+
+test "a screen that's behind isn't asked about a statement that has been taken back or replaced" {
+  play(() => {
+    (ann, is_replaced) = (stated().0, each(false, true))
+    tab = company_tab(ann)
+    ann.house.send(recording(ann, 8, sold(0, by_company: 60)))
+    if is_replaced { ann.house.send(sending(ann)) }
+    tab.click("Confirm")
+    expect tab.has_text(css("body"), not_waiting) and tab.count(css("dialog")) == 0
+    if not is_replaced { ann.house.send(sending(ann)) }
+    wait(5s)
+    expect question(tab)
+      == asking("The house sold 200 tickets and you sold 60.", "The house owes you $1,550.")
   })
 }

@@ -4,7 +4,7 @@ import server/backend { ServerZone, Staff, Tx, User }
 import server/private_rows { Private }
 import ../share/deal { Side }
 import ../share/listing { Listing }
-import ../share/settlement { Debt, Outcome, Payment, PaymentAmount, Show, Totals }
+import ../share/settlement { Debt, Outcome, Payment, PaymentAmount, Show, Totals, taken_back }
 import ./access { Booking }
 import ./facts { is_enabled, recorded_for, saved_ledger, saved_statement, saved_talks }
 import ./ledger { Act, Ledger, Phase, Statement, Verdict }
@@ -238,9 +238,6 @@ spec fn adds_one_entry(side: Side, before: State, after: State, tx: Tx, run_id: 
     and after.ledgers.differs_only_at(before.ledgers, (run_id, company_id))
     and identical(after, State { ..before, ledgers: after.ledgers })
 }
-
-const taken_back =
-  "That statement is no longer waiting for an answer. Look again before you decide."
 
 fn check_is_unconfirmed(booking: Booking) {
   if booking.ledger.phase is :confirmed {

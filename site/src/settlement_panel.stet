@@ -60,12 +60,11 @@ view Total(label: Str, tone: Int, amount: Usd) {
 }
 
 fn debt_sentence(debt: Debt?, summary: Summary) -> Text {
-  owed = debt else return "Neither side owes the other anything."
+  if summary.my_side is :company { return words.your_debt(debt) }
+  owed = debt else return words.no_debt
   amount = dollars(owed.amount)
-  match (owed.debtor, summary.my_side) {
-    (:house, :house) => "The house owes {summary.company} {amount}."
-    (:house, :company) => "The house owes you {amount}."
-    (:company, :house) => "{summary.company} owes the house {amount}."
-    (:company, :company) => "You owe the house {amount}."
+  match owed.debtor {
+    :house => "The house owes {summary.company} {amount}."
+    :company => "{summary.company} owes the house {amount}."
   }
 }

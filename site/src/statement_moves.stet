@@ -2,7 +2,9 @@
 import calls { Seen }
 import widgets/dialog
 import ../../share/deal { Side }
+import ../../share/settlement
 import ../../src/ledger { Complaint, Phase, Statement }
+import ../../src/negotiations
 import ../../src/settlements { Settlement }
 import ./words
 
@@ -62,9 +64,17 @@ view AnswerButtons(run_id: Text, unanswered: Statement?) {
   var disputing: Statement? = none
 
   fn confirm(statement: Statement) {
+    // The screen may not have heard of a payment yet, so the question's figures are read afresh.
+    current = (await Server.negotiations.mine(run_id))?.settlement else panic("the run is booked")
+    if current.phase is not :sent or current.statement != statement {
+      fail calls.invalid(settlement.taken_back)
+    }
+
+    counts = words.who_sold(settlement.tickets_sold(current.shows))
+    (totals, debt) = (words.totals(statement.totals), words.your_debt(current.debt))
     is_sure = await dialog.confirm(
       "Confirm statement {statement.number}?",
-      detail: "{words.totals(statement.totals)} Confirming fixes these counts for good.",
+      detail: "{counts} {totals} {debt} Confirming fixes these counts for good.",
       accept: "Confirm the counts",
     )
 

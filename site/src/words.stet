@@ -3,7 +3,7 @@
 import locale
 import ../../share/deal { Deal, Hundredths, Percent, Side }
 import ../../share/listing { Listing, Usd }
-import ../../share/settlement { Totals }
+import ../../share/settlement { Debt, TicketsSold, Totals }
 import ../../share/turnout { Turnout }
 
 // Leaves the cents off a whole number of dollars.
@@ -68,6 +68,30 @@ pub fn totals(of: Totals) -> Text {
   (income, house, company) = (dollars(of.income), dollars(of.house), dollars(of.company))
   "Of {income} in ticket income, the house gets {house} and the company gets {company}."
 }
+
+// This and the next are said to the company.
+pub fn who_sold(sold: TicketsSold) -> Text {
+  "The house sold {tickets(sold.by_house, sold.by_house)} and you sold {sold.by_company.with_commas()}."
+}
+
+pub fn your_debt(debt: Debt?) -> Text {
+  // A company confirms for good on these words, so they never turn a debt around.
+  claim if debt is some(owed) {
+    any dollars(amount) returned text {
+      amount == owed.amount
+        and (owed.debtor is :company or result == "The house owes you {text}.")
+        and (owed.debtor is :house or result == "You owe the house {text}.")
+    }
+  } else {
+    result == no_debt
+  }
+
+  owed = debt else return no_debt
+  amount = dollars(owed.amount)
+  if owed.debtor is :house { "The house owes you {amount}." } else { "You owe the house {amount}." }
+}
+
+pub const no_debt = "Neither side owes the other anything."
 
 pub fn percent(share: Percent) -> Text {
   claim any locale.number<Hundredths>(written, decimals, max_decimals) returned text {
