@@ -15,7 +15,7 @@ import ./settlements { answering, count_all, paying, played, recording, sending 
 with scenarios, test_tabs
 
 // Posts an open run, for the same company to bid for.
-fn autumn_for(talks: Table, seats: Seats = 60) -> Table {
+pub fn autumn_for(talks: Table, seats: Seats = 60) -> Table {
   room = Room { seats, ticket_price: 20 }
   listing = Listing { ..slot("Autumn slot", "2027-10-07", "2027-10-17"), room }
   Table { ..talks, run_id: talks.house.send(Server.runs.post(listing)) }

@@ -1,0 +1,79 @@
+// A finger on a chart, which may be there to move the marker or only to scroll. These run in a real
+// browser.
+import test_tabs { BrowserTab, css, open_blank_tab }
+import server/scenarios { TestClient }
+import ../share/deal { Deal }
+import ./examples { door_split }
+import ./main { play }
+import ./offers { proposing }
+import ./settlements { count_all, played }
+import ./start_page { autumn_for }
+
+with scenarios, test_tabs
+
+fn phone(client: TestClient, address: Str) -> BrowserTab {
+  blank = open_blank_tab(browser: "phone")
+  blank.add_touch_screen()
+  tab = client.open_tab(address, browser: "phone")
+  tab.resize(390, 844)
+  tab
+}
+
+fn marker(tab: BrowserTab) -> Text { tab.value("Tickets sold") }
+
+// Puts a finger on the chart, this far from the window's left, and returns that point of the chart.
+fn touch(tab: BrowserTab, from_left: F64) -> (F64, F64) {
+  (x, y) = (from_left - tab.bounding_box(css(".plot")).x, 20.0)
+  tab.finger_down(css(".plot"), x, y)
+  (x, y)
+}
+
+// Slides a finger by this much, and returns whether the page scrolled.
+fn slide(tab: BrowserTab, from_left: F64, right: F64, down: F64) -> Bool {
+  (x, y) = touch(tab, from_left)
+  top = tab.bounding_box(css(".plot")).y
+  tab.finger_move(css(".plot"), x + right, y + down)
+  tab.finger_up()
+  tab.bounding_box(css(".plot")).y != top
+}
+
+test "a swipe up leaves the marker alone, and a tap or a sideways drag moves it" {
+  set_time_limit(2m)
+  play(() => {
+    spring = played().0
+    count_all(spring)
+    autumn = autumn_for(spring)
+    rent = Deal { rent: 350, percent: 0, minimum: 0 }
+    autumn.company.send(proposing(autumn.company, autumn.run_id, rent))
+    autumn.house.send(autumn.countering(door_split))
+    tab = phone(autumn.company, "/runs/{autumn.run_id}")
+
+    expect slide(tab, 300.0, 0.0, -150.0) and marker(tab) == "32"
+    expect tab.texts(css(".readout .tone-1 dd"))[..2] == ["$320", "$30 less than offer 1"]
+
+    _ = touch(tab, 300.0)
+    tab.finger_up()
+    expect marker(tab) == "49" and tab.texts(css(".readout .tone-1 .amount")) == ["$490"]
+
+    expect not slide(tab, 300.0, 80.0, 0.0) and marker(tab) == "60"
+    expect slide(tab, 300.0, 0.0, -150.0) and marker(tab) == "60"
+  })
+}
+
+test "a swipe leaves the marker alone on the house's two charts, and on a first offer's" {
+  set_time_limit(2m)
+  play(() => {
+    spring = played().0
+    count_all(spring)
+    (autumn, winter) = (autumn_for(spring), autumn_for(spring))
+    autumn.company.send(proposing(autumn.company, autumn.run_id, door_split))
+    tab = match each("negotiation", "offers", "first offer") {
+      "negotiation" => phone(autumn.house, "/runs/{autumn.run_id}/with/{autumn.company_id()}")
+      "offers" => phone(autumn.house, "/runs/{autumn.run_id}")
+      else => phone(winter.company, "/runs/{winter.run_id}")
+    }
+
+    expect slide(tab, 300.0, 0.0, -150.0)
+    expect marker(tab) == "32"
+  })
+}
