@@ -99,6 +99,21 @@ test "pressing on the chart moves the marker there" {
   })
 }
 
+test "a mouse moves the marker as it's pressed, in any direction, and not once it's let go" {
+  play(() => {
+    tab = open_tab("/")
+    width = tab.bounding_box(css(".plot")).width
+    tab.point_at(css(".plot"), width / 4.0, 10.0)
+    tab.pointer_down()
+    expect tab.value("Tickets sold") == "15"
+    tab.point_at(css(".plot"), width / 3.0, 200.0)
+    expect tab.value("Tickets sold") == "20"
+    tab.pointer_up()
+    tab.point_at(css(".plot"), width / 2.0, 50.0)
+    expect tab.value("Tickets sold") == "20"
+  })
+}
+
 test "the marker stays on the chart if the house takes seats away while a company is looking" {
   play(() => {
     house = signed_in("admin")

@@ -1,7 +1,7 @@
 // A finger on a chart, which may be there to move the marker or only to scroll. These run in a real
 // browser.
 import test_tabs { BrowserTab, css, open_blank_tab }
-import server/scenarios { TestClient }
+import server/scenarios { TestClient, anonymous }
 import ../share/deal { Deal }
 import ./examples { door_split }
 import ./main { play }
@@ -76,4 +76,56 @@ test "a swipe leaves the marker alone on the house's two charts, and on a first 
     expect slide(tab, 300.0, 0.0, -150.0)
     expect marker(tab) == "32"
   })
+}
+
+// ## Any touch
+
+// These keep the finger on the screen.
+type Across = Int where 140 <= it <= 250
+type Reach = Int where -120 <= it <= 120
+type Wobble = Int where -14 <= it <= 14
+
+// A finger lands, slips sideways a little as real ones do, and then slides.
+data Stroke { from_left: Across, wobble: Wobble, right: Reach, down: Reach }
+
+type Strokes = List<Stroke> where 1 <= it.size <= 6
+
+fn play_strokes(strokes: [Stroke]) {
+  play(() => {
+    tab = phone(anonymous(), "/")
+    for stroke in strokes {
+      tab.hover(css(".plot"))
+      tab.scroll_by(css(".plot"), 0.0, tab.bounding_box(css(".plot")).y - 400.0)
+      before = marker(tab)
+      (x, y) = touch(tab, F64(stroke.from_left))
+      plot = tab.bounding_box(css(".plot"))
+      tab.finger_move(css(".plot"), x + F64(stroke.wobble), y)
+      end = x + F64(stroke.wobble + stroke.right)
+      tab.finger_move(css(".plot"), end, y + F64(stroke.down))
+      tab.finger_up()
+
+      // The browser decides which slants scroll. A stroke that's mostly sideways never does.
+      if tab.bounding_box(css(".plot")).y != plot.y {
+        expect marker(tab) == before
+      } else if stroke.down == 0 or stroke.right.abs() > 2 * stroke.down.abs() + 30 {
+        expect marker(tab) == "{(end / plot.width * 60.0).round().to_int_clamped(0, 60)}"
+      }
+    }
+  })
+}
+
+test "a touch that scrolls leaves the marker, and a sideways one puts it under the finger" (
+  strokes: Strokes,
+) {
+  set_time_limit(5m)
+  play_strokes(strokes)
+}
+
+test "so does each slant, after a slip of any size" {
+  set_time_limit(5m)
+  wobble = each<Wobble>(0, 7, -14)
+  slants: List<(Reach, Reach)> = [
+    (0, -120), (0, 0), (40, 120), (-120, 0), (-90, -100), (120, 30), (0, 60),
+  ]
+  play_strokes(slants.map(((right, down)) => Stroke { from_left: 200, wobble, right, down }))
 }
