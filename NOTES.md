@@ -94,6 +94,9 @@ What a screen says
 - A sentence by the slider says how many there were, and the percentage of their seats that they sold, rounded down. With none, the marker starts at two thirds of the seats, and there's no sentence.
 - The past shows are read as a screen opens. Until it's opened again, a new count changes neither the marker nor the sentence, even when a first offer turns that screen into a negotiation.
 
+### Moving the marker
+- A mouse moves the marker as it's pressed. A finger or a pen moves it by a tap or a sideways drag, and a touch that scrolls the page, or is interrupted, leaves it where it was.
+
 ### Settling
 - Every booked run has a settlement, whenever it was booked. It's on the negotiation's screen, where the house keeps it and the booked company reads it.
 - From the start of opening day, in the server's time zone, the house records the tickets that each side sold for a show, or cancels it, in any order. Cancelling waits for that day too. It can correct or clear a show until a statement is confirmed.

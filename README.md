@@ -76,6 +76,7 @@ Anyone can join as a company, unless share/joining.stet says otherwise. Admins i
 - That each side is shown its settlement's own figures and history, the right status, and what's waiting for it. src/settlement_model.tests plays generated moves against a model of that.
 - That the question before confirming has that statement's counts and totals, and the debt as it opens, even on a screen that's behind. Generated counts and payments are checked against the same model.
 - That each chart starts from the right past shows and says so, that a new count doesn't move an open screen's marker, and that the start changes no offer or amount (src/audiences.tests and start_page.tests).
+- That a swipe which scrolls leaves a chart's marker alone, and that a tap or a sideways drag moves it. Generated touches are tried in Chromium's emulation, and not on a real phone or with a pen.
 - That a run's estimates are left out once a show is counted or cancelled, and a show's dashes on a phone.
 - That the offer form asks before it offers nothing, and has both sides' amounts in view on a phone.
 - That a disabled company's offers are marked, and left out of the house's counts and chart.
@@ -90,7 +91,7 @@ Anyone can join as a company, unless share/joining.stet says otherwise. Admins i
 ## The code
 - share/ has the arithmetic and the types that both sides use.
 - src/ is the server. Start at state.stet, talks.stet and ledger.stet for the data and its rules, and access.stet for who may see what. facts.stet and privacy.stet are only for proofs. The files that end in _page.tests try the screens.
-- site/ is the page, which starts in site/src/app.stet. Its tables, dialogs, toasts, icons, avatars and relative times are Stet's own parts. Stet has none for charts, so chart.stet draws them. Shows are counted in a dialog, and not in data_table's grid, since a show's two counts are checked and saved together, and it may be cancelled instead.
+- site/ is the page, which starts in site/src/app.stet. Its tables, dialogs, toasts, icons, avatars and relative times are Stet's own parts. Stet has none for charts, so chart.stet draws them, and extra/gestures tells a tap on one from a drag. Shows are counted in a dialog, and not in data_table's grid, since a show's two counts are checked and saved together, and it may be cancelled instead.
 
 After changing a saved type, run `stet accept` and commit what it writes.
 

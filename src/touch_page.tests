@@ -78,6 +78,19 @@ test "a swipe leaves the marker alone on the house's two charts, and on a first 
   })
 }
 
+test "the marker follows a sideways drag as it goes, but not a finger that has only landed" {
+  set_time_limit(2m)
+  play(() => {
+    tab = phone(anonymous(), "/")
+    y = touch(tab, 300.0).1
+    expect marker(tab) == "40"
+    tab.finger_move(css(".plot"), 0.0, y)
+    expect marker(tab) == "0"
+    tab.finger_move(css(".plot"), tab.bounding_box(css(".plot")).width / 2.0, y)
+    expect marker(tab) == "30"
+  })
+}
+
 // ## Any touch
 
 // These keep the finger on the screen.

@@ -1,5 +1,6 @@
 // A chart of amounts from an empty room to a full one, with a marker for one audience size. The SVG
 // stretches to fill its box, so the labels are HTML, which stays the same size on any screen.
+import extra/gestures
 import ../../share/listing { Seats, Usd }
 import ../../share/turnout { Turnout }
 import ./scale { Scale }
@@ -26,9 +27,42 @@ pub view Chart(
 ) {
   live axis = Scale(lines.flat_map(line => line.amounts))
   var is_dragging = false
+  var fingers = gestures.Pointers.new()
+  var before_touch = 0
 
   fn move_marker(event: PointerEvent) {
     @audience = (event.x / event.width * F64(seats)).round().to_int_clamped(0, seats)
+  }
+
+  // A finger or a pen may be landing to scroll, so it moves nothing until it lifts or goes sideways.
+  fn press(event: PointerEvent) {
+    if event.touch or event.pen {
+      if @fingers.count() == 0 { @before_touch = @audience }
+      @fingers.press(event)
+    } else {
+      @is_dragging = true
+      move_marker(event)
+    }
+  }
+
+  fn drag(event: PointerEvent) {
+    if @fingers.move(event) is some(motion) and motion.pointer_count == 1 {
+      if motion.dx.abs() > motion.dy.abs() { @is_dragging = true }
+    }
+
+    if @is_dragging { move_marker(event) }
+  }
+
+  fn lift(event: PointerEvent) {
+    @is_dragging = false
+    if @fingers.lift(event) { move_marker(event) }
+  }
+
+  // The browser cancels a touch as it starts to scroll, which may be after a slip sideways.
+  fn cancel(event: PointerEvent) {
+    @is_dragging = false
+    if @fingers.count() > 0 { @audience = @before_touch }
+    @fingers.cancel(event)
   }
 
   <div class="chart">
@@ -40,13 +74,10 @@ pub view Chart(
     </ul>
     <div
       class="plot"
-      on.pointerdown={
-        @is_dragging = true
-        move_marker(event)
-      }
-      on.pointermove={if @is_dragging { move_marker(event) }}
-      on.pointerup={@is_dragging = false}
-      on.pointercancel={@is_dragging = false}
+      on.pointerdown={press(event)}
+      on.pointermove={drag(event)}
+      on.pointerup={lift(event)}
+      on.pointercancel={cancel(event)}
     >
       for band in bands { <Shading band={band} seats={seats}/> }
       for tick in @axis.ticks() key tick.units {
