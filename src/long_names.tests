@@ -137,3 +137,30 @@ test "the largest settlement fits its window, with the longest name and note" {
     expect house.count(css(".settlement blockquote")) == 2 and too_narrow(house).is_empty()
   })
 }
+
+test "two companies with one long name, and the longest addresses, fit wherever they're told apart" {
+  set_time_limit(5m)
+  play(() => {
+    (house, name) = (signed_in("admin"), "W".repeat(100))
+    run_id = house.send(Server.runs.post(spring()))
+    (first, second) = ("w".repeat(64), "m".repeat(64))
+    bid(house, run_id, first, flat_rent).rename_company(name)
+    namesake = bid(house, run_id, second, mixed)
+    namesake.rename_company(name)
+
+    tab = house.open_tab("/runs/{run_id}")
+    expect tab.texts(css(".legend li")) == [first, second].map(it => "{name} ({it}@example.com)")
+    for address in [Text("/runs/{run_id}"), "/negotiations"] {
+      tab.visit(address)
+      expect tab.has_text(css("tbody"), "{second}@example.com") and too_narrow(tab).is_empty()
+      for width in [1_280, 390] {
+        tab.resize(width, 800)
+        expect cells_in_view(tab, width) == 12
+      }
+    }
+
+    tab.visit("/runs/{run_id}/with/{namesake.company_id()}")
+    tab.click("Accept")
+    expect tab.has_text(css("dialog"), "{second}@example.com") and too_narrow(tab).is_empty()
+  })
+}
