@@ -2,7 +2,7 @@
 import test_tabs { BrowserTab, css }
 import server/scenarios { wait }
 import ./account { signed_in }
-import ./examples { flat_rent, mixed, slot }
+import ./examples { flat_rent, mixed, slot, spring }
 import ./main { play }
 import ./negotiation_page { company_tab, house_tab }
 import ./offers { Table, bid }
@@ -79,4 +79,69 @@ test "the question before making a company part of the house has its address" {
     tab.click("Make dee@example.com {each("staff", "admin")}")
     expect tab.texts(css("dialog h2")) == ["Make Bo (dee@example.com) part of the house?"]
   })
+}
+
+// ## Any names
+
+// A browser shows each of the first three in the same way.
+table Choice | typed: Str        | shown: Str {
+  plain      | "Bo Lee"          | "Bo Lee"
+  spaced     | " Bo  Lee "       | "Bo Lee"
+  marked     | "Bo\u{200e}Lee\n" | "Bo Lee"
+  lookalike  | "bo lee"          | "bo lee"
+  other      | "Cy"              | "Cy"
+}
+
+type Standing = offered | countered | withdrawn | disabled
+
+data Bidder { name: Choice, standing: Standing }
+
+fn Bidder.is_charted(self) -> Bool { @standing is :offered | :countered }
+
+fn expect_told_apart(bidders: [Bidder]) {
+  play(() => {
+    house = signed_in("admin")
+    run_id = house.send(Server.runs.post(spring()))
+    var cells = List<Text>(), legend = List<Text>()
+    for i, bidder in bidders {
+      (talks, name, email) = (bid(house, run_id, "co{i}", mixed), bidder.name, "co{i}@example.com")
+      talks.rename_company(name.typed)
+      match bidder.standing {
+        :offered => expect accepting(house_tab(talks)).ends_with("{name.shown} ({email})")
+        :countered => house.send(talks.countering(flat_rent))
+        :withdrawn => talks.company.send(talks.answering(:withdrawn))
+        :disabled => house.send(Server.people.set_disabled(talks.company_id(), true))
+      }
+
+      cells.push("{name.shown} {email}")
+      if not bidder.is_charted() { continue }
+      is_shared = bidders.count(it => it.is_charted() and it.name.shown == name.shown) > 1
+      label: Text = if is_shared { "{name.shown} ({email})" } else { name.shown }
+      legend.push(if bidder.standing is :countered { "{label} (your counter)" } else { label })
+    }
+
+    tab = house.open_tab("/runs/{run_id}")
+    expect column(tab, 1) == cells.sorted() and tab.texts(css(".legend li")) == legend
+
+    // The two deals cross, so each is named in some sentence.
+    if legend.size > 1 {
+      for label in legend { expect tab.has_text(css(".findings"), label) }
+    }
+
+    tab.visit("/negotiations")
+    expect column(tab, 3) == cells.sorted()
+  })
+}
+
+test "whatever companies are called, the house is shown which is which" (bidders: [Bidder; 3]) {
+  set_time_limit(5m)
+  expect_told_apart(bidders)
+}
+
+test "a name is shared if it's shown in the same way, by a company that's on the chart" {
+  expect_told_apart([
+    Bidder { name: :plain, standing: :offered },
+    Bidder { name: each(Choice.all), standing: :countered },
+    Bidder { name: :plain, standing: each(Standing.withdrawn, Standing.disabled) },
+  ])
 }
