@@ -138,7 +138,7 @@ test "so does each slant, after a slip of any size" {
   set_time_limit(5m)
   wobble = each<Wobble>(0, 7, -14)
   slants: List<(Reach, Reach)> = [
-    (0, -120), (0, 0), (40, 120), (-120, 0), (-90, -100), (120, 30), (0, 60),
+    (0, -120), (0, 0), (40, 120), (-120, 0), (-90, -100), (120, 30), (0, 60), (0, -16),
   ]
   play_strokes(slants.map(((right, down)) => Stroke { from_left: 200, wobble, right, down }))
 }

@@ -34,7 +34,7 @@ pub view Chart(
     @audience = (event.x / event.width * F64(seats)).round().to_int_clamped(0, seats)
   }
 
-  // A finger or a pen may be landing to scroll, so it moves nothing until it lifts or goes sideways.
+  // A finger or a pen may be there to scroll, so it moves nothing until it lifts or goes sideways.
   fn press(event: PointerEvent) {
     if event.touch or event.pen {
       if @fingers.count() == 0 { @before_touch = @audience }
