@@ -56,6 +56,7 @@ Where a chart starts
 What a screen says
 
 28. The question before confirming gives that statement's own counts and totals, and the true debt when it opened, to the cent.
+29. A company is never sent anyone else's email address.
 
 ## Other rules that a user would notice
 - Terms are for each performance, so a good night doesn't make up for a bad night's minimum.
@@ -82,7 +83,9 @@ What a screen says
 - The house sees "Account disabled" in place of "Your turn" or "Awaiting their reply". That offer isn't counted as waiting or as on the table, isn't on the house's chart of offers, and is never said to pay the most. Other companies see no difference.
 - Disabling changes no offer and no booking. Enabling the company puts each negotiation back in play as it stands. It isn't sent the mail that it missed.
 - One account is one company, so its people share it.
-- The house sees a company's email address, since two may choose the same name. Anyone can change their own name, which also changes it on their past offers.
+- Anyone can take any name, and changing it also changes it on their past offers and entries.
+- So the house sees a company's email address with its name on its negotiation's screen, in a run's Offers table, in the Negotiations list, whose search finds it, and in the questions before accepting its offer or making it part of the house.
+- The house's chart of offers adds addresses, in its legend, bands and sentences, only for companies that are on that chart and are shown with exactly the same name. Spaces that a browser doesn't show make no difference.
 - Line breaks and direction marks in a name are shown to others as a space, as are a title's in mail and in the question before accepting.
 - A long name or title wraps, in the middle of a word if it has to, so every column of a table stays in view without scrolling sideways.
 - On the house's chart each company has its own color, unless more than six offers are on the table.

@@ -4,6 +4,8 @@ A small playhouse's offer board. The house posts open runs, and companies offer 
 
 Once a run is booked, the house records each show's ticket sales and any payments, and both sides see who owes whom. The house then sends the counts as a statement, which the company confirms or disputes.
 
+Two people may have the same name, so the house is shown email addresses too. Its chart of offers adds them only where two names on it are exactly the same. **Names that only look alike aren't detected there,** such as "Bo" and "B0", or one with a Cyrillic or an invisible letter, so check the Offers table, which always has the addresses.
+
 NOTES.md has the rules, and the questions that the brief left open.
 
 ## Starting it
@@ -79,6 +81,7 @@ Anyone can join as a company, unless share/joining.stet says otherwise. Admins i
 - That a swipe which scrolls leaves a chart's marker alone, and that a tap or a sideways drag moves it. Generated touches are tried in Chromium's emulation, and not on a real phone or with a pen.
 - That a run's estimates are left out once a show is counted or cancelled, and a show's dashes on a phone.
 - That the offer form asks before it offers nothing, and has both sides' amounts in view on a phone.
+- That the house is shown each company's own address in its tables and questions, and on its chart where names are the same. Generated names are tried too.
 - That a disabled company's offers are marked, and left out of the house's counts and chart.
 - That buttons, dialogs, sentences and mail promise another offer only to a side that can send one.
 - The rest of privacy: which rival booked a run, the order and the other details of a company's list, and the exports for accounts. The tests play a scene twice with different secrets, and compare all that the rival is sent. They can't call the export that resets a password, which reads no offers.
@@ -86,7 +89,7 @@ Anyone can join as a company, unless share/joining.stet says otherwise. Admins i
 - Accounts, invitations and the rest of roles.
 - Who is mailed, and that no mail or log has terms, counts, amounts or notes in it.
 - That a name or a title can't add lines to a mail, or reverse the terms that are being accepted.
-- That the longest names, titles and notes, and the largest settlement, leave every column in view. Chromium tries that at seven widths, from 390 to 1,280 pixels.
+- That the longest names, addresses, titles and notes, and the largest settlement, leave every column in view. Chromium tries that at seven widths, from 390 to 1,280 pixels.
 
 ## The code
 - share/ has the arithmetic and the types that both sides use.

@@ -181,6 +181,24 @@ spec fn is_as_saved(found: Booking, db: State, run_id: Text) -> Bool {
     and identical(saved, found.ledger)
 }
 
+// ## Email addresses
+
+// The addresses that one user may be shown. Anyone can take any name, so the house goes by these.
+pub type AddressBook { accounts: read Members? = none }
+
+pub const no_addresses = AddressBook {}
+
+pub fn address_book(accounts: Members, user: User) -> AddressBook {
+  claim if user.role < 1 { identical(result, no_addresses) }
+  claim if user.role >= 1 {
+    every id: Text { result.email_of(id) == accounts.get(id)?.name }
+  }
+
+  if roles.is_house(user.role) { AddressBook { accounts } } else { no_addresses }
+}
+
+pub fn AddressBook.email_of(self, id: Str) -> Text? { @accounts?.get(id)?.name }
+
 // ## Checks
 
 // `user.role` was read when the request arrived, and a promotion may have been saved since.

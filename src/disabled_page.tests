@@ -34,7 +34,7 @@ test "a disabled company's offer is out of play until it's enabled, and a rival 
     rival_saw = rival.texts(css("body"))
     disable(ann)
     expect tab.texts(css("tbody tr:nth-child(2) td"))
-      == ["ann", "Account disabled", "$300 rent", "$300", "$300", "$300"]
+      == ["ann ann@example.com", "Account disabled", "$300 rent", "$300", "$300", "$300"]
     expect tab.texts(css(".legend li")) == ["bo"] and tab.count(css("polyline[data-line]")) == 1
     expect tab.count(css(".findings li")) == 0 and tab.texts(css("nav .badge")) == ["1"]
     expect rival.texts(css("body")) == rival_saw

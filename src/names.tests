@@ -45,7 +45,10 @@ fn expect_shown(typed: Text, shown: Text) {
 
   tab = house_tab(ann)
   tab.click("Accept")
-  expect tab.has_text(css("dialog"), "This books “{shown}” for {shown}, and can't be undone.")
+  expect tab.has_text(
+    css("dialog"),
+    "This books “{shown}” for {shown} (ann@example.com), and can't be undone.",
+  )
 }
 
 test "no name or title can break the line that it's in, or turn the rest of it around" {

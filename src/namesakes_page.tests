@@ -145,3 +145,24 @@ test "a name is shared if it's shown in the same way, by a company that's on the
     Bidder { name: :plain, standing: each(Standing.withdrawn, Standing.disabled) },
   ])
 }
+
+test "the house can search its negotiations by address, and a company's own screens have none" {
+  play(() => {
+    bo = bo_bids()
+    bid(bo.house, bo.run_id, "cy", mixed).rename_company("Bo")
+    list = bo.house.open_tab("/negotiations")
+    list.type(css("input[type=search]"), "cy@")
+    wait(1s)
+    expect column(list, 3) == ["Bo cy@example.com"]
+
+    bo.house.send(bo.countering(mixed))
+    tab = company_tab(bo)
+    expect accepting(tab) == "This books “Autumn” for Bo"
+    for address in [Text("/negotiations"), "/runs/{bo.run_id}/with/{bo.company_id()}"] {
+      tab.visit(address)
+      expect tab.has_text(css("main"), "Autumn")
+    }
+
+    expect not tab.received_text().contains("@example.com")
+  })
+}

@@ -246,7 +246,10 @@ test "neither a company's name nor a run's title can reverse the terms that are 
     ann.rename_company("Ann\u{202e}")
     tab = house_tab(ann)
     tab.click("Accept")
-    expect tab.has_text(css("dialog"), "This books “Spring” for Ann, and can't be undone.")
+    expect tab.has_text(
+      css("dialog"),
+      "This books “Spring” for Ann (ann@example.com), and can't be undone.",
+    )
   })
 }
 

@@ -5,7 +5,7 @@ import ../share/deal { Deal, Side }
 import ../share/listing { Room, RunStatus }
 import ../share/stage { NextOffer, Stage }
 import ../share/settlement { debt }
-import ./access { OpenedTalks }
+import ./access { AddressBook, OpenedTalks }
 import ./account
 import ./facts { is_current }
 import ./ledger { Ledger }
@@ -18,10 +18,12 @@ import ./talks { Answer }
 pub data Position { run_id: Text, company_id: Text, number: Int, deal: Deal, answer: Answer? }
 
 // `is_agreed` stays true at every stage of a settlement, and `is_waiting` is for the reader's move.
+// Every email address in this file is none unless the reader is the house.
 pub data Summary {
   key id: Text,
   run: Run,
   company: Text,
+  company_email: Text?,
   position: Position,
   my_side: Side,
   stage: Stage,
@@ -49,8 +51,9 @@ pub data Negotiation {
   settlement: Settlement?,
 }
 
-// A query that takes `db` can't read the accounts, which say who is disabled. So these three leave
-// their work to plain functions, which the proofs of privacy are about.
+// A query that takes `db` can't read the accounts, which have the addresses and say who is
+// disabled. So these three leave their work to plain functions, which the proofs of privacy are
+// about.
 export query list(request: Request, user: User, now: Now) -> List<Summary> {
   claim if succeeds {
     any list_in(_, _, asker, _) returned reply { identical(asker, user) and result == reply }
@@ -91,7 +94,8 @@ export query one(
 
 // Gives none if the user has made no offer for this run. Nobody who is signed in is disabled.
 export query mine(user: User, db: State, now: Now, zone: ServerZone, run_id: Text) -> Negotiation? {
-  shown(db, try access.find_talks(db, user, run_id, user.id), now, zone, is_disabled: false)
+  opened = try access.find_talks(db, user, run_id, user.id)
+  shown(db, opened, access.no_addresses, now, zone, is_disabled: false)
 }
 
 // Gives all that the user has a part in, with the latest news first.
@@ -103,8 +107,13 @@ fn list_in(db: State, accounts: Members, user: User, now: Now) -> List<Summary> 
     }
   }
 
+  claim if succeeds and user.role < 1 {
+    every entry in result { entry.company_email is none }
+  }
+
+  book = access.address_book(accounts, user)
   summaries = access.all_talks(db, user).map(opened => {
-    summary_of(db, opened, now, access.is_disabled(accounts, opened.company_id))
+    summary_of(db, opened, book, now, access.is_disabled(accounts, opened.company_id))
   })
 
   summaries.sorted_by(summary => summary.updated_at).reversed()
@@ -117,8 +126,9 @@ pub fn for_run_in(
   now: Now,
   run_id: Str,
 ) -> List<Summary> {
+  book = access.address_book(accounts, user)
   access.talks_for_run(db, user, run_id).map(opened => {
-    summary_of(db, opened, now, access.is_disabled(accounts, opened.company_id))
+    summary_of(db, opened, book, now, access.is_disabled(accounts, opened.company_id))
   })
 }
 
@@ -132,7 +142,8 @@ pub fn one_in(
   company_id: Str,
 ) -> Negotiation {
   opened = access.talks_with(db, user, run_id, company_id)
-  shown(db, opened, now, zone, access.is_disabled(accounts, opened.company_id))
+  book = access.address_book(accounts, user)
+  shown(db, opened, book, now, zone, access.is_disabled(accounts, opened.company_id))
 }
 
 pub fn position_of(opened: OpenedTalks) -> Position {
@@ -148,6 +159,7 @@ pub fn position_of(opened: OpenedTalks) -> Position {
 fn shown(
   db: State,
   opened: OpenedTalks,
+  book: AddressBook,
   now: Moment,
   zone: ServerZone,
   is_disabled: Bool,
@@ -159,7 +171,7 @@ fn shown(
     offers.push(Offer { number: i + 1, side, author, deal, note, sent_at, answer })
   }
 
-  summary = summary_of(db, opened, now, is_disabled)
+  summary = summary_of(db, opened, book, now, is_disabled)
   may_answer = Answer.all.filter(answer => {
     summary.run.status is :open
       and opened.talks.latest.allows(opened.side, answer)
@@ -190,8 +202,15 @@ table next_offer_of(i_have_any: Bool, they_have_any: Bool, is_disabled: Bool) ->
   false | true  | false => :only_them
 }
 
-fn summary_of(db: State, opened: OpenedTalks, now: Moment, is_disabled: Bool) -> Summary {
+fn summary_of(
+  db: State,
+  opened: OpenedTalks,
+  book: AddressBook,
+  now: Moment,
+  is_disabled: Bool,
+) -> Summary {
   claim if succeeds { result.position == position_of(opened) }
+  claim if succeeds { result.company_email == book.email_of(opened.company_id) }
 
   run = runs.shown(db, opened.run_id, access.run(db, opened.run_id), now)
   latest = opened.talks.latest
@@ -205,6 +224,7 @@ fn summary_of(db: State, opened: OpenedTalks, now: Moment, is_disabled: Bool) ->
     id: "{opened.run_id}/{opened.company_id}",
     run,
     company: account.name_of(db, opened.company_id),
+    company_email: book.email_of(opened.company_id),
     position: position_of(opened),
     my_side: opened.side,
     stage,

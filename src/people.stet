@@ -51,11 +51,6 @@ export query list(staff: Staff) -> List<Person> {
   })
 }
 
-// Two companies may choose the same name, so the house is shown whom it's dealing with.
-export query email_of(_staff: Staff, id: Text) -> Text {
-  database.members().get(id)?.name else fail calls.not_found()
-}
-
 // Adds a member, and mails them a link. Until they've used it, inviting them again sends a new one.
 // Checking the mail settings needs a port, which a transaction can't use. So this returns `After`,
 // and Invitation's `save` is the transaction.

@@ -25,9 +25,9 @@ test "the house sees each company's offer for this run, and which pays most at e
     expect tab.texts(css("thead th"))
       == ["Company", "Status", "House gets", "Empty room", "At 12 tickets", "Full room"]
     expect tab.texts(css("tbody td")) == [
-      "ann", "Your turn", "$300 rent", "$300", "$300", "$300",
-      "bo", "Awaiting their reply", "50% of the door", "$0", "$120", "$600",
-      "cy", "Offer withdrawn", "$900 rent", "$900", "$900", "$900",
+      "ann ann@example.com", "Your turn", "$300 rent", "$300", "$300", "$300",
+      "bo bo@example.com", "Awaiting their reply", "50% of the door", "$0", "$120", "$600",
+      "cy cy@example.com", "Offer withdrawn", "$900 rent", "$900", "$900", "$900",
     ]
 
     // Cy's would pay the most, but it's off the table.

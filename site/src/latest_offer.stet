@@ -145,10 +145,11 @@ fn confirm(given: Answer, negotiation: Negotiation) -> Bool {
   number = summary.position.number
   if given is :accepted {
     title = plain.one_line(summary.run.listing.title)
+    company = words.with_email(summary.company, summary.company_email)
     terms = words.terms(summary.position.deal)
     return await dialog.confirm(
       "Accept offer {number}?",
-      detail: "This books “{title}” for {summary.company}, and can't be undone. For each show, the house gets {terms}.",
+      detail: "This books “{title}” for {company}, and can't be undone. For each show, the house gets {terms}.",
       accept: "Accept and book",
     )
   }

@@ -73,6 +73,14 @@ pub view Shell(children: view()) in Layout {
   <toasts.ToastList/>
 }
 
+// A table's cell for someone, with their name as `children`, and their address if it was sent.
+pub view NameCell(email: Text?, children: view()) {
+  <div>
+    children()
+    if email is some(address) { <small class="name muted">{address}</small> }
+  </div>
+}
+
 // An input and its label. If what's typed is refused, Stet puts the reason after the label, inside
 // the div.
 pub view Field(label: Str, ...input) {<div><label>{label} <input .../></label></div>}

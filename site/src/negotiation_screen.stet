@@ -4,7 +4,6 @@ import ../../share/deal { Deal }
 import ../../share/turnout { Turnout }
 import ../../src/audiences
 import ../../src/negotiations { Negotiation, Offer }
-import ../../src/people
 import ./earnings { Earnings, Named }
 import ./history { History }
 import ./latest_offer { LatestOffer, may_offer }
@@ -30,17 +29,11 @@ view NegotiationScreen(
         <Icon name={icons.arrow_left}/>"{@listing.title}, {words.dates(@listing)}"
       </a>
       <h1>{@summary.company}</h1>
-      if @summary.my_side is :house { <Contact company_id={company_id}/> }
+      if @summary.company_email is some(email) { <p class="muted">{email}</p> }
     </div>
     <RunFacts listing={@listing}/>
   </div>
   <Bargaining key={@summary.id} negotiation={@negotiation} past={@past_on_opening}/>
-}
-
-view Contact(company_id: Text) {
-  live email = Server.people.email_of(company_id)
-
-  <p class="muted">{@email else "…"}</p>
 }
 
 pub view Bargaining(negotiation: Negotiation, past: Turnout) {

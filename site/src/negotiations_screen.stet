@@ -8,7 +8,7 @@ import ../../share/stage { Stage }
 import ../../src/account
 import ../../src/negotiations { Summary }
 import ./latest_offer { StageBadge }
-import ./layout { Shell }
+import ./layout { NameCell, Shell }
 import ./words
 
 data Row {
@@ -16,6 +16,7 @@ data Row {
   run: Text,
   opens: time.Date,
   company: Text,
+  email: Text?,
   stage: Stage,
   is_waiting: Bool,
   terms: Text,
@@ -35,7 +36,9 @@ view NegotiationsScreen() at "/negotiations" in Shell {
   live columns = [
     data_table.column("run", "Run", cell_class: "wrap"),
     data_table.column("opens", "Opens"),
-    data_table.column("company", "Company", hidden: not @is_house, cell_class: "wrap"),
+    data_table.column("company", "Company", hidden: not @is_house, cell_class: "wrap", also_shows: [
+      "email",
+    ]),
     data_table.column("stage", "Status", options: @stages),
     data_table.column("terms", "House gets", sortable: false, cell_class: "wrap"),
     data_table.column("updated_at", "Last move"),
@@ -64,7 +67,9 @@ view NegotiationsScreen() at "/negotiations" in Shell {
             {row.run}
           </a>
           "opens" => "{locale.date(row.opens)}"
-          "company" => <span class="name">{row.company}</span>
+          "company" => <NameCell email={row.email}>
+            <span class="name">{row.company}</span>
+          </NameCell>
           "stage" => <StageBadge stage={row.stage} is_waiting={row.is_waiting}/>
           "updated_at" => <RelativeTime at={row.updated_at} is_past={true}/>
           else => "{@table.cell_text(row, field)}"
@@ -80,6 +85,7 @@ fn row_for(summary: Summary) -> Row {
     run: summary.run.listing.title,
     opens: summary.run.listing.opens,
     company: summary.company,
+    email: summary.company_email,
     stage: summary.stage,
     is_waiting: summary.is_waiting,
     terms: words.terms(summary.position.deal),

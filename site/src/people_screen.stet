@@ -4,6 +4,7 @@ import ../../src/account
 import ../../src/people { Person }
 import ../../src/roles { Role }
 import ./layout { Field, Shell }
+import ./words
 
 view PeopleScreen() at "/people" in Shell {
   live everyone = await Server.people.list()
@@ -45,7 +46,7 @@ view PeopleScreen() at "/people" in Shell {
 view PersonRow(person: Person, is_admin: Bool) {
   <li tabindex="-1">
     <div>
-      "{person.name} ({person.email})"
+      {words.with_email(person.name, person.email)}
       <small>
         {person.role.name}
         if person.is_invited { ", invited" }
@@ -83,7 +84,7 @@ view PersonRow(person: Person, is_admin: Bool) {
 fn give_role(person: Person, role: Role) {
   if person.role is :company {
     is_sure = await dialog.confirm(
-      "Make {person.name} part of the house?",
+      "Make {words.with_email(person.name, person.email)} part of the house?",
       detail: "They will see every company's terms, and can accept offers.",
       accept: "Make {role.name}",
     )

@@ -10,6 +10,7 @@ import ../../share/turnout { Turnout }
 import ../../src/negotiations { Summary }
 import ./chart { Band, Chart, Line }
 import ./latest_offer { StageBadge }
+import ./layout { NameCell }
 import ./words { dollars }
 
 pub view RivalOffers(room: Room, summaries: List<Summary>, past: Turnout) {
@@ -47,13 +48,10 @@ view Contest(
   past: Turnout,
   edit audience: Int,
 ) {
+  live shared = shared_names(charted)
   live lines = charted.map(summary => Line {
     id: summary.id,
-    label: if summary.stage is :their_turn {
-      "{summary.company} (your counter)"
-    } else {
-      summary.company
-    },
+    label: label_for(summary, @shared),
     tone: tone_of(summary, colored),
     amounts: summary.position.deal.shares(room, :house),
   })
@@ -83,6 +81,24 @@ view Contest(
   </ul>
 }
 
+// A browser shows a run of spaces as one, and none at either end.
+fn shown_name(summary: Summary) -> Text { summary.company.words().list().join(" ") }
+
+fn shared_names(charted: [Summary]) -> Set<Text> {
+  var seen = Set<Text>(), shared = Set<Text>()
+  for name in charted.map(shown_name) {
+    if not seen.add(name) { _ = shared.add(name) }
+  }
+
+  shared
+}
+
+fn label_for(summary: Summary, shared: Set<Text>) -> Text {
+  email = if shared.has(shown_name(summary)) { summary.company_email } else { none }
+  who = words.with_email(summary.company, email)
+  if summary.stage is :their_turn { "{who} (your counter)" } else { who }
+}
+
 fn band_for(stretch: Stretch<List<Int>>, lines: [Line]) -> Band {
   best = stretch.answer.map(i => lines[i])
   Band {
@@ -105,6 +121,7 @@ data OfferRow {
   run_id: Text,
   company_id: Text,
   company: Text,
+  email: Text?,
   tone: Int,
   stage: Stage,
   is_waiting: Bool,
@@ -131,12 +148,14 @@ view OfferTable(summaries: List<Summary>, colored: List<Summary>, room: Room, au
   <data_table.Table table={@table} label="Each company's latest offer">
     view cell(row, field) {
       match field {
-        "company" => <a
-          class="row-link name swatch tone-{row.tone}"
-          href="/runs/{row.run_id}/with/{row.company_id}"
-        >
-          {row.company}
-        </a>
+        "company" => <NameCell email={row.email}>
+          <a
+            class="row-link name swatch tone-{row.tone}"
+            href="/runs/{row.run_id}/with/{row.company_id}"
+          >
+            {row.company}
+          </a>
+        </NameCell>
         "stage" => <StageBadge stage={row.stage} is_waiting={row.is_waiting}/>
         "terms" => "{row.terms}"
         "empty" => "{dollars(row.empty)}"
@@ -154,6 +173,7 @@ fn row_for(summary: Summary, colored: [Summary], room: Room, audience: Audience)
     run_id: summary.position.run_id,
     company_id: summary.position.company_id,
     company: summary.company,
+    email: summary.company_email,
     tone: tone_of(summary, colored),
     stage: summary.stage,
     is_waiting: summary.is_waiting,

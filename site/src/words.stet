@@ -54,6 +54,11 @@ pub fn past_shows(past: Turnout) -> Text? {
   "{past.shows.with_noun("past show")} sold {sold}% of {whose} seats."
 }
 
+// Only the house is sent addresses.
+pub fn with_email(name: Str, email: Text?) -> Text {
+  if email is some(address) { "{name} ({address})" } else { name }
+}
+
 pub table side_title(side: Side) -> Str {
   :house   => "House"
   :company => "Company"
