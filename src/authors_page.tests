@@ -2,15 +2,16 @@
 import calls { Edit }
 import test_tabs { BrowserTab, css }
 import server/scenarios { TestClient, kill, start, wait }
-import ./examples { door_split, flat_rent }
+import ./examples { door_split, flat_rent, sold, tonight }
 import ./main { play }
 import ./negotiation_page { company_tab, house_tab }
-import ./offers { proposing }
+import ./offers { bid, proposing }
 import ./people { invited }
-import ./settlements { paying, played }
+import ./runs
+import ./settlements { answering, paying, played, recording, sending }
 import ./start_page { autumn_for }
 import ./state
-import ./account
+import ./account { signed_in }
 
 with scenarios, test_tabs
 
@@ -52,5 +53,57 @@ test "the house sees which Admin voided a payment and countered, whatever has be
     wait(5s)
     expect tab.received_text().contains("Admin")
       and not tab.received_text().contains("@example.com")
+  })
+}
+
+// ## Any history
+
+type Clerk = admin | sam
+type Author = admin | sam | ann
+type Authors = List<Author> where it.size <= 4
+
+// What the two sides should read, newest first, once each person has taken the name in `names`.
+fn expect_authors(read_by_house: [Text], read_by_ann: [Text], authors: [Author], names: [Author]) {
+  shown = authors.reversed().map(author => (Text(names[Int(author)].name), author.name))
+  expect read_by_ann == shown.map(it => it.0)
+  expect read_by_house.map(text => text.replace("(", "").replace(")", ""))
+    == shown.map(it => "{it.0} {it.1}@example.com")
+}
+
+test "whoever does what, and whatever they're called, only the house sees each one's address" (
+  counters: Authors,
+  clerks: [Clerk; 4],
+  names: [Author; 3],
+) {
+  set_time_limit(5m)
+  play(() => {
+    house = signed_in("admin")
+    ann = bid(house, house.send(Server.runs.post(tonight())), "ann", flat_rent)
+    everyone = [copy house, invited("sam", :staff).0, copy ann.company]
+    for i, author in counters {
+      everyone[Int(author)].send(ann.countering(if i % 2 == 0 { door_split } else { flat_rent }))
+    }
+
+    offered: List<Author> = [Author.ann] + counters
+    ann.client(if offered.last() == some(:ann) { :house } else { :company })
+      .send(ann.answering(:accepted))
+
+    // One entry of each kind.
+    everyone[Int(clerks[0])].send(recording(ann, 1, sold(40)))
+    everyone[Int(clerks[1])].send(paying(ann, :house, 100))
+    everyone[Int(clerks[2])].send(Server.settlements.void_payment(ann.run_id, 1))
+    everyone[Int(clerks[3])].send(sending(ann))
+    ann.company.send(answering(ann, :confirmed))
+    entered = clerks.map(clerk => Author.all[Int(clerk)]) + [Author.ann]
+
+    for i, person in everyone { rename(person, names[i].name) }
+    (office, company) = (house_tab(ann), company_tab(ann))
+    expect_authors(offer_authors(office), offer_authors(company), offered, names)
+    expect_authors(entry_authors(office), entry_authors(company), entered, names)
+
+    // A company can open the house's address for its negotiation too.
+    company.visit("/runs/{ann.run_id}/with/{ann.company_id()}")
+    expect_authors(entry_authors(office), entry_authors(company), entered, names)
+    expect not company.received_text().contains("@example.com")
   })
 }
