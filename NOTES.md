@@ -85,6 +85,7 @@ What a screen says
 - One account is one company, so its people share it.
 - Anyone can take any name, and changing it also changes it on their past offers and entries.
 - So the house sees a company's email address with its name on its negotiation's screen, in a run's Offers table, in the Negotiations list, whose search finds it, and in the questions before accepting its offer or making it part of the house.
+- The house also sees the author's address on every offer and settlement entry, however old, and whatever has become of their account. A company sees names alone.
 - The house's chart of offers adds addresses, in its legend, bands and sentences, only for companies that are on that chart and are shown with exactly the same name. Spaces that a browser doesn't show make no difference.
 - Line breaks and direction marks in a name are shown to others as a space, as are a title's in mail and in the question before accepting.
 - A long name or title wraps, in the middle of a word if it has to, so every column of a table stays in view without scrolling sideways.

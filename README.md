@@ -81,7 +81,7 @@ Anyone can join as a company, unless share/joining.stet says otherwise. Admins i
 - That a swipe which scrolls leaves a chart's marker alone, and that a tap or a sideways drag moves it. Generated touches are tried in Chromium's emulation, and not on a real phone or with a pen.
 - That a run's estimates are left out once a show is counted or cancelled, and a show's dashes on a phone.
 - That the offer form asks before it offers nothing, and has both sides' amounts in view on a phone.
-- That the house is shown each company's own address in its tables and questions, and on its chart where names are the same. Generated names are tried too.
+- That the house is shown each company's own address in its tables and questions, and on its chart where names are the same. It's also shown the true author's on each offer and entry. Generated names and histories are tried too.
 - That a disabled company's offers are marked, and left out of the house's counts and chart.
 - That buttons, dialogs, sentences and mail promise another offer only to a side that can send one.
 - The rest of privacy: which rival booked a run, the order and the other details of a company's list, and the exports for accounts. The tests play a scene twice with different secrets, and compare all that the rival is sent. They can't call the export that resets a password, which reads no offers.

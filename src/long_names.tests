@@ -1,5 +1,5 @@
 // A name or a title mustn't push anything else out of view. These run in a real browser.
-import calls { Seen }
+import calls { Edit, Seen }
 import test_tabs { BrowserTab, css }
 import server/scenarios { wait }
 import ../share/deal { Deal }
@@ -10,6 +10,7 @@ import ./examples { flat_rent, mixed, sold, spring }
 import ./main { play }
 import ./negotiation_page { company_tab, house_tab }
 import ./offers { Table, bid, proposing }
+import ./people { invited }
 import ./runs
 import ./settlement_page { totals }
 import ./settlements { answering, paying, played, sending }
@@ -162,5 +163,24 @@ test "two companies with one long name, and the longest addresses, fit wherever 
     tab.visit("/runs/{run_id}/with/{namesake.company_id()}")
     tab.click("Accept")
     expect tab.has_text(css("dialog"), "{second}@example.com") and too_narrow(tab).is_empty()
+  })
+}
+
+test "an author's longest name and address fit in both of the house's histories" {
+  set_time_limit(2m)
+  play(() => {
+    (house, mailbox) = (signed_in("admin"), "w".repeat(64))
+    (ann, clerk) =
+      (bid(house, house.send(Server.runs.post(spring())), "ann", mixed), invited(mailbox, :staff).0)
+    _ = clerk.send(Server.account.rename(Edit.of(mailbox, "W".repeat(100))))
+    clerk.send(ann.countering(flat_rent))
+    ann.company.send(ann.answering(:accepted))
+    clerk.send(paying(ann, :company, 999_999.99))
+    tab = house_tab(ann)
+    for history in [".history", ".entries"] {
+      expect tab.has_text(css(history), "{mailbox}@example.com")
+    }
+
+    expect too_narrow(tab).is_empty()
   })
 }

@@ -194,7 +194,11 @@ test "each offer in the history has its own note and age" {
     ann.company.send(ann.countering(mixed, note: "Some of it."))
     tab = house_tab(ann)
     expect tab.texts(css(".history .prose")) == ["“Some of it.”", "“Share the risk?”"]
-    expect tab.texts(css(".history small")) == ["ann, now", "Admin, 1 hour ago", "ann, 3 hours ago"]
+    expect tab.texts(css(".history small")) == [
+      "ann (ann@example.com), now",
+      "Admin (admin@example.com), 1 hour ago",
+      "ann (ann@example.com), 3 hours ago",
+    ]
     expect tab.texts(css("blockquote")) == ["Some of it."]
   })
 }

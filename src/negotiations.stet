@@ -36,6 +36,7 @@ pub data Offer {
   key number: Int,
   side: Side,
   author: Text,
+  author_email: Text?,
   deal: Deal,
   note: Text,
   sent_at: Moment,
@@ -167,8 +168,8 @@ fn shown(
   var offers = List<Offer>()
   for i, saved in opened.talks.earlier + [opened.talks.latest] {
     talks.Offer { side, author_id, deal, note, sent_at, answer, .. } = saved
-    author = account.name_of(db, author_id)
-    offers.push(Offer { number: i + 1, side, author, deal, note, sent_at, answer })
+    (author, author_email) = (account.name_of(db, author_id), book.email_of(author_id))
+    offers.push(Offer { number: i + 1, side, author, author_email, deal, note, sent_at, answer })
   }
 
   summary = summary_of(db, opened, book, now, is_disabled)
@@ -186,7 +187,7 @@ fn shown(
 
   settlement: Settlement? = if access.booking_of(db, opened) is some(booking) {
     authors = booking.ledger.history.map(entry => account.name_of(db, entry.author_id))
-    settlements.shown(booking, authors, zone, now)
+    settlements.shown(booking, authors, book, zone, now)
   } else {
     none
   }

@@ -5,13 +5,14 @@ import server/private_rows { Private }
 import ../share/deal { Side }
 import ../share/listing { Listing }
 import ../share/settlement { Debt, Outcome, Payment, PaymentAmount, Show, Totals, taken_back }
-import ./access { Booking }
+import ./access { AddressBook, Booking }
 import ./facts { is_enabled, recorded_for, saved_ledger, saved_statement, saved_talks }
 import ./ledger { Act, Ledger, Phase, Statement, Verdict }
 import ./notices { News }
 import ./state { State }
 
-pub data Entry { key number: Int, act: Act, author: Text, at: Moment }
+// `author_email` is none unless the reader is the house.
+pub data Entry { key number: Int, act: Act, author: Text, author_email: Text?, at: Moment }
 
 // `history` has the oldest first. `statement` is the one that's unanswered, or else the one that
 // could be sent now.
@@ -27,11 +28,11 @@ pub data Settlement {
 }
 
 // `authors` has the name for each entry in the history.
-pub fn shown(booking: Booking, authors: [Text], zone: ServerZone, now: Moment) -> Settlement {
+pub fn shown(booking: Booking, authors: [Text], book: AddressBook, zone: ServerZone, now: Moment) -> Settlement {
   (saved, deal, room) = (booking.ledger, booking.deal, booking.listing.room)
   history = List.filled_by(saved.history.size, i => {
-    ledger.Entry { act, at, .. } = saved.history[i]
-    Entry { number: i + 1, act, author: authors[i], at }
+    ledger.Entry { act, author_id, at } = saved.history[i]
+    Entry { number: i + 1, act, author: authors[i], author_email: book.email_of(author_id), at }
   })
 
   Settlement {

@@ -156,7 +156,10 @@ test "both sides still see the old count, the new one, both statements and the n
     ann.house.send(recording(ann, 4, sold(35)))
     ann.house.send(sending(ann))
     ann.company.send(answering(ann, :confirmed))
-    for tab in [house_tab(ann), company_tab(ann)] {
+    for (tab, admin, company) in [
+      (house_tab(ann), "Admin admin@example.com", "ann ann@example.com"),
+      (company_tab(ann), "Admin", "ann"),
+    ] {
       expect history(tab, 1)[..6] == [
         "Confirmed statement 2.",
         "Sent statement 2. Of $5,500 in ticket income, the house gets $2,475 and the company gets $3,025.",
@@ -165,7 +168,7 @@ test "both sides still see the old count, the new one, both statements and the n
         "Sent statement 1. Of $5,200 in ticket income, the house gets $2,450 and the company gets $2,750.",
         "Counted show 8: 60 sold by the house and 0 by the company.",
       ]
-      expect history(tab, 2)[..5] == ["ann", "Admin", "Admin", "ann", "Admin"]
+      expect history(tab, 2)[..5] == [company, admin, admin, company, admin]
       tab.click(css(".entries button[aria-label='Next page']"))
       expect history(tab, 1).last() == "Counted show 1: 5 sold by the house and 0 by the company."
     }

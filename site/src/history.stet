@@ -29,7 +29,8 @@ pub view History(offers: List<Offer>, charted: Int?, on.pick: Int) {
           <p class="offered">"House gets {words.terms(offer.deal)}"</p>
           if not offer.note.is_blank() { <p class="prose muted">"“{offer.note.trim()}”"</p> }
           <small class="muted">
-            "{offer.author}, " <RelativeTime at={offer.sent_at} is_past={true}/>
+            "{words.with_email(offer.author, offer.author_email)}, "
+            <RelativeTime at={offer.sent_at} is_past={true}/>
           </small>
         </li>
       }

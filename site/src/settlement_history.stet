@@ -5,9 +5,10 @@ import extra/data_table { Query }
 import ../../share/settlement { Outcome }
 import ../../src/ledger { Act }
 import ../../src/settlements { Entry }
+import ./layout { NameCell }
 import ./words { dollars }
 
-data EntryRow { number: Int, author: Text, what: Text, note: Text?, at: Moment }
+data EntryRow { number: Int, author: Text, email: Text?, what: Text, note: Text?, at: Moment }
 
 EntryRow is fields.Fields
 
@@ -31,7 +32,7 @@ pub view SettlementHistory(history: List<Entry>) {
             {row.what}
             if row.note is some(note) { <blockquote class="prose">{note}</blockquote> }
           </div>
-          "author" => <span class="name">{row.author}</span>
+          "author" => <NameCell email={row.email}><span class="name">{row.author}</span></NameCell>
           else => "{locale.date_time(row.at)}"
         }
       }
@@ -57,7 +58,8 @@ fn rows_for(history: [Entry]) -> List<EntryRow> {
     }
 
     note: Text? = if entry.act is :answer(_, :disputed(text)) { text } else { none }
-    rows.push(EntryRow { number: entry.number, author: entry.author, what, note, at: entry.at })
+    Entry { number, author, author_email, at, .. } = entry
+    rows.push(EntryRow { number, author, email: author_email, what, note, at })
   }
 
   rows.reversed()
