@@ -15,7 +15,7 @@ import ./account { signed_in }
 
 with scenarios, test_tabs
 
-fn rename(person: TestClient, name: state.UserName) {
+pub fn rename(person: TestClient, name: state.UserName) {
   _ = person.send(Server.account.rename(Edit.of(person.send(Server.account.my_name()), name)))
 }
 
