@@ -1,7 +1,7 @@
 # Notes
 
 ## Open questions
-- **Should a company's marker start from other companies' shows too?** The ticket reads that way, but it doesn't, since that would break rule 25. With only Ann's run counted, Bo would read her audiences off his own screen, and with more runs he could work out each new count from the change. So a company's start comes from the runs that it booked itself, and a newcomer starts at two thirds. The house's comes from every run, so the two sides of a negotiation may start at different sizes. To share the counts, rule 25 has to be relaxed first.
+None.
 
 ## Rules that must always hold
 The **house** is everyone with the role of staff or admin. Any other account is a **company**. A visitor who hasn't signed in sees no run and no offer.
@@ -57,6 +57,7 @@ What a screen says
 
 28. The question before confirming gives that statement's own counts and totals, and the true debt when it opened, to the cent.
 29. A company is never sent anyone else's email address.
+30. On a screen, no name or title moves or changes the words and amounts around it.
 
 ## Other rules that a user would notice
 - Terms are for each performance, so a good night doesn't make up for a bad night's minimum.
@@ -87,14 +88,15 @@ What a screen says
 - So the house sees a company's email address with its name on its negotiation's screen, in a run's Offers table, in the Negotiations list, whose search finds it, and in the questions before accepting its offer or making it part of the house.
 - The house also sees the author's address on every offer and settlement entry, however old, and whatever has become of their account. A company sees names alone.
 - The house's chart of offers adds addresses, in its legend, bands and sentences, only for companies that are on that chart and are shown with exactly the same name. Spaces that a browser doesn't show make no difference.
-- Line breaks and direction marks in a name are shown to others as a space, as are a title's in mail and in the question before accepting.
+- Line breaks and direction marks in a name are shown to others as a space, as are a title's in mail and in any sentence on a screen.
+- In a sentence on a screen, a name, a title or an address is drawn as one piece, in its own direction. One that isn't all ASCII has an invisible mark at each end for that, which is copied with it.
 - A long name or title wraps, in the middle of a word if it has to, so every column of a table stays in view without scrolling sideways.
 - On the house's chart each company has its own color, unless more than six offers are on the table.
 - An account that has made an offer can't be made staff or admin, since it would then see its rivals' terms.
 - Someone who has left the house may bid once an admin has made them a company, though never in a negotiation where they spoke for the house. They see no rival's terms after that.
 
 ### Where the marker starts
-- A past show is one that's counted, with its latest counts, confirmed or not, even if it sold nothing, is in the run that's on the screen, or its company is disabled. The house goes by all of them, and a company only by its own (rule 25).
+- A past show is one that's counted, with its latest counts, confirmed or not, even if it sold nothing, is in the run that's on the screen, or its company is disabled. The house goes by all of them, and a company only by its own (rule 25). So a newcomer starts at two thirds, and the two sides of a negotiation may start at different sizes.
 - A sentence by the slider says how many there were, and the percentage of their seats that they sold, rounded down. With none, the marker starts at two thirds of the seats, and there's no sentence.
 - The past shows are read as a screen opens. Until it's opened again, a new count changes neither the marker nor the sentence, even when a first offer turns that screen into a negotiation.
 

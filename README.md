@@ -89,6 +89,7 @@ Anyone can join as a company, unless share/joining.stet says otherwise. Admins i
 - Accounts, invitations and the rest of roles.
 - Who is mailed, and that no mail or log has terms, counts, amounts or notes in it.
 - That a name or a title can't add lines to a mail, or reverse the terms that are being accepted.
+- That a right-to-left name or title is isolated from the words around it, on every screen and in every question. The tests read the marks that ask for that, and leave the drawing to the browser.
 - That the longest names, addresses, titles and notes, and the largest settlement, leave every column in view. Chromium tries that at seven widths, from 390 to 1,280 pixels.
 
 ## The code

@@ -45,7 +45,7 @@ fn can_turn_text(c: Char) -> Bool {
 
 // How many characters of a text could move what's around them. An isolate doesn't hold if it has
 // a direction mark in it, since that may end it early.
-pub fn loose_characters(text: Str) -> Int {
+fn loose_characters(text: Str) -> Int {
   var count = 0
   for i, part in text.split_text("\u{2068}").list() {
     (inside, after) = part.cut_text("\u{2069}")

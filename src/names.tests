@@ -4,6 +4,7 @@ import unicode
 import server/scenarios { checkpoint, last_as_reply, wait }
 import ../share/listing { Listing }
 import ./account { signed_in }
+import ./direction_page { one_piece }
 import ./examples { flat_rent, mixed, spring }
 import ./main { play }
 import ./negotiation_page { house_tab }
@@ -43,11 +44,12 @@ fn expect_shown(typed: Text, shown: Text) {
   expect ann.for_house().offers.map(it => it.author) == [shown, shown]
   expect house.send(Server.people.list()).map(it => it.name) == ["Admin", shown]
 
-  tab = house_tab(ann)
+  (tab, piece) =
+    (house_tab(ann), if shown.bytes.is_ascii() { copy shown } else { one_piece(shown) })
   tab.click("Accept")
   expect tab.has_text(
     css("dialog"),
-    "This books “{shown}” for {shown} (ann@example.com), and can't be undone.",
+    "This books “{piece}” for {piece} (ann@example.com), and can't be undone.",
   )
 }
 

@@ -63,7 +63,7 @@ view WaitingOffer(summary: Summary) {
   <li>
     <Avatar name={sender}/>
     <div>
-      <a href={link}>"{sender}, for {summary.run.listing.title}"</a>
+      <a href={link}>"{words.isolated(sender)}, for {words.isolated(summary.run.listing.title)}"</a>
       <small>
         if summary.is_agreed {
           {summary.stage.label}

@@ -2,7 +2,6 @@
 import calls
 import widgets/dialog
 import ../../share/deal { Deal }
-import ../../share/plain
 import ../../share/stage { offers_per_side, Stage }
 import ../../src/negotiations { Negotiation, Offer, Summary }
 import ../../src/offers { Proposal }
@@ -114,7 +113,8 @@ pub fn may_offer(negotiation: Negotiation) -> Bool {
 
 fn situation(negotiation: Negotiation, latest: Offer) -> Text {
   summary = negotiation.summary
-  them = if summary.my_side is :house { summary.company } else { "The house" }
+  company = words.isolated(summary.company)
+  them = if summary.my_side is :house { company } else { "The house" }
   maker = if latest.side == summary.my_side { "You" } else { them }
   receiver = if latest.side == summary.my_side { them } else { "You" }
   next: Text = match negotiation.next_offer {
@@ -131,7 +131,7 @@ fn situation(negotiation: Negotiation, latest: Offer) -> Text {
     :your_turn => "{them} sent you these terms."
     :their_turn => "You sent these terms. {them} can accept them at any time."
     :agreed | :statement_sent | :disputed | :payment_due | :settled =>
-      "{receiver} accepted offer {latest.number}. The run is booked for {summary.company}."
+      "{receiver} accepted offer {latest.number}. The run is booked for {company}."
     :declined => "{receiver} declined these terms. {next}"
     :withdrawn => "{maker} withdrew these terms. {next}"
     :account_disabled => "These terms can't be accepted or changed while their account is disabled."
@@ -144,7 +144,7 @@ fn confirm(given: Answer, negotiation: Negotiation) -> Bool {
   summary = negotiation.summary
   number = summary.position.number
   if given is :accepted {
-    title = plain.one_line(summary.run.listing.title)
+    title = words.isolated(summary.run.listing.title)
     company = words.with_email(summary.company, summary.company_email)
     terms = words.terms(summary.position.deal)
     return await dialog.confirm(
@@ -155,7 +155,7 @@ fn confirm(given: Answer, negotiation: Negotiation) -> Bool {
   }
 
   verb = if given is :declined { "Decline" } else { "Withdraw" }
-  them = if summary.my_side is :house { summary.company } else { "the house" }
+  them = if summary.my_side is :house { words.isolated(summary.company) } else { "the house" }
   await dialog.confirm(
     "{verb} offer {number}?",
     detail: match negotiation.next_offer {

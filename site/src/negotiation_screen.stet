@@ -21,12 +21,13 @@ view NegotiationScreen(
   var past_on_opening = @past  // A new count changes nothing on a screen that's open.
   live summary = @negotiation.summary
   live listing = @summary.run.listing
+  live run_title = words.isolated(@listing.title)
 
-  <title>"{@summary.company}: {@listing.title}"</title>
+  <title>"{words.isolated(@summary.company)}: {@run_title}"</title>
   <div class="run-heading">
     <div>
       <a class="back" href="/runs/{run_id}">
-        <Icon name={icons.arrow_left}/>"{@listing.title}, {words.dates(@listing)}"
+        <Icon name={icons.arrow_left}/>"{@run_title}, {words.dates(@listing)}"
       </a>
       <h1>{@summary.company}</h1>
       if @summary.company_email is some(email) { <p class="muted">{email}</p> }

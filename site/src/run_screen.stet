@@ -11,6 +11,7 @@ import ./layout { Shell }
 import ./negotiation_screen { Bargaining }
 import ./rival_offers { RivalOffers }
 import ./run_parts { RunHeading }
+import ./words
 
 view RunScreen(id: Text) at "/runs/{id}" in Shell {
   live run = await Server.runs.one(id)
@@ -49,7 +50,7 @@ view HouseTools(run: Run, has_offers: Bool, booked_for: Text?) {
     skip if running
 
     is_sure = await dialog.confirm(
-      "Take down “{run.listing.title}”?",
+      "Take down “{words.isolated(run.listing.title)}”?",
       detail: "Its offers can no longer be accepted. This can't be undone, but you can post a copy.",
       accept: "Take it down",
       is_destructive: true,

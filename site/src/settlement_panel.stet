@@ -62,9 +62,9 @@ view Total(label: Str, tone: Int, amount: Usd) {
 fn debt_sentence(debt: Debt?, summary: Summary) -> Text {
   if summary.my_side is :company { return words.your_debt(debt) }
   owed = debt else return words.no_debt
-  amount = dollars(owed.amount)
+  (company, amount) = (words.isolated(summary.company), dollars(owed.amount))
   match owed.debtor {
-    :house => "The house owes {summary.company} {amount}."
-    :company => "{summary.company} owes the house {amount}."
+    :house => "The house owes {company} {amount}."
+    :company => "{company} owes the house {amount}."
   }
 }

@@ -3,6 +3,7 @@
 import locale
 import ../../share/deal { Deal, Hundredths, Percent, Side }
 import ../../share/listing { Listing, Usd }
+import ../../share/plain
 import ../../share/settlement { Debt, TicketsSold, Totals }
 import ../../share/turnout { Turnout }
 
@@ -54,9 +55,17 @@ pub fn past_shows(past: Turnout) -> Text? {
   "{past.shows.with_noun("past show")} sold {sold}% of {whose} seats."
 }
 
+// Every name, title or address goes through this on its way into a sentence. A browser would draw a
+// right-to-left one together with the numbers beside it, and in reverse. These two marks do what
+// <bdi> does, and also work in a dialog's question and a tab's title, which can't hold markup.
+pub fn isolated(text: Str) -> Text {
+  line = plain.one_line(text)
+  if line.bytes.is_ascii() { line } else { "\u{2068}{line}\u{2069}" }
+}
+
 // Only the house is sent addresses.
 pub fn with_email(name: Str, email: Text?) -> Text {
-  if email is some(address) { "{name} ({address})" } else { name }
+  if email is some(address) { "{isolated(name)} ({isolated(address)})" } else { isolated(name) }
 }
 
 pub table side_title(side: Side) -> Str {
