@@ -1,23 +1,17 @@
 // Anyone may take a colleague's name, so the house is shown each author's email address.
-import calls { Edit }
 import test_tabs { BrowserTab, css }
-import server/scenarios { TestClient, kill, start, wait }
+import server/scenarios { kill, start, wait }
 import ./examples { door_split, flat_rent, sold, tonight }
 import ./main { play }
 import ./negotiation_page { company_tab, house_tab }
-import ./offers { bid, proposing }
+import ./offers { bid, proposing, rename }
 import ./people { invited }
 import ./runs
 import ./settlements { answering, paying, played, recording, sending }
 import ./start_page { autumn_for }
-import ./state
 import ./account { signed_in }
 
 with scenarios, test_tabs
-
-pub fn rename(person: TestClient, name: state.UserName) {
-  _ = person.send(Server.account.rename(Edit.of(person.send(Server.account.my_name()), name)))
-}
 
 // These two have the newest first.
 fn entry_authors(tab: BrowserTab) -> List<Text> { tab.texts(css(".entries tbody td:nth-child(2)")) }

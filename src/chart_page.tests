@@ -111,6 +111,13 @@ test "a mouse moves the marker as it's pressed, in any direction, and not once i
     tab.pointer_up()
     tab.point_at(css(".plot"), width / 2.0, 50.0)
     expect tab.value("Tickets sold") == "20"
+
+    // Nor does a press that began elsewhere.
+    tab.hover(css(".legend"))
+    tab.pointer_down()
+    tab.point_at(css(".plot"), width / 2.0, 50.0)
+    tab.pointer_up()
+    expect tab.value("Tickets sold") == "20"
   })
 }
 

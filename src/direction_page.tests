@@ -7,11 +7,10 @@ import ../share/deal { Deal }
 import ../share/listing { Listing }
 import ../share/plain
 import ./account { signed_in }
-import ./authors_page { rename }
 import ./examples { flat_rent, mixed, sold, tonight }
 import ./main { play }
 import ./negotiation_page { house_tab }
-import ./offers { Table, bid, proposing }
+import ./offers { Table, bid, proposing, rename }
 import ./runs
 import ./settlement_page { debt }
 import ./settlements { booked, recording }

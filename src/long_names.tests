@@ -1,5 +1,5 @@
 // A name or a title mustn't push anything else out of view. These run in a real browser.
-import calls { Edit, Seen }
+import calls { Seen }
 import test_tabs { BrowserTab, css }
 import server/scenarios { wait }
 import ../share/deal { Deal }
@@ -9,7 +9,7 @@ import ./account { signed_in }
 import ./examples { flat_rent, mixed, sold, spring }
 import ./main { play }
 import ./negotiation_page { company_tab, house_tab }
-import ./offers { Table, bid, proposing }
+import ./offers { Table, bid, proposing, rename }
 import ./people { invited }
 import ./runs
 import ./settlement_page { totals }
@@ -172,7 +172,7 @@ test "an author's longest name and address fit in both of the house's histories"
     (house, mailbox) = (signed_in("admin"), "w".repeat(64))
     (ann, clerk) =
       (bid(house, house.send(Server.runs.post(spring())), "ann", mixed), invited(mailbox, :staff).0)
-    _ = clerk.send(Server.account.rename(Edit.of(mailbox, "W".repeat(100))))
+    rename(clerk, "W".repeat(100))
     clerk.send(ann.countering(flat_rent))
     ann.company.send(ann.answering(:accepted))
     clerk.send(paying(ann, :company, 999_999.99))

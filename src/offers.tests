@@ -50,10 +50,12 @@ pub fn Table.answering(self, given: Answer) -> ExportCall<()> {
   Server.offers.answer(Seen.of(@now().summary.position), given)
 }
 
-pub fn Table.rename_company(self, name: state.UserName) {
-  was = @company.send(Server.account.my_name())
-  _ = @company.send(Server.account.rename(Edit.of(was, name)))
+pub fn rename(person: TestClient, name: state.UserName) {
+  was = person.send(Server.account.my_name())
+  _ = person.send(Server.account.rename(Edit.of(was, name)))
 }
+
+pub fn Table.rename_company(self, name: state.UserName) { rename(@company, name) }
 
 pub fn Table.client(self, side: Side) -> TestClient {
   if side is :house { @house } else { @company }

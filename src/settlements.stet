@@ -28,7 +28,13 @@ pub data Settlement {
 }
 
 // `authors` has the name for each entry in the history.
-pub fn shown(booking: Booking, authors: [Text], book: AddressBook, zone: ServerZone, now: Moment) -> Settlement {
+pub fn shown(
+  booking: Booking,
+  authors: [Text],
+  book: AddressBook,
+  zone: ServerZone,
+  now: Moment,
+) -> Settlement {
   (saved, deal, room) = (booking.ledger, booking.deal, booking.listing.room)
   history = List.filled_by(saved.history.size, i => {
     ledger.Entry { act, author_id, at } = saved.history[i]
