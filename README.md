@@ -56,8 +56,8 @@ Anyone can join as a company, unless share/joining.stet says otherwise. Admins i
 **Privacy** (src/access.stet and src/privacy.stet):
 - Saved offers and settlements are opened only for their own company and the house. Every request has to go through `access.open` to read them.
 - A company gets the same reply whatever is in a rival's offers or settlement, and whether or not the rival has any, apart from seeing that a run is booked. That's proved for reading the board, a run, a negotiation or what past shows drew, for making an offer, and for answering an offer or a statement. It doesn't cover how long a reply takes.
-- What a company reads of a negotiation doesn't depend on whether anyone else is disabled.
-- A company's list of negotiations has only its own, each with its own latest terms.
+- What a company reads of a negotiation, with its offers and its settlement, doesn't depend on anyone else's email address, or on whether they're disabled.
+- A company's list of negotiations has only its own, each with its own latest terms, and with the place for an address left empty.
 
 **The page** (site/src/words.stet, app.stet, negotiation_screen.stet and scale.stet):
 - An amount or a percentage is handed to the browser to write with nothing rounded away. The sentence for a deal gives each of its terms with that term's own amount.
@@ -84,7 +84,7 @@ Anyone can join as a company, unless share/joining.stet says otherwise. Admins i
 - That the house is shown each company's own address in its tables and questions, and on its chart where names are the same. It's also shown the true author's on each offer and entry. Generated names and histories are tried too.
 - That a disabled company's offers are marked, and left out of the house's counts and chart.
 - That buttons, dialogs, sentences and mail promise another offer only to a side that can send one.
-- The rest of privacy: which rival booked a run, the order and the other details of a company's list, and the exports for accounts. The tests play a scene twice with different secrets, and compare all that the rival is sent. They can't call the export that resets a password, which reads no offers.
+- The rest of privacy: which rival booked a run, the order and the other details of a company's list, and the exports for accounts, including that none of those gives a company an email address. The tests play a scene twice with different secrets, and compare all that the rival is sent. They can't call the export that resets a password, which reads no offers.
 - Two people acting at once, lost replies, crashes and restarts.
 - Accounts, invitations and the rest of roles.
 - Who is mailed, and that no mail or log has terms, counts, amounts or notes in it.
