@@ -63,8 +63,8 @@ pub fn totals(shows: [Show], deal: Deal, room: Room) -> Totals {
 pub data TicketsSold { by_house: Int, by_company: Int }
 
 pub fn tickets_sold(shows: [Show]) -> TicketsSold {
-  claim result.by_house == shows.sum(show => show.sales()?.by_house else 0)
-  claim result.by_company == shows.sum(show => show.sales()?.by_company else 0)
+  claim result.by_house == shows.sum(show => sold_by(:house, show))
+  claim result.by_company == shows.sum(show => sold_by(:company, show))
 
   var sum = TicketsSold { by_house: 0, by_company: 0 }
   for show in shows {
@@ -116,8 +116,12 @@ spec fn in_hand(side: Side, shows: [Show], payments: [Payment], room: Room) -> I
 }
 
 spec fn takings(side: Side, show: Show, room: Room) -> Int {
+  room.ticket_price.units * sold_by(side, show)
+}
+
+spec fn sold_by(side: Side, show: Show) -> Int {
   :counted(sales) = show.outcome else return 0
-  room.ticket_price.units * (if side is :house { sales.by_house } else { sales.by_company })
+  if side is :house { sales.by_house } else { sales.by_company }
 }
 
 spec fn receipt(side: Side, payment: Payment) -> Int {
