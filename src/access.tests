@@ -3,17 +3,18 @@ import server/access_test { Customer }
 import server/scenarios { TestClient, anonymous }
 import server/two_worlds
 import ../share/settlement { Show, Totals }
-import ./account { joined, signed_in }
-import ./examples { door_split, flat_rent, mixed, sold, spring, tonight }
+import ./account
+import ./helpers/accounts { invited, joined, signed_in }
+import ./helpers/examples { door_split, flat_rent, mixed, sold, spring, tonight }
 import ./ledger { Statement, Verdict }
 import ./main { play }
+import ./negotiations
 import ./offers { Table, bid, first_offer, proposing }
-import ./people { invited }
+import ./people
 import ./roles { Role }
 import ./runs
 import ./settlements { answering, booked, paying, recording, sending }
 import ./talks { Answer }
-import ./negotiations
 
 // This fails if a user can see or change what's another's, or use what's only for staff. It finds
 // each export by itself. If the app is meant to share

@@ -2,11 +2,11 @@
 import tasks
 import server/scenarios { TestClient, kill, start }
 import ../share/listing { Listing, Room }
-import ./account { joined, signed_in }
-import ./examples { mixed, slot, sold }
+import ./helpers/accounts { invited, joined, signed_in }
+import ./helpers/examples { mixed, slot, sold }
 import ./main { play }
 import ./offers { Table, proposing }
-import ./people { invited }
+import ./people
 import ./runs
 import ./settlements { booked, count_all, played, recording, signed_in_again, wait_for_april_19 }
 

@@ -1,15 +1,15 @@
 // Anyone may take a colleague's name, so the house is shown each author's email address.
 import test_tabs { BrowserTab, css }
 import server/scenarios { kill, start, wait }
-import ./examples { door_split, flat_rent, sold, tonight }
+import ./helpers/accounts { invited, rename, signed_in }
+import ./helpers/examples { door_split, flat_rent, sold, tonight }
 import ./main { play }
 import ./negotiation_page { company_tab, house_tab }
-import ./offers { bid, proposing, rename }
-import ./people { invited }
+import ./offers { bid, proposing }
+import ./people
 import ./runs
 import ./settlements { answering, paying, played, recording, sending }
 import ./start_page { autumn_for }
-import ./account { signed_in }
 
 with scenarios, test_tabs
 

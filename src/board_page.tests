@@ -1,7 +1,7 @@
 // What the board and the list of negotiations tell each person.
 import test_tabs { css }
 import server/scenarios { TestClient, wait }
-import ./examples { door_split, flat_rent, mixed, slot }
+import ./helpers/examples { door_split, flat_rent, mixed, slot }
 import ./main { play }
 import ./offers { Table, bid, first_offer, proposing }
 import ./runs

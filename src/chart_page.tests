@@ -3,8 +3,8 @@
 import calls { Edit }
 import test_tabs { BrowserTab, css, open_tab }
 import server/scenarios { becomes_true }
-import ./account { joined, signed_in }
-import ./examples { spring }
+import ./helpers/accounts { joined, signed_in }
+import ./helpers/examples { spring }
 import ./main { play }
 import ./runs
 

@@ -1,12 +1,12 @@
 // What a company is asked before it confirms a statement.
 import test_tabs { BrowserTab, css }
 import server/scenarios { wait }
-import ./examples { sold }
+import ./helpers/examples { sold }
+import ./helpers/refusals { not_waiting }
 import ./main { play }
 import ./negotiation_page { company_tab }
 import ./settlement_page { debt }
 import ./settlements { count_all, paying, played, recording, sending, stated }
-import ./statements { not_waiting }
 
 with scenarios, test_tabs
 

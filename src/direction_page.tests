@@ -6,11 +6,11 @@ import server/scenarios { wait }
 import ../share/deal { Deal }
 import ../share/listing { Listing }
 import ../share/plain
-import ./account { signed_in }
-import ./examples { flat_rent, mixed, sold, tonight }
+import ./helpers/accounts { rename, signed_in }
+import ./helpers/examples { flat_rent, mixed, sold, tonight }
 import ./main { play }
 import ./negotiation_page { house_tab }
-import ./offers { Table, bid, proposing, rename }
+import ./offers { Table, bid, proposing }
 import ./runs
 import ./settlement_page { debt }
 import ./settlements { booked, recording }

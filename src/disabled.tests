@@ -2,19 +2,17 @@
 import calls { Seen }
 import tasks
 import server/scenarios { wait }
-import ./account { signed_in }
-import ./examples { door_split, mixed }
+import ./helpers/accounts { from_now, inbox, signed_in }
+import ./helpers/examples { door_split, mixed }
+import ./helpers/refusals { cannot_be_booked }
 import ./main { play }
 import ./negotiations
-import ./notices { from_now, inbox }
 import ./offers { Proposal, bid, first_offer }
 import ./people
 import ./runs
 import ./talks { Answer }
 
 with scenarios
-
-pub const refusal = "This company's account is disabled, so it can't be booked or sent an offer."
 
 test "the house can't accept or counter a disabled company's offer until it's enabled again" {
   play(() => {
@@ -23,7 +21,7 @@ test "the house can't accept or counter a disabled company's offer until it's en
     (id, before, since) = (ann.company_id(), ann.now(), from_now())
     move = if each(true, false) { ann.answering(:accepted) } else { ann.countering(door_split) }
     ann.house.send(Server.people.set_disabled(id, true))
-    expect ann.house.send(move) fails e and e.message == refusal
+    expect ann.house.send(move) fails e and e.message == cannot_be_booked
     for name in ["admin", "ann", "bo"] { expect inbox(name, since).is_empty() }
 
     ann.house.send(Server.people.set_disabled(id, false))
@@ -43,7 +41,7 @@ test "the house can still decline, or withdraw its own offer, but can't then sen
     position = ann.house.send(Server.negotiations.one(ann.run_id, id)).summary.position
     expect position.answer == given
     offering = Server.offers.counter(Seen.of(position), Proposal { deal: door_split, note: "" })
-    expect ann.house.send(offering) fails e and e.message == refusal
+    expect ann.house.send(offering) fails e and e.message == cannot_be_booked
   })
 }
 

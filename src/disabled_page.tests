@@ -1,15 +1,15 @@
 // What the house is shown of a company that it has disabled.
 import test_tabs { css }
 import server/scenarios { wait }
-import ./disabled { refusal }
-import ./examples { mixed }
+import ./helpers/accounts { from_now, inbox, invited }
+import ./helpers/examples { mixed }
+import ./helpers/refusals { cannot_be_booked }
 import ./last_offer_page { buttons }
 import ./main { play }
 import ./negotiation_page { company_tab, house_tab }
 import ./negotiations
-import ./notices { from_now, inbox }
 import ./offers { Table, bid, first_offer }
-import ./people { invited }
+import ./people
 
 with scenarios, test_tabs
 
@@ -75,7 +75,7 @@ test "if a colleague disables the company while the house is confirming, it's to
     sam.send(Server.people.set_disabled(id, true))
     wait(each(0s, 5s))
     tab.click("Accept and book")
-    expect tab.has_text(css("body"), refusal)
+    expect tab.has_text(css("body"), cannot_be_booked)
 
     summary = sam.send(Server.negotiations.one(ann.run_id, id)).summary
     expect summary.run.status is :open and summary.position.answer is none

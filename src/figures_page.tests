@@ -5,8 +5,8 @@ import test_tabs { BrowserTab, css }
 import server/scenarios
 import ../share/deal { Deal, Hundredths }
 import ../share/listing { Listing, Room, Usd }
-import ./account { joined, signed_in }
-import ./examples { spring }
+import ./helpers/accounts { joined, signed_in }
+import ./helpers/examples { spring }
 import ./main { play }
 import ./negotiation_page { company_tab, house_tab }
 import ./offers { Table, bid }

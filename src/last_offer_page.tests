@@ -1,12 +1,13 @@
 // What each side is told at the limit on offers, compared with what the server then allows.
 import test_tabs { BrowserTab, css }
 import server/scenarios { wait }
-import ../share/deal { Deal, Side }
-import ./examples { flat_rent, higher_rent }
+import ../share/deal { Side }
+import ./helpers/accounts { from_now, inbox }
+import ./helpers/examples { flat_rent, higher_rent }
+import ./helpers/refusals { none_left }
 import ./main { play }
 import ./negotiation_page { company_tab, house_tab }
-import ./notices { from_now, inbox }
-import ./offers { first_offer, none_left }
+import ./offers { first_offer }
 
 with scenarios, test_tabs
 

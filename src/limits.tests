@@ -1,22 +1,14 @@
 // The limits in NOTES.md, tried on the server with requests that the page would never send. The
 // proofs about money take these limits for granted.
-import server/scenarios { Call }
-import ./account { signed_in }
-import ./examples { mixed, spring }
+import server/scenarios
+import ./helpers/accounts { signed_in }
+import ./helpers/examples { mixed, spring }
+import ./helpers/refusals { letters, status_with }
 import ./main { play }
 import ./offers { first_offer }
 import ./runs
 
 with scenarios
-
-// Sends a call with one field's JSON changed, and returns the reply's status.
-pub fn status_with(call: Call, field: Str, was: Str, value: Str) -> Int {
-  written = "\"{field}\":{was}"
-  expect call.body.contains(written)
-  Call { ..call, body: call.body.replace(written, "\"{field}\":{value}") }.send().status()
-}
-
-pub fn letters(count: Size) -> Text { "\"{"é".repeat(count)}\"" }
 
 test "an offer is taken at each limit, and refused just past it" {
   play(() => {

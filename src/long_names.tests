@@ -5,12 +5,11 @@ import server/scenarios { wait }
 import ../share/deal { Deal }
 import ../share/listing { Listing, Room, TicketPrice }
 import ../share/settlement { Show }
-import ./account { signed_in }
-import ./examples { flat_rent, mixed, sold, spring }
+import ./helpers/accounts { invited, rename, signed_in }
+import ./helpers/examples { flat_rent, mixed, sold, spring }
 import ./main { play }
 import ./negotiation_page { company_tab, house_tab }
-import ./offers { Table, bid, proposing, rename }
-import ./people { invited }
+import ./offers { Table, bid, proposing }
 import ./runs
 import ./settlement_page { totals }
 import ./settlements { answering, paying, played, sending }

@@ -5,12 +5,12 @@ import server/scenarios { TestClient, checkpoint, kill, last_as_reply, start, wa
 import ../share/deal { Deal, Side }
 import ../share/listing { RunStatus }
 import ../share/stage { NextOffer, Stage }
-import ./account { signed_in }
-import ./examples { door_split, flat_rent, mixed, slot }
+import ./helpers/accounts { invited, signed_in }
+import ./helpers/examples { door_split, flat_rent, mixed, slot }
 import ./main { play }
 import ./negotiations { Negotiation, Summary }
 import ./offers { Proposal }
-import ./people { invited }
+import ./people
 import ./runs
 import ./talks { Answer }
 

@@ -3,9 +3,9 @@ import test_tabs { css }
 import unicode
 import server/scenarios { checkpoint, last_as_reply, wait }
 import ../share/listing { Listing }
-import ./account { signed_in }
 import ./direction_page { one_piece }
-import ./examples { flat_rent, mixed, spring }
+import ./helpers/accounts { signed_in }
+import ./helpers/examples { flat_rent, mixed, spring }
 import ./main { play }
 import ./negotiation_page { house_tab }
 import ./negotiations

@@ -1,8 +1,8 @@
 // Anyone may take any name, so the house goes by email addresses.
 import test_tabs { BrowserTab, css }
 import server/scenarios { wait }
-import ./account { signed_in }
-import ./examples { flat_rent, mixed, slot, spring }
+import ./helpers/accounts { signed_in }
+import ./helpers/examples { flat_rent, mixed, slot, spring }
 import ./main { play }
 import ./negotiation_page { company_tab, house_tab }
 import ./offers { Table, bid }

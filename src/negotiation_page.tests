@@ -2,8 +2,8 @@
 import test_tabs { BrowserTab, css }
 import server/scenarios { becomes_true, wait }
 import ../share/listing { Listing, Room }
-import ./account { joined, signed_in }
-import ./examples { door_split, flat_rent, mixed, spring }
+import ./helpers/accounts { joined, signed_in }
+import ./helpers/examples { door_split, flat_rent, mixed, spring }
 import ./main { play }
 import ./offers { Table, bid, first_offer }
 import ./runs

@@ -1,26 +1,14 @@
 import calls { Seen }
-import server/scenarios { Checkpoint, checkpoint, kill, last_as_reply, set_peer, start, wait }
-import ./examples { door_split, flat_rent, mixed }
+import server/scenarios { checkpoint, kill, last_as_reply, set_peer, start, wait }
 import ../share/deal { Deal }
+import ./helpers/accounts { from_now, inbox, invited }
+import ./helpers/examples { door_split, flat_rent, mixed }
 import ./main { play }
 import ./offers { bid, first_offer }
-import ./people { invited }
+import ./people
 import ./runs
 
 with scenarios
-
-// Starts watching the mail, once whatever was waiting has been sent.
-pub fn from_now() -> Checkpoint {
-  wait(10s)
-  checkpoint()
-}
-
-// The first line of each mail that someone has been sent.
-pub fn inbox(name: Str, since: Checkpoint) -> List<Text> {
-  wait(10s)
-  since.outgoing_calls("MAIL {name}@example.com")
-    .map(call => Text(last_as_reply([call]).body.lines()[0]))
-}
 
 test "a side is mailed when it becomes their turn, and not again for a revision" {
   play(() => {

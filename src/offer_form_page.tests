@@ -3,8 +3,8 @@ import test_tabs { BrowserTab, css }
 import server/scenarios
 import ../share/deal { Deal }
 import ../share/listing { Listing, Room }
-import ./account { joined, signed_in }
-import ./examples { flat_rent, spring }
+import ./helpers/accounts { joined, signed_in }
+import ./helpers/examples { flat_rent, spring }
 import ./main { play }
 import ./negotiation_page { company_tab, house_tab }
 import ./negotiations

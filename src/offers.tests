@@ -3,8 +3,10 @@ import calls { Edit, ExportCall }
 import tasks
 import server/scenarios { TestClient, kill, start, wait }
 import ../share/stage { Stage }
-import ./account { joined, signed_in }
-import ./examples { door_split, flat_rent, mixed, slot, spring }
+import ./account
+import ./helpers/accounts { invited, joined, rename, signed_in }
+import ./helpers/examples { door_split, flat_rent, mixed, slot, spring }
+import ./helpers/refusals { none_left }
 import ./main { play }
 import ./negotiations { Negotiation }
 import ./people
@@ -17,8 +19,6 @@ with scenarios
 pub fn proposing(company: TestClient, run_id: Str, deal: Deal, note: Note = "") -> ExportCall<()> {
   Server.offers.propose(Seen.of(company.send(Server.runs.one(run_id))), Proposal { deal, note })
 }
-
-pub const none_left = "You have no offers left, since each side may send 50."
 
 // One company's negotiation for one run.
 pub data Table { house: TestClient, company: TestClient, run_id: Text }
@@ -48,11 +48,6 @@ pub fn Table.countering(self, deal: Deal, note: Note = "") -> ExportCall<()> {
 
 pub fn Table.answering(self, given: Answer) -> ExportCall<()> {
   Server.offers.answer(Seen.of(@now().summary.position), given)
-}
-
-pub fn rename(person: TestClient, name: state.UserName) {
-  was = person.send(Server.account.my_name())
-  _ = person.send(Server.account.rename(Edit.of(was, name)))
 }
 
 pub fn Table.rename_company(self, name: state.UserName) { rename(@company, name) }
@@ -177,7 +172,7 @@ test "withdrawn and declined offers count toward a side's 50, and not toward the
 
 test "the house's people share its 50 offers, even if two of them send the last at once" {
   play(() => {
-    (ann, (sam, _)) = (first_offer(), people.invited("sam", :staff))
+    (ann, (sam, _)) = (first_offer(), invited("sam", :staff))
     ann.send_offers(:house, 49)
     (house, last) = ([copy ann.house, sam], ann.countering(flat_rent))
     replies = simulate(only: [], () => tasks.map(house, person => person.post_call(last)))
@@ -289,7 +284,7 @@ test "if the house accepts as the company withdraws, exactly one of them goes th
 
 test "if a company is promoted as it makes its first offer, exactly one of them goes through" {
   play(() => {
-    (house, (ann, ann_id)) = (signed_in("admin"), people.invited("ann"))
+    (house, (ann, ann_id)) = (signed_in("admin"), invited("ann"))
     offering = proposing(ann, house.send(Server.runs.post(spring())), flat_rent)
     moves = [(copy ann, offering), (copy house, Server.people.set_role(ann_id, :staff))]
     replies = simulate(only: [], () => tasks.map_index(2, i => moves[i].0.post_call(moves[i].1)))
@@ -314,7 +309,7 @@ fn overtaken(sender: TestClient, move: ExportCall<()>, id: Text, role: Role) -> 
 
 test "a first offer that's still on its way when its company is promoted is refused" {
   play(() => {
-    (house, (ann, ann_id)) = (signed_in("admin"), people.invited("ann"))
+    (house, (ann, ann_id)) = (signed_in("admin"), invited("ann"))
     offering = proposing(ann, house.send(Server.runs.post(spring())), flat_rent)
     expect overtaken(ann, offering, ann_id, :staff) == [403, 200]
     expect house.send(Server.negotiations.list()).is_empty()
@@ -323,7 +318,7 @@ test "a first offer that's still on its way when its company is promoted is refu
 
 test "someone who leaves the house can't finish accepting an offer, or see it any more" {
   play(() => {
-    (ann, (sam, sam_id)) = (first_offer(), people.invited("sam", :staff))
+    (ann, (sam, sam_id)) = (first_offer(), invited("sam", :staff))
     expect sam.send(Server.negotiations.list()).size == 1
     expect overtaken(sam, ann.answering(:accepted), sam_id, :company) == [403, 200]
     expect ann.stages() == (:your_turn, :their_turn)

@@ -6,11 +6,12 @@ import server/rules
 import server/saved_state
 import server/scenarios { kill, main_host, start }
 import ./access
-import ./examples { flat_rent, higher_rent, mixed }
+import ./helpers/examples { higher_rent, mixed }
+import ./helpers/refusals { none_left }
 import ./last_offer_page { buttons }
 import ./main { play }
 import ./negotiation_page { company_tab }
-import ./offers { Table, first_offer, none_left }
+import ./offers { Table, first_offer }
 import ./state { database }
 import ./talks { Offer, Talks }
 

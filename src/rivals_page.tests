@@ -2,9 +2,9 @@
 import test_tabs { BrowserTab, css }
 import server/scenarios
 import ../share/deal { Deal }
-import ./account { signed_in }
 import ./chart_page { points }
-import ./examples { door_split, mixed, spring }
+import ./helpers/accounts { signed_in }
+import ./helpers/examples { door_split, mixed, spring }
 import ./main { play }
 import ./offers { bid, first_offer }
 import ./runs

@@ -2,8 +2,8 @@ import calls { Edit, Seen }
 import test_tabs { css }
 import time
 import server/scenarios { anonymous, wait }
-import ./account { joined, signed_in }
-import ./examples { slot, spring }
+import ./helpers/accounts { joined, signed_in }
+import ./helpers/examples { slot, spring }
 import ./main { play, play_in }
 
 with scenarios

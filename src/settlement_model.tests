@@ -7,15 +7,14 @@ import ../share/deal { Deal, Side }
 import ../share/listing { Listing, Room, Usd }
 import ../share/settlement { Outcome }
 import ../share/stage { Stage }
-import ./account { signed_in }
 import ./audiences
 import ./confirming_page { question }
-import ./examples { sold, tonight }
+import ./helpers/accounts { from_now, inbox, signed_in }
+import ./helpers/examples { sold, tonight }
 import ./ledger { Verdict }
 import ./main { play }
 import ./negotiation_page { company_tab }
 import ./negotiations
-import ./notices { from_now, inbox }
 import ./offers { Table }
 import ./people
 import ./settlements { answering, booked, paying, recording, sending }

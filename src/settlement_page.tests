@@ -3,14 +3,14 @@ import test_tabs { BrowserTab, css }
 import server/scenarios { wait }
 import ../share/deal { Deal }
 import ../share/listing { Listing, Room }
-import ./account { signed_in }
-import ./examples { day, flat_rent, mixed, slot, sold, spring, tonight }
+import ./helpers/accounts { invited, signed_in }
+import ./helpers/examples { day, flat_rent, mixed, slot, sold, spring, tonight }
+import ./helpers/refusals { changed_show }
 import ./main { play }
 import ./negotiation_page { company_tab, house_tab }
 import ./offers { Table, bid }
-import ./people { invited }
 import ./runs
-import ./settlements { booked, changed_show, paying, played, recording, settlement_of }
+import ./settlements { booked, paying, played, recording, settlement_of }
 
 with scenarios, test_tabs
 

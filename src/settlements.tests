@@ -4,14 +4,12 @@ import tasks
 import time
 import server/scenarios { kill, start, wait }
 import ../share/deal { Deal }
-import ./account { signed_in }
-import ./examples { flat_rent, mixed, slot, sold, spring }
-import ./limits { status_with }
+import ./helpers/accounts { from_now, inbox, invited, signed_in }
+import ./helpers/examples { flat_rent, mixed, slot, sold, spring }
+import ./helpers/refusals { changed_show, status_with }
 import ./main { play, play_in }
 import ./negotiations
-import ./notices { from_now, inbox }
-import ./offers { Table, bid, first_offer }
-import ./people { invited }
+import ./offers { Table, bid }
 import ./runs
 
 with scenarios
@@ -177,9 +175,6 @@ test "only the house counts, and only a run that's booked" {
     expect ann.house.send(counting(open_id, 1)) fails e and e.message == "This run isn't booked."
   })
 }
-
-pub const changed_show =
-  "A colleague has changed this show since you opened it. Close it, and look again."
 
 test "a correction is refused if a colleague has changed that show, even if they changed it back" {
   play(() => {

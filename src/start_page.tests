@@ -4,7 +4,7 @@ import server/scenarios { wait }
 import ../share/listing { Listing, Room, Seats }
 import ./audiences { two_companies_played }
 import ./chart_page { points }
-import ./examples { door_split, flat_rent, slot, sold }
+import ./helpers/examples { door_split, flat_rent, slot, sold }
 import ./main { play }
 import ./negotiation_page { company_tab, house_tab }
 import ./offers { Table, bid, proposing }

@@ -3,7 +3,7 @@
 // it can't pass because another one did.
 import ../share/deal { Side }
 import ../share/settlement { Outcome, Payment, Show, Totals }
-import ./examples { door_split, flat_rent, sold, spring }
+import ./helpers/examples { door_split, flat_rent, sold, spring }
 import ./ledger { Act, Entry, Statement, Verdict }
 import ./talks { Answer, Offer }
 

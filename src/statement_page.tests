@@ -1,13 +1,14 @@
 // Sending a statement and answering it, through the page.
 import test_tabs { BrowserTab, css }
 import server/scenarios { wait }
-import ./examples { sold }
+import ./helpers/accounts { invited }
+import ./helpers/examples { sold }
+import ./helpers/refusals { no_recipient, not_waiting }
 import ./main { play }
 import ./negotiation_page { company_tab, house_tab }
-import ./people { invited }
+import ./people
 import ./settlement_page { count, debt, pay, totals }
 import ./settlements { answering, count_all, paying, played, recording, sending, stated }
-import ./statements { no_recipient, not_waiting }
 
 with scenarios, test_tabs
 

@@ -2,12 +2,12 @@
 import tasks
 import server/scenarios { wait }
 import ../share/settlement { Debt, Totals }
-import ./examples { sold }
+import ./helpers/accounts { from_now, inbox, invited }
+import ./helpers/examples { sold }
+import ./helpers/refusals { letters, no_recipient, not_waiting, status_with }
 import ./ledger { Verdict }
-import ./limits { letters, status_with }
 import ./main { play }
-import ./notices { from_now, inbox }
-import ./people { invited }
+import ./people
 import ./settlements {
   answering, count_all, paying, played, recording, sending, settlement_of, stated,
 }
@@ -16,11 +16,6 @@ with scenarios
 
 const final = "The company has confirmed these counts, so they're final."
 const answered = "The latest statement has already been answered."
-
-pub const not_waiting =
-  "That statement is no longer waiting for an answer. Look again before you decide."
-
-pub const no_recipient = "This company's account is disabled, so it can't be sent a statement."
 
 test "a statement is mailed, and confirming it fixes the counts but not the payments" {
   play(() => {

@@ -1,7 +1,7 @@
 // A settlement's status, in each place that said "Agreed" before it began.
 import test_tabs { css }
 import server/scenarios { TestClient, wait }
-import ./examples { sold }
+import ./helpers/examples { sold }
 import ./main { play }
 import ./offers { Table }
 import ./people

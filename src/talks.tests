@@ -1,4 +1,4 @@
-import ./examples { flat_rent }
+import ./helpers/examples { flat_rent }
 
 test "a withdrawn offer can be revised up to a millisecond short of an hour later" {
   first = Offer {

@@ -3,7 +3,7 @@
 import test_tabs { BrowserTab, css, open_blank_tab }
 import server/scenarios { TestClient, anonymous }
 import ../share/deal { Deal }
-import ./examples { door_split }
+import ./helpers/examples { door_split }
 import ./main { play }
 import ./offers { proposing }
 import ./settlements { count_all, played }

@@ -1,8 +1,8 @@
 // The values that the tests share. A scene starts on 2027-03-01.
 import time
-import ../share/deal { Deal }
-import ../share/listing { Listing, Room }
-import ../share/settlement { Outcome, Sales, Tickets }
+import ../../share/deal { Deal }
+import ../../share/listing { Listing, Room }
+import ../../share/settlement { Outcome, Sales, Tickets }
 
 pub fn day(text: Str) -> time.Date { time.Date.parse(text) else panic("that isn't a date") }
 
