@@ -6,14 +6,15 @@ import ../share/settlement { Show, Totals }
 import ./account
 import ./helpers/accounts { invited, joined, signed_in }
 import ./helpers/examples { door_split, flat_rent, mixed, sold, spring, tonight }
+import ./helpers/negotiating { Table, bid, first_offer, proposing }
+import ./helpers/settling { answering, booked, paying, recording, sending }
 import ./ledger { Statement, Verdict }
 import ./main { play }
 import ./negotiations
-import ./offers { Table, bid, first_offer, proposing }
 import ./people
 import ./roles { Role }
 import ./runs
-import ./settlements { answering, booked, paying, recording, sending }
+import ./settlements
 import ./talks { Answer }
 
 // This fails if a user can see or change what's another's, or use what's only for staff. It finds

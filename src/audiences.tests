@@ -1,33 +1,13 @@
 // These scenes call the server directly, as anyone could.
 import tasks
 import server/scenarios { TestClient, kill, start }
-import ../share/listing { Listing, Room }
 import ./helpers/accounts { invited, joined, signed_in }
-import ./helpers/examples { mixed, slot, sold }
+import ./helpers/examples { sold }
+import ./helpers/settling { count_all, played, recording, two_companies_played }
 import ./main { play }
-import ./offers { Table, proposing }
 import ./people
-import ./runs
-import ./settlements { booked, count_all, played, recording, signed_in_again, wait_for_april_19 }
 
 with scenarios
-
-// It's April 19. Ann's spring run has sold 260 of 480 seats, and Bo's in March 350 of 400.
-// This returns the negotiations that booked them.
-pub fn two_companies_played() -> (Table, Table) {
-  (spring, lost) = booked()
-  room = Room { seats: 200, ticket_price: 10 }
-  listing = Listing { ..slot("March slot", "2027-03-10", "2027-03-11"), performances: 2, room }
-  march = Table { ..lost, run_id: lost.house.send(Server.runs.post(listing)) }
-  march.company.send(proposing(march.company, march.run_id, mixed))
-  march.house.send(march.answering(:accepted))
-  wait_for_april_19()
-
-  (ann, bo) = (signed_in_again(spring, "ann"), signed_in_again(march, "bo"))
-  count_all(ann)
-  for i, count in [200, 150] { bo.house.send(recording(bo, i + 1, sold(count))) }
-  (ann, bo)
-}
 
 fn past_for(client: TestClient) -> Turnout { client.send(Server.audiences.past()) }
 

@@ -3,13 +3,13 @@ import test_tabs { BrowserTab, css }
 import server/scenarios { kill, start, wait }
 import ./helpers/accounts { invited, rename, signed_in }
 import ./helpers/examples { door_split, flat_rent, sold, tonight }
+import ./helpers/negotiating { autumn_for, bid, proposing }
+import ./helpers/settling { answering, paying, played, recording, sending }
 import ./main { play }
 import ./negotiation_page { company_tab, house_tab }
-import ./offers { bid, proposing }
 import ./people
 import ./runs
-import ./settlements { answering, paying, played, recording, sending }
-import ./start_page { autumn_for }
+import ./settlements
 
 with scenarios, test_tabs
 

@@ -2,8 +2,8 @@
 import test_tabs { css }
 import server/scenarios { TestClient, wait }
 import ./helpers/examples { door_split, flat_rent, mixed, slot }
+import ./helpers/negotiating { Table, bid, first_offer, proposing }
 import ./main { play }
-import ./offers { Table, bid, first_offer, proposing }
 import ./runs
 
 with scenarios, test_tabs

@@ -3,10 +3,11 @@ import test_tabs { BrowserTab, css }
 import server/scenarios { wait }
 import ./helpers/examples { sold }
 import ./helpers/refusals { not_waiting }
+import ./helpers/settling { count_all, paying, played, recording, sending, stated }
 import ./main { play }
 import ./negotiation_page { company_tab }
 import ./settlement_page { debt }
-import ./settlements { count_all, paying, played, recording, sending, stated }
+import ./settlements
 
 with scenarios, test_tabs
 

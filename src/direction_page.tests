@@ -8,12 +8,12 @@ import ../share/listing { Listing }
 import ../share/plain
 import ./helpers/accounts { rename, signed_in }
 import ./helpers/examples { flat_rent, mixed, sold, tonight }
+import ./helpers/negotiating { Table, bid, proposing }
+import ./helpers/settling { booked, recording }
 import ./main { play }
 import ./negotiation_page { house_tab }
-import ./offers { Table, bid, proposing }
 import ./runs
 import ./settlement_page { debt }
-import ./settlements { booked, recording }
 
 with scenarios, test_tabs
 

@@ -4,10 +4,11 @@ import tasks
 import server/scenarios { wait }
 import ./helpers/accounts { from_now, inbox, signed_in }
 import ./helpers/examples { door_split, mixed }
+import ./helpers/negotiating { bid, first_offer }
 import ./helpers/refusals { cannot_be_booked }
 import ./main { play }
 import ./negotiations
-import ./offers { Proposal, bid, first_offer }
+import ./offers { Proposal }
 import ./people
 import ./runs
 import ./talks { Answer }

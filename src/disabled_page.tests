@@ -3,12 +3,12 @@ import test_tabs { css }
 import server/scenarios { wait }
 import ./helpers/accounts { from_now, inbox, invited }
 import ./helpers/examples { mixed }
+import ./helpers/negotiating { Table, bid, first_offer }
 import ./helpers/refusals { cannot_be_booked }
 import ./last_offer_page { buttons }
 import ./main { play }
 import ./negotiation_page { company_tab, house_tab }
 import ./negotiations
-import ./offers { Table, bid, first_offer }
 import ./people
 
 with scenarios, test_tabs

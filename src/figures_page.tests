@@ -7,9 +7,9 @@ import ../share/deal { Deal, Hundredths }
 import ../share/listing { Listing, Room, Usd }
 import ./helpers/accounts { joined, signed_in }
 import ./helpers/examples { spring }
+import ./helpers/negotiating { Table, bid }
 import ./main { play }
 import ./negotiation_page { company_tab, house_tab }
-import ./offers { Table, bid }
 import ./runs
 
 with scenarios, test_tabs

@@ -4,10 +4,10 @@ import server/scenarios { wait }
 import ../share/deal { Side }
 import ./helpers/accounts { from_now, inbox }
 import ./helpers/examples { flat_rent, higher_rent }
+import ./helpers/negotiating { first_offer }
 import ./helpers/refusals { none_left }
 import ./main { play }
 import ./negotiation_page { company_tab, house_tab }
-import ./offers { first_offer }
 
 with scenarios, test_tabs
 

@@ -3,9 +3,9 @@
 import server/scenarios
 import ./helpers/accounts { signed_in }
 import ./helpers/examples { mixed, spring }
+import ./helpers/negotiating { first_offer }
 import ./helpers/refusals { letters, status_with }
 import ./main { play }
-import ./offers { first_offer }
 import ./runs
 
 with scenarios

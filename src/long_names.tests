@@ -7,12 +7,13 @@ import ../share/listing { Listing, Room, TicketPrice }
 import ../share/settlement { Show }
 import ./helpers/accounts { invited, rename, signed_in }
 import ./helpers/examples { flat_rent, mixed, sold, spring }
+import ./helpers/negotiating { Table, bid, proposing }
+import ./helpers/settling { answering, paying, played, sending }
 import ./main { play }
 import ./negotiation_page { company_tab, house_tab }
-import ./offers { Table, bid, proposing }
 import ./runs
 import ./settlement_page { totals }
-import ./settlements { answering, paying, played, sending }
+import ./settlements
 
 with scenarios, test_tabs
 

@@ -6,10 +6,10 @@ import ../share/listing { Listing }
 import ./direction_page { one_piece }
 import ./helpers/accounts { signed_in }
 import ./helpers/examples { flat_rent, mixed, spring }
+import ./helpers/negotiating { bid }
 import ./main { play }
 import ./negotiation_page { house_tab }
 import ./negotiations
-import ./offers { bid }
 import ./people
 import ./runs
 

@@ -3,9 +3,9 @@ import test_tabs { BrowserTab, css }
 import server/scenarios { wait }
 import ./helpers/accounts { signed_in }
 import ./helpers/examples { flat_rent, mixed, slot, spring }
+import ./helpers/negotiating { Table, bid }
 import ./main { play }
 import ./negotiation_page { company_tab, house_tab }
-import ./offers { Table, bid }
 import ./people
 import ./runs
 

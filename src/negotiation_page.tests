@@ -4,8 +4,8 @@ import server/scenarios { becomes_true, wait }
 import ../share/listing { Listing, Room }
 import ./helpers/accounts { joined, signed_in }
 import ./helpers/examples { door_split, flat_rent, mixed, spring }
+import ./helpers/negotiating { Table, bid, first_offer }
 import ./main { play }
-import ./offers { Table, bid, first_offer }
 import ./runs
 
 with scenarios, test_tabs

@@ -3,8 +3,8 @@ import server/scenarios { checkpoint, kill, last_as_reply, set_peer, start, wait
 import ../share/deal { Deal }
 import ./helpers/accounts { from_now, inbox, invited }
 import ./helpers/examples { door_split, flat_rent, mixed }
+import ./helpers/negotiating { bid, first_offer }
 import ./main { play }
-import ./offers { bid, first_offer }
 import ./people
 import ./runs
 

@@ -5,10 +5,10 @@ import ../share/deal { Deal }
 import ../share/listing { Listing, Room }
 import ./helpers/accounts { joined, signed_in }
 import ./helpers/examples { flat_rent, spring }
+import ./helpers/negotiating { first_offer }
 import ./main { play }
 import ./negotiation_page { company_tab, house_tab }
 import ./negotiations
-import ./offers { first_offer }
 import ./runs
 
 with scenarios, test_tabs

@@ -4,69 +4,16 @@ import tasks
 import server/scenarios { TestClient, kill, start, wait }
 import ../share/stage { Stage }
 import ./account
-import ./helpers/accounts { invited, joined, rename, signed_in }
+import ./helpers/accounts { invited, joined, signed_in }
 import ./helpers/examples { door_split, flat_rent, mixed, slot, spring }
+import ./helpers/negotiating { Table, bid, first_offer, proposing }
 import ./helpers/refusals { none_left }
 import ./main { play }
-import ./negotiations { Negotiation }
+import ./negotiations
 import ./people
 import ./roles { Role }
 
 with scenarios
-
-// ## Helpers, which the page's tests use too
-
-pub fn proposing(company: TestClient, run_id: Str, deal: Deal, note: Note = "") -> ExportCall<()> {
-  Server.offers.propose(Seen.of(company.send(Server.runs.one(run_id))), Proposal { deal, note })
-}
-
-// One company's negotiation for one run.
-pub data Table { house: TestClient, company: TestClient, run_id: Text }
-
-// Has a new company make its first offer for a run.
-pub fn bid(house: TestClient, run_id: Str, name: Str, deal: Deal, note: Note = "") -> Table {
-  company = joined(name)
-  company.send(proposing(company, run_id, deal, note: note))
-  Table { house, company, run_id }
-}
-
-// Posts the spring run, for which Ann offers a flat rent.
-pub fn first_offer() -> Table {
-  house = signed_in("admin")
-  bid(house, house.send(Server.runs.post(spring())), "ann", flat_rent)
-}
-
-pub fn Table.company_id(self) -> Text { @now().summary.position.company_id }
-
-pub fn Table.now(self) -> Negotiation {
-  @company.send(Server.negotiations.mine(@run_id)) else panic("it has made an offer")
-}
-
-pub fn Table.countering(self, deal: Deal, note: Note = "") -> ExportCall<()> {
-  Server.offers.counter(Seen.of(@now().summary.position), Proposal { deal, note })
-}
-
-pub fn Table.answering(self, given: Answer) -> ExportCall<()> {
-  Server.offers.answer(Seen.of(@now().summary.position), given)
-}
-
-pub fn Table.rename_company(self, name: state.UserName) { rename(@company, name) }
-
-pub fn Table.client(self, side: Side) -> TestClient {
-  if side is :house { @house } else { @company }
-}
-
-// Has a side send this many more offers, one after another.
-pub fn Table.send_offers(self, side: Side, count: Int) {
-  first = @now().offers.size + 1
-  for number in first..first + count {
-    @client(side).send(@countering(if number % 2 == 0 { mixed } else { door_split }))
-  }
-}
-
-pub fn Table.for_house(self) -> Negotiation {
-  @house.send(Server.negotiations.one(@run_id, @now().summary.position.company_id))
-}
 
 fn Table.stages(self) -> (Stage, Stage) { (@for_house().summary.stage, @now().summary.stage) }
 

@@ -7,11 +7,11 @@ import server/saved_state
 import server/scenarios { kill, main_host, start }
 import ./access
 import ./helpers/examples { higher_rent, mixed }
+import ./helpers/negotiating { Table, first_offer }
 import ./helpers/refusals { none_left }
 import ./last_offer_page { buttons }
 import ./main { play }
 import ./negotiation_page { company_tab }
-import ./offers { Table, first_offer }
 import ./state { database }
 import ./talks { Offer, Talks }
 

@@ -5,8 +5,8 @@ import ../share/deal { Deal }
 import ./chart_page { points }
 import ./helpers/accounts { signed_in }
 import ./helpers/examples { door_split, mixed, spring }
+import ./helpers/negotiating { bid, first_offer }
 import ./main { play }
-import ./offers { bid, first_offer }
 import ./runs
 
 with scenarios, test_tabs

@@ -11,13 +11,14 @@ import ./audiences
 import ./confirming_page { question }
 import ./helpers/accounts { from_now, inbox, signed_in }
 import ./helpers/examples { sold, tonight }
+import ./helpers/negotiating { Table }
+import ./helpers/settling { answering, booked, paying, recording, sending }
 import ./ledger { Verdict }
 import ./main { play }
 import ./negotiation_page { company_tab }
 import ./negotiations
-import ./offers { Table }
 import ./people
-import ./settlements { answering, booked, paying, recording, sending }
+import ./settlements
 
 with scenarios
 

@@ -5,12 +5,13 @@ import ../share/deal { Deal }
 import ../share/listing { Listing, Room }
 import ./helpers/accounts { invited, signed_in }
 import ./helpers/examples { day, flat_rent, mixed, slot, sold, spring, tonight }
+import ./helpers/negotiating { Table, bid }
 import ./helpers/refusals { changed_show }
+import ./helpers/settling { booked, paying, played, recording, settlement_of }
 import ./main { play }
 import ./negotiation_page { company_tab, house_tab }
-import ./offers { Table, bid }
 import ./runs
-import ./settlements { booked, paying, played, recording, settlement_of }
+import ./settlements
 
 with scenarios, test_tabs
 

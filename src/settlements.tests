@@ -3,90 +3,17 @@ import calls { ExportCall }
 import tasks
 import time
 import server/scenarios { kill, start, wait }
-import ../share/deal { Deal }
 import ./helpers/accounts { from_now, inbox, invited, signed_in }
-import ./helpers/examples { flat_rent, mixed, slot, sold, spring }
+import ./helpers/examples { mixed, slot, sold, spring }
+import ./helpers/negotiating { Table, bid }
 import ./helpers/refusals { changed_show, status_with }
+import ./helpers/settling {
+  booked, paying, played, recording, settlement_of, signed_in_again, wait_for_april_19,
+}
 import ./main { play, play_in }
-import ./negotiations
-import ./offers { Table, bid }
 import ./runs
 
 with scenarios
-
-// ## Helpers, which the page's tests use too
-
-// Books a run for Ann, and returns her negotiation and Bo's, which lost. It's still March 1.
-pub fn booked(listing: Listing = spring(), deal: Deal = mixed) -> (Table, Table) {
-  house = signed_in("admin")
-  ann = bid(house, house.send(Server.runs.post(listing)), "ann", deal)
-  bo = bid(house, ann.run_id, "bo", flat_rent)
-  house.send(ann.answering(:accepted))
-  (ann, bo)
-}
-
-pub fn wait_for_april_19() { wait(24h * 49) }
-
-// No session lasts from March 1 to the run.
-pub fn signed_in_again(talks: Table, name: Str) -> Table {
-  Table { ..talks, house: signed_in("admin"), company: signed_in(name) }
-}
-
-// The same as `booked`, on April 19.
-pub fn played(listing: Listing = spring(), deal: Deal = mixed) -> (Table, Table) {
-  (ann, bo) = booked(listing: listing, deal: deal)
-  wait_for_april_19()
-  (signed_in_again(ann, "ann"), signed_in_again(bo, "bo"))
-}
-
-// The house reads this, so it works while the company is disabled too.
-pub fn settlement_of(talks: Table) -> Settlement {
-  summaries = talks.house.send(Server.negotiations.for_run(talks.run_id))
-  winner = summaries.first_where(it => it.position.answer == some(:accepted)) else panic("unbooked")
-  talks.house.send(Server.negotiations.one(talks.run_id, winner.position.company_id)).settlement
-    else panic("a booked run has a settlement")
-}
-
-pub fn recording(talks: Table, number: Int, outcome: Outcome) -> ExportCall<()> {
-  Server.settlements.record_show(
-    talks.run_id,
-    Seen.of(settlement_of(talks).shows[number - 1]),
-    outcome,
-  )
-}
-
-pub fn paying(talks: Table, payer: Side, amount: PaymentAmount) -> ExportCall<()> {
-  Server.settlements.record_payment(talks.run_id, payer, amount)
-}
-
-// Sells 5, 10, 15, 20, 40, 50, 60 and 60 tickets, all at the house.
-pub fn count_all(talks: Table) {
-  for i, count in [5, 10, 15, 20, 40, 50, 60, 60] {
-    talks.house.send(recording(talks, i + 1, sold(count)))
-  }
-}
-
-// If there's no statement to send or answer, this makes one up.
-fn seen_statement(talks: Table) -> Seen<Statement> {
-  shown = settlement_of(talks)
-  Seen.of(shown.statement else Statement { number: 1, revision: 0, totals: shown.totals })
-}
-
-pub fn sending(talks: Table) -> ExportCall<()> {
-  Server.settlements.send_statement(talks.run_id, seen_statement(talks))
-}
-
-pub fn answering(talks: Table, verdict: Verdict) -> ExportCall<()> {
-  Server.settlements.answer(talks.run_id, seen_statement(talks), verdict)
-}
-
-// The same as `played`, with every show counted and the statement sent.
-pub fn stated() -> (Table, Table) {
-  (ann, bo) = played()
-  count_all(ann)
-  ann.house.send(sending(ann))
-  (ann, bo)
-}
 
 // Counts a show without looking at it first.
 fn counting(run_id: Str, number: Int) -> ExportCall<()> {

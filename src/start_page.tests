@@ -1,25 +1,17 @@
 // Where each chart's marker starts, and what's said of it.
 import test_tabs { BrowserTab, css }
 import server/scenarios { wait }
-import ../share/listing { Listing, Room, Seats }
-import ./audiences { two_companies_played }
 import ./chart_page { points }
 import ./helpers/examples { door_split, flat_rent, slot, sold }
+import ./helpers/negotiating { Table, autumn_for, bid, proposing }
+import ./helpers/settling {
+  answering, count_all, paying, played, recording, sending, two_companies_played,
+}
 import ./main { play }
 import ./negotiation_page { company_tab, house_tab }
-import ./offers { Table, bid, proposing }
 import ./people
-import ./runs
-import ./settlements { answering, count_all, paying, played, recording, sending }
 
 with scenarios, test_tabs
-
-// Posts an open run, for the same company to bid for.
-pub fn autumn_for(talks: Table, seats: Seats = 60) -> Table {
-  room = Room { seats, ticket_price: 20 }
-  listing = Listing { ..slot("Autumn slot", "2027-10-07", "2027-10-17"), room }
-  Table { ..talks, run_id: talks.house.send(Server.runs.post(listing)) }
-}
 
 fn offers_tab(talks: Table) -> BrowserTab { talks.house.open_tab("/runs/{talks.run_id}") }
 

@@ -4,11 +4,12 @@ import server/scenarios { wait }
 import ./helpers/accounts { invited }
 import ./helpers/examples { sold }
 import ./helpers/refusals { no_recipient, not_waiting }
+import ./helpers/settling { answering, count_all, paying, played, recording, sending, stated }
 import ./main { play }
 import ./negotiation_page { company_tab, house_tab }
 import ./people
 import ./settlement_page { count, debt, pay, totals }
-import ./settlements { answering, count_all, paying, played, recording, sending, stated }
+import ./settlements
 
 with scenarios, test_tabs
 

@@ -5,12 +5,12 @@ import ../share/settlement { Debt, Totals }
 import ./helpers/accounts { from_now, inbox, invited }
 import ./helpers/examples { sold }
 import ./helpers/refusals { letters, no_recipient, not_waiting, status_with }
+import ./helpers/settling {
+  answering, count_all, paying, played, recording, sending, settlement_of, stated,
+}
 import ./ledger { Verdict }
 import ./main { play }
 import ./people
-import ./settlements {
-  answering, count_all, paying, played, recording, sending, settlement_of, stated,
-}
 
 with scenarios
 

@@ -2,10 +2,11 @@
 import test_tabs { css }
 import server/scenarios { TestClient, wait }
 import ./helpers/examples { sold }
+import ./helpers/negotiating { Table }
+import ./helpers/settling { answering, paying, recording, sending, stated }
 import ./main { play }
-import ./offers { Table }
 import ./people
-import ./settlements { answering, paying, recording, sending, stated }
+import ./settlements
 
 with scenarios, test_tabs
 

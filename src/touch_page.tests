@@ -4,10 +4,9 @@ import test_tabs { BrowserTab, css, open_blank_tab }
 import server/scenarios { TestClient, anonymous }
 import ../share/deal { Deal }
 import ./helpers/examples { door_split }
+import ./helpers/negotiating { autumn_for, proposing }
+import ./helpers/settling { count_all, played }
 import ./main { play }
-import ./offers { proposing }
-import ./settlements { count_all, played }
-import ./start_page { autumn_for }
 
 with scenarios, test_tabs
 
