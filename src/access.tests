@@ -6,8 +6,8 @@ import ../share/settlement { Show, Totals }
 import ./account
 import ./helpers/accounts { invited, joined, signed_in }
 import ./helpers/examples { door_split, flat_rent, mixed, sold, spring, tonight }
-import ./helpers/negotiating { Table, bid, first_offer, proposing }
-import ./helpers/settling { answering, booked, paying, recording, sending }
+import ./helpers/negotiating { Parties, bid, first_offer, proposing }
+import ./helpers/settling { answering_statement, booked, paying, recording, sending }
 import ./ledger { Statement, Verdict }
 import ./main { play }
 import ./negotiations
@@ -77,7 +77,7 @@ test "a company can't tell on what terms a rival booked the run" with scenarios 
       () => ann.company.post_call(ann.countering(mixed)),
     )
 
-    ann.house.send(ann.answering(:accepted))
+    ann.house.send(ann.answering_offer(:accepted))
     try_to_settle(bo.company, ann.run_id)
   })
 }
@@ -90,8 +90,8 @@ test "a company can't tell which rival booked the run" with scenarios {
     _ = worlds.secretly_either(
       owner: ann.house,
       outsiders: [cy.company],
-      () => ann.house.post_call(ann.answering(:accepted)),
-      () => ann.house.post_call(bo.answering(:accepted)),
+      () => ann.house.post_call(ann.answering_offer(:accepted)),
+      () => ann.house.post_call(bo.answering_offer(:accepted)),
     )
     try_to_settle(cy.company, ann.run_id)
   })
@@ -158,7 +158,7 @@ test "a company can't tell whether a rival's settlement has begun, or how far it
       () => {
         ann.house.send(recording(ann, 1, sold(40)))
         ann.house.send(sending(ann))
-        if verdict is some(given) { ann.company.send(answering(ann, given)) }
+        if verdict is some(given) { ann.company.send(answering_statement(ann, given)) }
         ann.house.post_call(paying(ann, :house, 500))
       },
     )
@@ -175,7 +175,7 @@ test "a rival who knows every id can't read, counter or answer a company's offer
     expect bo.send(reading) fails e and e.kind is :not_found
     expect bo.send(ann.countering(door_split)) fails e and e.kind is :not_found
     for given in Answer.all {
-      expect bo.send(ann.answering(given)) fails e and e.kind is :not_found
+      expect bo.send(ann.answering_offer(given)) fails e and e.kind is :not_found
     }
 
     expect bo.send(Server.negotiations.list()).map(it => it.company) == ["bo"]
@@ -200,22 +200,22 @@ fn set_up_users(name: Str) -> Customer {
   number = access_test.names.find(name) else panic("that's one of the names")
   ((clerk, _), (leaver, leaver_id)) =
     (invited("clerk-{number}", :staff), invited("left-{number}", :staff))
-  talks = Table {
+  talks = Parties {
     house: copy admin,
     company: copy user,
     run_id: admin.send(Server.runs.post(spring())),
   }
 
   user.send(proposing(user, talks.run_id, flat_rent, note: "A note from {name}"))
-  user.send(talks.answering(:withdrawn))
+  user.send(talks.answering_offer(:withdrawn))
   admin.send(talks.countering(mixed, note: "A note for {name}"))
   for role in [Role.staff, Role.admin] {
     admin.send(Server.people.set_role(invited("{role.name}-{number}").1, role))
   }
 
-  won = Table { ..talks, run_id: admin.send(Server.runs.post(tonight())) }
+  won = Parties { ..talks, run_id: admin.send(Server.runs.post(tonight())) }
   user.send(proposing(user, won.run_id, mixed))
-  admin.send(won.answering(:accepted))
+  admin.send(won.answering_offer(:accepted))
   admin.send(paying(won, :company, 500))
   admin.send(recording(won, 1, sold(40)))
   admin.send(sending(won))

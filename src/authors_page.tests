@@ -4,7 +4,7 @@ import server/scenarios { kill, start, wait }
 import ./helpers/accounts { invited, rename, signed_in }
 import ./helpers/examples { door_split, flat_rent, sold, tonight }
 import ./helpers/negotiating { autumn_for, bid, proposing }
-import ./helpers/settling { answering, paying, played, recording, sending }
+import ./helpers/settling { answering_statement, paying, played, recording, sending }
 import ./main { play }
 import ./negotiation_page { company_tab, house_tab }
 import ./people
@@ -80,14 +80,14 @@ test "whoever does what, and whatever they're called, only the house sees each o
 
     offered: List<Author> = [Author.ann] + counters
     ann.client(if offered.last() == some(:ann) { :house } else { :company })
-      .send(ann.answering(:accepted))
+      .send(ann.answering_offer(:accepted))
 
     // One entry of each kind.
     everyone[Int(clerks[0])].send(recording(ann, 1, sold(40)))
     everyone[Int(clerks[1])].send(paying(ann, :house, 100))
     everyone[Int(clerks[2])].send(Server.settlements.void_payment(ann.run_id, 1))
     everyone[Int(clerks[3])].send(sending(ann))
-    ann.company.send(answering(ann, :confirmed))
+    ann.company.send(answering_statement(ann, :confirmed))
     entered = clerks.map(clerk => Author.all[Int(clerk)]) + [Author.ann]
 
     for i, person in everyone { rename(person, names[i].name) }

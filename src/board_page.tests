@@ -2,7 +2,7 @@
 import test_tabs { css }
 import server/scenarios { TestClient, wait }
 import ./helpers/examples { door_split, flat_rent, mixed, slot }
-import ./helpers/negotiating { Table, bid, first_offer, proposing }
+import ./helpers/negotiating { Parties, bid, first_offer, proposing }
 import ./main { play }
 import ./runs
 
@@ -14,17 +14,17 @@ fn season() -> (TestClient, TestClient) {
   ann = first_offer()
   house = copy ann.house
   cy = bid(house, ann.run_id, "cy", flat_rent)
-  cy.company.send(cy.answering(:withdrawn))
+  cy.company.send(cy.answering_offer(:withdrawn))
   wait(1h)
   _ = bid(house, ann.run_id, "bo", mixed)
   wait(1h)
-  summer = Table {
+  summer = Parties {
     ..ann,
     run_id: house.send(Server.runs.post(slot("Summer", "2027-07-01", "2027-07-04"))),
   }
 
   ann.company.send(proposing(ann.company, summer.run_id, flat_rent))
-  house.send(summer.answering(:accepted))
+  house.send(summer.answering_offer(:accepted))
   wait(1h)
   house.send(ann.countering(door_split))
   (house, ann.company)

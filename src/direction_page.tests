@@ -8,7 +8,7 @@ import ../share/listing { Listing }
 import ../share/plain
 import ./helpers/accounts { rename, signed_in }
 import ./helpers/examples { flat_rent, mixed, sold, tonight }
-import ./helpers/negotiating { Table, bid, proposing }
+import ./helpers/negotiating { Parties, bid, proposing }
 import ./helpers/settling { booked, recording }
 import ./main { play }
 import ./negotiation_page { house_tab }
@@ -83,18 +83,18 @@ test "no name or title is loose among other words, on any screen or in any quest
 
     // Each of Ann's negotiations is left at another stage.
     var all = [copy first] + List.filled_by(6, _ => {
-      talks = Table { ..first, run_id: house.send(Server.runs.post(listing)) }
+      talks = Parties { ..first, run_id: house.send(Server.runs.post(listing)) }
       talks.company.send(proposing(talks.company, talks.run_id, flat_rent))
       talks
     })
 
     all[1].send_offers(:house, 50)
     all[2].send_offers(:house, 50)
-    all[2].company.send(all[2].answering(:declined))
-    all[3].company.send(all[3].answering(:withdrawn))
+    all[2].company.send(all[2].answering_offer(:declined))
+    all[3].company.send(all[3].answering_offer(:withdrawn))
     all[4].send_offers(:house, 1)
     for (talks, tickets) in [(all[5], 0), (all[6], 60)] {
-      house.send(talks.answering(:accepted))
+      house.send(talks.answering_offer(:accepted))
       house.send(recording(talks, 1, sold(tickets)))
     }
 

@@ -20,7 +20,12 @@ test "the house can't accept or counter a disabled company's offer until it's en
     ann = first_offer()
     _ = bid(ann.house, ann.run_id, "bo", mixed)
     (id, before, since) = (ann.company_id(), ann.now(), from_now())
-    move = if each(true, false) { ann.answering(:accepted) } else { ann.countering(door_split) }
+    move = if each(true, false) {
+      ann.answering_offer(:accepted)
+    } else {
+      ann.countering(door_split)
+    }
+
     ann.house.send(Server.people.set_disabled(id, true))
     expect ann.house.send(move) fails e and e.message == cannot_be_booked
     for name in ["admin", "ann", "bo"] { expect inbox(name, since).is_empty() }
@@ -35,7 +40,7 @@ test "the house can still decline, or withdraw its own offer, but can't then sen
   play(() => {
     (ann, given) = (first_offer(), each(Answer.declined, Answer.withdrawn))
     if given is :withdrawn { ann.house.send(ann.countering(mixed)) }
-    (id, answering) = (ann.company_id(), ann.answering(given))
+    (id, answering) = (ann.company_id(), ann.answering_offer(given))
     ann.house.send(Server.people.set_disabled(id, true))
     ann.house.send(answering)
 
@@ -52,7 +57,7 @@ test "an acceptance from either side that's on its way when the company is disab
     if not is_house { ann.house.send(ann.countering(mixed)) }
     sender = if is_house { copy ann.house } else { copy ann.company }
     moves = [
-      sender.with_slow_body(2s).new_call(ann.answering(:accepted)),
+      sender.with_slow_body(2s).new_call(ann.answering_offer(:accepted)),
       ann.house.new_call(Server.people.set_disabled(ann.company_id(), true)),
     ]
     statuses = tasks.map_index(2, i => {
@@ -68,7 +73,7 @@ test "an acceptance from either side that's on its way when the company is disab
 test "if a company is disabled as its offer is accepted, the run is booked first or not at all" {
   play(() => {
     ann = first_offer()
-    accepting = ann.answering(:accepted)
+    accepting = ann.answering_offer(:accepted)
     disabling = Server.people.set_disabled(ann.company_id(), true)
     was_booked = simulate(only: [], () => tasks.map_index(2, i => {
       if i == 0 { return ann.house.post_call(accepting).status() == 200 }

@@ -3,7 +3,7 @@ import test_tabs { css }
 import server/scenarios { wait }
 import ./helpers/accounts { from_now, inbox, invited }
 import ./helpers/examples { mixed }
-import ./helpers/negotiating { Table, bid, first_offer }
+import ./helpers/negotiating { Parties, bid, first_offer }
 import ./helpers/refusals { cannot_be_booked }
 import ./last_offer_page { buttons }
 import ./main { play }
@@ -14,7 +14,7 @@ import ./people
 with scenarios, test_tabs
 
 // This gives the open tabs time to catch up.
-fn disable(talks: Table) {
+fn disable(talks: Parties) {
   talks.house.send(Server.people.set_disabled(talks.company_id(), true))
   wait(5s)
 }
@@ -118,7 +118,7 @@ test "the house is still warned before it declines the last offer of all" {
 test "a run stays booked for a company that's disabled afterwards" {
   play(() => {
     ann = first_offer()
-    ann.house.send(ann.answering(:accepted))
+    ann.house.send(ann.answering_offer(:accepted))
     disable(ann)
     tab = ann.house.open_tab("/runs/{ann.run_id}")
     expect tab.is_visible("Booked") and tab.texts(css("tbody .badge")) == ["Agreed"]

@@ -7,7 +7,7 @@ import ../share/deal { Deal, Hundredths }
 import ../share/listing { Listing, Room, Usd }
 import ./helpers/accounts { joined, signed_in }
 import ./helpers/examples { spring }
-import ./helpers/negotiating { Table, bid }
+import ./helpers/negotiating { Parties, bid }
 import ./main { play }
 import ./negotiation_page { company_tab, house_tab }
 import ./runs
@@ -15,7 +15,7 @@ import ./runs
 with scenarios, test_tabs
 
 // Ann makes the first offer for eight shows in this room, and the house counters.
-fn countered(room: Room, first: Deal, second: Deal) -> Table {
+fn countered(room: Room, first: Deal, second: Deal) -> Parties {
   house = signed_in("admin")
   ann = bid(house, house.send(Server.runs.post(Listing { ..spring(), room })), "ann", first)
   house.send(ann.countering(second))

@@ -98,7 +98,7 @@ test "declining a company's last offer ends nothing, until the house has used it
     ann = first_offer()
     ann.send_offers(:company, 49)
     since = from_now()
-    ann.house.send(ann.answering(:declined))
+    ann.house.send(ann.answering_offer(:declined))
     expect inbox("ann", since) == [
       "The house has declined your offer for “Spring slot”. You have none left, so the next move is theirs.",
     ]

@@ -7,8 +7,8 @@ import ../share/listing { Listing, Room, TicketPrice }
 import ../share/settlement { Show }
 import ./helpers/accounts { invited, rename, signed_in }
 import ./helpers/examples { flat_rent, mixed, sold, spring }
-import ./helpers/negotiating { Table, bid, proposing }
-import ./helpers/settling { answering, paying, played, sending }
+import ./helpers/negotiating { Parties, bid, proposing }
+import ./helpers/settling { answering_statement, paying, played, sending }
 import ./main { play }
 import ./negotiation_page { company_tab, house_tab }
 import ./runs
@@ -63,10 +63,10 @@ test "every screen and question fits its window, with the longest names and the 
     ann = bid(house, house.send(Server.runs.post(listing)), mailbox, deal)
     ann.rename_company(filled(text, 100))
     house.send(bid(house, ann.run_id, "bo", mixed).countering(deal))
-    booked = Table { ..ann, run_id: house.send(Server.runs.post(listing)) }
+    booked = Parties { ..ann, run_id: house.send(Server.runs.post(listing)) }
     ann.company.send(proposing(ann.company, booked.run_id, deal))
     _ = bid(house, booked.run_id, "cy", deal)
-    house.send(booked.answering(:accepted))
+    house.send(booked.answering_offer(:accepted))
     wait(45m)
 
     (run, talks) = ("/runs/{ann.run_id}", "/runs/{ann.run_id}/with/{ann.company_id()}")
@@ -133,7 +133,7 @@ test "the largest settlement fits its window, with the longest name and note" {
       tab.press("escape")
     }
 
-    ann.company.send(answering(ann, :disputed("W".repeat(1_000))))
+    ann.company.send(answering_statement(ann, :disputed("W".repeat(1_000))))
     wait(5s)
     expect house.count(css(".settlement blockquote")) == 2 and too_narrow(house).is_empty()
   })
@@ -174,7 +174,7 @@ test "an author's longest name and address fit in both of the house's histories"
       (bid(house, house.send(Server.runs.post(spring())), "ann", mixed), invited(mailbox, :staff).0)
     rename(clerk, "W".repeat(100))
     clerk.send(ann.countering(flat_rent))
-    ann.company.send(ann.answering(:accepted))
+    ann.company.send(ann.answering_offer(:accepted))
     clerk.send(paying(ann, :company, 999_999.99))
     tab = house_tab(ann)
     for history in [".history", ".entries"] {

@@ -32,7 +32,7 @@ fn expect_shown(typed: Text, shown: Text) {
   house = signed_in("admin")
   ann = bid(house, house.send(Server.runs.post(Listing { ..spring(), title: typed })), "ann", mixed)
   ann.rename_company(typed)
-  ann.company.send(ann.answering(:withdrawn))
+  ann.company.send(ann.answering_offer(:withdrawn))
   wait(1h)  // Any sooner, and the next offer wouldn't be mailed.
   since = checkpoint()
   ann.company.send(ann.countering(flat_rent))

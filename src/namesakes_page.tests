@@ -3,7 +3,7 @@ import test_tabs { BrowserTab, css }
 import server/scenarios { wait }
 import ./helpers/accounts { signed_in }
 import ./helpers/examples { flat_rent, mixed, slot, spring }
-import ./helpers/negotiating { Table, bid }
+import ./helpers/negotiating { Parties, bid }
 import ./main { play }
 import ./negotiation_page { company_tab, house_tab }
 import ./people
@@ -12,7 +12,7 @@ import ./runs
 with scenarios, test_tabs
 
 // Posts the autumn run, for which Bo offers a flat rent.
-fn bo_bids() -> Table {
+fn bo_bids() -> Parties {
   house = signed_in("admin")
   run_id = house.send(Server.runs.post(slot("Autumn", "2027-10-07", "2027-10-17")))
   bo = bid(house, run_id, "bo", flat_rent)
@@ -109,7 +109,7 @@ fn expect_told_apart(bidders: [Bidder]) {
       match bidder.standing {
         :offered => expect accepting(house_tab(talks)).ends_with("{name.shown} ({email})")
         :countered => house.send(talks.countering(flat_rent))
-        :withdrawn => talks.company.send(talks.answering(:withdrawn))
+        :withdrawn => talks.company.send(talks.answering_offer(:withdrawn))
         :disabled => house.send(Server.people.set_disabled(talks.company_id(), true))
       }
 

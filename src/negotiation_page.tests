@@ -4,15 +4,15 @@ import server/scenarios { becomes_true, wait }
 import ../share/listing { Listing, Room }
 import ./helpers/accounts { joined, signed_in }
 import ./helpers/examples { door_split, flat_rent, mixed, spring }
-import ./helpers/negotiating { Table, bid, first_offer }
+import ./helpers/negotiating { Parties, bid, first_offer }
 import ./main { play }
 import ./runs
 
 with scenarios, test_tabs
 
-pub fn company_tab(talks: Table) -> BrowserTab { talks.company.open_tab("/runs/{talks.run_id}") }
+pub fn company_tab(talks: Parties) -> BrowserTab { talks.company.open_tab("/runs/{talks.run_id}") }
 
-pub fn house_tab(talks: Table) -> BrowserTab {
+pub fn house_tab(talks: Parties) -> BrowserTab {
   talks.house.open_tab("/runs/{talks.run_id}/with/{talks.now().summary.position.company_id}")
 }
 
@@ -142,7 +142,7 @@ test "a company that loses the run while drafting is told so, and not who won or
     winner = bid(ann.house, ann.run_id, "winner", mixed, note: "A secret note")
     tab = company_tab(ann)
     tab.click("Revise")
-    ann.house.send(winner.answering(:accepted))
+    ann.house.send(winner.answering_offer(:accepted))
     expect becomes_true(5s, () => tab.is_visible("Another company has booked this run."))
     expect tab.count(css(".offer-panel button")) == 0 and not tab.screen().contains("your draft")
     expect not tab.received_text().contains("winner")
@@ -157,7 +157,7 @@ test "the history has every offer, and charts any of them against the one before
   play(() => {
     ann = first_offer()
     ann.house.send(ann.countering(door_split, note: "Share the risk?"))
-    ann.company.send(ann.answering(:declined))
+    ann.company.send(ann.answering_offer(:declined))
     ann.company.send(ann.countering(mixed))
     tab = company_tab(ann)
     expect tab.texts(css(".history button"))

@@ -15,7 +15,7 @@ test "a side is mailed when it becomes their turn, and not again for a revision"
     (ann, since) = (first_offer(), from_now())
     ann.house.send(ann.countering(door_split))
     ann.house.send(ann.countering(mixed))
-    ann.company.send(ann.answering(:declined))
+    ann.company.send(ann.answering_offer(:declined))
     expect inbox("ann", since) == ["The house has sent you an offer for “Spring slot”."]
     expect inbox("admin", since)
       == ["ann has declined your offer for “Spring slot”. You can send another."]
@@ -34,20 +34,20 @@ test "an offer within an hour of withdrawing one's own takes effect, and isn't m
 
     since = from_now()
     wait(10m)
-    ann.company.send(ann.answering(:withdrawn))
+    ann.company.send(ann.answering_offer(:withdrawn))
     wait(1h - 1s)
     ann.company.send(ann.countering(flat_rent))
     expect ann.for_house().summary.stage is :your_turn and inbox("admin", since).is_empty()
 
     wait(20m)
-    ann.company.send(ann.answering(:withdrawn))
+    ann.company.send(ann.answering_offer(:withdrawn))
     wait(1h)
     ann.company.send(ann.countering(flat_rent))
     expect inbox("admin", since) == [from_ann]
 
-    ann.house.send(ann.answering(:declined))
+    ann.house.send(ann.answering_offer(:declined))
     ann.company.send(ann.countering(flat_rent))
-    ann.company.send(ann.answering(:withdrawn))
+    ann.company.send(ann.answering_offer(:withdrawn))
     ann.house.send(ann.countering(mixed))
     expect inbox("admin", since) == [from_ann, from_ann]
     expect inbox("ann", since)
@@ -60,7 +60,7 @@ test "the same goes for the house, whichever of its people withdrew" {
     (ann, (sam, _), pause) = (first_offer(), invited("sam", :staff), each(1h - 1s, 1h))
     ann.house.send(ann.countering(mixed))
     since = from_now()
-    sam.send(ann.answering(:withdrawn))
+    sam.send(ann.answering_offer(:withdrawn))
     wait(pause)
     ann.house.send(ann.countering(door_split))
     expect inbox("ann", since).size == if pause < 1h { 0 } else { 1 }
@@ -84,7 +84,7 @@ test "while the house makes no move, a company's offers cause at most one mail a
       match fidget {
         :revise => ann.send_offers(:company, 1)
         :withdraw_for(minutes) => {
-          ann.company.send(ann.answering(:withdrawn))
+          ann.company.send(ann.answering_offer(:withdrawn))
           wait(1m * minutes)
           ann.send_offers(:company, 1)
         }
@@ -125,7 +125,7 @@ test "a booking is announced to the winner, and to the others without a name" {
   play(() => {
     ann = first_offer()
     (bo, since) = (bid(ann.house, ann.run_id, "bo", mixed), from_now())
-    bo.house.send(bo.answering(:accepted))
+    bo.house.send(bo.answering_offer(:accepted))
     expect inbox("bo", since) == ["The house has accepted your offer, and “Spring slot” is booked."]
     expect inbox("ann", since) == ["Another company has booked “Spring slot”."]
   })
@@ -143,9 +143,9 @@ test "each mail's subject says what happened" {
   play(() => {
     ann = first_offer()
     (bo, since) = (bid(ann.house, ann.run_id, "bo", mixed), from_now())
-    ann.house.send(ann.answering(:declined))
+    ann.house.send(ann.answering_offer(:declined))
     ann.house.send(ann.countering(door_split))
-    bo.house.send(bo.answering(:accepted))
+    bo.house.send(bo.answering_offer(:accepted))
     wait(10s)
     expect since.outgoing_calls("MAIL ann@example.com").map(call => call.header("Subject"))
       == ["Your offer was declined", "You have a new offer", "A run is no longer open"]
@@ -160,7 +160,7 @@ test "an offer's terms and note reach no mail and no log" {
     deal = Deal { rent: 731.19, percent: 17.83, minimum: 947.61 }
     _ = bid(ann.house, ann.run_id, "bo", deal, note: "A secret note")
     ann.house.send(ann.countering(deal, note: "A secret note"))
-    ann.company.send(ann.answering(:accepted))
+    ann.company.send(ann.answering_offer(:accepted))
     expect inbox("admin", since).size == 2
     expect inbox("bo", since).size == 2  // The first has his code to join.
     for secret in ["731.19", "17.83", "947.61", "secret note"] {
@@ -188,7 +188,7 @@ test "mail that waits out an outage goes to nobody who has left the house, or ha
     ann.house.send(ann.countering(mixed))
     since = from_now()
     set_peer("smtp", :down)
-    ann.company.send(ann.answering(:accepted))
+    ann.company.send(ann.answering_offer(:accepted))
     wait(5s)
     ann.house.send(Server.people.set_role(sam_id, :company))
     set_peer("smtp", :ok)

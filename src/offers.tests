@@ -6,7 +6,7 @@ import ../share/stage { Stage }
 import ./account
 import ./helpers/accounts { invited, joined, signed_in }
 import ./helpers/examples { door_split, flat_rent, mixed, slot, spring }
-import ./helpers/negotiating { Table, bid, first_offer, proposing }
+import ./helpers/negotiating { Parties, bid, first_offer, proposing }
 import ./helpers/refusals { none_left }
 import ./main { play }
 import ./negotiations
@@ -15,7 +15,7 @@ import ./roles { Role }
 
 with scenarios
 
-fn Table.stages(self) -> (Stage, Stage) { (@for_house().summary.stage, @now().summary.stage) }
+fn Parties.stages(self) -> (Stage, Stage) { (@for_house().summary.stage, @now().summary.stage) }
 
 // ## Taking turns
 
@@ -26,13 +26,13 @@ test "the sides trade offers until one accepts, which books the run and ends its
     expect ann.stages() == (:your_turn, :their_turn)
     ann.house.send(ann.countering(door_split, note: "Share the risk?"))
     expect ann.stages() == (:their_turn, :your_turn)
-    ann.company.send(ann.answering(:accepted))
+    ann.company.send(ann.answering_offer(:accepted))
 
     expect ann.stages() == (:agreed, :agreed)
     expect ann.now().offers.map(it => (it.side, it.deal, it.answer))
       == [(:company, flat_rent, none), (:house, door_split, some(:accepted))]
     expect bo.stages() == (:booked_elsewhere, :booked_elsewhere)
-    expect bo.house.send(bo.answering(:accepted)) fails e
+    expect bo.house.send(bo.answering_offer(:accepted)) fails e
       and e.message == "This run has been booked."
     expect ann.company.send(ann.countering(mixed)) fails e
       and e.message == "This run has been booked."
@@ -45,7 +45,7 @@ test "nobody accepts their own offer, even after revising it" {
     for side in [copy ann.company, ann.house] {
       side.send(ann.countering(mixed))
       side.send(ann.countering(door_split))
-      expect side.send(ann.answering(:accepted)) fails e
+      expect side.send(ann.answering_offer(:accepted)) fails e
         and e.message == "Only the side that received an offer can accept it."
     }
   })
@@ -56,21 +56,21 @@ test "each side is offered just the answers that the server allows it" {
     ann = first_offer()
     expect ann.now().may_answer == [:withdrawn]
     expect ann.for_house().may_answer == [:accepted, :declined]
-    expect ann.company.send(ann.answering(:declined)) fails e and e.kind is :forbidden
-    expect ann.house.send(ann.answering(:withdrawn)) fails e and e.kind is :forbidden
+    expect ann.company.send(ann.answering_offer(:declined)) fails e and e.kind is :forbidden
+    expect ann.house.send(ann.answering_offer(:withdrawn)) fails e and e.kind is :forbidden
   })
 }
 
 test "an offer that's declined or withdrawn can't be accepted, but can be made again" {
   play(() => {
     (ann, given) = (first_offer(), each(Answer.declined, Answer.withdrawn))
-    (if given is :declined { ann.house } else { ann.company }).send(ann.answering(given))
+    (if given is :declined { ann.house } else { ann.company }).send(ann.answering_offer(given))
     expect ann.now().summary.stage.name == given.name and ann.for_house().may_answer.is_empty()
-    expect ann.house.send(ann.answering(:accepted)) fails e
+    expect ann.house.send(ann.answering_offer(:accepted)) fails e
       and e.message == "That offer has already been {given.name}."
 
     ann.company.send(ann.countering(flat_rent))
-    ann.house.send(ann.answering(:accepted))
+    ann.house.send(ann.answering_offer(:accepted))
     expect ann.now().offers.map(it => it.answer) == [some(given), some(:accepted)]
   })
 }
@@ -95,7 +95,7 @@ test "the last offer that a negotiation can hold can still be accepted" {
       expect ann.client(side).send(ann.countering(flat_rent)) fails e and e.message == none_left
     }
 
-    ann.house.send(ann.answering(:accepted))
+    ann.house.send(ann.answering_offer(:accepted))
   })
 }
 
@@ -104,9 +104,9 @@ test "withdrawn and declined offers count toward a side's 50, and not toward the
     ann = first_offer()
     for number in 2..=50 {
       if number % 2 == 0 {
-        ann.company.send(ann.answering(:withdrawn))
+        ann.company.send(ann.answering_offer(:withdrawn))
       } else {
-        ann.house.send(ann.answering(:declined))
+        ann.house.send(ann.answering_offer(:declined))
       }
 
       ann.company.send(ann.countering(flat_rent))
@@ -155,7 +155,12 @@ test "a company that has made an offer can't be made part of the house" {
 test "an offer can't be accepted or countered from a screen that shows the one before it" {
   play(() => {
     ann = first_offer()
-    stale = if each(true, false) { ann.answering(:accepted) } else { ann.countering(door_split) }
+    stale = if each(true, false) {
+      ann.answering_offer(:accepted)
+    } else {
+      ann.countering(door_split)
+    }
+
     ann.company.send(ann.countering(mixed))
     expect ann.house.send(stale) fails e and e.message.contains("changed since you saw it")
 
@@ -191,7 +196,7 @@ test "nothing is offered or accepted once the opening day has passed, or the run
     }
 
     expect ann.stages() == (:run_closed, :run_closed) and ann.for_house().may_answer.is_empty()
-    expect house.send(ann.answering(:accepted)) fails e and e.message == reason
+    expect house.send(ann.answering_offer(:accepted)) fails e and e.message == reason
     expect ann.company.send(ann.countering(mixed)) fails e and e.message == reason
     expect bo.send(proposing(bo, run_id, mixed)) fails e and e.message == reason
   })
@@ -201,15 +206,15 @@ test "three companies accept the house's counteroffers at once, and exactly one 
   play(() => {
     house = signed_in("admin")
     run_id = house.send(Server.runs.post(spring()))
-    tables = ["ann", "bo", "cy"].map(name => bid(house, run_id, name, flat_rent))
-    for talks in tables { house.send(talks.countering(mixed)) }
-    accepting = tables.map(talks => talks.answering(:accepted))
+    bidders = ["ann", "bo", "cy"].map(name => bid(house, run_id, name, flat_rent))
+    for talks in bidders { house.send(talks.countering(mixed)) }
+    accepting = bidders.map(talks => talks.answering_offer(:accepted))
     replies = simulate(only: [], () => {
-      tasks.map_index(tables.size, i => tables[i].company.post_call(accepting[i]))
+      tasks.map_index(bidders.size, i => bidders[i].company.post_call(accepting[i]))
     })
 
     expect replies.count(reply => reply.status() == 200) == 1
-    for i, talks in tables {
+    for i, talks in bidders {
       expected: Stage = if replies[i].status() == 200 { :agreed } else { :booked_elsewhere }
       expect talks.stages() == (expected, expected)
     }
@@ -220,8 +225,8 @@ test "if the house accepts as the company withdraws, exactly one of them goes th
   play(() => {
     ann = first_offer()
     moves = [
-      (copy ann.house, ann.answering(:accepted)),
-      (copy ann.company, ann.answering(:withdrawn)),
+      (copy ann.house, ann.answering_offer(:accepted)),
+      (copy ann.company, ann.answering_offer(:withdrawn)),
     ]
     replies = simulate(only: [], () => tasks.map_index(2, i => moves[i].0.post_call(moves[i].1)))
     expect replies.count(reply => reply.status() == 200) == 1
@@ -267,7 +272,7 @@ test "someone who leaves the house can't finish accepting an offer, or see it an
   play(() => {
     (ann, (sam, sam_id)) = (first_offer(), invited("sam", :staff))
     expect sam.send(Server.negotiations.list()).size == 1
-    expect overtaken(sam, ann.answering(:accepted), sam_id, :company) == [403, 200]
+    expect overtaken(sam, ann.answering_offer(:accepted), sam_id, :company) == [403, 200]
     expect ann.stages() == (:your_turn, :their_turn)
     expect sam.send(Server.negotiations.list()).is_empty()
   })
@@ -296,7 +301,7 @@ test "if the house takes a run down as a company accepts, exactly one of them go
     ann = first_offer()
     ann.house.send(ann.countering(mixed))
     moves = [
-      ann.company.new_call(ann.answering(:accepted)),
+      ann.company.new_call(ann.answering_offer(:accepted)),
       ann.house.new_call(Server.runs.take_down(Seen.of(ann.now().summary.run))),
     ]
     replies = simulate(only: [], () => tasks.map(moves, move => move.send()))
@@ -320,7 +325,7 @@ test "a counteroffer is saved once, even if the server crashes or its disk fails
 test "an agreement and its booking outlast a restart" {
   play(() => {
     ann = first_offer()
-    ann.house.send(ann.answering(:accepted))
+    ann.house.send(ann.answering_offer(:accepted))
     agreed = ann.now()
     kill()
     start([])

@@ -7,7 +7,7 @@ import server/saved_state
 import server/scenarios { kill, main_host, start }
 import ./access
 import ./helpers/examples { higher_rent, mixed }
-import ./helpers/negotiating { Table, first_offer }
+import ./helpers/negotiating { Parties, first_offer }
 import ./helpers/refusals { none_left }
 import ./last_offer_page { buttons }
 import ./main { play }
@@ -18,7 +18,7 @@ import ./talks { Offer, Talks }
 with scenarios, test_tabs
 
 // Stops the server, and repeats the company's latest offer in its store until there are 100.
-fn fill_to_100(ann: Table) {
+fn fill_to_100(ann: Parties) {
   (id, count) = (ann.company_id(), ann.now().offers.size)
   kill()
   main_host().run_function(() => {
@@ -49,7 +49,7 @@ test "a company that had used all 100 offers keeps them, and can accept the hous
     expect ann.company.send(ann.countering(mixed)) fails e and e.message == none_left
 
     ann.house.send(ann.countering(higher_rent))
-    ann.company.send(ann.answering(:accepted))
+    ann.company.send(ann.answering_offer(:accepted))
     tab.reload()
     expect tab.is_visible("You accepted offer 101. The run is booked for ann.")
   })

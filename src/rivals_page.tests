@@ -17,7 +17,7 @@ test "the house sees each company's offer for this run, and which pays most at e
     bo = bid(ann.house, ann.run_id, "bo", mixed)
     ann.house.send(bo.countering(door_split))
     cy = bid(ann.house, ann.run_id, "cy", Deal { rent: 900, percent: 0, minimum: 0 })
-    cy.company.send(cy.answering(:withdrawn))
+    cy.company.send(cy.answering_offer(:withdrawn))
     _ = bid(ann.house, ann.house.send(Server.runs.post(spring())), "elsewhere", mixed)
 
     tab = ann.house.open_tab("/runs/{ann.run_id}")
@@ -52,7 +52,7 @@ test "the house sees each company's offer for this run, and which pays most at e
 test "once a run is booked, only the agreed deal is charted" {
   play(() => {
     ann = first_offer()
-    ann.house.send(bid(ann.house, ann.run_id, "bo", mixed).answering(:accepted))
+    ann.house.send(bid(ann.house, ann.run_id, "bo", mixed).answering_offer(:accepted))
     tab = ann.house.open_tab("/runs/{ann.run_id}")
     expect tab.texts(css(".legend li")) == ["bo"]
     expect tab.texts(css("tbody .badge")) == ["Agreed", "Went to another company"]
@@ -66,7 +66,7 @@ fn seven_bids(staying: [Int]) -> BrowserTab {
   run_id = house.send(Server.runs.post(spring()))
   for number in 1..=7 {
     talks = bid(house, run_id, "co{number}", mixed)
-    if not staying.has(number) { talks.company.send(talks.answering(:withdrawn)) }
+    if not staying.has(number) { talks.company.send(talks.answering_offer(:withdrawn)) }
   }
 
   house.open_tab("/runs/{run_id}")

@@ -11,8 +11,8 @@ import ./audiences
 import ./confirming_page { question }
 import ./helpers/accounts { from_now, inbox, signed_in }
 import ./helpers/examples { sold, tonight }
-import ./helpers/negotiating { Table }
-import ./helpers/settling { answering, booked, paying, recording, sending }
+import ./helpers/negotiating { Parties }
+import ./helpers/settling { answering_statement, booked, paying, recording, sending }
 import ./ledger { Verdict }
 import ./main { play }
 import ./negotiation_page { company_tab }
@@ -137,7 +137,7 @@ fn Model.answer(edit self, is_yes: Bool, statement: Int) -> Bool {
 // ## The server
 
 // `first_answers` are a no and a yes to the first statement, once there has been one.
-data Scene { ann: Table, company_id: Text, first_answers: List<ExportCall<()>> = [] }
+data Scene { ann: Parties, company_id: Text, first_answers: List<ExportCall<()>> = [] }
 
 fn verdict(is_yes: Bool) -> Verdict {
   if is_yes { :confirmed } else { :disputed("No.") }
@@ -185,7 +185,7 @@ fn Scene.take(edit self, step: Step, edit model: Model) {
       is_allowed = model.send()
       attempt(@ann.house, sending(@ann), is_allowed, edit model)
       if is_allowed and model.statements == 1 {
-        @first_answers = [false, true].map(is_yes => answering(@ann, verdict(is_yes)))
+        @first_answers = [false, true].map(is_yes => answering_statement(@ann, verdict(is_yes)))
       }
     }
     :answer(is_yes, old_screen) => {
@@ -196,7 +196,12 @@ fn Scene.take(edit self, step: Step, edit model: Model) {
       }
 
       is_allowed = model.answer(is_yes, if stale is none { model.statements } else { 1 })
-      attempt(@ann.company, stale else answering(@ann, verdict(is_yes)), is_allowed, edit model)
+      attempt(
+        @ann.company,
+        stale else answering_statement(@ann, verdict(is_yes)),
+        is_allowed,
+        edit model,
+      )
     }
     :disable_or_enable => {
       model.is_disabled = not model.is_disabled
@@ -236,7 +241,7 @@ fn Scene.compare(self, model: Model) {
   }
 }
 
-fn book_two_shows() -> (Table, Table) {
+fn book_two_shows() -> (Parties, Parties) {
   booked(listing: Listing { ..tonight(), performances: 2, room: small_room }, deal: terms)
 }
 

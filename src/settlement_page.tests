@@ -5,7 +5,7 @@ import ../share/deal { Deal }
 import ../share/listing { Listing, Room }
 import ./helpers/accounts { invited, signed_in }
 import ./helpers/examples { day, flat_rent, mixed, slot, sold, spring, tonight }
-import ./helpers/negotiating { Table, bid }
+import ./helpers/negotiating { Parties, bid }
 import ./helpers/refusals { changed_show }
 import ./helpers/settling { booked, paying, played, recording, settlement_of }
 import ./main { play }
@@ -161,7 +161,7 @@ test "of two people who have a show open, the second to save is refused until th
   play(() => {
     (ann, (sam, _)) = (played().0, invited("sam", :staff))
     ann.house.send(recording(ann, 1, sold(40, by_company: 20)))
-    (first, second) = (house_tab(ann), house_tab(Table { ..ann, house: sam }))
+    (first, second) = (house_tab(ann), house_tab(Parties { ..ann, house: sam }))
     for (tab, tickets) in [(first, "39"), (second, "38")] {
       tab.click("Correct show 1")
       tab.type("Sold by the house", tickets)
@@ -211,7 +211,7 @@ test "an offer that was replaced has no marks" {
     house = signed_in("admin")
     ann = bid(house, house.send(Server.runs.post(tonight())), "ann", flat_rent)
     house.send(ann.countering(mixed))
-    ann.company.send(ann.answering(:accepted))
+    ann.company.send(ann.answering_offer(:accepted))
     house.send(recording(ann, 1, sold(25)))
     tab = company_tab(ann)
     expect tab.count(css(".mark i")) == 2
@@ -254,7 +254,7 @@ test "an offer that was replaced has no estimates below the real totals either" 
     listing = Listing { ..tonight(), performances: 8 }
     ann = bid(house, house.send(Server.runs.post(listing)), "ann", flat_rent)
     house.send(ann.countering(mixed))
-    ann.company.send(ann.answering(:accepted))
+    ann.company.send(ann.answering_offer(:accepted))
     tab = company_tab(ann)
     tab.click("Chart offer 1")
     expect estimates(tab).size == 3

@@ -5,7 +5,7 @@ import time
 import server/scenarios { kill, start, wait }
 import ./helpers/accounts { from_now, inbox, invited, signed_in }
 import ./helpers/examples { mixed, slot, sold, spring }
-import ./helpers/negotiating { Table, bid }
+import ./helpers/negotiating { Parties, bid }
 import ./helpers/refusals { changed_show, status_with }
 import ./helpers/settling {
   booked, paying, played, recording, settlement_of, signed_in_again, wait_for_april_19,
@@ -54,7 +54,7 @@ test "counts are taken from the first second of opening day, at the theater" {
     run_id = booked(listing: slot("Spring slot", opens, "2027-04-18")).0.run_id
     opening = time.parse(midnight) else panic("that's a time")
     wait(opening - Clock.now() - 1m)
-    ann = Table { house: signed_in("admin"), company: signed_in("ann"), run_id }
+    ann = Parties { house: signed_in("admin"), company: signed_in("ann"), run_id }
     wait(opening - Clock.now() - 1s)
     expect not settlement_of(ann).may_count
     for outcome in [sold(40), :cancelled] {

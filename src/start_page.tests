@@ -3,9 +3,9 @@ import test_tabs { BrowserTab, css }
 import server/scenarios { wait }
 import ./chart_page { points }
 import ./helpers/examples { door_split, flat_rent, slot, sold }
-import ./helpers/negotiating { Table, autumn_for, bid, proposing }
+import ./helpers/negotiating { Parties, autumn_for, bid, proposing }
 import ./helpers/settling {
-  answering, count_all, paying, played, recording, sending, two_companies_played,
+  answering_statement, count_all, paying, played, recording, sending, two_companies_played,
 }
 import ./main { play }
 import ./negotiation_page { company_tab, house_tab }
@@ -13,7 +13,7 @@ import ./people
 
 with scenarios, test_tabs
 
-fn offers_tab(talks: Table) -> BrowserTab { talks.house.open_tab("/runs/{talks.run_id}") }
+fn offers_tab(talks: Parties) -> BrowserTab { talks.house.open_tab("/runs/{talks.run_id}") }
 
 // The slider's value, and the sentence by it if there's one.
 fn marker(tab: BrowserTab) -> List<Text> {
@@ -86,7 +86,7 @@ test "the house goes by every company's shows, even a disabled one's, and a comp
     expect marker(offers_tab(autumn)) == from_both and marker(house_tab(autumn)) == from_both
 
     expect marker(company_tab(autumn)) == from_spring
-    expect marker(company_tab(Table { ..march, run_id: autumn.run_id }))
+    expect marker(company_tab(Parties { ..march, run_id: autumn.run_id }))
       == ["52", "2 past shows sold 87% of their seats."]
     expect marker(company_tab(bid(autumn.house, autumn.run_id, "cy", flat_rent))) == ["40"]
 
@@ -156,8 +156,8 @@ test "statements, their answers and payments don't move the start" {
     for step in 1..=5 {
       match step {
         1 | 3 => spring.house.send(sending(spring))
-        2 => spring.company.send(answering(spring, :disputed("Show 4 sold 35")))
-        4 => spring.company.send(answering(spring, :confirmed))
+        2 => spring.company.send(answering_statement(spring, :disputed("Show 4 sold 35")))
+        4 => spring.company.send(answering_statement(spring, :confirmed))
         else => spring.house.send(paying(spring, :house, 2_750))
       }
 

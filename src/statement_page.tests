@@ -4,7 +4,9 @@ import server/scenarios { wait }
 import ./helpers/accounts { invited }
 import ./helpers/examples { sold }
 import ./helpers/refusals { no_recipient, not_waiting }
-import ./helpers/settling { answering, count_all, paying, played, recording, sending, stated }
+import ./helpers/settling {
+  answering_statement, count_all, paying, played, recording, sending, stated,
+}
 import ./main { play }
 import ./negotiation_page { company_tab, house_tab }
 import ./people
@@ -154,10 +156,10 @@ fn history(tab: BrowserTab, column: Int) -> List<Text> {
 test "both sides still see the old count, the new one, both statements and the note" {
   play(() => {
     ann = stated().0
-    ann.company.send(answering(ann, :disputed("Show 4 sold 35")))
+    ann.company.send(answering_statement(ann, :disputed("Show 4 sold 35")))
     ann.house.send(recording(ann, 4, sold(35)))
     ann.house.send(sending(ann))
-    ann.company.send(answering(ann, :confirmed))
+    ann.company.send(answering_statement(ann, :confirmed))
     for (tab, admin, company) in [
       (house_tab(ann), "Admin admin@example.com", "ann ann@example.com"),
       (company_tab(ann), "Admin", "ann"),

@@ -6,7 +6,7 @@ import ./helpers/accounts { from_now, inbox, invited }
 import ./helpers/examples { sold }
 import ./helpers/refusals { letters, no_recipient, not_waiting, status_with }
 import ./helpers/settling {
-  answering, count_all, paying, played, recording, sending, settlement_of, stated,
+  answering_statement, count_all, paying, played, recording, sending, settlement_of, stated,
 }
 import ./ledger { Verdict }
 import ./main { play }
@@ -26,13 +26,14 @@ test "a statement is mailed, and confirming it fixes the counts but not the paym
     expect ann.house.send(sending(ann)) fails e
       and e.message == "A statement is already waiting for the company's answer."
 
-    ann.company.send(answering(ann, :confirmed))
+    ann.company.send(answering_statement(ann, :confirmed))
     expect inbox("admin", since) == ["ann has confirmed your statement for “Spring slot”."]
     for move in [recording(ann, 8, sold(59)), recording(ann, 8, :uncounted), sending(ann)] {
       expect ann.house.send(move) fails e and e.message == final
     }
 
-    expect ann.company.send(answering(ann, :disputed("No."))) fails e and e.message == answered
+    expect ann.company.send(answering_statement(ann, :disputed("No."))) fails e
+      and e.message == answered
     ann.house.send(paying(ann, :house, 3_000))
     expect settlement_of(ann).debt == Debt { debtor: :company, amount: 250 }
     expect inbox("ann", since).size == 1 and inbox("bo", since).is_empty()
@@ -51,15 +52,16 @@ test "a statement needs every show counted or cancelled, as the house saw them" 
     ann.house.send(recording(ann, 8, sold(20, by_company: 40)))  // The totals are the same.
     expect ann.house.send(stale) fails e and e.message.contains("changed since you saw it")
     expect ann.company.send(sending(ann)) fails e and e.kind is :forbidden
-    expect ann.company.send(answering(ann, :confirmed)) fails e and e.message == not_waiting
+    expect ann.company.send(answering_statement(ann, :confirmed)) fails e
+      and e.message == not_waiting
   })
 }
 
 test "only the booked company answers, and a rival is refused as if there were no negotiation" {
   play(() => {
     ((ann, bo), verdict) = (stated(), each(Verdict.confirmed, Verdict.disputed("No.")))
-    expect ann.house.send(answering(ann, verdict)) fails e and e.kind is :forbidden
-    expect bo.company.send(answering(ann, verdict)) fails e and e.kind is :not_found
+    expect ann.house.send(answering_statement(ann, verdict)) fails e and e.kind is :forbidden
+    expect bo.company.send(answering_statement(ann, verdict)) fails e and e.kind is :not_found
     expect settlement_of(ann).phase is :sent
   })
 }
@@ -67,7 +69,7 @@ test "only the booked company answers, and a rival is refused as if there were n
 test "changing a show takes a statement back, even if it's changed back, and a payment doesn't" {
   play(() => {
     ann = stated().0
-    first = answering(ann, :confirmed)
+    first = answering_statement(ann, :confirmed)
     expect ann.house.send(recording(ann, 8, sold(60))) fails _
     expect settlement_of(ann).phase is :sent
     for move in [sold(59), sold(60)] {
@@ -77,7 +79,7 @@ test "changing a show takes a statement back, even if it's changed back, and a p
 
     ann.house.send(sending(ann))
     expect ann.company.send(first) fails e and e.message == not_waiting
-    second = answering(ann, :confirmed)
+    second = answering_statement(ann, :confirmed)
     ann.house.send(paying(ann, :house, 1_000))
     ann.company.send(second)
     expect settlement_of(ann).debt == Debt { debtor: :house, amount: 1_750 }
@@ -87,7 +89,8 @@ test "changing a show takes a statement back, even if it's changed back, and a p
 test "a dispute needs a note, is mailed without it, and lets the house send the same counts again" {
   play(() => {
     (ann, since) = (stated().0, from_now())
-    (confirming, disputing) = (answering(ann, :confirmed), answering(ann, :disputed("No.")))
+    (confirming, disputing) =
+      (answering_statement(ann, :confirmed), answering_statement(ann, :disputed("No.")))
     call = ann.company.new_call(disputing)
     for note in [Text(`""`), `" \n"`, letters(1_001)] {
       expect status_with(call, "disputed", `"No."`, note) == 400
@@ -101,7 +104,7 @@ test "a dispute needs a note, is mailed without it, and lets the house send the 
 
     ann.house.send(sending(ann))
     expect ann.company.send(confirming) fails e and e.message == not_waiting
-    ann.company.send(answering(ann, :confirmed))
+    ann.company.send(answering_statement(ann, :confirmed))
   })
 }
 
@@ -112,7 +115,7 @@ test "a settlement's counts, amounts and notes reach no mail and no log" {
     ann.house.send(paying(ann, :house, 731.19))
     for verdict in [Verdict.disputed("A secret note"), :confirmed] {
       ann.house.send(sending(ann))
-      ann.company.send(answering(ann, verdict))
+      ann.company.send(answering_statement(ann, verdict))
     }
 
     wait(10s)
@@ -146,7 +149,7 @@ test "if the company confirms as the house corrects a show, exactly one of them 
   play(() => {
     ann = stated().0
     moves = [
-      ann.company.new_call(answering(ann, :confirmed)),
+      ann.company.new_call(answering_statement(ann, :confirmed)),
       ann.house.new_call(recording(ann, 8, sold(59))),
     ]
     replies = simulate(only: [], () => tasks.map(moves, move => move.send()))
@@ -162,7 +165,7 @@ test "if two people send a statement at once, or answer it, one goes through and
     (ann, (sam, _)) = (played().0, invited("sam", :staff))
     count_all(ann)
     (house, move, since) = ([copy ann.house, sam], sending(ann), from_now())
-    answers = [answering(ann, :confirmed), answering(ann, :disputed("No."))]
+    answers = [answering_statement(ann, :confirmed), answering_statement(ann, :disputed("No."))]
     replies = simulate(only: [], () => {
       tasks.map(house, person => person.post_call(move))
         + tasks.map(answers, answer => ann.company.post_call(answer))

@@ -2,8 +2,8 @@
 import test_tabs { css }
 import server/scenarios { TestClient, wait }
 import ./helpers/examples { sold }
-import ./helpers/negotiating { Table }
-import ./helpers/settling { answering, paying, recording, sending, stated }
+import ./helpers/negotiating { Parties }
+import ./helpers/settling { answering_statement, paying, recording, sending, stated }
 import ./main { play }
 import ./people
 import ./settlements
@@ -11,7 +11,7 @@ import ./settlements
 with scenarios, test_tabs
 
 // The status that a side is shown, which has to be the same everywhere, and how many are waiting.
-fn standing(reader: TestClient, talks: Table, company_id: Str) -> (Text, Int) {
+fn standing(reader: TestClient, talks: Parties, company_id: Str) -> (Text, Int) {
   tab = reader.open_tab("/runs/{talks.run_id}/with/{company_id}")
   status = tab.texts(css(".offer-panel .badge"))[0]
   expect tab.texts(css(".offer-panel h2")) == ["The deal"]
@@ -35,7 +35,7 @@ fn standing(reader: TestClient, talks: Table, company_id: Str) -> (Text, Int) {
 }
 
 // Expects both sides to see this status, with this many waiting for the house and for the company.
-fn expect_status(talks: Table, status: Str, waiting: (Int, Int)) {
+fn expect_status(talks: Parties, status: Str, waiting: (Int, Int)) {
   id = talks.company_id()
   expect standing(talks.house, talks, id) == (Text(status), waiting.0)
   expect standing(talks.company, talks, id) == (Text(status), waiting.1)
@@ -46,7 +46,7 @@ test "a statement waits for the company, and once it's confirmed the status foll
   play(() => {
     ann = stated().0
     expect_status(ann, "Statement sent", (0, 1))
-    ann.company.send(answering(ann, :confirmed))
+    ann.company.send(answering_statement(ann, :confirmed))
     expect_status(ann, "Payment due", (0, 0))
     ann.house.send(paying(ann, :house, 3_000))
     expect_status(ann, "Payment due", (0, 0))
@@ -62,7 +62,7 @@ test "a dispute waits for the house until another statement is sent, which can b
   set_time_limit(2m)
   play(() => {
     ann = stated().0
-    ann.company.send(answering(ann, :disputed("Show 4 sold 35")))
+    ann.company.send(answering_statement(ann, :disputed("Show 4 sold 35")))
     ann.house.send(recording(ann, 4, sold(35)))
     expect_status(ann, "Disputed", (1, 0))
     ann.house.send(sending(ann))
@@ -76,8 +76,8 @@ test "nothing waits while the company is disabled, and its deal is still charted
   play(() => {
     (ann, status) = (stated().0, each<Text>("Account disabled", "Disputed", "Payment due"))
     id = ann.company_id()
-    if status == "Disputed" { ann.company.send(answering(ann, :disputed("No."))) }
-    if status == "Payment due" { ann.company.send(answering(ann, :confirmed)) }
+    if status == "Disputed" { ann.company.send(answering_statement(ann, :disputed("No."))) }
+    if status == "Payment due" { ann.company.send(answering_statement(ann, :confirmed)) }
     ann.house.send(Server.people.set_disabled(id, true))
     expect standing(ann.house, ann, id) == (status, 0)
   })

@@ -12,8 +12,8 @@ import ../talks { Answer, Note }
 import ./accounts { joined, rename, signed_in }
 import ./examples { door_split, flat_rent, mixed, slot, spring }
 
-// One company's negotiation for one run.
-pub data Table { house: TestClient, company: TestClient, run_id: Text }
+// The two sides of one negotiation, and the run that it's for.
+pub data Parties { house: TestClient, company: TestClient, run_id: Text }
 
 // ## Starting one
 
@@ -22,57 +22,57 @@ pub fn proposing(company: TestClient, run_id: Str, deal: Deal, note: Note = "") 
 }
 
 // Has a new company make its first offer for a run.
-pub fn bid(house: TestClient, run_id: Str, name: Str, deal: Deal, note: Note = "") -> Table {
+pub fn bid(house: TestClient, run_id: Str, name: Str, deal: Deal, note: Note = "") -> Parties {
   company = joined(name)
   company.send(proposing(company, run_id, deal, note: note))
-  Table { house, company, run_id }
+  Parties { house, company, run_id }
 }
 
 // Posts the spring run, for which Ann offers a flat rent.
-pub fn first_offer() -> Table {
+pub fn first_offer() -> Parties {
   house = signed_in("admin")
   bid(house, house.send(Server.runs.post(spring())), "ann", flat_rent)
 }
 
 // Posts an open run, for the same company to bid for.
-pub fn autumn_for(talks: Table, seats: Seats = 60) -> Table {
+pub fn autumn_for(talks: Parties, seats: Seats = 60) -> Parties {
   room = Room { seats, ticket_price: 20 }
   listing = Listing { ..slot("Autumn slot", "2027-10-07", "2027-10-17"), room }
-  Table { ..talks, run_id: talks.house.send(Server.runs.post(listing)) }
+  Parties { ..talks, run_id: talks.house.send(Server.runs.post(listing)) }
 }
 
 // ## Reading it
 
-pub fn Table.now(self) -> Negotiation {
+pub fn Parties.now(self) -> Negotiation {
   @company.send(Server.negotiations.mine(@run_id)) else panic("it has made an offer")
 }
 
-pub fn Table.for_house(self) -> Negotiation {
+pub fn Parties.for_house(self) -> Negotiation {
   @house.send(Server.negotiations.one(@run_id, @now().summary.position.company_id))
 }
 
-pub fn Table.company_id(self) -> Text { @now().summary.position.company_id }
+pub fn Parties.company_id(self) -> Text { @now().summary.position.company_id }
 
-pub fn Table.client(self, side: Side) -> TestClient {
+pub fn Parties.client(self, side: Side) -> TestClient {
   if side is :house { @house } else { @company }
 }
 
 // ## Moves
 
-pub fn Table.countering(self, deal: Deal, note: Note = "") -> ExportCall<()> {
+pub fn Parties.countering(self, deal: Deal, note: Note = "") -> ExportCall<()> {
   Server.offers.counter(Seen.of(@now().summary.position), Proposal { deal, note })
 }
 
-pub fn Table.answering(self, given: Answer) -> ExportCall<()> {
+pub fn Parties.answering_offer(self, given: Answer) -> ExportCall<()> {
   Server.offers.answer(Seen.of(@now().summary.position), given)
 }
 
 // Has a side send this many more offers, one after another.
-pub fn Table.send_offers(self, side: Side, count: Int) {
+pub fn Parties.send_offers(self, side: Side, count: Int) {
   first = @now().offers.size + 1
   for number in first..first + count {
     @client(side).send(@countering(if number % 2 == 0 { mixed } else { door_split }))
   }
 }
 
-pub fn Table.rename_company(self, name: UserName) { rename(@company, name) }
+pub fn Parties.rename_company(self, name: UserName) { rename(@company, name) }
