@@ -4,9 +4,9 @@ import server/scenarios { kill, start, wait }
 import ./helpers/accounts { invited, rename, signed_in }
 import ./helpers/examples { door_split, flat_rent, sold, tonight }
 import ./helpers/negotiating { autumn_for, bid, proposing }
+import ./helpers/screens { column, company_tab, house_tab }
 import ./helpers/settling { answering_statement, paying, played, recording, sending }
 import ./main { play }
-import ./negotiation_page { company_tab, house_tab }
 import ./people
 import ./runs
 import ./settlements
@@ -14,7 +14,7 @@ import ./settlements
 with scenarios, test_tabs
 
 // These two have the newest first.
-fn entry_authors(tab: BrowserTab) -> List<Text> { tab.texts(css(".entries tbody td:nth-child(2)")) }
+fn entry_authors(tab: BrowserTab) -> List<Text> { column(tab, 2, within: ".entries") }
 
 fn offer_authors(tab: BrowserTab) -> List<Text> {
   tab.texts(css(".history small")).map(line => Text(line.cut(',').0))

@@ -3,6 +3,7 @@ import test_tabs { css }
 import server/scenarios { TestClient, wait }
 import ./helpers/examples { door_split, flat_rent, mixed, slot }
 import ./helpers/negotiating { Parties, bid, first_offer, proposing }
+import ./helpers/screens { column }
 import ./main { play }
 import ./runs
 
@@ -63,8 +64,7 @@ test "a company's board has only its own news" {
 test "the house's list has every negotiation, with the latest move first" {
   play(() => {
     tab = season().0.open_tab("/negotiations")
-    expect tab.texts(css("tbody td:nth-child(3)"))
-      == ["ann", "ann", "bo", "cy"].map(name => "{name} {name}@example.com")
+    expect column(tab, 3) == ["ann", "ann", "bo", "cy"].map(name => "{name} {name}@example.com")
     expect tab.texts(css("tbody .badge"))
       == ["Awaiting their reply", "Agreed", "Your turn", "Offer withdrawn"]
     tab.click(css("tbody tr:nth-child(3) a"))

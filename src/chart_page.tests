@@ -1,21 +1,15 @@
 // These read the chart back, mostly on the example that a visitor sees: 40% of the door against a
 // rent of $240, in 60 seats at $20.
 import calls { Edit }
-import test_tabs { BrowserTab, css, open_tab }
+import test_tabs { css, open_tab }
 import server/scenarios { becomes_true }
 import ./helpers/accounts { joined, signed_in }
 import ./helpers/examples { spring }
+import ./helpers/screens { points }
 import ./main { play }
 import ./runs
 
 with scenarios, test_tabs
-
-// Where a line is drawn at each of these audience sizes.
-pub fn points(tab: BrowserTab, line: Str, sizes: [Int]) -> List<Text> {
-  drawn = tab.attribute(css("polyline[data-line='{line}']"), "points") else panic("no such line")
-  all = drawn.words().list()
-  sizes.map(size => Text(all[size]))
-}
 
 test "each line is drawn at the height of its amounts" {
   play(() => {

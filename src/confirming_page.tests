@@ -1,21 +1,14 @@
 // What a company is asked before it confirms a statement.
-import test_tabs { BrowserTab, css }
+import test_tabs { css }
 import server/scenarios { wait }
 import ./helpers/examples { sold }
 import ./helpers/refusals { not_waiting }
+import ./helpers/screens { company_tab, debt, question }
 import ./helpers/settling { count_all, paying, played, recording, sending, stated }
 import ./main { play }
-import ./negotiation_page { company_tab }
-import ./settlement_page { debt }
 import ./settlements
 
 with scenarios, test_tabs
-
-// Presses Confirm, and reads the question that opens.
-pub fn question(tab: BrowserTab) -> Text {
-  tab.click("Confirm")
-  tab.texts(css("dialog p")).join(" ")
-}
 
 // The question for the spring run, whose totals are the same whoever sold the tickets.
 fn asking(counts: Str, owed: Str) -> Text {

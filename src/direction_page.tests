@@ -9,15 +9,12 @@ import ../share/plain
 import ./helpers/accounts { rename, signed_in }
 import ./helpers/examples { flat_rent, mixed, sold, tonight }
 import ./helpers/negotiating { Parties, bid, proposing }
+import ./helpers/screens { debt, house_tab, one_piece }
 import ./helpers/settling { booked, recording }
 import ./main { play }
-import ./negotiation_page { house_tab }
 import ./runs
-import ./settlement_page { debt }
 
 with scenarios, test_tabs
-
-pub fn one_piece(text: Str) -> Text { "\u{2068}{text}\u{2069}" }
 
 test "what the house owes is drawn after the company's whole name, in any script" {
   play(() => {

@@ -26,7 +26,7 @@ test "the house can't accept or counter a disabled company's offer until it's en
       ann.countering(door_split)
     }
 
-    ann.house.send(Server.people.set_disabled(id, true))
+    ann.disable_company()
     expect ann.house.send(move) fails e and e.message == cannot_be_booked
     for name in ["admin", "ann", "bo"] { expect inbox(name, since).is_empty() }
 
@@ -41,7 +41,7 @@ test "the house can still decline, or withdraw its own offer, but can't then sen
     (ann, given) = (first_offer(), each(Answer.declined, Answer.withdrawn))
     if given is :withdrawn { ann.house.send(ann.countering(mixed)) }
     (id, answering) = (ann.company_id(), ann.answering_offer(given))
-    ann.house.send(Server.people.set_disabled(id, true))
+    ann.disable_company()
     ann.house.send(answering)
 
     position = ann.house.send(Server.negotiations.one(ann.run_id, id)).summary.position

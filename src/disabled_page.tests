@@ -3,27 +3,20 @@ import test_tabs { css }
 import server/scenarios { wait }
 import ./helpers/accounts { from_now, inbox, invited }
 import ./helpers/examples { mixed }
-import ./helpers/negotiating { Parties, bid, first_offer }
+import ./helpers/negotiating { bid, first_offer }
 import ./helpers/refusals { cannot_be_booked }
-import ./last_offer_page { buttons }
+import ./helpers/screens { company_tab, house_tab, offer_buttons, offers_tab }
 import ./main { play }
-import ./negotiation_page { company_tab, house_tab }
 import ./negotiations
 import ./people
 
 with scenarios, test_tabs
 
-// This gives the open tabs time to catch up.
-fn disable(talks: Parties) {
-  talks.house.send(Server.people.set_disabled(talks.company_id(), true))
-  wait(5s)
-}
-
 test "a disabled company's offer is out of play until it's enabled, and a rival sees no change" {
   play(() => {
     ann = first_offer()
     (bo, id) = (bid(ann.house, ann.run_id, "bo", mixed), ann.company_id())
-    (tab, rival) = (ann.house.open_tab("/runs/{ann.run_id}"), company_tab(bo))
+    (tab, rival) = (offers_tab(ann), company_tab(bo))
     ranges: List<Text> = [
       "0–39 tickets: ann pays the most.",
       "40 tickets: ann and bo tie for the most.",
@@ -32,14 +25,15 @@ test "a disabled company's offer is out of play until it's enabled, and a rival 
     expect tab.texts(css(".findings li")) == ranges and tab.texts(css("nav .badge")) == ["2"]
 
     rival_saw = rival.texts(css("body"))
-    disable(ann)
+    ann.disable_company()
+    wait(5s)
     expect tab.texts(css("tbody tr:nth-child(2) td"))
       == ["ann ann@example.com", "Account disabled", "$300 rent", "$300", "$300", "$300"]
     expect tab.texts(css(".legend li")) == ["bo"] and tab.count(css("polyline[data-line]")) == 1
     expect tab.count(css(".findings li")) == 0 and tab.texts(css("nav .badge")) == ["1"]
     expect rival.texts(css("body")) == rival_saw
     tab.click("ann")
-    expect buttons(tab) == ["Decline"] and tab.is_visible("Account disabled")
+    expect offer_buttons(tab) == ["Decline"] and tab.is_visible("Account disabled")
 
     tab.back()
     ann.house.send(Server.people.set_disabled(id, false))
@@ -58,7 +52,8 @@ test "the board doesn't count a disabled company's offer, and the list says why"
     ann = first_offer()
     if each(true, false) { ann.house.send(ann.countering(mixed)) }
     _ = bid(ann.house, ann.run_id, "bo", mixed)
-    disable(ann)
+    ann.disable_company()
+    wait(5s)
     tab = ann.house.open_tab("/")
     expect tab.texts(css(".waiting a")) == ["bo, for Spring slot"]
     expect tab.texts(css(".standing > *")) == ["Open for offers", "1 offer on the table"]
@@ -89,8 +84,9 @@ test "declining or withdrawing promises no new offer while the company is disabl
     if verb == "Withdraw" { ann.house.send(ann.countering(mixed)) }
     tab = house_tab(ann)
     tab.click(if verb == "Withdraw" { "Revise" } else { "Counter" })
-    disable(ann)
-    expect buttons(tab) == [verb] and tab.is_visible("Account disabled")
+    ann.disable_company()
+    wait(5s)
+    expect offer_buttons(tab) == [verb] and tab.is_visible("Account disabled")
     tab.click(verb)
     expect tab.is_visible(
       "It can't be accepted after that, and no offer can be sent while their account is disabled."
@@ -99,7 +95,7 @@ test "declining or withdrawing promises no new offer while the company is disabl
     done = if verb == "Withdraw" { "withdrew" } else { "declined" }
     expect tab.texts(css(".situation"))
       == ["You {done} these terms. No offer can be sent while their account is disabled."]
-    expect buttons(tab).is_empty() and not tab.is_visible("Account disabled")
+    expect offer_buttons(tab).is_empty() and not tab.is_visible("Account disabled")
   })
 }
 
@@ -109,7 +105,8 @@ test "the house is still warned before it declines the last offer of all" {
     ann.send_offers(:house, 50)
     ann.send_offers(:company, 49)
     tab = house_tab(ann)
-    disable(ann)
+    ann.disable_company()
+    wait(5s)
     tab.click("Decline")
     expect tab.has_text(css("dialog"), "This ends the negotiation for good")
   })
@@ -119,8 +116,9 @@ test "a run stays booked for a company that's disabled afterwards" {
   play(() => {
     ann = first_offer()
     ann.house.send(ann.answering_offer(:accepted))
-    disable(ann)
-    tab = ann.house.open_tab("/runs/{ann.run_id}")
+    ann.disable_company()
+    wait(5s)
+    tab = offers_tab(ann)
     expect tab.is_visible("Booked") and tab.texts(css("tbody .badge")) == ["Agreed"]
     expect tab.texts(css(".legend li")) == ["ann"]
   })

@@ -8,8 +8,8 @@ import ../share/listing { Listing, Room, Usd }
 import ./helpers/accounts { joined, signed_in }
 import ./helpers/examples { spring }
 import ./helpers/negotiating { Parties, bid }
+import ./helpers/screens { company_tab, house_tab }
 import ./main { play }
-import ./negotiation_page { company_tab, house_tab }
 import ./runs
 
 with scenarios, test_tabs

@@ -6,8 +6,8 @@ import ./helpers/accounts { from_now, inbox }
 import ./helpers/examples { flat_rent, higher_rent }
 import ./helpers/negotiating { first_offer }
 import ./helpers/refusals { none_left }
+import ./helpers/screens { company_tab, house_tab, offer_buttons }
 import ./main { play }
-import ./negotiation_page { company_tab, house_tab }
 
 with scenarios, test_tabs
 
@@ -26,8 +26,6 @@ fn promised(text: Str, reader: Side) -> List<Side> {
 fn says_it_ends(text: Str) -> Bool {
   text.contains("ends the negotiation") or text.contains("ended the negotiation")
 }
-
-pub fn buttons(tab: BrowserTab) -> List<Text> { tab.texts(css(".offer-panel button")) }
 
 test "a button, a question, a sentence or a mail promises another offer just when one is taken" {
   set_time_limit(5m)
@@ -76,11 +74,11 @@ test "a company that has used its 50 offers can still be sent one, and accept it
     ann.send_offers(:company, 49)
     expect ann.company.send(ann.countering(flat_rent)) fails e and e.message == none_left
     tab = company_tab(ann)
-    expect buttons(tab) == ["Withdraw"]
+    expect offer_buttons(tab) == ["Withdraw"]
 
     ann.house.send(ann.countering(higher_rent))
     wait(5s)
-    expect tab.is_visible("Offer 51") and buttons(tab) == ["Accept", "Decline"]
+    expect tab.is_visible("Offer 51") and offer_buttons(tab) == ["Accept", "Decline"]
     tab.click("Decline")
     expect tab.is_visible(
       "It can't be accepted after that, and only the house can send a new offer."
@@ -120,7 +118,7 @@ test "a draft is put away if a colleague sends the house's last offer meanwhile"
     tab.click("Revise")
     ann.send_offers(:house, 1)
     wait(5s)
-    expect buttons(tab) == ["Withdraw"] and not tab.screen().contains("your draft")
+    expect offer_buttons(tab) == ["Withdraw"] and not tab.screen().contains("your draft")
   })
 }
 
@@ -132,7 +130,9 @@ test "the form closes once it has sent a side's last offer" {
     tab.click("Revise")
     tab.click("Flat fee")
     tab.click("Send offer")
-    expect tab.is_visible("Offer 50") and tab.is_visible(none_left) and buttons(tab) == ["Withdraw"]
+    expect tab.is_visible("Offer 50")
+      and tab.is_visible(none_left)
+      and offer_buttons(tab) == ["Withdraw"]
     expect not tab.has_text(css("main"), "your draft")
   })
 }

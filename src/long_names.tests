@@ -8,11 +8,10 @@ import ../share/settlement { Show }
 import ./helpers/accounts { invited, rename, signed_in }
 import ./helpers/examples { flat_rent, mixed, sold, spring }
 import ./helpers/negotiating { Parties, bid, proposing }
+import ./helpers/screens { company_tab, house_tab, totals }
 import ./helpers/settling { answering_statement, paying, played, sending }
 import ./main { play }
-import ./negotiation_page { company_tab, house_tab }
 import ./runs
-import ./settlement_page { totals }
 import ./settlements
 
 with scenarios, test_tabs

@@ -3,12 +3,11 @@ import test_tabs { css }
 import unicode
 import server/scenarios { checkpoint, last_as_reply, wait }
 import ../share/listing { Listing }
-import ./direction_page { one_piece }
 import ./helpers/accounts { signed_in }
 import ./helpers/examples { flat_rent, mixed, spring }
 import ./helpers/negotiating { bid }
+import ./helpers/screens { house_tab, one_piece }
 import ./main { play }
-import ./negotiation_page { house_tab }
 import ./negotiations
 import ./people
 import ./runs

@@ -4,8 +4,8 @@ import server/scenarios { wait }
 import ./helpers/accounts { signed_in }
 import ./helpers/examples { flat_rent, mixed, slot, spring }
 import ./helpers/negotiating { Parties, bid }
+import ./helpers/screens { column, company_tab, house_tab, offers_tab }
 import ./main { play }
-import ./negotiation_page { company_tab, house_tab }
 import ./people
 import ./runs
 
@@ -18,10 +18,6 @@ fn bo_bids() -> Parties {
   bo = bid(house, run_id, "bo", flat_rent)
   bo.rename_company("Bo")
   bo
-}
-
-fn column(tab: BrowserTab, number: Int) -> List<Text> {
-  tab.texts(css("tbody td:nth-child({number})")).sorted()
 }
 
 fn accepting(tab: BrowserTab) -> Text {
@@ -38,9 +34,9 @@ test "the house can tell Bo from a stranger who takes that name, and Bo sees no 
     (bo_saw, bo_got) = (bo_tab.screen(), bo.now())
     cy = bid(bo.house, bo.run_id, "cy", mixed)
     cy.rename_company("Bo")
-    offers = bo.house.open_tab("/runs/{bo.run_id}")
+    offers = offers_tab(bo)
     (list, talks) = (bo.house.open_tab("/negotiations"), house_tab(cy))
-    for cells in [column(offers, 1), column(list, 3)] {
+    for cells in [column(offers, 1).sorted(), column(list, 3).sorted()] {
       expect cells == ["Bo bo@example.com", "Bo cy@example.com"]
     }
 
@@ -56,7 +52,7 @@ test "the house can tell Bo from a stranger who takes that name, and Bo sees no 
 
     cy.rename_company("Cy")
     wait(5s)
-    for cells in [column(offers, 1), column(list, 3)] {
+    for cells in [column(offers, 1).sorted(), column(list, 3).sorted()] {
       expect cells == ["Bo bo@example.com", "Cy cy@example.com"]
     }
 
@@ -110,7 +106,7 @@ fn expect_told_apart(bidders: [Bidder]) {
         :offered => expect accepting(house_tab(talks)).ends_with("{name.shown} ({email})")
         :countered => house.send(talks.countering(flat_rent))
         :withdrawn => talks.company.send(talks.answering_offer(:withdrawn))
-        :disabled => house.send(Server.people.set_disabled(talks.company_id(), true))
+        :disabled => talks.disable_company()
       }
 
       cells.push("{name.shown} {email}")
@@ -121,7 +117,7 @@ fn expect_told_apart(bidders: [Bidder]) {
     }
 
     tab = house.open_tab("/runs/{run_id}")
-    expect column(tab, 1) == cells.sorted() and tab.texts(css(".legend li")) == legend
+    expect column(tab, 1).sorted() == cells.sorted() and tab.texts(css(".legend li")) == legend
 
     // The two deals cross, so each is named in some sentence.
     if legend.size > 1 {
@@ -129,7 +125,7 @@ fn expect_told_apart(bidders: [Bidder]) {
     }
 
     tab.visit("/negotiations")
-    expect column(tab, 3) == cells.sorted()
+    expect column(tab, 3).sorted() == cells.sorted()
   })
 }
 
@@ -153,7 +149,7 @@ test "the house can search its negotiations by address, and a company's own scre
     list = bo.house.open_tab("/negotiations")
     list.type(css("input[type=search]"), "cy@")
     wait(1s)
-    expect column(list, 3) == ["Bo cy@example.com"]
+    expect column(list, 3).sorted() == ["Bo cy@example.com"]
 
     bo.house.send(bo.countering(mixed))
     tab = company_tab(bo)

@@ -4,17 +4,12 @@ import server/scenarios { becomes_true, wait }
 import ../share/listing { Listing, Room }
 import ./helpers/accounts { joined, signed_in }
 import ./helpers/examples { door_split, flat_rent, mixed, spring }
-import ./helpers/negotiating { Parties, bid, first_offer }
+import ./helpers/negotiating { bid, first_offer }
+import ./helpers/screens { company_tab, house_tab }
 import ./main { play }
 import ./runs
 
 with scenarios, test_tabs
-
-pub fn company_tab(talks: Parties) -> BrowserTab { talks.company.open_tab("/runs/{talks.run_id}") }
-
-pub fn house_tab(talks: Parties) -> BrowserTab {
-  talks.house.open_tab("/runs/{talks.run_id}/with/{talks.now().summary.position.company_id}")
-}
 
 fn type_terms(tab: BrowserTab, rent: Str, percent: Str, minimum: Str) {
   tab.type("Flat rent", rent)

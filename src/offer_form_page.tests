@@ -6,8 +6,8 @@ import ../share/listing { Listing, Room }
 import ./helpers/accounts { joined, signed_in }
 import ./helpers/examples { flat_rent, spring }
 import ./helpers/negotiating { first_offer }
+import ./helpers/screens { company_tab, house_tab }
 import ./main { play }
-import ./negotiation_page { company_tab, house_tab }
 import ./negotiations
 import ./runs
 

@@ -9,9 +9,8 @@ import ./access
 import ./helpers/examples { higher_rent, mixed }
 import ./helpers/negotiating { Parties, first_offer }
 import ./helpers/refusals { none_left }
-import ./last_offer_page { buttons }
+import ./helpers/screens { company_tab, offer_buttons }
 import ./main { play }
-import ./negotiation_page { company_tab }
 import ./state { database }
 import ./talks { Offer, Talks }
 
@@ -45,7 +44,7 @@ test "a company that had used all 100 offers keeps them, and can accept the hous
     ann = first_offer()
     fill_to_100(ann)
     tab = company_tab(ann)
-    expect tab.count(css(".history li")) == 100 and buttons(tab) == ["Withdraw"]
+    expect tab.count(css(".history li")) == 100 and offer_buttons(tab) == ["Withdraw"]
     expect ann.company.send(ann.countering(mixed)) fails e and e.message == none_left
 
     ann.house.send(ann.countering(higher_rent))

@@ -2,10 +2,10 @@
 import test_tabs { BrowserTab, css }
 import server/scenarios
 import ../share/deal { Deal }
-import ./chart_page { points }
 import ./helpers/accounts { signed_in }
 import ./helpers/examples { door_split, mixed, spring }
 import ./helpers/negotiating { bid, first_offer }
+import ./helpers/screens { offers_tab, points }
 import ./main { play }
 import ./runs
 
@@ -20,7 +20,7 @@ test "the house sees each company's offer for this run, and which pays most at e
     cy.company.send(cy.answering_offer(:withdrawn))
     _ = bid(ann.house, ann.house.send(Server.runs.post(spring())), "elsewhere", mixed)
 
-    tab = ann.house.open_tab("/runs/{ann.run_id}")
+    tab = offers_tab(ann)
     tab.type("Tickets sold", "12")
     expect tab.texts(css("thead th"))
       == ["Company", "Status", "House gets", "Empty room", "At 12 tickets", "Full room"]
@@ -53,7 +53,7 @@ test "once a run is booked, only the agreed deal is charted" {
   play(() => {
     ann = first_offer()
     ann.house.send(bid(ann.house, ann.run_id, "bo", mixed).answering_offer(:accepted))
-    tab = ann.house.open_tab("/runs/{ann.run_id}")
+    tab = offers_tab(ann)
     expect tab.texts(css(".legend li")) == ["bo"]
     expect tab.texts(css("tbody .badge")) == ["Agreed", "Went to another company"]
     expect points(tab, "bo", [0, 60]) == ["0.00,37.50", "100.00,0.00"]

@@ -8,14 +8,13 @@ import ../share/listing { Listing, Room, Usd }
 import ../share/settlement { Outcome }
 import ../share/stage { Stage }
 import ./audiences
-import ./confirming_page { question }
 import ./helpers/accounts { from_now, inbox, signed_in }
 import ./helpers/examples { sold, tonight }
 import ./helpers/negotiating { Parties }
+import ./helpers/screens { company_tab, question }
 import ./helpers/settling { answering_statement, booked, paying, recording, sending }
 import ./ledger { Verdict }
 import ./main { play }
-import ./negotiation_page { company_tab }
 import ./negotiations
 import ./people
 import ./settlements

@@ -7,31 +7,15 @@ import ./helpers/accounts { invited, signed_in }
 import ./helpers/examples { day, flat_rent, mixed, slot, sold, spring, tonight }
 import ./helpers/negotiating { Parties, bid }
 import ./helpers/refusals { changed_show }
+import ./helpers/screens {
+  column, company_tab, count_show, debt, house_tab, offers_tab, pay, totals,
+}
 import ./helpers/settling { booked, paying, played, recording, settlement_of }
 import ./main { play }
-import ./negotiation_page { company_tab, house_tab }
 import ./runs
 import ./settlements
 
 with scenarios, test_tabs
-
-pub fn count(tab: BrowserTab, show: Int, by_house: Int, by_company: Int = 0) {
-  tab.click(
-    if tab.is_visible("Count show {show}") { "Count show {show}" } else { "Correct show {show}" }
-  )
-  tab.type("Sold by the house", "{by_house}")
-  tab.type("Sold by the company", "{by_company}")
-  tab.click("Save")
-}
-
-// The house's, the company's and the income.
-pub fn totals(tab: BrowserTab) -> List<Text> { tab.texts(css(".totals .amount")) }
-
-pub fn debt(tab: BrowserTab) -> Text { tab.texts(css(".debt")).join("") }
-
-fn column(tab: BrowserTab, number: Int) -> List<Text> {
-  tab.texts(css(".shows tbody td:nth-child({number})"))
-}
 
 fn cells(tab: BrowserTab, show: Int) -> List<Text> {
   tab.texts(css(".shows tbody tr:nth-child({show}) td"))
@@ -40,15 +24,16 @@ fn cells(tab: BrowserTab, show: Int) -> List<Text> {
 test "both sides see each show's split, the totals and who owes whom" {
   play(() => {
     ann = played().0
-    (house, company) = (ann.house.open_tab("/runs/{ann.run_id}"), company_tab(ann))
+    (house, company) = (offers_tab(ann), company_tab(ann))
     house.click(css("a", text: "Settlement"))
     expect totals(house) == ["$0", "$0", "$0"]
     expect debt(house) == "Neither side owes the other anything."
-    for i, tickets in reverse [5, 10, 15, 20, 40, 50, 60, 60] { count(house, i + 1, tickets) }
+    for i, tickets in reverse [5, 10, 15, 20, 40, 50, 60, 60] { count_show(house, i + 1, tickets) }
 
     wait(5s)
     for tab in [house, company] {
-      expect column(tab, 5) == ["$250", "$250", "$250", "$250", "$300", "$350", "$400", "$400"]
+      expect column(tab, 5, within: ".shows")
+        == ["$250", "$250", "$250", "$250", "$300", "$350", "$400", "$400"]
       expect tab.texts(css(".shows tbody tr:first-child td"))[..6]
         == ["Show 1", "5", "0", "$100", "$250", "-$150"]
       expect tab.texts(css(".shows th"))[..6]
@@ -68,14 +53,15 @@ test "an empty show owes its minimum, a cancelled one nothing, and the totals sa
   play(() => {
     ann = played().0
     tab = house_tab(ann)
-    count(tab, 1, 5, by_company: 20)
-    count(tab, 2, 0, by_company: 60)
-    count(tab, 3, 0)
+    count_show(tab, 1, 5, by_company: 20)
+    count_show(tab, 2, 0, by_company: 60)
+    count_show(tab, 3, 0)
     tab.click("Count show 4")
     tab.click("Mark as cancelled")
-    expect column(tab, 1)[2..5] == ["Show 3", "Show 4 Cancelled", "Show 5 Not counted"]
-    expect column(tab, 3)[..5] == ["20", "60", "0", "–", "–"]
-    expect column(tab, 5)[..5] == ["$250", "$400", "$250", "–", "–"]
+    expect column(tab, 1, within: ".shows")[2..5]
+      == ["Show 3", "Show 4 Cancelled", "Show 5 Not counted"]
+    expect column(tab, 3, within: ".shows")[..5] == ["20", "60", "0", "–", "–"]
+    expect column(tab, 5, within: ".shows")[..5] == ["$250", "$400", "$250", "–", "–"]
     expect tab.is_visible("Totals so far, with 4 shows to count")
     expect totals(tab) == ["$900", "$800", "$1,700"]
     expect debt(tab) == "ann owes the house $800."
@@ -105,7 +91,7 @@ test "on a phone, an uncounted or cancelled show has no dashes, and can still be
     expect cells(company, 2) == ["Show 2 Not counted"] and cells(company, 3) == ["Show 3 Cancelled"]
     expect cells(house, 2) == ["Show 2 Not counted", "Count"]
     expect cells(house, 3) == ["Show 3 Cancelled", "Correct"]
-    count(house, 2, 40)
+    count_show(house, 2, 40)
     expect cells(house, 2) == ["Show 2", "40", "0", "$800", "$300", "$500", "Correct"]
   })
 }
@@ -114,8 +100,8 @@ test "the totals add up each show's own cents" {
   play(() => {
     listing = Listing { ..spring(), performances: 3, room: Room { seats: 60, ticket_price: 12.35 } }
     tab = house_tab(played(listing: listing, deal: Deal { rent: 0, percent: 33.33, minimum: 0 }).0)
-    for i, tickets in [1, 1, 7] { count(tab, i + 1, tickets) }
-    expect column(tab, 5) == ["$4.11", "$4.11", "$28.81"]
+    for i, tickets in [1, 1, 7] { count_show(tab, i + 1, tickets) }
+    expect column(tab, 5, within: ".shows") == ["$4.11", "$4.11", "$28.81"]
     expect totals(tab) == ["$37.03", "$74.12", "$111.15"]
   })
 }
@@ -129,7 +115,7 @@ test "the house is told when it can count, and a screen that's open then lets it
     wait(15h)
     tab.show()
     wait(5s)
-    count(tab, 1, 40)
+    count_show(tab, 1, 40)
     expect totals(tab) == ["$300", "$500", "$800"]
   })
 }
@@ -265,12 +251,6 @@ test "an offer that was replaced has no estimates below the real totals either" 
 }
 
 // ## Payments
-
-pub fn pay(tab: BrowserTab, payer: Str, amount: Str) {
-  tab.type("Amount paid", amount)
-  tab.type("Who paid", payer)
-  tab.click("Record payment")
-}
 
 test "a deposit is recorded once, whatever the network does" {
   play(() => {

@@ -1,19 +1,15 @@
 // Where each chart's marker starts, and what's said of it.
 import test_tabs { BrowserTab, css }
 import server/scenarios { wait }
-import ./chart_page { points }
 import ./helpers/examples { door_split, flat_rent, slot, sold }
 import ./helpers/negotiating { Parties, autumn_for, bid, proposing }
+import ./helpers/screens { company_tab, house_tab, offers_tab, points }
 import ./helpers/settling {
   answering_statement, count_all, paying, played, recording, sending, two_companies_played,
 }
 import ./main { play }
-import ./negotiation_page { company_tab, house_tab }
-import ./people
 
 with scenarios, test_tabs
-
-fn offers_tab(talks: Parties) -> BrowserTab { talks.house.open_tab("/runs/{talks.run_id}") }
 
 // The slider's value, and the sentence by it if there's one.
 fn marker(tab: BrowserTab) -> List<Text> {
@@ -90,7 +86,7 @@ test "the house goes by every company's shows, even a disabled one's, and a comp
       == ["52", "2 past shows sold 87% of their seats."]
     expect marker(company_tab(bid(autumn.house, autumn.run_id, "cy", flat_rent))) == ["40"]
 
-    march.house.send(Server.people.set_disabled(march.company_id(), true))
+    march.disable_company()
     expect marker(offers_tab(autumn)) == from_both
   })
 }

@@ -4,13 +4,12 @@ import server/scenarios { wait }
 import ./helpers/accounts { invited }
 import ./helpers/examples { sold }
 import ./helpers/refusals { no_recipient, not_waiting }
+import ./helpers/screens { column, company_tab, count_show, debt, house_tab, pay, totals }
 import ./helpers/settling {
   answering_statement, count_all, paying, played, recording, sending, stated,
 }
 import ./main { play }
-import ./negotiation_page { company_tab, house_tab }
 import ./people
-import ./settlement_page { count, debt, pay, totals }
 import ./settlements
 
 with scenarios, test_tabs
@@ -29,7 +28,7 @@ test "the house sends a statement, the company confirms its totals, and it's pai
     (house, company, rival) = (house_tab(ann), company_tab(ann), company_tab(bo))
     (rival_saw, rival_got) = (rival.screen(), bo.now())
     expect house.is_disabled("Send statement") and buttons(company).is_empty()
-    for i, tickets in [5, 10, 15, 20, 40, 50, 60, 60] { count(house, i + 1, tickets) }
+    for i, tickets in [5, 10, 15, 20, 40, 50, 60, 60] { count_show(house, i + 1, tickets) }
     house.click("Send statement")
     expect status(company) == "Statement sent" and buttons(house).is_empty()
 
@@ -64,9 +63,9 @@ test "a dialog that was opened on one statement can't answer the next, but outla
     house.click("Correct show 8")
     expect house.is_visible("Changing a show takes back the unanswered statement.")
     house.click("Close")
-    count(house, 8, 59)
+    count_show(house, 8, 59)
     expect status(house) == "Agreed" and company.count(css("nav .badge")) == 0
-    count(house, 8, 60)
+    count_show(house, 8, 60)
     house.click("Send statement")
     wait(each(0s, 5s))
     company.click(if is_dispute { "Send dispute" } else { "Confirm the counts" })
@@ -95,7 +94,7 @@ test "a dispute needs a note, which the house reads before it sends another stat
     expect status(house) == "Disputed" and buttons(company).is_empty()
     expect house.texts(css(".settlement-summary blockquote")) == ["Show 4 sold 35"]
 
-    count(house, 4, 35)
+    count_show(house, 4, 35)
     expect status(house) == "Disputed"
     house.click("Send statement")
     expect status(company) == "Statement sent" and totals(company) == ["$2,475", "$3,025", "$5,500"]
@@ -123,10 +122,10 @@ test "the house is told why a disabled company can't be sent a statement" {
   play(() => {
     ann = stated().0
     (tab, id) = (house_tab(ann), ann.company_id())
-    ann.house.send(Server.people.set_disabled(id, true))
+    ann.disable_company()
     expect status(tab) == "Account disabled" and tab.count(css("polyline[data-line]")) == 2
     pay(tab, "house", "100")
-    count(tab, 8, 59)
+    count_show(tab, 8, 59)
     expect totals(tab) == ["$2,445", "$2,735", "$5,180"]
     tab.click("Send statement")
     expect tab.has_text(css("body"), no_recipient)
@@ -149,10 +148,6 @@ test "pressing things at random breaks neither side's settlement" {
 
 // ## History
 
-fn history(tab: BrowserTab, column: Int) -> List<Text> {
-  tab.texts(css(".entries tbody td:nth-child({column})"))
-}
-
 test "both sides still see the old count, the new one, both statements and the note" {
   play(() => {
     ann = stated().0
@@ -164,7 +159,7 @@ test "both sides still see the old count, the new one, both statements and the n
       (house_tab(ann), "Admin admin@example.com", "ann ann@example.com"),
       (company_tab(ann), "Admin", "ann"),
     ] {
-      expect history(tab, 1)[..6] == [
+      expect column(tab, 1, within: ".entries")[..6] == [
         "Confirmed statement 2.",
         "Sent statement 2. Of $5,500 in ticket income, the house gets $2,475 and the company gets $3,025.",
         "Corrected show 4 from 20 sold by the house and 0 by the company, to 35 sold by the house and 0 by the company.",
@@ -172,9 +167,10 @@ test "both sides still see the old count, the new one, both statements and the n
         "Sent statement 1. Of $5,200 in ticket income, the house gets $2,450 and the company gets $2,750.",
         "Counted show 8: 60 sold by the house and 0 by the company.",
       ]
-      expect history(tab, 2)[..5] == [company, admin, admin, company, admin]
+      expect column(tab, 2, within: ".entries")[..5] == [company, admin, admin, company, admin]
       tab.click(css(".entries button[aria-label='Next page']"))
-      expect history(tab, 1).last() == "Counted show 1: 5 sold by the house and 0 by the company."
+      expect column(tab, 1, within: ".entries").last()
+        == "Counted show 1: 5 sold by the house and 0 by the company."
     }
   })
 }
@@ -188,13 +184,14 @@ test "each entry says who made it and when, and which change took a statement ba
     sam.send(recording(ann, 2, :uncounted))
     ann.house.send(recording(ann, 2, :cancelled))
     tab = company_tab(ann)
-    expect history(tab, 1)[..4] == [
+    expect column(tab, 1, within: ".entries")[..4] == [
       "Cancelled show 2.",
       "Cleared show 2, which was 10 sold by the house and 0 by the company. That took back statement 1.",
       "Voided payment 1: $12.50 by the company to the house.",
       "Recorded payment 1: $12.50 by the company to the house.",
     ]
-    expect history(tab, 2)[..4] == ["Admin", "sam", "Admin", "sam"]
-    expect history(tab, 3)[2..4] == ["Apr 19, 2027, 12:00 PM", "Apr 19, 2027, 9:00 AM"]
+    expect column(tab, 2, within: ".entries")[..4] == ["Admin", "sam", "Admin", "sam"]
+    expect column(tab, 3, within: ".entries")[2..4]
+      == ["Apr 19, 2027, 12:00 PM", "Apr 19, 2027, 9:00 AM"]
   })
 }

@@ -133,7 +133,7 @@ test "a disabled company's counts and payments are recorded, but it isn't sent a
   play(() => {
     ann = stated().0
     (id, since) = (ann.company_id(), from_now())
-    ann.house.send(Server.people.set_disabled(id, true))
+    ann.disable_company()
     ann.house.send(paying(ann, :house, 100))
     ann.house.send(recording(ann, 8, sold(59)))
     expect settlement_of(ann).totals == Totals { income: 5_180, house: 2_445, company: 2_735 }

@@ -5,7 +5,6 @@ import ./helpers/examples { sold }
 import ./helpers/negotiating { Parties }
 import ./helpers/settling { answering_statement, paying, recording, sending, stated }
 import ./main { play }
-import ./people
 import ./settlements
 
 with scenarios, test_tabs
@@ -78,7 +77,7 @@ test "nothing waits while the company is disabled, and its deal is still charted
     id = ann.company_id()
     if status == "Disputed" { ann.company.send(answering_statement(ann, :disputed("No."))) }
     if status == "Payment due" { ann.company.send(answering_statement(ann, :confirmed)) }
-    ann.house.send(Server.people.set_disabled(id, true))
+    ann.disable_company()
     expect standing(ann.house, ann, id) == (status, 0)
   })
 }

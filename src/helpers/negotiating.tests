@@ -7,6 +7,7 @@ import ../../share/listing { Listing, Room, Seats }
 import ../account { UserName }
 import ../negotiations { Negotiation }
 import ../offers { Proposal }
+import ../people
 import ../runs
 import ../talks { Answer, Note }
 import ./accounts { joined, rename, signed_in }
@@ -76,3 +77,8 @@ pub fn Parties.send_offers(self, side: Side, count: Int) {
 }
 
 pub fn Parties.rename_company(self, name: UserName) { rename(@company, name) }
+
+// This signs the company out, so `now` and `company_id` stop working.
+pub fn Parties.disable_company(self) {
+  @house.send(Server.people.set_disabled(@company_id(), true))
+}
