@@ -46,6 +46,7 @@ test "a button, a question, a sentence or a mail promises another offer just whe
     asked.click(verb)
     question = asked.texts(css("dialog")).join("")
     expect promised(question, answerer) == able and says_it_ends(question) == able.is_empty()
+    expect question.contains("This ends the negotiation for good") == able.is_empty()
     asked.click("{verb} it")
     wait(10s)
     for (side, tab) in tabs {

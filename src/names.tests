@@ -60,6 +60,11 @@ test "no name or title can break the line that it's in, or turn the rest of it a
   })
 }
 
+// A browser writes all that follows U+202E backwards, so $19 would look like 91$.
+test "nor can one that ends in a direction mark reverse the terms that are being accepted" {
+  play(() => expect_shown("Ann\u{202e}", "Ann"))
+}
+
 test "a name or a title in any script is shown as it was typed" {
   play(() => {
     name =

@@ -106,17 +106,6 @@ test "an offer is declined or withdrawn, and then a new one is made" {
   })
 }
 
-test "the house is warned that declining the last offer that there's room for ends the talks" {
-  play(() => {
-    ann = first_offer()
-    ann.send_offers(:house, 50)
-    ann.send_offers(:company, 49)
-    tab = house_tab(ann)
-    tab.click("Decline")
-    expect tab.has_text(css("dialog"), "This ends the negotiation")
-  })
-}
-
 test "a counteroffer is sent once, whatever the network does" {
   play(() => {
     ann = first_offer()
@@ -233,22 +222,6 @@ test "a company can change its name, and the house sees its address too" {
     tab.click("Change name")
     house = house_tab(ann)
     expect house.texts(css("h1")) == ["Ann's Players"] and house.is_visible("ann@example.com")
-  })
-}
-
-// A browser writes all that follows U+202E backwards, so $19 would look like 91$.
-test "neither a company's name nor a run's title can reverse the terms that are being accepted" {
-  play(() => {
-    house = signed_in("admin")
-    run_id = house.send(Server.runs.post(Listing { ..spring(), title: "Spring\u{202e}" }))
-    ann = bid(house, run_id, "ann", flat_rent)
-    ann.rename_company("Ann\u{202e}")
-    tab = house_tab(ann)
-    tab.click("Accept")
-    expect tab.has_text(
-      css("dialog"),
-      "This books “Spring” for Ann (ann@example.com), and can't be undone.",
-    )
   })
 }
 
