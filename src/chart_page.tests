@@ -5,7 +5,9 @@ import test_tabs { css, open_tab }
 import server/scenarios { becomes_true }
 import ./helpers/accounts { joined, signed_in }
 import ./helpers/examples { spring }
-import ./helpers/screens { points }
+import ./helpers/negotiating { autumn_for }
+import ./helpers/screens { company_tab, points }
+import ./helpers/settling { played }
 import ./main { play }
 import ./runs
 
@@ -130,5 +132,24 @@ test "the marker stays on the chart if the house takes seats away while a compan
     _ = house.send(Server.runs.update(run_id, Edit.of(spring(), larger)))
     expect becomes_true(5s, () => tab.is_visible("With 333 of 500 seats sold"))
     expect tab.value("Tickets sold") == "333"
+  })
+}
+
+test "the form and the chart both follow the marker into a smaller room, and back" {
+  play(() => {
+    autumn = autumn_for(played().0)
+    tab = company_tab(autumn)
+    tab.type("Flat rent", "300")
+    tab.type("Tickets sold", "50")
+    for (seats, tickets, company) in [(60, 50, "$700"), (30, 30, "$300"), (60, 50, "$700")] {
+      was = autumn.house.send(Server.runs.one(autumn.run_id)).listing
+      var resized = copy was
+      resized.room.seats = seats
+      _ = autumn.house.send(Server.runs.update(autumn.run_id, Edit.of(was, resized)))
+      expect becomes_true(5s, () => tab.is_visible("With {tickets} of {seats} seats sold"))
+      expect tab.value("Tickets sold") == "{tickets}"
+      expect tab.texts(css(".typed-amounts dd")) == ["{tickets} tickets", "$300", company]
+      expect tab.texts(css(".readout .amount"))[..2] == ["$300", company]
+    }
   })
 }

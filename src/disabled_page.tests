@@ -1,14 +1,17 @@
 // What the house is shown of a company that it has disabled.
+import calls { Seen }
 import test_tabs { css }
 import server/scenarios { wait }
-import ./helpers/accounts { from_now, inbox, invited }
-import ./helpers/examples { mixed }
+import ./helpers/accounts { from_now, inbox, invited, signed_in }
+import ./helpers/examples { flat_rent, mixed, slot }
 import ./helpers/negotiating { bid, first_offer }
 import ./helpers/refusals { cannot_be_booked }
-import ./helpers/screens { company_tab, house_tab, offer_buttons, offers_tab }
+import ./helpers/screens { column, company_tab, house_tab, offer_buttons, offers_tab }
+import ./helpers/settling { wait_for_april_19 }
 import ./main { play }
 import ./negotiations
 import ./people
+import ./runs
 
 with scenarios, test_tabs
 
@@ -131,5 +134,31 @@ test "only the house's list can be filtered for disabled accounts" {
     tab.click(css("button:not(th *)", text: "Status"))
     expect tab.has_text(css("body"), "Offer withdrawn")
     expect tab.has_text(css("body"), "Account disabled") == is_house
+  })
+}
+
+test "a disabled company's status gives way when the run is booked by another, or taken down" {
+  play(() => {
+    wait_for_april_19()
+    house = signed_in("admin")
+    autumn_id = house.send(Server.runs.post(slot("Autumn", "2027-10-07", "2027-10-17")))
+    (ann, bo) = (bid(house, autumn_id, "ann", mixed), bid(house, autumn_id, "bo", mixed))
+    bo.disable_company()
+    tab = offers_tab(bo)
+    expect column(tab, 2) == ["Your turn", "Account disabled"]
+
+    house.send(ann.countering(flat_rent))
+    ann.company.send(ann.answering_offer(:accepted))
+    wait(5s)
+    expect column(tab, 2) == ["Agreed", "Went to another company"]
+    tab.click("bo")
+    expect tab.texts(css(".situation")) == ["Another company has booked this run."]
+    expect tab.is_visible("bo@example.com") and offer_buttons(tab).is_empty()
+
+    winter_id = house.send(Server.runs.post(slot("Winter", "2027-12-02", "2027-12-12")))
+    bid(house, winter_id, "cy", mixed).disable_company()
+    house.send(Server.runs.take_down(Seen.of(house.send(Server.runs.one(winter_id)))))
+    tab.visit("/runs/{winter_id}")
+    expect column(tab, 2) == ["Run closed"] and tab.count(css(".chart")) == 0
   })
 }

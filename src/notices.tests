@@ -3,7 +3,8 @@ import server/scenarios { checkpoint, kill, last_as_reply, set_peer, start, wait
 import ../share/deal { Deal }
 import ./helpers/accounts { from_now, inbox, invited }
 import ./helpers/examples { door_split, flat_rent, mixed }
-import ./helpers/negotiating { bid, first_offer }
+import ./helpers/negotiating { autumn_for, bid, first_offer, proposing }
+import ./helpers/settling { played }
 import ./main { play }
 import ./people
 import ./runs
@@ -195,5 +196,20 @@ test "mail that waits out an outage goes to nobody who has left the house, or ha
     wait(30m)
     expect inbox("admin", since) == ["ann has accepted your offer, and “Spring slot” is booked."]
     expect inbox("sam", since).is_empty() and inbox("new", since).is_empty()
+  })
+}
+
+test "a mail's link takes the house to that negotiation, and a company to the run" {
+  play(() => {
+    (ann, since) = (autumn_for(played().0), from_now())
+    ann.company.send(proposing(ann.company, ann.run_id, flat_rent))
+    ann.house.send(ann.countering(door_split))
+    wait(10s)
+    links = ["admin", "ann"].map(name => {
+      Text(last_as_reply(since.outgoing_calls("MAIL {name}@example.com")).body.lines()[2])
+    })
+
+    run = "https://app.example/runs/{ann.run_id}"
+    expect links == ["{run}/with/{ann.company_id()}", run]
   })
 }

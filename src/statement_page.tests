@@ -195,3 +195,20 @@ test "each entry says who made it and when, and which change took a statement ba
       == ["Apr 19, 2027, 12:00 PM", "Apr 19, 2027, 9:00 AM"]
   })
 }
+
+test "the history words each change between counted, cancelled and clear" {
+  play(() => {
+    ann = played().0
+    for outcome in [sold(5, by_company: 20), :cancelled, sold(40), :cancelled, :uncounted] {
+      ann.house.send(recording(ann, 1, outcome))
+    }
+
+    expect column(company_tab(ann), 1, within: ".entries").reversed() == [
+      "Counted show 1: 5 sold by the house and 20 by the company.",
+      "Corrected show 1 from 5 sold by the house and 20 by the company, to cancelled.",
+      "Corrected show 1 from cancelled, to 40 sold by the house and 0 by the company.",
+      "Corrected show 1 from 40 sold by the house and 0 by the company, to cancelled.",
+      "Cleared show 1, which was cancelled.",
+    ]
+  })
+}
