@@ -6,6 +6,7 @@ import server/members { Members }
 import server/private_rows { Private }
 import ../share/deal { Deal, Side }
 import ../share/listing { Listing }
+import ./account
 import ./facts { saved_ledger, saved_talks }
 import ./ledger { Ledger }
 import ./roles
@@ -181,23 +182,40 @@ spec fn is_as_saved(found: Booking, db: State, run_id: Text) -> Bool {
     and identical(saved, found.ledger)
 }
 
-// ## Email addresses
+// ## People
 
-// The addresses that one user may be shown. Anyone can take any name, so the house goes by these.
-pub type AddressBook { accounts: read Members? = none }
+// What a user is told about someone. Anyone can take any name, so the house also gets an address.
+pub data Person { name: Text, email: Text?, is_disabled: Bool }
 
-pub const no_addresses = AddressBook {}
+// What one user may know of the accounts. The house has them all. A company has none, and knows
+// only whether it has itself been disabled since its request arrived.
+pub type Directory { accounts: read Members? = none, disabled_id: Text? = none }
 
-pub fn address_book(accounts: Members, user: User) -> AddressBook {
-  claim if user.role < 1 { identical(result, no_addresses) }
-  claim if user.role >= 1 {
-    every id: Text { result.email_of(id) == accounts.get(id)?.name }
+pub const names_only = Directory {}
+
+pub fn directory(accounts: Members, user: User) -> Directory {
+  claim if user.role < 1 {
+    identical(result, names_only) or identical(result, Directory { disabled_id: user.id })
   }
 
-  if roles.is_house(user.role) { AddressBook { accounts } } else { no_addresses }
+  claim if user.role >= 1 {
+    every id: Text { result.accounts?.get(id)?.name == accounts.get(id)?.name }
+  }
+
+  if roles.is_house(user.role) { return Directory { accounts } }
+  if is_disabled(accounts, user.id) { Directory { disabled_id: user.id } } else { names_only }
 }
 
-pub fn AddressBook.email_of(self, id: Str) -> Text? { @accounts?.get(id)?.name }
+pub fn Directory.person(self, db: State, id: Str) -> Person {
+  claim result.email == @accounts?.get(id)?.name
+
+  member = @accounts?.get(id)
+  Person {
+    name: account.name_of(db, id),
+    email: member?.name,
+    is_disabled: member?.disabled == true or @disabled_id == id,
+  }
+}
 
 // ## Checks
 

@@ -85,3 +85,21 @@ test "if a company is disabled as its offer is accepted, the run is booked first
     expect was_booked == [is_booked, is_booked]
   })
 }
+
+test "a company that's disabled while its request is on its way is told so, and sent no address" {
+  play(() => {
+    ann = first_offer()
+    id = ann.company_id()
+    requests = [
+      ann.company.with_slow_body(2s).new_call(Server.negotiations.one(ann.run_id, id)),
+      ann.house.new_call(Server.people.set_disabled(id, true)),
+    ]
+    replies = tasks.map_index(2, i => {
+      wait(1s * i)
+      requests[i].send()
+    })
+
+    expect replies[0].text_at("summary.stage") == "account_disabled"
+    expect not replies[0].contains("@example.com")
+  })
+}

@@ -5,8 +5,7 @@ import ../share/deal { Deal, Side }
 import ../share/listing { Room, RunStatus }
 import ../share/stage { NextOffer, Stage }
 import ../share/settlement { debt }
-import ./access { AddressBook, OpenedTalks }
-import ./account
+import ./access { Directory, OpenedTalks, Person }
 import ./facts { is_current }
 import ./ledger { Ledger }
 import ./runs { Run }
@@ -93,10 +92,11 @@ export query one(
   database.read(request, db => one_in(db, accounts, user, now, zone, run_id, company_id))
 }
 
-// Gives none if the user has made no offer for this run. Nobody who is signed in is disabled.
+// Gives none if the user has made no offer for this run. It needs no accounts, since only a company
+// has talks of its own, and nobody who is signed in is disabled.
 export query mine(user: User, db: State, now: Now, zone: ServerZone, run_id: Text) -> Negotiation? {
   opened = try access.find_talks(db, user, run_id, user.id)
-  shown(db, opened, access.no_addresses, now, zone, is_disabled: false)
+  shown(db, opened, access.names_only, now, zone)
 }
 
 // Gives all that the user has a part in, with the latest news first.
@@ -112,11 +112,8 @@ fn list_in(db: State, accounts: Members, user: User, now: Now) -> List<Summary> 
     every entry in result { entry.company_email is none }
   }
 
-  book = access.address_book(accounts, user)
-  summaries = access.all_talks(db, user).map(opened => {
-    summary_of(db, opened, book, now, access.is_disabled(accounts, opened.company_id))
-  })
-
+  directory = access.directory(accounts, user)
+  summaries = access.all_talks(db, user).map(opened => summary_of(db, opened, directory, now))
   summaries.sorted_by(summary => summary.updated_at).reversed()
 }
 
@@ -127,10 +124,8 @@ pub fn for_run_in(
   now: Now,
   run_id: Str,
 ) -> List<Summary> {
-  book = access.address_book(accounts, user)
-  access.talks_for_run(db, user, run_id).map(opened => {
-    summary_of(db, opened, book, now, access.is_disabled(accounts, opened.company_id))
-  })
+  directory = access.directory(accounts, user)
+  access.talks_for_run(db, user, run_id).map(opened => summary_of(db, opened, directory, now))
 }
 
 pub fn one_in(
@@ -143,8 +138,7 @@ pub fn one_in(
   company_id: Str,
 ) -> Negotiation {
   opened = access.talks_with(db, user, run_id, company_id)
-  book = access.address_book(accounts, user)
-  shown(db, opened, book, now, zone, access.is_disabled(accounts, opened.company_id))
+  shown(db, opened, access.directory(accounts, user), now, zone)
 }
 
 pub fn position_of(opened: OpenedTalks) -> Position {
@@ -160,39 +154,43 @@ pub fn position_of(opened: OpenedTalks) -> Position {
 fn shown(
   db: State,
   opened: OpenedTalks,
-  book: AddressBook,
+  directory: Directory,
   now: Moment,
   zone: ServerZone,
-  is_disabled: Bool,
 ) -> Negotiation {
+  summary = summary_of(db, opened, directory, now)
+  is_disabled = directory.person(db, opened.company_id).is_disabled
+  booking = access.booking_of(db, opened)
+  Negotiation {
+    offers: offers_of(db, opened, directory),
+    may_answer: allowed_answers(opened, summary.run.status, is_disabled),
+    next_offer: next_offer_of(
+      i_have_any: opened.talks.has_offers_left(opened.side),
+      they_have_any: opened.talks.has_offers_left(opened.side.other()),
+      is_disabled: is_disabled,
+    ),
+    settlement: booking.map(booked => settlements.shown(db, booked, directory, now, zone)),
+    summary,
+  }
+}
+
+fn offers_of(db: State, opened: OpenedTalks, directory: Directory) -> List<Offer> {
   var offers = List<Offer>()
   for i, saved in opened.talks.earlier + [opened.talks.latest] {
     talks.Offer { side, author_id, deal, note, sent_at, answer, .. } = saved
-    (author, author_email) = (account.name_of(db, author_id), book.email_of(author_id))
+    Person { name: author, email: author_email, .. } = directory.person(db, author_id)
     offers.push(Offer { number: i + 1, side, author, author_email, deal, note, sent_at, answer })
   }
 
-  summary = summary_of(db, opened, book, now, is_disabled)
-  may_answer = Answer.all.filter(answer => {
-    summary.run.status is :open
+  offers
+}
+
+fn allowed_answers(opened: OpenedTalks, status: RunStatus, is_disabled: Bool) -> List<Answer> {
+  Answer.all.filter(answer => {
+    status is :open
       and opened.talks.latest.allows(opened.side, answer)
       and not (is_disabled and answer is :accepted)
   })
-
-  next_offer = next_offer_of(
-    i_have_any: opened.talks.has_offers_left(opened.side),
-    they_have_any: opened.talks.has_offers_left(opened.side.other()),
-    is_disabled: is_disabled,
-  )
-
-  settlement: Settlement? = if access.booking_of(db, opened) is some(booking) {
-    authors = booking.ledger.history.map(entry => account.name_of(db, entry.author_id))
-    settlements.shown(booking, authors, book, zone, now)
-  } else {
-    none
-  }
-
-  Negotiation { summary, offers, may_answer, next_offer, settlement }
 }
 
 table next_offer_of(i_have_any: Bool, they_have_any: Bool, is_disabled: Bool) -> NextOffer {
@@ -203,17 +201,14 @@ table next_offer_of(i_have_any: Bool, they_have_any: Bool, is_disabled: Bool) ->
   false | true  | false => :only_them
 }
 
-fn summary_of(
-  db: State,
-  opened: OpenedTalks,
-  book: AddressBook,
-  now: Moment,
-  is_disabled: Bool,
-) -> Summary {
+fn summary_of(db: State, opened: OpenedTalks, directory: Directory, now: Moment) -> Summary {
   claim if succeeds { result.position == position_of(opened) }
-  claim if succeeds { result.company_email == book.email_of(opened.company_id) }
+  claim if succeeds {
+    result.company_email == directory.person(db, opened.company_id).email
+  }
 
   run = runs.shown(db, opened.run_id, access.run(db, opened.run_id), now)
+  Person { name, email, is_disabled } = directory.person(db, opened.company_id)
   latest = opened.talks.latest
   stage = if opened.ledger is some(recorded) {
     settling_stage(recorded, latest.deal, run.listing.room, is_disabled)
@@ -224,8 +219,8 @@ fn summary_of(
   Summary {
     id: "{opened.run_id}/{opened.company_id}",
     run,
-    company: account.name_of(db, opened.company_id),
-    company_email: book.email_of(opened.company_id),
+    company: name,
+    company_email: email,
     position: position_of(opened),
     my_side: opened.side,
     stage,

@@ -5,14 +5,14 @@ import server/private_rows { Private }
 import ../share/deal { Side }
 import ../share/listing { Listing }
 import ../share/settlement { Debt, Outcome, Payment, PaymentAmount, Show, Totals, taken_back }
-import ./access { AddressBook, Booking }
+import ./access { Booking, Directory, Person }
 import ./facts { is_enabled, recorded_for, saved_ledger, saved_statement, saved_talks }
-import ./ledger { Act, Ledger, Phase, Statement, Verdict }
+import ./ledger { Act, Entry, Ledger, Phase, Statement, Verdict }
 import ./notices { News }
 import ./state { State }
 
 // `author_email` is none unless the reader is the house.
-pub data Entry { key number: Int, act: Act, author: Text, author_email: Text?, at: Moment }
+pub data ShownEntry { key number: Int, act: Act, author: Text, author_email: Text?, at: Moment }
 
 // `history` has the oldest first. `statement` is the one that's unanswered, or else the one that
 // could be sent now.
@@ -23,24 +23,18 @@ pub data Settlement {
   debt: Debt?,
   phase: Phase,
   statement: Statement?,
-  history: List<Entry>,
+  history: List<ShownEntry>,
   may_count: Bool,
 }
 
-// `authors` has the name for each entry in the history.
 pub fn shown(
+  db: State,
   booking: Booking,
-  authors: [Text],
-  book: AddressBook,
-  zone: ServerZone,
+  directory: Directory,
   now: Moment,
+  zone: ServerZone,
 ) -> Settlement {
   (saved, deal, room) = (booking.ledger, booking.deal, booking.listing.room)
-  history = List.filled_by(saved.history.size, i => {
-    ledger.Entry { act, author_id, at } = saved.history[i]
-    Entry { number: i + 1, act, author: authors[i], author_email: book.email_of(author_id), at }
-  })
-
   Settlement {
     shows: saved.shows,
     payments: saved.payments,
@@ -48,11 +42,21 @@ pub fn shown(
     debt: settlement.debt(saved.shows, saved.payments, deal, room),
     phase: saved.phase,
     statement: saved.statement(deal, room),
-    history,
+    history: history_of(db, saved, directory),
     may_count: booking.side is :house
       and saved.phase is not :confirmed
       and has_opened(booking.listing, zone, now),
   }
+}
+
+fn history_of(db: State, saved: Ledger, directory: Directory) -> List<ShownEntry> {
+  var history = List<ShownEntry>()
+  for i, entry in saved.history {
+    Person { name: author, email: author_email, .. } = directory.person(db, entry.author_id)
+    history.push(ShownEntry { number: i + 1, act: entry.act, author, author_email, at: entry.at })
+  }
+
+  history
 }
 
 // Counts, corrects, cancels or clears a show.
@@ -257,6 +261,6 @@ fn has_opened(listing: Listing, zone: ServerZone, now: Moment) -> Bool {
 }
 
 fn record(edit db: State, tx: Tx, booking: Booking, act: Act) {
-  longer = booking.ledger.plus(ledger.Entry { act, author_id: tx.user_id, at: tx.now })
+  longer = booking.ledger.plus(Entry { act, author_id: tx.user_id, at: tx.now })
   db.ledgers.put((booking.run_id, booking.company_id), Private(booking.company_id, longer))
 }

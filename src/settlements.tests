@@ -37,7 +37,7 @@ test "shows are counted in any order, corrected, cancelled and cleared, and both
     expect saved.history.map(it => it.author) == ["Admin", "Admin", "sam", "Admin"]
     expect saved.history[2].act
       == :show(Show { number: 8, outcome: sold(5, by_company: 20), revision: 1 }, sold(6))
-    history = saved.history.map(entry => Entry { ..entry, author_email: none })
+    history = saved.history.map(entry => ShownEntry { ..entry, author_email: none })
     expect ann.now().settlement == Settlement { ..saved, history, may_count: false }
     expect bo.now().settlement is none and bo.for_house().settlement is none
   })

@@ -4,7 +4,7 @@ import locale
 import extra/data_table { Query }
 import ../../share/settlement { Outcome }
 import ../../src/ledger { Act }
-import ../../src/settlements { Entry }
+import ../../src/settlements { ShownEntry }
 import ./layout { NameCell }
 import ./words { dollars }
 
@@ -12,7 +12,7 @@ data EntryRow { number: Int, author: Text, email: Text?, what: Text, note: Text?
 
 EntryRow is fields.Fields
 
-pub view SettlementHistory(history: List<Entry>) {
+pub view SettlementHistory(history: List<ShownEntry>) {
   var query = Query { page_size: 10 }
   live rows = rows_for(history)
   live columns = [
@@ -43,7 +43,7 @@ pub view SettlementHistory(history: List<Entry>) {
   </section>
 }
 
-fn rows_for(history: [Entry]) -> List<EntryRow> {
+fn rows_for(history: [ShownEntry]) -> List<EntryRow> {
   var rows = List<EntryRow>()
   var unanswered: Int? = none
   for entry in history {
@@ -58,7 +58,7 @@ fn rows_for(history: [Entry]) -> List<EntryRow> {
     }
 
     note: Text? = if entry.act is :answer(_, :disputed(text)) { text } else { none }
-    Entry { number, author, author_email, at, .. } = entry
+    ShownEntry { number, author, author_email, at, .. } = entry
     rows.push(EntryRow { number, author, email: author_email, what, note, at })
   }
 
