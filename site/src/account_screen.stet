@@ -2,7 +2,8 @@
 import editing { Draft }
 import widgets/toasts
 import ../../src/account { UserName }
-import ./layout { Field, Shell }
+import ./layout { Shell }
+import ./parts { Field }
 
 view AccountScreen() at "/account" in Shell {
   live name = await Server.account.my_name()

@@ -5,9 +5,9 @@ import widgets/relative_time { RelativeTime }
 import ../../src/account
 import ../../src/negotiations { Summary }
 import ../../src/runs { Run }
-import ./latest_offer { StageBadge }
 import ./layout { Shell }
-import ./negotiations_screen { address }
+import ./links
+import ./parts { StageBadge }
 import ./run_parts { RunBadge, RunFacts }
 import ./words
 
@@ -57,7 +57,7 @@ view BoardScreen() at "/" in Shell {
 
 view WaitingOffer(summary: Summary) {
   is_house = summary.my_side is :house
-  link = address(summary.run.id, summary.position.company_id, is_house: is_house)
+  link = links.negotiation(summary.run.id, summary.position.company_id, is_house: is_house)
   sender = if is_house { summary.company } else { "The house" }
 
   <li>

@@ -6,10 +6,10 @@ import ../../share/turnout { Turnout }
 import ./scale { Scale }
 import ./words { dollars }
 
-// `amounts` has one for each audience size. `tone` picks a color in chart.css.
+// `amounts` has one for each audience size. `tone` is from tones.stet.
 pub data Line { key id: Text, label: Text, tone: Int, is_faint: Bool = false, amounts: List<Usd> }
 
-// Audience sizes to shade, and what's true of them. Tone 0 isn't shaded.
+// Audience sizes to shade, and what's true of them. The neutral tone isn't shaded.
 pub data Band { key first: Int, last: Int, tone: Int, label: Text }
 
 // An audience size that a show really had, and which shows had it.

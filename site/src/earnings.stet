@@ -7,6 +7,7 @@ import ../../share/settlement { Show }
 import ../../share/turnout { Turnout }
 import ./chart { Band, Chart, Line, Mark }
 import ./seat_table { SeatTable }
+import ./tones
 import ./words { dollars }
 
 // A deal and what to call it in a sentence, such as "offer 2" or "your draft".
@@ -53,7 +54,7 @@ pub view Earnings(
   />
   <ul class="findings">
     for stretch in @gains key stretch.first {
-      <li class="tone-{tone(stretch.answer)}">
+      <li class="tone-{tones.of_side(stretch.answer)}">
         <b>"{words.tickets(stretch.first, stretch.last)}: "</b>
         {verdict(stretch.answer, newest.name, previous?.name else "")}
       </li>
@@ -85,7 +86,7 @@ view Readout(
     <h3>"With {audience} of {room.seats} seats sold"</h3>
     <dl>
       for side in Side.all {
-        <div class="tone-{tone(side)}">
+        <div class="tone-{tones.of_side(side)}">
           <dt>{words.side_title(side)}</dt>
           <dd class="amount" class.danger={split.share(side) < 0}>{dollars(split.share(side))}</dd>
           if previous is some(before) {
@@ -97,7 +98,7 @@ view Readout(
           }
         </div>
       }
-      <div class="tone-0">
+      <div class="tone-{tones.neutral}">
         <dt>"Ticket income"</dt>
         <dd class="amount">{dollars(split.income)}</dd>
         if previous is not none {
@@ -111,17 +112,11 @@ view Readout(
   </div>
 }
 
-pub table tone(side: Side?) -> Int {
-  none           => 0
-  some(:house)   => 1
-  some(:company) => 2
-}
-
 fn lines_for(named: Named, room: Room, is_faint: Bool = false) -> List<Line> {
   Side.all.map(side => Line {
     id: "{side.name} {is_faint}",
     label: "{words.side_title(side)}, {named.name}",
-    tone: tone(side),
+    tone: tones.of_side(side),
     is_faint,
     amounts: named.deal.shares(room, side),
   })
@@ -144,7 +139,7 @@ fn marks_for(shows: [Show]) -> List<Mark> {
 
 fn band_for(stretch: Stretch<Side?>) -> Band {
   label = if stretch.answer is some(side) { "{side.name} gains" } else { "no change" }
-  Band { first: stretch.first, last: stretch.last, tone: tone(stretch.answer), label }
+  Band { first: stretch.first, last: stretch.last, tone: tones.of_side(stretch.answer), label }
 }
 
 fn verdict(gainer: Side?, newest: Str, previous: Str) -> Text {

@@ -1,7 +1,7 @@
 // Every offer in a negotiation, newest first. Pressing one charts it against the one before it.
 import widgets/relative_time { RelativeTime }
 import ../../src/negotiations { Offer }
-import ./earnings
+import ./tones
 import ./words
 
 pub view History(offers: List<Offer>, charted: Int?, on.pick: Int) {
@@ -12,7 +12,7 @@ pub view History(offers: List<Offer>, charted: Int?, on.pick: Int) {
     </hgroup>
     <ol reversed>
       for offer in offers.reversed() {
-        <li class="tone-{earnings.tone(offer.side)}" class.charted={charted == some(offer.number)}>
+        <li class="tone-{tones.of_side(offer.side)}" class.charted={charted == some(offer.number)}>
           <div class="row">
             <button
               class="plain"

@@ -7,6 +7,7 @@ import ../../src/negotiations { Negotiation, Offer, Summary }
 import ../../src/offers { Proposal }
 import ../../src/talks { Answer }
 import ./offer_form { OfferForm }
+import ./parts { StageBadge }
 import ./words { dollars }
 
 // `drafted` has the terms that are being typed, and is none unless the form is open.
@@ -88,17 +89,6 @@ view Terms(deal: Deal) {
     <div><dt>"House share"</dt><dd>{words.percent(deal.percent)}</dd></div>
     <div><dt>"Minimum"</dt><dd>{dollars(deal.minimum)}</dd></div>
   </dl>
-}
-
-pub view StageBadge(stage: Stage, is_waiting: Bool) {
-  <span
-    class="badge"
-    class.primary={is_waiting}
-    class.success={stage is :agreed | :settled}
-    class.warning={stage is :payment_due}
-  >
-    {stage.label}
-  </span>
 }
 
 table counter_label(stage: Stage) -> Str {

@@ -1,4 +1,4 @@
-// What the screens share.
+// The frames that go around the screens.
 import avatar { Avatar }
 import icons { Icon }
 import router
@@ -72,15 +72,3 @@ pub view Shell(children: view()) in Layout {
   <dialog.ConfirmDialog/>
   <toasts.ToastList/>
 }
-
-// A table's cell for someone, with their name as `children`, and their address if it was sent.
-pub view NameCell(email: Text?, children: view()) {
-  <div>
-    children()
-    if email is some(address) { <small class="name muted">{address}</small> }
-  </div>
-}
-
-// An input and its label. If what's typed is refused, Stet puts the reason after the label, inside
-// the div.
-pub view Field(label: Str, ...input) {<div><label>{label} <input .../></label></div>}

@@ -7,8 +7,9 @@ import widgets/relative_time { RelativeTime }
 import ../../share/stage { Stage }
 import ../../src/account
 import ../../src/negotiations { Summary }
-import ./latest_offer { StageBadge }
-import ./layout { NameCell, Shell }
+import ./layout { Shell }
+import ./links
+import ./parts { NameCell, StageBadge }
 import ./words
 
 data Row {
@@ -62,7 +63,7 @@ view NegotiationsScreen() at "/negotiations" in Shell {
         match field {
           "run" => <a
             class="row-link name"
-            href={address(row.run_id, row.company_id, is_house: @is_house)}
+            href={links.negotiation(row.run_id, row.company_id, is_house: @is_house)}
           >
             {row.run}
           </a>
@@ -93,9 +94,4 @@ fn row_for(summary: Summary) -> Row {
     run_id: summary.position.run_id,
     company_id: summary.position.company_id,
   }
-}
-
-// A company's own negotiation is on the run's screen.
-pub fn address(run_id: Str, company_id: Str, is_house: Bool) -> Href {
-  if is_house { "/runs/{run_id}/with/{company_id}" } else { "/runs/{run_id}" }
 }

@@ -5,8 +5,8 @@ import widgets/dialog
 import ../../share/deal { Audience, Deal, Fee, Side }
 import ../../share/listing { Room, Usd }
 import ../../src/offers { Proposal }
-import ./earnings
-import ./run_parts { AmountField }
+import ./parts { AmountField }
+import ./tones
 import ./words { dollars }
 
 // `picked` is the audience size that's chosen on the chart, and `children` are the form's buttons.
@@ -69,7 +69,7 @@ view TypedAmounts(deal: Deal?, room: Room, audience: Audience) {
     <div><dt>"Per show, with"</dt><dd>{words.tickets(audience, audience)}</dd></div>
     for side in Side.all {
       amount = deal.map(it => it.split(room, audience).share(side))
-      <div class="tone-{earnings.tone(side)}">
+      <div class="tone-{tones.of_side(side)}">
         <dt>{words.side_title(side)}</dt>
         <dd class.danger={(amount else 0) < 0}>{amount.map(dollars) else "–"}</dd>
       </div>

@@ -6,7 +6,7 @@ import ../../share/deal { Side }
 import ../../share/listing { Usd }
 import ../../share/settlement { Payment }
 import ../../src/settlements
-import ./run_parts { AmountField }
+import ./parts { AmountField }
 import ./words { dollars }
 
 data PaymentRow { number: Int, payer: Side, amount: Usd, is_void: Bool }

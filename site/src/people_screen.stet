@@ -3,7 +3,8 @@ import widgets/dialog
 import ../../src/account
 import ../../src/people { Person }
 import ../../src/roles { Role }
-import ./layout { Field, Shell }
+import ./layout { Shell }
+import ./parts { Field }
 import ./words
 
 view PeopleScreen() at "/people" in Shell {

@@ -9,8 +9,9 @@ import ../../share/stage { Stage }
 import ../../share/turnout { Turnout }
 import ../../src/negotiations { Summary }
 import ./chart { Band, Chart, Line }
-import ./latest_offer { StageBadge }
-import ./layout { NameCell }
+import ./links
+import ./parts { NameCell, StageBadge }
+import ./tones
 import ./words { dollars }
 
 pub view RivalOffers(room: Room, summaries: List<Summary>, past: Turnout) {
@@ -21,7 +22,7 @@ pub view RivalOffers(room: Room, summaries: List<Summary>, past: Turnout) {
   live charted = @in_order.filter(summary => summary.stage.is_on_the_table() or summary.is_agreed)
 
   // While there are enough colors, a company keeps its own when another leaves the chart.
-  live colored = if @in_order.size <= color_count { @in_order } else { @charted }
+  live colored = if @in_order.size <= tones.company_count { @in_order } else { @charted }
 
   <section class="stack">
     <h2>"Offers"</h2>
@@ -75,7 +76,11 @@ view Contest(
     for band in @bands {
       <li class="tone-{band.tone}">
         <b>"{words.tickets(band.first, band.last)}: "</b>
-        "{band.label} {if band.tone == 0 { "tie for the most" } else { "pays the most" }}."
+        if band.tone == tones.neutral {
+          "{band.label} tie for the most."
+        } else {
+          "{band.label} pays the most."
+        }
       </li>
     }
   </ul>
@@ -104,17 +109,14 @@ fn band_for(stretch: Stretch<List<Int>>, lines: [Line]) -> Band {
   Band {
     first: stretch.first,
     last: stretch.last,
-    tone: if best is [only] { only.tone } else { 0 },
+    tone: if best is [only] { only.tone } else { tones.neutral },
     label: locale.list(best.map(line => line.label)),
   }
 }
 
-// Tones 2 to 7 are for companies, and 0 is gray.
-const color_count = 6
-
 fn tone_of(summary: Summary, colored: [Summary]) -> Int {
-  place = colored.find_where(other => other.id == summary.id) else return 0
-  2 + place % color_count
+  place = colored.find_where(other => other.id == summary.id) else return tones.neutral
+  tones.of_company(place)
 }
 
 data OfferRow {
@@ -151,7 +153,7 @@ view OfferTable(summaries: List<Summary>, colored: List<Summary>, room: Room, au
         "company" => <NameCell email={row.email}>
           <a
             class="row-link name swatch tone-{row.tone}"
-            href="/runs/{row.run_id}/with/{row.company_id}"
+            href={links.negotiation(row.run_id, row.company_id, is_house: true)}
           >
             {row.company}
           </a>

@@ -4,8 +4,8 @@ import router
 import ../../share/listing { Listing }
 import ../../src/account
 import ../../src/runs
-import ./layout { Field, Shell }
-import ./run_parts { AmountField }
+import ./layout { Shell }
+import ./parts { AmountField, Field }
 
 // Goes around the forms, so that a company isn't shown one that the server would refuse.
 view HouseOnly(children: view()) in Shell {

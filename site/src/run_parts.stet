@@ -30,17 +30,3 @@ pub view RunHeading(run: Run) {
     <p class="prose muted">{run.listing.description}</p>
   }
 }
-
-// A field with its unit, which comes before the number if it's a currency.
-pub view AmountField(label: Str, unit: Str, ...input) {
-  <div>
-    <label>
-      {label}
-      <span class="input">
-        if unit == "$" { <span aria-hidden="true">{unit}</span> }
-        <input inputmode="decimal" autocomplete="off" required .../>
-        if unit != "$" { <span aria-hidden="true">{unit}</span> }
-      </span>
-    </label>
-  </div>
-}

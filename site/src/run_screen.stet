@@ -8,6 +8,7 @@ import ../../src/negotiations
 import ../../src/runs { Run }
 import ./first_offer { FirstOffer }
 import ./layout { Shell }
+import ./links
 import ./negotiation_screen { Bargaining }
 import ./rival_offers { RivalOffers }
 import ./run_parts { RunHeading }
@@ -61,7 +62,7 @@ view HouseTools(run: Run, has_offers: Bool, booked_for: Text?) {
 
   <div class="row">
     if booked_for is some(company_id) {
-      <a class="button small primary" href="/runs/{run.id}/with/{company_id}">
+      <a class="button small primary" href={links.negotiation(run.id, company_id, is_house: true)}>
         <Icon name={icons.receipt}/>"Settlement"
       </a>
     }

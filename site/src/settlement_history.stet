@@ -5,7 +5,7 @@ import extra/data_table { Query }
 import ../../share/settlement { Outcome }
 import ../../src/ledger { Act }
 import ../../src/settlements { ShownEntry }
-import ./layout { NameCell }
+import ./parts { NameCell }
 import ./words { dollars }
 
 data EntryRow { number: Int, author: Text, email: Text?, what: Text, note: Text?, at: Moment }

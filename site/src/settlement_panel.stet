@@ -3,11 +3,12 @@ import ../../share/listing { Usd }
 import ../../share/settlement { Debt }
 import ../../src/negotiations { Summary }
 import ../../src/settlements { Settlement }
-import ./latest_offer { StageBadge }
+import ./parts { StageBadge }
 import ./payment_table { PaymentTable }
 import ./settlement_history { SettlementHistory }
 import ./show_table { ShowTable }
 import ./statement_moves { StatementMoves }
+import ./tones
 import ./words { dollars }
 
 pub view SettlementPanel(summary: Summary, recorded: Settlement) {
@@ -45,9 +46,9 @@ view TotalsReadout(recorded: Settlement) {
       }
     </h3>
     <dl>
-      <Total label="House" tone={1} amount={totals.house}/>
-      <Total label="Company" tone={2} amount={totals.company}/>
-      <Total label="Ticket income" tone={0} amount={totals.income}/>
+      <Total label="House" tone={tones.of_side(:house)} amount={totals.house}/>
+      <Total label="Company" tone={tones.of_side(:company)} amount={totals.company}/>
+      <Total label="Ticket income" tone={tones.neutral} amount={totals.income}/>
     </dl>
   </div>
 }

@@ -9,7 +9,7 @@ import ../../share/listing { Room, Usd }
 import ../../share/settlement { Outcome, Sales, Show }
 import ../../src/negotiations { Summary }
 import ../../src/settlements { Settlement }
-import ./layout { Field }
+import ./parts { Field }
 import ./words { dollars }
 
 // The figures are none unless the show is counted.
