@@ -1,8 +1,7 @@
 // A chart of amounts from an empty room to a full one, with a marker for one audience size. The SVG
 // stretches to fill its box, so the labels are HTML, which stays the same size on any screen.
-import extra/gestures
 import ../../share/listing { Seats, Usd }
-import ../../share/turnout { Turnout }
+import ./marker { audience_marker, marker_pointers }
 import ./scale { Scale }
 import ./words { dollars }
 
@@ -15,55 +14,17 @@ pub data Band { key first: Int, last: Int, tone: Int, label: Text }
 // An audience size that a show really had, and which shows had it.
 pub data Mark { key audience: Int, label: Text }
 
-// `past` is what the marker started from.
 pub view Chart(
   label: Str,
-  seats: Seats,
   lines: List<Line>,
   bands: List<Band>,
   marks: List<Mark> = [],
-  past: Turnout,
-  edit audience: Int,
+  marker: audience_marker,
 ) {
   live axis = Scale(lines.flat_map(line => line.amounts))
-  var is_dragging = false
-  var fingers = gestures.Pointers.new()
-  var before_touch = 0
+  live pointers = marker_pointers(marker)
 
-  fn move_marker(event: PointerEvent) {
-    @audience = (event.x / event.width * F64(seats)).round().to_int_clamped(0, seats)
-  }
-
-  // A finger or a pen may be there to scroll, so it moves nothing until it lifts or goes sideways.
-  fn press(event: PointerEvent) {
-    if event.touch or event.pen {
-      if @fingers.count() == 0 { @before_touch = @audience }
-      @fingers.press(event)
-    } else {
-      @is_dragging = true
-      move_marker(event)
-    }
-  }
-
-  fn drag(event: PointerEvent) {
-    if @fingers.move(event) is some(motion) and motion.pointer_count == 1 {
-      if motion.dx.abs() > motion.dy.abs() { @is_dragging = true }
-    }
-
-    if @is_dragging { move_marker(event) }
-  }
-
-  fn lift(event: PointerEvent) {
-    @is_dragging = false
-    if @fingers.lift(event) { move_marker(event) }
-  }
-
-  // The browser cancels a touch as it starts to scroll, which may be after a slip sideways.
-  fn cancel(event: PointerEvent) {
-    @is_dragging = false
-    if @fingers.count() > 0 { @audience = @before_touch }
-    @fingers.cancel(event)
-  }
+  seats = marker.seats
 
   <div class="chart">
     <ul class="legend">
@@ -74,10 +35,10 @@ pub view Chart(
     </ul>
     <div
       class="plot"
-      on.pointerdown={press(event)}
-      on.pointermove={drag(event)}
-      on.pointerup={lift(event)}
-      on.pointercancel={cancel(event)}
+      on.pointerdown={@pointers.press(event)}
+      on.pointermove={@pointers.drag(event)}
+      on.pointerup={@pointers.lift(event)}
+      on.pointercancel={@pointers.cancel(event)}
     >
       for band in bands { <Shading band={band} seats={seats}/> }
       for tick in @axis.ticks() key tick.units {
@@ -105,10 +66,10 @@ pub view Chart(
           <Dots lines={lines} axis={@axis} audience={mark.audience}/>
         </div>
       }
-      <Marker lines={lines} axis={@axis} seats={seats} picked={@audience}/>
+      <MarkerLine lines={lines} axis={@axis} marker={marker}/>
     </div>
-    <AudienceAxis seats={seats} audience={edit @audience}/>
-    if words.past_shows(past) is some(sentence) { <p class="past-shows">{sentence}</p> }
+    <AudienceAxis marker={marker}/>
+    if marker.past_shows is some(sentence) { <p class="past-shows">{sentence}</p> }
   </div>
 }
 
@@ -125,11 +86,9 @@ view Shading(band: Band, seats: Seats) {
   </div>
 }
 
-view Marker(lines: List<Line>, axis: Scale, seats: Seats, picked: Int) {
-  audience = picked.clamp(0, seats)  // The house may have taken seats away since.
-
-  <div class="marker" style.left="{scale.x(audience, seats).round_to(2)}%">
-    <Dots lines={lines} axis={axis} audience={audience}/>
+view MarkerLine(lines: List<Line>, axis: Scale, marker: audience_marker) {
+  <div class="marker" style.left="{scale.x(marker.audience, marker.seats).round_to(2)}%">
+    <Dots lines={lines} axis={axis} audience={marker.audience}/>
   </div>
 }
 
@@ -139,14 +98,16 @@ view Dots(lines: List<Line>, axis: Scale, audience: Int) {
   }
 }
 
-view AudienceAxis(seats: Seats, edit audience: Int) {
+view AudienceAxis(marker: audience_marker) {
+  seats = marker.seats
+
   <div class="audience-axis">
     <div class="ticks" aria-hidden="true">
       for tick in scale.audience_ticks(seats) {
         <span style.left="{scale.x(tick, seats)}%">"{tick}"</span>
       }
     </div>
-    <input type="range" aria-label="Tickets sold" min="0" max={seats} value={edit @audience}/>
+    <input type="range" aria-label="Tickets sold" min="0" max={seats} value={marker.audience} on.input={marker.move_to(value)}/>
     <p><span>"Empty room"</span><span>"Tickets sold"</span><span>"Full room"</span></p>
   </div>
 }

@@ -4,8 +4,8 @@ import ../../share/comparison { Stretch }
 import ../../share/deal { Audience, Deal, Side, Split }
 import ../../share/listing { Performances, Room }
 import ../../share/settlement { Show }
-import ../../share/turnout { Turnout }
 import ./chart { Band, Chart, Line, Mark }
+import ./marker { audience_marker }
 import ./seat_table { SeatTable }
 import ./tones
 import ./words { dollars }
@@ -21,11 +21,9 @@ pub view Earnings(
   previous: Named?,
   shows: List<Show> = [],
   has_estimates: Bool = true,
-  past: Turnout = Turnout {},
-  edit picked: Int,
+  marker: audience_marker,
 ) {
   var shows_table = false
-  live audience: Audience = @picked.clamp(0, room.seats)
   live gains = if previous is some(before) {
     comparison.gains(newest.deal, before.deal, room)
   } else {
@@ -37,19 +35,17 @@ pub view Earnings(
 
   <Chart
     label="What the house and the company would each earn from one performance"
-    seats={room.seats}
     lines={@lines}
     bands={@gains.map(band_for)}
     marks={marks_for(shows)}
-    past={past}
-    audience={edit @picked}
+    marker={marker}
   />
   <Readout
-    audience={@audience}
+    audience={marker.audience}
     room={room}
     performances={performances}
     has_estimates={has_estimates and performances > 1}
-    split={newest.deal.split(room, @audience)}
+    split={newest.deal.split(room, marker.audience)}
     previous={previous}
   />
   <ul class="findings">

@@ -5,6 +5,7 @@ import ../../share/turnout { Turnout }
 import ../../src/offers
 import ../../src/runs { Run }
 import ./earnings { Earnings, Named }
+import ./marker { audience_marker }
 import ./offer_form { OfferForm }
 
 const blank_deal = Deal { rent: 0, percent: 0, minimum: 0 }
@@ -12,7 +13,7 @@ const blank_deal = Deal { rent: 0, percent: 0, minimum: 0 }
 pub view FirstOffer(run: Run, past: Turnout) {
   live decision = calls.deciding_on(run)
   var drafted = blank_deal
-  var audience = past.start(run.listing.room)
+  live marker = audience_marker(past, run.listing.room)
 
   <div class="bargain">
     <div class="card stack offer-panel">
@@ -23,7 +24,7 @@ pub view FirstOffer(run: Run, past: Turnout) {
       <OfferForm
         start={blank_deal}
         room={run.listing.room}
-        picked={@audience}
+        audience={@marker.audience}
         on.preview={@drafted = value}
         on.send={await Server.offers.propose(@decision.seen, value)}
       >
@@ -37,8 +38,7 @@ pub view FirstOffer(run: Run, past: Turnout) {
         performances={run.listing.performances}
         newest={Named { name: "your draft", deal: @drafted }}
         previous={none}
-        past={past}
-        picked={edit @audience}
+        marker={@marker}
       />
     </div>
   </div>

@@ -1,7 +1,7 @@
 // The latest offer in a negotiation, and the moves that this side can make about it.
 import calls
 import widgets/dialog
-import ../../share/deal { Deal }
+import ../../share/deal { Audience, Deal }
 import ../../share/stage { offers_per_side, Stage }
 import ../../src/negotiations { Negotiation, Offer, Summary }
 import ../../src/offers { Proposal }
@@ -11,7 +11,7 @@ import ./parts { StageBadge }
 import ./words { dollars }
 
 // `drafted` has the terms that are being typed, and is none unless the form is open.
-pub view LatestOffer(negotiation: Negotiation, latest: Offer, audience: Int, edit drafted: Deal?) {
+pub view LatestOffer(negotiation: Negotiation, latest: Offer, audience: Audience, edit drafted: Deal?) {
   live summary = negotiation.summary
   live decision = calls.deciding_on(@summary.position)
   live is_open = @summary.run.status is :open
@@ -66,12 +66,12 @@ pub view LatestOffer(negotiation: Negotiation, latest: Offer, audience: Int, edi
 }
 
 // This is a view of its own, so that a slow save can't close a form that has been opened since.
-view CounterForm(summary: Summary, audience: Int, on.preview: Deal, on.send: Proposal, on.close) {
+view CounterForm(summary: Summary, audience: Audience, on.preview: Deal, on.send: Proposal, on.close) {
   <h3>"Your new offer"</h3>
   <OfferForm
     start={summary.position.deal}
     room={summary.run.listing.room}
-    picked={audience}
+    audience={audience}
     on.preview={on.preview(value)}
     on.send={
       await on.send(value)

@@ -8,6 +8,7 @@ import ./earnings { Earnings, Named }
 import ./history { History }
 import ./latest_offer { LatestOffer, may_offer }
 import ./layout { Shell }
+import ./marker { audience_marker }
 import ./run_parts { RunFacts }
 import ./settlement_panel { SettlementPanel }
 import ./words
@@ -18,7 +19,6 @@ view NegotiationScreen(
 ) at "/runs/{run_id}/with/{company_id}" in Shell {
   live negotiation = await Server.negotiations.one(run_id, company_id)
   live past = await Server.audiences.past()
-  var past_on_opening = @past  // A new count changes nothing on a screen that's open.
   live summary = @negotiation.summary
   live listing = @summary.run.listing
   live run_title = words.isolated(@listing.title)
@@ -34,26 +34,26 @@ view NegotiationScreen(
     </div>
     <RunFacts listing={@listing}/>
   </div>
-  <Bargaining key={@summary.id} negotiation={@negotiation} past={@past_on_opening}/>
+  <Bargaining key={@summary.id} negotiation={@negotiation} past={@past}/>
 }
 
 pub view Bargaining(negotiation: Negotiation, past: Turnout) {
   var drafted: Deal? = none
-  var picked: Int? = none
-  var audience = past.start(negotiation.summary.run.listing.room)
+  var picked_offer: Int? = none
   live run = negotiation.summary.run
+  live marker = audience_marker(past, @run.listing.room)
   live draft = if may_offer(negotiation) { @drafted } else { none }
 
   // A new offer or a new draft brings the chart back to the present.
   task follow_latest {
     restart on negotiation.offers.size, @draft
 
-    @picked = none
+    @picked_offer = none
   }
 
   latest = negotiation.offers.last() else return
-  (newest, previous) = charted(negotiation.offers, @picked, @draft)
-  is_replaced = @picked is some(number) and number != latest.number
+  (newest, previous) = charted(negotiation.offers, @picked_offer, @draft)
+  is_replaced = @picked_offer is some(number) and number != latest.number
   has_real_totals = negotiation.settlement?.shows.any(it => it.outcome is not :uncounted) == true
 
   if negotiation.settlement is some(recorded) {
@@ -63,15 +63,15 @@ pub view Bargaining(negotiation: Negotiation, past: Turnout) {
     <LatestOffer
       negotiation={negotiation}
       latest={latest}
-      audience={@audience}
+      audience={@marker.audience}
       drafted={edit @drafted}
     />
     <div class="card stack earnings-panel">
       <h2>"What each side earns per show"</h2>
-      if is_replaced and @picked is some(number) {
+      if is_replaced and @picked_offer is some(number) {
         <p class="alert warning">
           <span>"This is offer {number}, which has been replaced. "</span>
-          <button class="link" on.click={@picked = none}>"Back to the latest"</button>
+          <button class="link" on.click={@picked_offer = none}>"Back to the latest"</button>
         </p>
       }
       <Earnings
@@ -81,14 +81,13 @@ pub view Bargaining(negotiation: Negotiation, past: Turnout) {
         previous={previous}
         shows={if is_replaced { [] } else { negotiation.settlement?.shows else [] }}
         has_estimates={not has_real_totals}
-        past={past}
-        picked={edit @audience}
+        marker={@marker}
       />
     </div>
     <History
       offers={negotiation.offers}
-      charted={if @draft is none { @picked else latest.number } else { @picked }}
-      on.pick={@picked = value}
+      charted={if @draft is none { @picked_offer else latest.number } else { @picked_offer }}
+      on.pick={@picked_offer = value}
     />
   </div>
 }

@@ -9,11 +9,11 @@ import ./parts { AmountField }
 import ./tones
 import ./words { dollars }
 
-// `picked` is the audience size that's chosen on the chart, and `children` are the form's buttons.
+// `audience` is where the chart's marker stands, and `children` are the form's buttons.
 pub view OfferForm(
   start: Deal,
   room: Room,
-  picked: Int,
+  audience: Audience,
   on.preview: Deal,
   on.send: Proposal,
   children: view(),
@@ -40,7 +40,7 @@ pub view OfferForm(
         </button>
       }
     </div>
-    <TypedAmounts deal={@typed} room={room} audience={picked.clamp(0, room.seats)}/>
+    <TypedAmounts deal={@typed} room={room} audience={audience}/>
     <div class="term-fields">
       <AmountField label="Flat rent" unit="$" value={edit @draft.deal.rent}/>
       <AmountField label="House share" unit="%" value={edit @draft.deal.percent}/>

@@ -10,14 +10,13 @@ import ../../share/turnout { Turnout }
 import ../../src/negotiations { Summary }
 import ./chart { Band, Chart, Line }
 import ./links
+import ./marker { audience_marker }
 import ./parts { NameCell, StageBadge }
 import ./tones
 import ./words { dollars }
 
 pub view RivalOffers(room: Room, summaries: List<Summary>, past: Turnout) {
-  var picked = past.start(room)
-  live audience: Audience = @picked.clamp(0, room.seats)
-
+  live marker = audience_marker(past, room)
   live in_order = summaries.sorted_by(summary => summary.id)
   live charted = @in_order.filter(summary => summary.stage.is_on_the_table() or summary.is_agreed)
 
@@ -26,29 +25,17 @@ pub view RivalOffers(room: Room, summaries: List<Summary>, past: Turnout) {
 
   <section class="stack">
     <h2>"Offers"</h2>
-    <OfferTable summaries={@in_order} colored={@colored} room={room} audience={@audience}/>
+    <OfferTable summaries={@in_order} colored={@colored} room={room} audience={@marker.audience}/>
   </section>
   if not @charted.is_empty() {
     <div class="card stack">
       <h2>"What the house earns per show"</h2>
-      <Contest
-        charted={@charted}
-        colored={@colored}
-        room={room}
-        past={past}
-        audience={edit @picked}
-      />
+      <Contest charted={@charted} colored={@colored} room={room} marker={@marker}/>
     </div>
   }
 }
 
-view Contest(
-  charted: List<Summary>,
-  colored: List<Summary>,
-  room: Room,
-  past: Turnout,
-  edit audience: Int,
-) {
+view Contest(charted: List<Summary>, colored: List<Summary>, room: Room, marker: audience_marker) {
   live shared = shared_names(charted)
   live lines = charted.map(summary => Line {
     id: summary.id,
@@ -66,11 +53,9 @@ view Contest(
 
   <Chart
     label="What the house would earn from each offer"
-    seats={room.seats}
     lines={@lines}
     bands={@bands}
-    past={past}
-    audience={edit @audience}
+    marker={marker}
   />
   <ul class="findings">
     for band in @bands {

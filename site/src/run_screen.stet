@@ -20,7 +20,9 @@ view RunScreen(id: Text) at "/runs/{id}" in Shell {
   live mine = await Server.negotiations.mine(id)
   live summaries = await Server.negotiations.for_run(id)
   live past = await Server.audiences.past()
-  var past_on_opening = @past  // A new count changes nothing on a screen that's open.
+
+  // A first offer brings up a new chart here, which mustn't go by a count that has come in since.
+  var past_on_opening = @past
 
   <title>{@run.listing.title}</title>
   <RunHeading run={@run}/>

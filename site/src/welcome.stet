@@ -2,11 +2,15 @@
 import icons { Icon }
 import ../../share/deal { Deal }
 import ../../share/listing { Room }
+import ../../share/turnout { Turnout }
 import ./earnings { Earnings, Named }
+import ./marker { audience_marker }
 import ./sign_in { SignInForm }
 
+const room = Room { seats: 60, ticket_price: 20 }
+
 pub view Welcome() {
-  var audience = 40
+  live marker = audience_marker(Turnout {}, room)
 
   <main>
     <div class="curtain">
@@ -28,11 +32,11 @@ pub view Welcome() {
         <p>"It depends on who comes. Drag across this example, of 60 seats at $20."</p>
       </hgroup>
       <Earnings
-        room={Room { seats: 60, ticket_price: 20 }}
+        room={room}
         performances={8}
         newest={Named { name: "the door split", deal: Deal { rent: 0, percent: 40, minimum: 0 } }}
         previous={Named { name: "the flat fee", deal: Deal { rent: 240, percent: 0, minimum: 0 } }}
-        picked={edit @audience}
+        marker={@marker}
       />
     </section>
   </main>
