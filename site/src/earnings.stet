@@ -13,14 +13,15 @@ import ./words { dollars }
 // A deal and what to call it in a sentence, such as "offer 2" or "your draft".
 pub data Named { name: Text, deal: Deal }
 
-// The estimates are for a whole run whose shows all sell alike.
+// `shows` are the settlement's, if there is one. They were played on the accepted deal, so they
+// aren't marked on the chart of an offer that `is_replaced`.
 pub view Earnings(
   room: Room,
   performances: Performances,
   newest: Named,
   previous: Named?,
   shows: List<Show> = [],
-  has_estimates: Bool = true,
+  is_replaced: Bool = false,
   marker: audience_marker,
 ) {
   var shows_table = false
@@ -37,14 +38,14 @@ pub view Earnings(
     label="What the house and the company would each earn from one performance"
     lines={@lines}
     bands={@gains.map(band_for)}
-    marks={marks_for(shows)}
+    marks={if is_replaced { [] } else { marks_for(shows) }}
     marker={marker}
   />
   <Readout
     audience={marker.audience}
     room={room}
     performances={performances}
-    has_estimates={has_estimates and performances > 1}
+    has_estimates={has_estimates(performances, shows)}
     split={newest.deal.split(room, marker.audience)}
     previous={previous}
   />
@@ -65,6 +66,12 @@ pub view Earnings(
   if @shows_table {
     <SeatTable room={room} newest={newest.deal} previous={previous?.deal}/>
   }
+}
+
+// An estimate is for a whole run whose shows all sell alike. It would only repeat a single show's
+// amount, and could be mistaken for the real total once a show is counted or cancelled.
+fn has_estimates(performances: Performances, shows: [Show]) -> Bool {
+  performances > 1 and shows.all(show => show.outcome is :uncounted)
 }
 
 // The two sides' amounts at one audience size, laid out as the sum that they are.

@@ -115,18 +115,19 @@ fn situation(negotiation: Negotiation, latest: Offer) -> Text {
     :not_while_disabled => "No offer can be sent while their account is disabled."
   }
 
-  // What has happened since an agreement is for the settlement to say.
-  stage: Stage = if summary.is_agreed { :agreed } else { summary.stage }
-  match stage {
+  match summary.stage {
     :your_turn => "{them} sent you these terms."
     :their_turn => "You sent these terms. {them} can accept them at any time."
-    :agreed | :statement_sent | :disputed | :payment_due | :settled =>
-      "{receiver} accepted offer {latest.number}. The run is booked for {company}."
     :declined => "{receiver} declined these terms. {next}"
     :withdrawn => "{maker} withdrew these terms. {next}"
-    :account_disabled => "These terms can't be accepted or changed while their account is disabled."
+    :account_disabled if not summary.is_agreed =>
+      "These terms can't be accepted or changed while their account is disabled."
     :booked_elsewhere => "Another company has booked this run."
     :run_closed => "This run is no longer taking offers."
+
+    // What has happened since an agreement is for the settlement to say.
+    :agreed | :statement_sent | :account_disabled | :disputed | :payment_due | :settled =>
+      "{receiver} accepted offer {latest.number}. The run is booked for {company}."
   }
 }
 

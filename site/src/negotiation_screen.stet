@@ -54,7 +54,6 @@ pub view Bargaining(negotiation: Negotiation, past: Turnout) {
   latest = negotiation.offers.last() else return
   (newest, previous) = charted(negotiation.offers, @picked_offer, @draft)
   is_replaced = @picked_offer is some(number) and number != latest.number
-  has_real_totals = negotiation.settlement?.shows.any(it => it.outcome is not :uncounted) == true
 
   if negotiation.settlement is some(recorded) {
     <SettlementPanel summary={negotiation.summary} recorded={recorded}/>
@@ -68,9 +67,9 @@ pub view Bargaining(negotiation: Negotiation, past: Turnout) {
     />
     <div class="card stack earnings-panel">
       <h2>"What each side earns per show"</h2>
-      if is_replaced and @picked_offer is some(number) {
+      if is_replaced {
         <p class="alert warning">
-          <span>"This is offer {number}, which has been replaced. "</span>
+          <span>"This is {newest.name}, which has been replaced. "</span>
           <button class="link" on.click={@picked_offer = none}>"Back to the latest"</button>
         </p>
       }
@@ -79,8 +78,8 @@ pub view Bargaining(negotiation: Negotiation, past: Turnout) {
         performances={@run.listing.performances}
         newest={newest}
         previous={previous}
-        shows={if is_replaced { [] } else { negotiation.settlement?.shows else [] }}
-        has_estimates={not has_real_totals}
+        shows={negotiation.settlement?.shows else []}
+        is_replaced={is_replaced}
         marker={@marker}
       />
     </div>
