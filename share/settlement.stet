@@ -76,9 +76,6 @@ pub fn tickets_sold(shows: [Show]) -> TicketsSold {
   sum
 }
 
-pub const taken_back =
-  "That statement is no longer waiting for an answer. Look again before you decide."
-
 pub type PaymentAmount = Usd
   where 0.01 <= it <= 1_000_000, "Enter an amount from $0.01 to $1,000,000."
 

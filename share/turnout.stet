@@ -10,7 +10,7 @@ pub data Turnout { shows: Int = 0, tickets: Int = 0, seats: Int = 0 }
 // The shows have to fit the room, as saved ones do.
 pub fn of_run(shows: [Show], room: Room) -> Turnout {
   claim result.shows == shows.count(show => show.outcome is :counted(_))
-  claim result.tickets == shows.sum(tickets_sold)
+  claim result.tickets == shows.sum(audience_of)
   claim result.seats == result.shows * room.seats
 
   var counted = 0, tickets = 0
@@ -23,7 +23,7 @@ pub fn of_run(shows: [Show], room: Room) -> Turnout {
   Turnout { shows: counted, tickets, seats: counted * room.seats }
 }
 
-spec fn tickets_sold(show: Show) -> Int {
+spec fn audience_of(show: Show) -> Int {
   :counted(sales) = show.outcome else return 0
   sales.by_house + sales.by_company
 }

@@ -4,7 +4,8 @@ import server/backend { ServerZone, Staff, Tx, User }
 import server/private_rows { Private }
 import ../share/deal { Side }
 import ../share/listing { Listing }
-import ../share/settlement { Debt, Outcome, Payment, PaymentAmount, Show, Totals, taken_back }
+import ../share/settlement { Debt, Outcome, Payment, PaymentAmount, Show, Totals }
+import ../share/wording { statement_not_waiting }
 import ./access { Booking, Directory, Person }
 import ./facts { is_enabled, recorded_for, saved_ledger, saved_statement, saved_talks }
 import ./ledger { Act, Entry, Ledger, Phase, Statement, Verdict }
@@ -214,13 +215,13 @@ export mutation answer(
   booking = access.booking_for_company(db, user, run_id)
   match booking.ledger.phase {
     :sent => {}
-    :counting => fail calls.invalid(taken_back)
+    :counting => fail calls.invalid(statement_not_waiting)
     :disputed | :confirmed => fail calls.invalid("The latest statement has already been answered.")
   }
 
   statement = booking.ledger.statement(booking.deal, booking.listing.room)
     else panic("changing a show takes a statement back")
-  seen.check_unchanged(statement, message: taken_back)
+  seen.check_unchanged(statement, message: statement_not_waiting)
   record(edit db, tx, booking, :answer(statement, verdict))
   news: News = if verdict is :confirmed { :statement_confirmed } else { :statement_disputed }
   notices.tell(edit tx, :house, news, run_id, booking.company_id)

@@ -52,7 +52,7 @@ pub view Earnings(
   <ul class="findings">
     for stretch in @gains key stretch.first {
       <li class="tone-{tones.of_side(stretch.answer)}">
-        <b>"{words.tickets(stretch.first, stretch.last)}: "</b>
+        <b>"{words.ticket_range(stretch.first, stretch.last)}: "</b>
         {verdict(stretch.answer, newest.name, previous?.name else "")}
       </li>
     }
@@ -136,7 +136,7 @@ fn marks_for(shows: [Show]) -> List<Mark> {
 
   numbers.map((audience, alike) => {
     noun = if alike.size == 1 { "show" } else { "shows" }
-    Mark { audience, label: "{words.tickets(audience, audience)}: {noun} {locale.list(alike)}" }
+    Mark { audience, label: "{words.tickets(audience)}: {noun} {locale.list(alike)}" }
   })
 }
 
@@ -155,6 +155,6 @@ fn break_even_sentence(deal: Deal, room: Room) -> Text {
     none => "The company loses money even in a full room."
     some(0) => "The company never owes more than the tickets bring in."
     some(needed) =>
-      "The company needs {needed.with_noun("ticket", "tickets")} to cover what it owes the house."
+      "The company needs {words.tickets(needed)} to cover what it owes the house."
   }
 }

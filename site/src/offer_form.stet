@@ -66,7 +66,7 @@ pub view OfferForm(
 // On a phone the chart is out of sight. These go above the fields, where no keyboard covers them.
 view TypedAmounts(deal: Deal?, room: Room, audience: Audience) {
   <dl class="facts typed-amounts">
-    <div><dt>"Per show, with"</dt><dd>{words.tickets(audience, audience)}</dd></div>
+    <div><dt>"Per show, with"</dt><dd>{words.tickets(audience)}</dd></div>
     for side in Side.all {
       amount = deal.map(it => it.split(room, audience).share(side))
       <div class="tone-{tones.of_side(side)}">

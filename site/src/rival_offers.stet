@@ -60,7 +60,7 @@ view Contest(charted: List<Summary>, colored: List<Summary>, room: Room, marker:
   <ul class="findings">
     for band in @bands {
       <li class="tone-{band.tone}">
-        <b>"{words.tickets(band.first, band.last)}: "</b>
+        <b>"{words.ticket_range(band.first, band.last)}: "</b>
         if band.tone == tones.neutral {
           "{band.label} tie for the most."
         } else {
@@ -127,7 +127,7 @@ view OfferTable(summaries: List<Summary>, colored: List<Summary>, room: Room, au
     data_table.column("stage", "Status"),
     data_table.column("terms", "House gets", sortable: false, cell_class: "wrap"),
     data_table.column("empty", "Empty room"),
-    data_table.column("chosen", "At {words.tickets(audience, audience)}"),
+    data_table.column("chosen", "At {words.tickets(audience)}"),
     data_table.column("full", "Full room"),
   ]
   live table = data_table.table(@rows, row => row.company_id, @columns, default_sort: "stage")

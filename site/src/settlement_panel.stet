@@ -1,6 +1,5 @@
 // A booked run's settlement, which the house keeps and the company reads.
 import ../../share/listing { Usd }
-import ../../share/settlement { Debt }
 import ../../src/negotiations { Summary }
 import ../../src/settlements { Settlement }
 import ./parts { StageBadge }
@@ -20,7 +19,9 @@ pub view SettlementPanel(summary: Summary, recorded: Settlement) {
       </div>
       <p class="muted">"For each show, the house gets {words.terms(summary.position.deal)}."</p>
       <TotalsReadout recorded={recorded}/>
-      <p class="debt" role="status">{debt_sentence(recorded.debt, summary)}</p>
+      <p class="debt" role="status">
+        {words.who_owes(recorded.debt, summary.my_side, summary.company)}
+      </p>
       <StatementMoves run_id={summary.run.id} recorded={recorded} side={summary.my_side}/>
     </div>
     <ShowTable key={summary.id} summary={summary} recorded={recorded}/>
@@ -58,14 +59,4 @@ view Total(label: Str, tone: Int, amount: Usd) {
     <dt>{label}</dt>
     <dd class="amount" class.danger={amount < 0}>{dollars(amount)}</dd>
   </div>
-}
-
-fn debt_sentence(debt: Debt?, summary: Summary) -> Text {
-  if summary.my_side is :company { return words.your_debt(debt) }
-  owed = debt else return words.no_debt
-  (company, amount) = (words.isolated(summary.company), dollars(owed.amount))
-  match owed.debtor {
-    :house => "The house owes {company} {amount}."
-    :company => "{company} owes the house {amount}."
-  }
 }

@@ -3,6 +3,7 @@ import calls { Seen }
 import widgets/dialog
 import ../../share/deal { Side }
 import ../../share/settlement
+import ../../share/wording { statement_not_waiting }
 import ../../src/ledger { Complaint, Phase, Statement }
 import ../../src/negotiations
 import ../../src/settlements { Settlement }
@@ -65,13 +66,15 @@ view AnswerButtons(run_id: Text, unanswered: Statement?) {
 
   fn confirm(statement: Statement) {
     // The screen may not have heard of a payment yet, so the question's figures are read afresh.
-    current = (await Server.negotiations.mine(run_id))?.settlement else panic("the run is booked")
+    negotiation = await Server.negotiations.mine(run_id) else panic("the company has made an offer")
+    current = negotiation.settlement else panic("the run is booked")
     if current.phase is not :sent or current.statement != statement {
-      fail calls.invalid(settlement.taken_back)
+      fail calls.invalid(statement_not_waiting)
     }
 
     counts = words.who_sold(settlement.tickets_sold(current.shows))
-    (totals, debt) = (words.totals(statement.totals), words.your_debt(current.debt))
+    totals = words.totals(statement.totals)
+    debt = words.who_owes(current.debt, :company, negotiation.summary.company)
     is_sure = await dialog.confirm(
       "Confirm statement {statement.number}?",
       detail: "{counts} {totals} {debt} Confirming fixes these counts for good.",

@@ -44,8 +44,10 @@ pub fn sizes(first: Int, last: Int) -> Text {
   if first == last { "{first}" } else { "{first}–{last}" }
 }
 
-pub fn tickets(first: Int, last: Int) -> Text {
-  if first == last { first.with_noun("ticket", "tickets") } else { "{sizes(first, last)} tickets" }
+pub fn tickets(count: Int) -> Text { count.with_noun("ticket") }
+
+pub fn ticket_range(first: Int, last: Int) -> Text {
+  if first == last { tickets(first) } else { "{sizes(first, last)} tickets" }
 }
 
 pub fn past_shows(past: Turnout) -> Text? {
@@ -83,29 +85,42 @@ pub fn totals(of: Totals) -> Text {
   "Of {income} in ticket income, the house gets {house} and the company gets {company}."
 }
 
-// This and the next are said to the company.
+// This is said to the company.
 pub fn who_sold(sold: TicketsSold) -> Text {
-  "The house sold {tickets(sold.by_house, sold.by_house)} and you sold {sold.by_company.with_commas()}."
+  "The house sold {tickets(sold.by_house)} and you sold {sold.by_company.with_commas()}."
 }
 
-pub fn your_debt(debt: Debt?) -> Text {
-  // A company confirms for good on these words, so they never turn a debt around.
-  claim if debt is some(owed) {
+pub fn who_owes(debt: Debt?, reader: Side, company: Str) -> Text {
+  // A company confirms for good on these words, and the house pays by them, so they never turn a
+  // debt around.
+  claim if debt is none { result == no_debt }
+  claim if debt is some(owed) and reader is :company {
     any dollars(amount) returned text {
       amount == owed.amount
         and (owed.debtor is :company or result == "The house owes you {text}.")
         and (owed.debtor is :house or result == "You owe the house {text}.")
     }
-  } else {
-    result == no_debt
+  }
+
+  claim if debt is some(owed) and reader is :house {
+    any dollars(amount) returned text {
+      amount == owed.amount
+        and (owed.debtor is :company or result == "The house owes {isolated(company)} {text}.")
+        and (owed.debtor is :house or result == "{isolated(company)} owes the house {text}.")
+    }
   }
 
   owed = debt else return no_debt
   amount = dollars(owed.amount)
-  if owed.debtor is :house { "The house owes you {amount}." } else { "You owe the house {amount}." }
+  match (reader, owed.debtor) {
+    (:company, :house) => "The house owes you {amount}."
+    (:company, :company) => "You owe the house {amount}."
+    (:house, :house) => "The house owes {isolated(company)} {amount}."
+    (:house, :company) => "{isolated(company)} owes the house {amount}."
+  }
 }
 
-pub const no_debt = "Neither side owes the other anything."
+const no_debt = "Neither side owes the other anything."
 
 pub fn percent(share: Percent) -> Text {
   claim any locale.number<Hundredths>(written, decimals, max_decimals) returned text {

@@ -56,6 +56,12 @@ test change_from {
 }
 
 test tickets {
+  0     => "0 tickets"
+  1     => "1 ticket"
+  1_800 => "1,800 tickets"
+}
+
+test ticket_range {
   0, 0  => "0 tickets"
   1, 1  => "1 ticket"
   1, 60 => "1–60 tickets"
