@@ -1,103 +1,70 @@
 # Flat Fee or Door Split
 
-A small playhouse's offer board. The house posts open runs, and companies offer a flat rent, a share of ticket income and a minimum. The two sides trade counteroffers until one accepts. As you type, a chart shows what each side would earn from an empty room to a full one, and marks the audience sizes at which the new terms beat the last ones. The house can also chart every company's offer side by side. A chart's marker starts at the audience that past shows drew: all of them for the house, and only its own for a company.
+This is a small playhouse's offer board. The house posts its open runs, and visiting companies offer terms for them. The two sides trade counteroffers until one accepts, while a chart shows what each would earn from an empty room to a full one. Once the run has been played, they settle up in the same place.
 
-Once a run is booked, the house records each show's ticket sales and any payments, and both sides see who owes whom. The house then sends the counts as a statement, which the company confirms or disputes.
+A deal has a flat rent, a share of ticket income and a minimum. For each show by itself, the house gets the rent plus its share, or the minimum if that's more. The company gets the rest, which may be a loss.
 
-Two people may have the same name, so the house is shown email addresses too. Its chart of offers adds them only where two names on it are exactly the same. **Names that only look alike aren't detected there,** such as "Bo" and "B0", or one with a Cyrillic or an invisible letter, so check the Offers table, which always has the addresses.
+## A deal from start to finish
+**1. Start the server** from this folder, and open http://127.0.0.1:8080. The figures below are for a first start, with nothing saved in data/.
 
-NOTES.md has the rules, and the questions that the brief left open.
-
-## Starting it
     ADMIN_EMAIL=you@example.com ADMIN_PASSWORD=a-long-password stet run
 
-Open the address that it prints, sign in as that admin, and post a run. In another browser, create an account for a company. With no mail settings, the code to join and all other mail are printed in the terminal. The server also starts with no settings at all, but then nobody is the house.
+**2. Post a run.** Sign in with that address and password, which makes you the house, and press **Post a run**. Give it the title Opening weekend, 2 performances, 60 seats and a ticket price of 20. Have it open and close today, since shows can't be counted before opening day. Press **Post to the board**.
 
-Anyone can join as a company, unless share/joining.stet says otherwise. Admins invite the house's staff on the People screen, and can demote or disable each other. `stet test` and `stet run --watch` need Node 22.15 or later.
+**3. Make an offer.** Open the same address in a private window, and press **Create an account**. Join as ann@example.com, with the company name Ann and a password of your own. The code that it asks for is printed in the terminal, as all mail is until you set up a relay. Open the run, and type a flat rent of 300. The chart's marker stands at 40 tickets, where the house gets $300 and Ann gets $500. Press **Send offer**.
+
+**4. Counter it.** As the house, go to the **Board** and open "Ann, for Opening weekend". Press **Counter**, type a flat rent of 100, a house share of 25 and a minimum of 250, and press **Send offer**.
+
+**5. Read the chart.** Ann's screen now compares the two offers, and says:
+
+    0–39 tickets: offer 2 beats offer 1 for the company.
+    40 tickets: offer 2 pays the same as offer 1.
+    41–60 tickets: offer 2 beats offer 1 for the house.
+    The company needs 13 tickets to cover what it owes the house.
+
+Drag the marker to 50 tickets. Of the $1,000 that they bring in, the house gets $350 and Ann gets $650. The marker started at two thirds of the seats, but once some shows have been counted, it starts at the audience that they drew.
+
+**6. Book it.** As Ann, press **Accept**, and then **Accept and book**. A settlement appears on both screens.
+
+**7. Count the shows.** As the house, press **Count** beside each show, and save these tickets:
+
+| | Sold by the house | Sold by the company | Income | House gets | Company gets |
+|-|-|-|-|-|-|
+| Show 1 | 5 | 20 | $500 | $250 | $250 |
+| Show 2 | 50 | 0 | $1,000 | $350 | $650 |
+
+The totals are $600 for the house and $900 for Ann. Each side holds the money for the tickets that it sold, so the house has $1,100, and the screen says "The house owes Ann $500."
+
+**8. Settle.** As the house, press **Send statement**. As Ann, press **Confirm**, and then **Confirm the counts**, and the status becomes "Payment due". As the house, type 500 as the amount paid, choose "The house paid the company", and press **Record payment**. Both screens now say "Settled".
+
+## Who is who
+Anyone can join as a company, unless share/joining.stet says otherwise. Admins invite the house's staff on the People screen, and can demote or disable each other.
+
+Two companies may have the same name, so the house is shown email addresses too. When several have made offers for a run, the house gets a table and a chart of them all, and that chart adds addresses only where two names on it are exactly the same. **Names that only look alike aren't detected there,** such as "Bo" and "B0", or one with a Cyrillic or an invisible letter, so check the Offers table, which always has the addresses.
 
 ## What's proved
-`stet prove` shows all of these. The proofs trust Stet's store, sign-in, time zones and page runtime, and say nothing of a call that crashes.
+`stet prove` shows these for every input. The proofs trust Stet's store, sign-in, time zones and page runtime. They say nothing of a call that crashes, or of what an older release saved.
 
-**The money,** for every deal, room and audience size (share/deal.stet, comparison.stet, settlement.stet and turnout.stet):
-- The two sides' amounts add up to the ticket income, to the cent, even when the company's is negative.
-- The house gets its rent plus its percentage, rounded down to a cent, or its minimum if that's more. Selling another ticket never leaves either side worse off.
-- When two deals are compared, a side is said to gain at exactly the audience sizes where the newer one pays it more. When several are, those that pay the house most are named at every size.
-- A settlement's totals are the sums of its counted shows, each split as the chart splits it, and the two sides' add up to the ticket income. Paying what's owed leaves each side with exactly its total, given the tickets that it sold and the payments that aren't void.
-- The tickets that each side sold over a run are the sums of its counted shows.
-- An offer is judged to pay the house nothing exactly when no audience size pays it a cent.
-- A marker starts at the share of their seats that past shows sold, times this run's seats, and only then rounded down. With no past show it starts at two thirds. It's never outside the room. Finding the past shows, and drawing the marker there, are only tested.
+- **The money adds up.** For any deal and audience, the house gets what the terms say, rounded down to a cent, and the two sides' amounts add up to the ticket income. A side is found to gain from a new offer at exactly the sizes where it's paid more. A settlement's totals are the sums of its shows, and paying what's owed leaves each side with exactly its total.
+- **Offers are fair.** Only the side that received the latest offer can accept it, and only as they saw it. No offer is rewritten or erased. A run is booked at most once, never for a disabled company, and its listing can't change once it has an offer.
+- **Settling is fair.** Only the house records shows and payments, and only the booked company answers a statement. Confirmed counts never change, and nor does an entry in the history.
+- **Fair moves go through.** An offer, an answer, a count, a payment or a statement is refused exactly when the rules say so.
+- **Rivals stay private.** When a company reads the board, a run, a negotiation or what past shows drew, or makes a move, the reply is the same whatever is in a rival's offers or settlement, apart from showing that a run is booked. What it reads of a negotiation doesn't depend on anyone else's email address, and its list of negotiations has only its own. How long a reply takes isn't covered.
+- **The page asks first.** No screen answers an offer, confirms a statement, voids a payment or takes a run down without a yes in a dialog.
 
-**Every change that the server can save** (src/state.stet, talks.stet and ledger.stet). These are also checked at each save. They say nothing of what an older release saved.
-- Only the side that received the latest offer accepts or declines it, and only the side that made it withdraws it. An offer that was replaced, declined or withdrawn is never accepted.
-- Nobody makes an offer for the other side or for another company, and no offer is rewritten or erased. Each is saved with who sent it and when, and an answer with the time that it was given.
-- A run is booked at most once, only by an accepted offer, and for good. Nothing is offered or answered once it's booked, taken down or past its deadline.
-- A run is never booked for a company that's disabled at that moment.
-- No move by one side changes how many offers the other has sent.
-- Only the house posts or changes a run, and its listing never changes once it has an offer.
-- A settlement is only for the company that booked the run. Each change adds one entry to its history, with who made it and when, and none is rewritten or erased.
-- Only that company confirms or disputes a statement, and only while it's unanswered. It can change no show or payment.
-- Confirmed counts never change, and changing a show takes back an unanswered statement.
-- A statement has the true totals of every show in the settlement, and is never sent to a disabled company. That a settlement starts with one uncounted show for each performance is only tested.
-- A show is never given more tickets than there are seats.
-- A payment can be voided, but never changed or erased. Recording or voiding one changes no show and no statement.
-
-**Each action that the app has today** (src/offers.stet, settlements.stet, runs.stet and people.stet). A new one needs claims of its own.
-- Making, accepting, declining or withdrawing an offer is refused exactly when the rules say so. Otherwise it's saved as the server received it, and changes no other company's offers, no listing and no name.
-- Nobody replies to an offer that has changed since they saw it, and a side that has sent 50 offers sends no more.
-- While a company is disabled, no offer in its negotiations is countered or accepted. Its first offer is stopped by Stet's sign-in, and not by a proof.
-- Counting a show, recording or voiding a payment, and sending, confirming or disputing a statement are each refused exactly when the rules say so. Otherwise they're saved as the server received them, and change nothing outside that settlement. That voiding a payment leaves the other payments alone is only tested.
-- No show is counted before opening day, and a company can answer only the statement that it saw.
-- The house can't save a show, or send a statement, if that show's counts or the statement's totals aren't the ones that it saw. Noticing a change that leaves them the same, as when a show is changed and changed back, is only tested.
-- One notice is sent for each statement, each confirmation or dispute, and each offer after the first. The exception is a revision, which replaces that side's own unanswered offer, or one that it withdrew less than an hour before. So until the other side moves, notices of a side's offers are at least an hour apart, unless the clock is set back. Who is mailed a notice, and all other mail, are only tested.
-- A run is posted as the server received it. Its deadline, after an edit too, is the end of its opening day in the server's time zone, for any year before 9998. That an edit or a takedown takes effect is only tested.
-- A company that has made an offer is refused the role of staff or admin. That it can't be invited as one is only tested.
-- Nobody in the house can make a first offer, even if they were promoted while it was on its way.
-
-**Privacy** (src/access.stet and src/privacy.stet):
-- Saved offers and settlements are opened only for their own company and the house. Every request has to go through `access.open` to read them.
-- A company gets the same reply whatever is in a rival's offers or settlement, and whether or not the rival has any, apart from seeing that a run is booked. That's proved for reading the board, a run, a negotiation or what past shows drew, for making an offer, and for answering an offer or a statement. It doesn't cover how long a reply takes.
-- What a company reads of a negotiation, with its offers and its settlement, doesn't depend on anyone else's email address, or on whether they're disabled.
-- A company's list of negotiations has only its own, each with its own latest terms, and with the place for an address left empty.
-
-**The page** (site/src/words.stet, app.stet, negotiation_screen.stet and scale.stet):
-- An amount or a percentage is handed to the browser to write with nothing rounded away. The sentence for a deal gives each of its terms with that term's own amount.
-- The sentence that tells a company who owes whom has the right debtor and amount for the debt that it's given.
-- Two deals are chosen for a negotiation's chart. The newer is the offer that was picked, or else the draft, or else the latest offer. The older is the offer before it.
-- A chart's vertical axis reaches zero, and every amount that it's given.
-- No screen accepts, declines or withdraws an offer, confirms a statement, voids a payment or takes a run down without a yes in a dialog. That it sends the answer that was pressed, for the offer or statement that the dialog described, is only tested.
-
-## What's only checked at run time
-- That only the house sets someone else's name, at each save.
-- The limits on amounts, seats, counts and text, as each request is read.
-- That past shows sold no more tickets than they had seats, as they're added up.
-- That the person who keeps a settlement is the one whom the change is saved for, at each call.
+The limits on amounts, counts and text aren't proved, but are checked as each request is read.
 
 ## What's only tested
-- That each screen puts the right figure in the right place, the digits that the browser writes, and the chart's lines, shading and marks. The tests read these back, for losses, odd cents and generated deals too. They also check that a form sends what was typed.
-- That each side is shown its history, its turn and its lists as they were saved. Generated moves are played on the server and on a plain model (src/model.tests).
-- That each side is shown its settlement's own figures and history, the right status, and what's waiting for it. src/settlement_model.tests plays generated moves against a model of that.
-- That the question before confirming has that statement's counts and totals, and the debt as it opens, even on a screen that's behind. Generated counts and payments are checked against the same model.
-- That each chart starts from the right past shows and says so, that a new count doesn't move an open screen's marker, and that the start changes no offer or amount (src/audiences.tests and start_page.tests).
-- That a swipe which scrolls leaves a chart's marker alone, and that a tap or a sideways drag moves it. Generated touches are tried in Chromium's emulation, and not on a real phone or with a pen.
-- That a run's estimates are left out once a show is counted or cancelled, and a show's dashes on a phone.
-- That the offer form asks before it offers nothing, and has both sides' amounts in view on a phone.
-- That the house is shown each company's own address in its tables and questions, and on its chart where names are the same. It's also shown the true author's on each offer and entry. Generated names and histories are tried too.
-- That a disabled company's offers are marked, and left out of the house's counts and chart.
-- That buttons, dialogs, sentences and mail promise another offer only to a side that can send one.
-- The rest of privacy: which rival booked a run, the order and the other details of a company's list, and the exports for accounts, including that none of those gives a company an email address. The tests play a scene twice with different secrets, and compare all that the rival is sent. They can't call the export that resets a password, which reads no offers.
-- Two people acting at once, lost replies, crashes and restarts.
-- Accounts, invitations and the rest of roles.
-- Who is mailed, and that no mail or log has terms, counts, amounts or notes in it.
-- That a name or a title can't add lines to a mail, or reverse the terms that are being accepted.
-- That a right-to-left name or title is isolated from the words around it, on every screen and in every question. The tests read the marks that ask for that, and leave the drawing to the browser.
-- That the longest names, addresses, titles and notes, and the largest settlement, leave every column in view. Chromium tries that at seven widths, from 390 to 1,280 pixels.
+`stet test` tries the rest, mostly by playing scenes with the real page and server. It needs Node 22.15 or later, and Chromium.
+
+- No proof says what a screen draws. The tests read back its figures, sentences, charts and questions, check that a form or a dialog sends what was chosen, and compare generated moves with plain models of a negotiation and a settlement.
+- Finding the past shows for the marker is only tested. So are who is mailed, what a mail says, accounts, and the rest of privacy, such as which rival booked a run.
+- The tests also try two people acting at once, lost replies, crashes, and long or right-to-left names. Touch is tried only in Chromium's emulation, and not on a real phone or with a pen.
 
 ## The code
-- share/ has the arithmetic and the types that both sides use.
-- src/ is the server. Start at state.stet, talks.stet and ledger.stet for the data and its rules, and access.stet for who may see what. facts.stet and privacy.stet are only for proofs. The files that end in _page.tests try the screens.
-- site/ is the page, which starts in site/src/app.stet. Its tables, dialogs, toasts, icons, avatars and relative times are Stet's own parts. Stet has none for charts, so chart.stet draws them, and extra/gestures tells a tap on one from a drag. Shows are counted in a dialog, and not in data_table's grid, since a show's two counts are checked and saved together, and it may be cancelled instead.
+The arithmetic is in share/, the server is in src/, and the page is in site/. NOTES.md has the rules in full, and AGENTS.md says where to start reading.
 
-After changing a saved type, run `stet accept` and commit what it writes.
+The page's tables, dialogs, toasts, icons, avatars and relative times are Stet's own parts. Stet has none for charts, so chart.stet draws them. Shows are counted in a dialog, and not in data_table's grid, since a show's two counts are checked and saved together, and it may be cancelled instead.
 
 ## Putting it online
 Stet's pages are experimental, and `stet doc KNOWN.pages` lists their known bugs.
@@ -108,4 +75,4 @@ For a hosting service, run `stet release --verify --target x86_64-linux-gnu` and
 - DATA is the folder that it saves in, which has to be on a disk that lasts. After the first start, set DATA_THERE=1, so that it won't start empty if that disk is missing. Back it up with `out/backup --from FOLDER --to NEW_FOLDER`, and never with cp.
 - ADMIN_EMAIL and ADMIN_PASSWORD add an admin. Use an address that's yours, since its mail can reset the password. If no admin can sign in, a new address adds another.
 - SMTP is the mail relay's HOST:PORT, and SMTP_LOGIN is user:password@HOST if it needs a login. MAIL_FROM is the sender's address, and SITE_URL is where a mail's links lead.
-- TZ is the theater's time zone, such as America/New_York, which decides when a run's opening day ends. Set it before you post a run, since each run keeps the deadline that it was posted with.
+- TZ is the theater's time zone, such as America/New_York. A run takes offers until its opening day ends there. Set it before you post a run, since each run keeps the deadline that it was posted with.
