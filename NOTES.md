@@ -35,7 +35,7 @@ History and privacy
 
 What a screen says
 
-19. The marker starts at the exact share of their seats that past shows sold, times this run's seats, rounded down. It's never outside the room, and where it starts changes no offer, settlement or amount.
+19. The marker starts at the exact share of their seats that past shows sold, times this run's seats, or at two thirds if there are none, rounded down. It's never outside the room, and where it starts changes no offer, settlement or amount.
 20. The question before confirming gives that statement's own counts and totals, and the true debt when it opened, to the cent.
 21. No name or title moves or changes the words and amounts around it.
 
@@ -61,9 +61,9 @@ What a screen says
 
 ### People
 - An account that has made an offer can't be made staff or admin, since it would then see its rivals' terms. Someone who has left the house may bid once an admin has made them a company, though never in a negotiation where they spoke for the house.
-- Anyone can take any name, and changing it also changes it on their past offers and entries.
+- Anyone can take any name, and changing it also changes it on their past offers and entries. Only the house sets someone else's, as it invites them.
 - The house sees a company's email address on its negotiation's screen, in a run's Offers table, in the Negotiations list, whose search finds it, and in the questions before accepting its offer or making it part of the house. It sees the author's on every offer and entry, whatever has become of their account. On its chart, the legend, bands and sentences have addresses only for charted companies whose names are the same, apart from spaces that a browser doesn't show.
-- While a company is disabled, the house can't accept its offer, or send it an offer or a statement, and the refusal says why. The house can still decline, withdraw its own offer, and record shows and payments. Enabling the company puts each negotiation back in play as it stands, and it isn't sent the mail that it missed.
+- While a company is disabled, the house can't accept its offer, or send it an offer or a statement, and the refusal says why. The house can still decline, withdraw its own offer, and record shows and payments. Its offers and bookings stand, and other companies see no difference. Enabling it puts each negotiation back in play, and it isn't sent the mail that it missed.
 - The house sees "Account disabled" in place of "Your turn", "Awaiting their reply" or "Statement sent", and nothing of that company's counts as waiting. Its unanswered offer isn't counted as on the table, charted or said to pay the most, but a deal that it has booked is still charted.
 - Line breaks and direction marks in a name are shown to others as a space, as are a title's in mail and in any sentence on a screen. In such a sentence, a name, a title or an address is drawn as one piece, in its own direction. One that isn't all ASCII has an invisible mark at each end for that, which is copied with it.
 - A long name or title wraps, in the middle of a word if it has to, so every column of a table stays in view without scrolling sideways.
@@ -77,7 +77,7 @@ What a screen says
 - The offer form has both sides' amounts at the marker, just above its fields.
 - On the house's chart each company has its own color, unless more than six offers are on the table.
 - The accepted deal's chart marks each audience size that a counted show had. A replaced offer's chart has no marks.
-- A run of one show has no "over 8 shows" estimates. Nor has the chart below a settlement while any show is counted or cancelled, whichever offer it's of. A negotiation that lost the run keeps them (rule 17).
+- A chart's estimates for the whole run, such as "$2,560 over 8 shows", are left out for a run of one show. They're also left out below a settlement while any show is counted or cancelled, whichever offer is charted. A negotiation that lost the run keeps them (rule 17).
 
 ### Settling
 - From the start of opening day, in the server's time zone, the house counts or cancels shows, in any order. It can correct or clear one until a statement is confirmed.

@@ -48,9 +48,9 @@ Two companies may have the same name, so the house is shown email addresses too.
 - **The money adds up.** For any deal and audience, the house gets what the terms say, rounded down to a cent, and the two sides' amounts add up to the ticket income. A side is found to gain from a new offer at exactly the sizes where it's paid more. A settlement's totals are the sums of its shows, and paying what's owed leaves each side with exactly its total.
 - **Offers are fair.** Only the side that received the latest offer can accept it, and only as they saw it. No offer is rewritten or erased. A run is booked at most once, never for a disabled company, and its listing can't change once it has an offer.
 - **Settling is fair.** Only the house records shows and payments, and only the booked company answers a statement. Confirmed counts never change, and nor does an entry in the history.
-- **Fair moves go through.** An offer, an answer, a count, a payment or a statement is refused exactly when the rules say so.
+- **Fair moves go through.** An offer, an answer, a count, a payment or a statement is refused only when a rule forbids it.
 - **Rivals stay private.** When a company reads the board, a run, a negotiation or what past shows drew, or makes a move, the reply is the same whatever is in a rival's offers or settlement, apart from showing that a run is booked. What it reads of a negotiation doesn't depend on anyone else's email address, and its list of negotiations has only its own. How long a reply takes isn't covered.
-- **The page asks first.** No screen answers an offer, confirms a statement, voids a payment or takes a run down without a yes in a dialog.
+- **The page asks first.** No screen accepts, declines or withdraws an offer, confirms a statement, voids a payment or takes a run down without a yes in a dialog.
 
 The limits on amounts, counts and text aren't proved, but are checked as each request is read.
 
@@ -58,6 +58,7 @@ The limits on amounts, counts and text aren't proved, but are checked as each re
 `stet test` tries the rest, mostly by playing scenes with the real page and server. It needs Node 22.15 or later, and Chromium.
 
 - No proof says what a screen draws. The tests read back its figures, sentences, charts and questions, check that a form or a dialog sends what was chosen, and compare generated moves with plain models of a negotiation and a settlement.
+- In a settlement, it's only tested that there's a show for each performance, that voiding a payment leaves the others alone, and that a save notices a show that a colleague has changed and changed back.
 - Finding the past shows for the marker is only tested. So are who is mailed, what a mail says, accounts, and the rest of privacy, such as which rival booked a run.
 - The tests also try two people acting at once, lost replies, crashes, and long or right-to-left names. Touch is tried only in Chromium's emulation, and not on a real phone or with a pen.
 
