@@ -1,6 +1,6 @@
 // Reads every figure that a side decides on back from the screen, with odd cents and with losses,
-// which round numbers would hide. The expected ones are worked out here from NOTES.md, so don't
-// call share/ or words.stet for them.
+// which round numbers would hide. The expected ones are worked out here from README.md and
+// NOTES.md, so don't call share/ or words.stet for them.
 import test_tabs { BrowserTab, css }
 import server/scenarios
 import ../share/deal { Deal, Hundredths }

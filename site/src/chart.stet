@@ -107,7 +107,14 @@ view AudienceAxis(marker: audience_marker) {
         <span style.left="{scale.x(tick, seats)}%">"{tick}"</span>
       }
     </div>
-    <input type="range" aria-label="Tickets sold" min="0" max={seats} value={marker.audience} on.input={marker.move_to(value)}/>
+    <input
+      type="range"
+      aria-label="Tickets sold"
+      min="0"
+      max={seats}
+      value={marker.audience}
+      on.input={marker.move_to(value)}
+    />
     <p><span>"Empty room"</span><span>"Tickets sold"</span><span>"Full room"</span></p>
   </div>
 }

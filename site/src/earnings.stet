@@ -154,7 +154,6 @@ fn break_even_sentence(deal: Deal, room: Room) -> Text {
   match deal.break_even(room) {
     none => "The company loses money even in a full room."
     some(0) => "The company never owes more than the tickets bring in."
-    some(needed) =>
-      "The company needs {words.tickets(needed)} to cover what it owes the house."
+    some(needed) => "The company needs {words.tickets(needed)} to cover what it owes the house."
   }
 }

@@ -11,7 +11,12 @@ import ./parts { StageBadge }
 import ./words { dollars }
 
 // `drafted` has the terms that are being typed, and is none unless the form is open.
-pub view LatestOffer(negotiation: Negotiation, latest: Offer, audience: Audience, edit drafted: Deal?) {
+pub view LatestOffer(
+  negotiation: Negotiation,
+  latest: Offer,
+  audience: Audience,
+  edit drafted: Deal?,
+) {
   live summary = negotiation.summary
   live decision = calls.deciding_on(@summary.position)
   live is_open = @summary.run.status is :open
@@ -66,7 +71,13 @@ pub view LatestOffer(negotiation: Negotiation, latest: Offer, audience: Audience
 }
 
 // This is a view of its own, so that a slow save can't close a form that has been opened since.
-view CounterForm(summary: Summary, audience: Audience, on.preview: Deal, on.send: Proposal, on.close) {
+view CounterForm(
+  summary: Summary,
+  audience: Audience,
+  on.preview: Deal,
+  on.send: Proposal,
+  on.close,
+) {
   <h3>"Your new offer"</h3>
   <OfferForm
     start={summary.position.deal}
