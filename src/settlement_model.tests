@@ -1,6 +1,6 @@
-// Plays generated moves on the real server and on a plain model, which is written from README.md and
-// NOTES.md and calls none of the server's code. After each move, what both sides are shown has to
-// match.
+// Plays generated moves on the real server and on a plain model, which is written from README.md
+// and NOTES.md and calls none of the server's code. After each move, what both sides are shown has
+// to match.
 import calls { ExportCall }
 import test_tabs
 import server/scenarios { TestClient, kill, start }
